@@ -1,0 +1,121 @@
+// Reads an expression with C's syntax and precedence.
+import big { Nat }
+import scan { Scanner }
+import ./expression { Expression, Operator, Variable, max_variables }
+
+// This keeps the parser within its stack.
+const max_nesting = 1000
+
+const word_bytes = ascii_set_where(c => c is 'a'..='z' | 'A'..='Z' | '0'..='9' | '_')
+const suffix_bytes = ascii_set("uUlL")
+
+// C's operators that the method can't handle, with each one before any that it starts with.
+const unsupported_operators: List<Text> = [
+  "&&", "||", "++", "--", ">>", "<=", ">=", "==", "!=", "<", ">", "/", "%", "!", "?", "=",
+]
+
+// `names` has the name of each variable, in the order that they first appeared.
+pub data Parsed { expression: Expression, names: List<Text> }
+
+type Infix = operator(Operator) | shift_left
+
+table Symbol | text: Str | precedence: Int | infix: Infix {
+  bar        | "|"       | 1               | :operator(:logic(:bit_or))
+  caret      | "^"       | 2               | :operator(:logic(:bit_xor))
+  ampersand  | "&"       | 3               | :operator(:logic(:bit_and))
+  shift      | "<<"      | 4               | :shift_left
+  plus       | "+"       | 5               | :operator(:add)
+  minus      | "-"       | 5               | :operator(:subtract)
+  star       | "*"       | 6               | :operator(:multiply)
+}
+
+type Parser { input: Scanner, names: List<Text> }
+
+// The variables in `known_names` keep their positions, so that two expressions can share them.
+pub fn parse(text: Str, known_names: [Text] = []) -> Parsed fails scan.ParseError {
+  var parser = Parser { input: scan.new(text), names: known_names }
+  expression = parser.read_operations(0) catch TooDeep(_) {
+    fail parser.input.error("this is nested too deeply")
+  }
+
+  if parser.input.skip_to_token() is not none { fail parser.input.error("expected an operator") }
+
+  Parsed { expression, names: parser.names }
+}
+
+// Reads operands, for as long as they're joined by operators that bind tighter than `precedence`.
+fn Parser.read_operations(edit self, precedence: Int) -> Expression {
+  var left = @read_operand()
+  while @peek_symbol() is some(symbol) and symbol.precedence > precedence {
+    start = @input.offset()
+    @input.expect_token(symbol.text)
+    right = @read_operations(symbol.precedence)
+    left = match symbol.infix {
+      :operator(operator) => :binary(operator, left, right)
+      :shift_left => :shift_left(left, @shift_count(right, start))
+    }
+  }
+
+  left
+}
+
+fn Parser.shift_count(self, count: Expression, start: Size) -> Size {
+  :number(number) = count else fail @input.error_at(start, "a shift has to be by a plain number")
+  if number.to_u64() is some(small) and Size.of(small) is some(size) { return size }
+  fail @input.error_at(start, "this shifts by the word size or more")
+}
+
+// Skips to the next token, and fails if that's an operator that the method can't handle.
+fn Parser.peek_symbol(edit self) -> Symbol? {
+  _ = @input.skip_to_token()
+  rest = @input.rest
+  if rest.starts_with(Symbol.shift.text) { return :shift }
+  if unsupported_operators.first_where(text => rest.starts_with(text)) is some(text) {
+    fail @input.error("the operator {text} is outside the method")
+  }
+
+  Symbol.all.first_where(symbol => rest.starts_with(symbol.text))
+}
+
+fn Parser.read_operand(edit self) -> Expression {
+  max_depth max_nesting
+
+  _ = @peek_symbol()
+  if @input.eat("+") { return @read_operand() }
+  if @input.eat("-") { return :negate(@read_operand()) }
+  if @input.eat("~") { return :complement(@read_operand()) }
+  if @input.eat("(") {
+    inner = @read_operations(0)
+    if not @input.eat(")") {
+      fail @input.error("expected an operator or a closing parenthesis")
+    }
+
+    return inner
+  }
+
+  start = @input.offset()
+  word = @input.eat_while(word_bytes)
+  first = word.get(0) else fail @input.error("expected a variable, a number or a parenthesis")
+  if first.is_digit() {
+    return :number(parse_number(word) else fail @input.error_at(start, "{word} isn't a number"))
+  }
+
+  :variable(@variable_named(word, start))
+}
+
+fn Parser.variable_named(edit self, name: Str, start: Size) -> Variable {
+  index = @names.find_where(known => known == name) else @names.size
+  variable = Variable.of(index)
+    else fail @input.error_at(start, "{name} is one variable more than the {max_variables} allowed")
+
+  if index == @names.size { @names.push(name) }
+  variable
+}
+
+// As in C, a leading zero means octal. A suffix such as UL is ignored.
+fn parse_number(word: Str) -> Nat? {
+  literal = word.trim_chars(suffix_bytes).lower_ascii()
+  if literal.strip_prefix("0x") is some(digits) { return Nat.parse_radix(digits, 16, digits.size) }
+  if literal.strip_prefix("0b") is some(digits) { return Nat.parse_radix(digits, 2, digits.size) }
+  Nat.parse_radix(literal, if literal.starts_with("0") { 8 } else { 10 }, literal.size)
+}

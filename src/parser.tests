@@ -1,0 +1,68 @@
+fn groups_as(text: Str, grouped: Str) -> Bool { parse(text) == parse(grouped) }
+
+fn error_in(text: Str) -> Text {
+  _ = parse(text) catch e { return "{e.column}: {e.message}" }
+  "none"
+}
+
+test "builds the tree" {
+  difference = Expression.binary(:subtract, :variable(0), :complement(:variable(1)))
+  expect parse(" red -\n~g_2 ") == Parsed { expression: difference, names: ["red", "g_2"] }
+  expect parse("-+x << 3").expression == :shift_left(:negate(:variable(0)), 3)
+}
+
+test groups_as {
+  "a | b ^ c & d", "a | (b ^ (c & d))" => true
+  "a & b ^ c | d", "((a & b) ^ c) | d" => true
+  "a & b + c", "a & (b + c)"           => true
+  "a & b << 1", "a & (b << 1)"         => true
+  "a + b << 1", "(a + b) << 1"         => true
+  "a << 1 << 2", "(a << 1) << 2"       => true
+  "a + 2 * b", "a + (2 * b)"           => true
+  "a - b + c", "(a - b) + c"           => true
+  "a - b - c", "a - (b - c)"           => false
+  "~a & b", "(~a) & b"                 => true
+  "-a * 2", "(-a) * 2"                 => true
+  "a - -b", "a - (-b)"                 => true
+}
+
+test "reads C's numbers" {
+  expect groups_as(each("0xfF", "0XFF", "0b11111111", "0377", "255u", "0xFFULL"), "255")
+  expect parse("0").expression == :number(Nat.zero())
+  expect parse("18446744073709551616").expression == :number(Nat.from_limbs([0, 1]))
+}
+
+test "a second expression shares the first one's variables" {
+  expect parse("z + y", ["x", "y"])
+    == Parsed { expression: :binary(:add, :variable(2), :variable(1)), names: ["x", "y", "z"] }
+}
+
+test error_in {
+  ""                          => "1: expected a variable, a number or a parenthesis"
+  "x +"                       => "4: expected a variable, a number or a parenthesis"
+  "x ** 2"                    => "4: expected a variable, a number or a parenthesis"
+  "x y"                       => "3: expected an operator"
+  "f(x)"                      => "2: expected an operator"
+  "x)"                        => "2: expected an operator"
+  "1.5"                       => "2: expected an operator"
+  "(x"                        => "3: expected an operator or a closing parenthesis"
+  "2x"                        => "1: 2x isn't a number"
+  "0x"                        => "1: 0x isn't a number"
+  "09"                        => "1: 09 isn't a number"
+  "a + b + c + d + e"         => "17: e is one variable more than the 4 allowed"
+  "x << y"                    => "3: a shift has to be by a plain number"
+  "x << 1 + 2"                => "3: a shift has to be by a plain number"
+  "x << 99999999999999999999" => "3: this shifts by the word size or more"
+  "x >> 1"                    => "3: the operator >> is outside the method"
+  "x / 2"                     => "3: the operator / is outside the method"
+  "x && y"                    => "3: the operator && is outside the method"
+  "x < y"                     => "3: the operator < is outside the method"
+  "x--y"                      => "2: the operator -- is outside the method"
+  "--x"                       => "1: the operator -- is outside the method"
+  "!x"                        => "1: the operator ! is outside the method"
+}
+
+test "deep nesting is refused" {
+  expect error_in("(".repeat(999) + "x" + ")".repeat(999)) == "none"
+  expect error_in("(".repeat(5000)) == "1001: this is nested too deeply"
+}
