@@ -1,0 +1,24 @@
+import ./parser { parse }
+
+fn reprinted(text: Str) -> Text {
+  parsed = parse(text)
+  print(parsed.expression, parsed.names)
+}
+
+test reprinted {
+  "((x))+(2*y)-z"     => "x + 2 * y - z"
+  "x-(y+z)"           => "x - (y + z)"
+  "x&y|z^w"           => "(x & y) | (z ^ w)"
+  "x^y^z"             => "x ^ y ^ z"
+  "x+y&z"             => "(x + y) & z"
+  "x+y<<1"            => "(x + y) << 1"
+  "- -x"              => "-(-x)"
+  "~(x|y)*-3"         => "~(x | y) * -3"
+  "(x&255)+(y|~15)+9" => "(x & 0xFF) + (y | ~0xF) + 9"
+  "65535*x+65536"     => "65535 * x + 0x10000"
+}
+
+test "what's printed reads back as the same tree" (expression: Expression) {
+  names: List<Text> = ["a", "b", "c", "d"]
+  expect parse(print(expression, names), names).expression == expression
+}
