@@ -6,6 +6,9 @@ pub const max_variables = 4
 // A variable's position in the list of names.
 pub type Variable = Int where 0 <= it < max_variables
 
+// A value for each variable.
+pub type Inputs = [Nat; max_variables]
+
 pub type Logic = bit_and | bit_or | bit_xor
 
 pub type Operator = add | subtract | multiply | logic(Logic)

@@ -1,0 +1,55 @@
+import random
+import ./model { Bits, Generator }
+import ./parser { parse }
+import ./printer { print }
+
+fn refusal(text: Str) -> Text {
+  parsed = parse(text)
+  _ = Linear.of(parsed.expression, WordSize { bits: 8 }) catch Unsupported(e) {
+    return "{e.reason.name}: {print(e.part, parsed.names)}"
+  }
+
+  "none"
+}
+
+test refusal {
+  "x * y"                     => "product: x * y"
+  "z + 2 * x * (x | 1)"       => "product: 2 * x * (x | 1)"
+  "x & (x - 1)"               => "arithmetic_in_bitwise: x & (x - 1)"
+  "-x ^ y"                    => "arithmetic_in_bitwise: -x ^ y"
+  "x << 1 | y"                => "arithmetic_in_bitwise: (x << 1) | y"
+  "~(x + y) & z"              => "arithmetic_in_bitwise: ~(x + y) & z"
+  "x << 8"                    => "long_shift: x << 8"
+  "x << 7"                    => "none"
+  "~(x + y)"                  => "none"
+  "x & (1 << 4) - 1"          => "none"
+  "(1 | 2) * -(x & ~(3 * 5))" => "none"
+}
+
+test "a linear form gives what the processor would" (seed: u64, bits: Bits) {
+  var generator = Generator { rng: random.new(seed), bits, variables: 4, has_masks: true }
+  size = WordSize { bits }
+  expression = generator.linear(12)
+  values = generator.inputs()
+
+  expect Linear.of(expression, size).evaluate(model.as_inputs(values), size).to_u64()
+    == model.run(expression, values, bits)
+}
+
+test "any expression is either refused or read correctly" (
+  expression: Expression,
+  values: [u64; 4],
+  bits: Bits,
+) {
+  size = WordSize { bits }
+  linear = Linear.of(expression, size) catch Unsupported(_) { return }
+
+  expect linear.evaluate(model.as_inputs(values), size).to_u64()
+    == model.run(expression, values, bits)
+}
+
+test "a chain that's too long for the stack is refused" {
+  size = WordSize { bits: 1 }
+  expect Linear.of(parse("x" + "-x".repeat(max_chain - 1)).expression, size) succeeds
+  expect Linear.of(parse("x" + "-x".repeat(max_chain)).expression, size) fails TooDeep {}
+}

@@ -1,0 +1,85 @@
+// A plain model of what an expression gives, in the processor's own arithmetic, and random
+// expressions to try. It calls none of the program's code.
+import arrays
+import big { Nat }
+import random { Rng }
+import ./expression { Expression, Inputs, Logic }
+
+pub type Bits = Int where 1 <= it <= 64
+pub type VariableCount = Int where 1 <= it <= 4
+
+pub fn run(expression: Expression, inputs: [u64; 4], bits: Bits) -> u64 {
+  value = match expression {
+    :number(number) => number.low_limbs(1)[0]
+    :variable(variable) => inputs[variable]
+    :negate(operand) => 0 -% run(operand, inputs, bits)
+    :complement(operand) => ~run(operand, inputs, bits)
+    :shift_left(operand, count) => run(operand, inputs, bits) <<% count
+    :binary(operator, left, right) => {
+      (a, b) = (run(left, inputs, bits), run(right, inputs, bits))
+      match operator {
+        :add => a +% b
+        :subtract => a -% b
+        :multiply => a *% b
+        :logic(:bit_and) => a & b
+        :logic(:bit_or) => a | b
+        :logic(:bit_xor) => a ^ b
+      }
+    }
+  }
+
+  value & (u64.max_value() >> (64 - bits))
+}
+
+pub fn as_inputs(values: [u64; 4]) -> Inputs { arrays.map(values, value => Nat.from_u64(value)) }
+
+pub data Generator { rng: Rng, bits: Bits, variables: VariableCount, has_masks: Bool }
+
+pub fn Generator.word(edit self) -> u64 {
+  (u64(@rng.below(1 << 32)) << 32) | u64(@rng.below(1 << 32))
+}
+
+pub fn Generator.inputs(edit self) -> [u64; 4] { [@word(), @word(), @word(), @word()] }
+
+// Mostly small, so that terms cancel, and sometimes near the top of the word, so that they wrap.
+pub fn Generator.number(edit self) -> Expression {
+  match @rng.below(8) {
+    0 => :number(Nat.from_u64(@word()))
+    1 => :number(Nat.from_u64(u64(1) << (@bits - 1)))
+    2 => :complement(@number())
+    3 => :binary(:logic(@logic()), @number(), :binary(:subtract, @small_number(), @small_number()))
+    else => @small_number()
+  }
+}
+
+fn Generator.small_number(edit self) -> Expression { :number(Nat.from_u64(u64(@rng.below(5)))) }
+
+fn Generator.logic(edit self) -> Logic { Logic.all[@rng.below(Logic.all.size)] }
+
+pub fn Generator.bitwise(edit self, operators: Int) -> Expression {
+  if operators == 0 {
+    if @has_masks and @rng.below(4) == 0 { return @number() }
+    return :variable(@rng.below(@variables))
+  }
+
+  if @rng.below(5) == 0 { return :complement(@bitwise(operators - 1)) }
+  on_left = @rng.below(operators)
+  :binary(:logic(@logic()), @bitwise(on_left), @bitwise(operators - 1 - on_left))
+}
+
+// Any form that the method handles.
+pub fn Generator.linear(edit self, operators: Int) -> Expression {
+  if operators == 0 or (operators <= 4 and @rng.below(2) == 0) { return @bitwise(operators) }
+
+  on_left = @rng.below(operators)
+  match @rng.below(14) {
+    0 => :negate(@linear(operators - 1))
+    1 => :complement(@linear(operators - 1))
+    2 => :shift_left(@linear(operators - 1), @rng.below(@bits))
+    3 => :binary(:multiply, @number(), @linear(operators - 1))
+    4 => :binary(:multiply, @linear(operators - 1), @number())
+    5 => :binary(:add, @linear(operators - 1), @number())
+    6..=9 => :binary(:add, @linear(on_left), @linear(operators - 1 - on_left))
+    else => :binary(:subtract, @linear(on_left), @linear(operators - 1 - on_left))
+  }
+}
