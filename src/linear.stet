@@ -52,6 +52,12 @@ pub fn Linear.coefficient(self, position: Size, case: Case, size: WordSize) -> N
   }
 }
 
+// How much the result grows when the variables' bits at one position go from all zeros to `case`.
+pub fn Linear.effect(self, position: Size, case: Case, size: WordSize) -> Nat {
+  step = size.subtract(@coefficient(position, case, size), @coefficient(position, 0, size))
+  size.wrap(step.shl(position))
+}
+
 pub fn Linear.evaluate(self, inputs: Inputs, size: WordSize) -> Nat {
   var total = Nat.zero()
   for position in 0..size.bits {

@@ -1,0 +1,60 @@
+import arrays
+import random
+import ./model { Bits, Generator }
+import ./parser { parse }
+
+fn is_same(first: Str, second: Str, bits: Int) -> Bool {
+  one = parse(first)
+  find_difference(one.expression, parse(second, one.names).expression, WordSize { bits }) is none
+}
+
+test is_same {
+  "(x ^ y) + 2 * (x & y)", "x + y", 32 => true
+  "(x | y) - (x & y)", "y ^ x", 200    => true
+  "~(x - 1)", "-x", 64                 => true
+  "x + y", "x ^ y", 1                  => true
+  "x + y", "x ^ y", 2                  => false
+  "128 * (x + y)", "128 * (x ^ y)", 8  => true
+  "128 * (x + y)", "128 * (x ^ y)", 9  => false
+  "x + 0x80", "x ^ 0x80", 8            => true
+  "x + 0x80", "x ^ 0x80", 9            => false
+  "(x & 0xF0) + (x & 0x0F)", "x", 8    => true
+  "(x & 0xF0) + (x & 0x0F)", "x", 9    => false
+  "x & ~(1 << 99)", "x", 100           => false
+  "a + (a & b & c & d)", "a", 1        => false
+  "x + 256", "x", 8                    => true
+}
+
+type TinyBits = Int where 1 <= it <= 3
+
+fn is_separated(first: Expression, second: Expression, bits: Bits) -> Bool {
+  for packed in u64(0)..u64(1) << (4 * bits) {
+    values = [packed, packed >> bits, packed >> (2 * bits), packed >> (3 * bits)]
+    if model.run(first, values, bits) != model.run(second, values, bits) { return true }
+  }
+
+  false
+}
+
+// The second version adds a little to the first, which at these sizes often changes nothing.
+test "agrees with trying every input" (seed: u64, bits: TinyBits) {
+  var generator = Generator { rng: random.new(seed), bits, variables: 4, has_masks: true }
+  first = generator.linear(6)
+  second =
+    Expression.binary(:add, first, :binary(:multiply, generator.number(), generator.linear(4)))
+
+  expect (find_difference(first, second, WordSize { bits }) is not none)
+    == is_separated(first, second, bits)
+}
+
+test "a difference comes with inputs that show it" (seed: u64, bits: Bits) {
+  var generator = Generator { rng: random.new(seed), bits, variables: 4, has_masks: true }
+  first = generator.linear(8)
+  second = Expression.binary(:add, first, generator.bitwise(4))
+  difference = find_difference(first, second, WordSize { bits }) else return
+  values = arrays.map(difference.inputs, input => input.to_u64() else panic("a word fits"))
+
+  expect difference.first.to_u64() == model.run(first, values, bits)
+  expect difference.second.to_u64() == model.run(second, values, bits)
+  expect difference.first != difference.second
+}
