@@ -1,7 +1,7 @@
 // Arithmetic on words of any size. A word is an unsigned number, and every result wraps around.
 import big { Nat }
 
-pub type BitCount = Size where it >= 1, "has to be 1 or more"
+pub type BitCount = Int where 1 <= it <= 1 << 56  // The upper limit is only that of any Size.
 
 pub data WordSize { bits: BitCount }
 
