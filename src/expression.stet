@@ -1,5 +1,6 @@
-// An expression as it was written.
+// An expression as it was written, and what it means.
 import big { Nat }
+import ./word { WordSize, bit_of, two_to }
 
 pub const max_variables = 4
 
@@ -27,4 +28,39 @@ pub fn Logic.apply(self, left: Bool, right: Bool) -> Bool {
     :bit_or => left or right
     :bit_xor => left != right
   }
+}
+
+// What an expression gives on a machine with words of this size. Every claim about results is in
+// these terms, and the program never runs it.
+pub spec fn Expression.value(self, inputs: Inputs, size: WordSize) -> Int {
+  claim 0 <= result < two_to(size.bits)
+
+  size.wrapped(match self {
+    :number(number) => number.value()
+    :variable(variable) => inputs[variable].value()
+    :negate(operand) => -operand.value(inputs, size)
+    :complement(operand) => two_to(size.bits) - 1 - operand.value(inputs, size)
+    :shift_left(operand, count) => two_to(count) * operand.value(inputs, size)
+    :binary(operator, left, right) =>
+      operator.value(left.value(inputs, size), right.value(inputs, size), size)
+  })
+}
+
+pub spec fn Operator.value(self, left: Int, right: Int, size: WordSize) -> Int {
+  match self {
+    :add => left + right
+    :subtract => left - right
+    :multiply => left * right
+    :logic(logic) => logic.bit_by_bit(left, right, size.bits)
+  }
+}
+
+// Applies the operator to each of the lowest `count` bits of two numbers.
+pub spec fn Logic.bit_by_bit(self, left: Int, right: Int, count: Int) -> Int {
+  decreases count
+
+  if count <= 0 { return 0 }
+  top = count - 1
+  is_set = @apply(bit_of(left, top), bit_of(right, top))
+  @bit_by_bit(left, right, top) + if is_set { two_to(top) } else { 0 }
 }

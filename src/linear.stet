@@ -2,7 +2,9 @@
 // bit position adds its own share to the result, which depends only on the variables' bits there.
 import big { Nat }
 import ./expression { Expression, Inputs, Logic, Variable, max_variables }
-import ./word { WordSize }
+import ./word { WordSize, bit_of, two_to }
+
+part proofs/linear
 
 // This keeps every recursion over an expression within its stack.
 pub const max_chain = 4096
@@ -33,6 +35,8 @@ pub data Unsupported { reason: Reason, part: Expression }
 pub fn is_set_in(case: Case, variable: Variable) -> Bool { (case >> variable) & 1 == 1 }
 
 pub fn Bitwise.is_true(self, position: Size, case: Case) -> Bool {
+  claim result == @truth(position, case)
+
   match self {
     :mask(mask) => mask.has_bit(position)
     :variable(variable) => is_set_in(case, variable)
@@ -44,23 +48,42 @@ pub fn Bitwise.is_true(self, position: Size, case: Case) -> Bool {
 
 // How many times 2^position is added to the result, if the variables have these bits there.
 pub fn Linear.coefficient(self, position: Size, case: Case, size: WordSize) -> Nat {
+  claim result.value() == size.wrapped(@weight(position, case))
+
   match self {
     :bitwise(bitwise) => Nat.from_u64(if bitwise.is_true(position, case) { 1 } else { 0 })
-    :sum(left, right) =>
+    :sum(left, right) => {
+      proof size.wrap_in_sum(left.weight(position, case), right.weight(position, case))
       size.add(left.coefficient(position, case, size), right.coefficient(position, case, size))
-    :multiple(factor, operand) => size.multiply(factor, operand.coefficient(position, case, size))
+    }
+    :multiple(factor, operand) => {
+      proof size.wrap_in_product(factor.value(), operand.weight(position, case))
+      size.multiply(factor, operand.coefficient(position, case, size))
+    }
   }
 }
 
 // How much the result grows when the variables' bits at one position go from all zeros to `case`.
 pub fn Linear.effect(self, position: Size, case: Case, size: WordSize) -> Nat {
+  claim result.value() == size.wrapped(@exact_effect(position, case))
+
+  proof size.wrap_in_difference(@weight(position, case), @weight(position, 0))
+  proof size.wrap_in_product(two_to(position), @weight(position, case) - @weight(position, 0))
   step = size.subtract(@coefficient(position, case, size), @coefficient(position, 0, size))
   size.wrap(step.shl(position))
 }
 
 pub fn Linear.evaluate(self, inputs: Inputs, size: WordSize) -> Nat {
+  claim result.value() == @value(inputs, size)
+
   var total = Nat.zero()
   for position in 0..size.bits {
+    invariant total.value() == size.wrapped(@shares(inputs, position))
+
+    spec weight = @weight(position, case_of(inputs, position))
+    proof size.wrap_in_product(two_to(position), weight)
+    proof size.wrap_in_sum(total.value(), two_to(position) * size.wrapped(weight))
+    proof size.wrap_in_sum(@shares(inputs, position), two_to(position) * weight)
     total = size.add(total, @coefficient(position, case_at(inputs, position), size).shl(position))
   }
 
@@ -68,20 +91,34 @@ pub fn Linear.evaluate(self, inputs: Inputs, size: WordSize) -> Nat {
 }
 
 fn case_at(inputs: Inputs, position: Size) -> Case {
+  claim result == case_of(inputs, position)
+
   (if inputs[0].has_bit(position) { 1 } else { 0 })
     + (if inputs[1].has_bit(position) { 2 } else { 0 })
     + (if inputs[2].has_bit(position) { 4 } else { 0 })
     + (if inputs[3].has_bit(position) { 8 } else { 0 })
 }
 
-pub fn zero_inputs() -> Inputs { [Nat.zero(), Nat.zero(), Nat.zero(), Nat.zero()] }
+pub fn zero_inputs() -> Inputs {
+  claim every input in result { input.value() == 0 }
+
+  [Nat.zero(), Nat.zero(), Nat.zero(), Nat.zero()]
+}
 
 pub fn Linear.of(expression: Expression, size: WordSize) -> Linear fails Unsupported | TooDeep {
   max_depth max_chain
 
+  // The linear form gives what the expression does, for every input.
+  claim if succeeds {
+    every inputs: Inputs { result.value(inputs, size) == expression.value(inputs, size) }
+  }
+
   match expression {
-    :number(number) => :bitwise(:mask(size.wrap(number)))
-    :variable(variable) => :bitwise(:variable(variable))
+    :number(number) => constant(size.wrap(number), size)
+    :variable(variable) => {
+      proof value_of_variable(variable, size)
+      :bitwise(:variable(variable))
+    }
     :negate(operand) => negation(Linear.of(operand, size), size)
     :complement(operand) => complement(Linear.of(operand, size), size)
     :shift_left(operand, count) => {
@@ -93,7 +130,7 @@ pub fn Linear.of(expression: Expression, size: WordSize) -> Linear fails Unsuppo
       (first, second) = (Linear.of(left, size), Linear.of(right, size))
       match operator {
         :add => sum(first, second, size)
-        :subtract => sum(first, negation(second, size), size)
+        :subtract => difference(first, second, size)
         :multiply => product(first, second, size)
           else fail Unsupported { reason: :product, part: expression }
         :logic(logic) => combination(logic, first, second, size)
@@ -103,44 +140,135 @@ pub fn Linear.of(expression: Expression, size: WordSize) -> Linear fails Unsuppo
   }
 }
 
+fn constant(take value: Nat, size: WordSize) -> Linear {
+  claim every inputs: Inputs {
+    result.value(inputs, size) == size.wrapped((old value).value())
+  }
+
+  proof value_of_mask(value, size)
+  :bitwise(:mask(value))
+}
+
 // Each of these works out an operation on constants at once, so that the result can still be used
 // as a mask or a factor.
 
 fn sum(take left: Linear, take right: Linear, size: WordSize) -> Linear {
-  if left is :bitwise(:mask(first)) and right is :bitwise(:mask(second)) {
-    return :bitwise(:mask(size.add(first, second)))
+  claim every inputs: Inputs {
+    result.value(inputs, size)
+      == size.wrapped((old left).value(inputs, size) + (old right).value(inputs, size))
   }
 
+  if left is :bitwise(:mask(first)) and right is :bitwise(:mask(second)) {
+    proof value_of_mask(first, size)
+    proof value_of_mask(second, size)
+    proof size.wrap_in_sum(first.value(), second.value())
+    return constant(size.add(first, second), size)
+  }
+
+  proof value_of_sum(left, right, size)
   :sum(left, right)
 }
 
 fn multiple(factor: Nat, take operand: Linear, size: WordSize) -> Linear {
-  if operand is :bitwise(:mask(mask)) { return :bitwise(:mask(size.multiply(factor, mask))) }
+  claim every inputs: Inputs {
+    result.value(inputs, size) == size.wrapped(factor.value() * (old operand).value(inputs, size))
+  }
+
+  if operand is :bitwise(:mask(mask)) {
+    proof value_of_mask(mask, size)
+    proof size.wrap_in_product(factor.value(), mask.value())
+    return constant(size.multiply(factor, mask), size)
+  }
+
+  proof value_of_multiple(factor, operand, size)
   :multiple(factor, operand)
 }
 
 fn negation(take operand: Linear, size: WordSize) -> Linear {
+  claim every inputs: Inputs {
+    result.value(inputs, size) == size.wrapped(-(old operand).value(inputs, size))
+  } by {
+    size.all_ones_is_minus_one((old operand).value(inputs, size))
+  }
+
   multiple(size.all_ones(), operand, size)
 }
 
-// The complement of a sum is linear too, since ~a is -a - 1.
+fn difference(take left: Linear, take right: Linear, size: WordSize) -> Linear {
+  claim every inputs: Inputs {
+    result.value(inputs, size)
+      == size.wrapped((old left).value(inputs, size) - (old right).value(inputs, size))
+  } by {
+    size.wrap_in_sum((old left).value(inputs, size), -(old right).value(inputs, size))
+  }
+
+  sum(left, negation(right, size), size)
+}
+
+// The complement of a sum is linear too, since ~a is -1 - a.
 fn complement(take operand: Linear, size: WordSize) -> Linear {
+  claim every inputs: Inputs {
+    result.value(inputs, size) == two_to(size.bits) - 1 - (old operand).value(inputs, size)
+  }
+
   match take operand {
-    :bitwise(bitwise) if bitwise is not :mask(_) => :bitwise(:complement(bitwise))
-    other => sum(negation(other, size), :bitwise(:mask(size.all_ones())), size)
+    :bitwise(bitwise) if bitwise is not :mask(_) => {
+      proof value_of_complement(bitwise, size)
+      :bitwise(:complement(bitwise))
+    }
+    other => difference(constant(size.all_ones(), size), other, size)
   }
 }
 
 fn product(take left: Linear, take right: Linear, size: WordSize) -> Linear? {
-  if left is :bitwise(:mask(factor)) { return multiple(factor, right, size) }
-  if right is :bitwise(:mask(factor)) { return multiple(factor, left, size) }
-  none
+  claim if result is some(linear) {
+    every inputs: Inputs {
+      linear.value(inputs, size)
+        == size.wrapped((old left).value(inputs, size) * (old right).value(inputs, size))
+    }
+  }
+
+  if left is :bitwise(:mask(factor)) {
+    proof value_of_mask(factor, size)
+    return multiple(size.wrap(factor), right, size)
+  }
+
+  :bitwise(:mask(factor)) = right else return none
+  proof value_of_mask(factor, size)
+  multiple(size.wrap(factor), left, size)
 }
 
 fn combination(logic: Logic, take left: Linear, take right: Linear, size: WordSize) -> Linear? {
+  claim if result is some(linear) {
+    every inputs: Inputs {
+      linear.value(inputs, size) == logic.bit_by_bit(
+        (old left).value(inputs, size),
+        (old right).value(inputs, size),
+        size.bits,
+      )
+    }
+  }
+
   :bitwise(first) = take left else return none
   :bitwise(second) = take right else return none
-  is_constant = first is :mask(_) and second is :mask(_)
-  combined = Linear.bitwise(:logic(logic, first, second))
-  if is_constant { :bitwise(:mask(combined.evaluate(zero_inputs(), size))) } else { combined }
+  if first is :mask(first_mask) and second is :mask(second_mask) {
+    proof value_of_mask(first_mask, size)
+    proof value_of_mask(second_mask, size)
+    return constant(combine_masks(logic, first_mask, second_mask, size), size)
+  }
+
+  proof value_of_logic(logic, first, second, size)
+  :bitwise(:logic(logic, first, second))
+}
+
+// The library's own bitwise operators aren't proved, so this goes bit by bit.
+fn combine_masks(logic: Logic, first: Nat, second: Nat, size: WordSize) -> Nat {
+  claim result.value() < two_to(size.bits)
+  claim result.value()
+    == logic.bit_by_bit(size.wrapped(first.value()), size.wrapped(second.value()), size.bits)
+
+  proof value_of_mask(first, size)
+  proof value_of_mask(second, size)
+  proof value_of_logic(logic, :mask(first), :mask(second), size)
+  Linear.bitwise(:logic(logic, :mask(first), :mask(second))).evaluate(zero_inputs(), size)
 }

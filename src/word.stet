@@ -1,6 +1,8 @@
 // Arithmetic on words of any size. A word is an unsigned number, and every result wraps around.
 import big { Nat }
 
+part proofs/word
+
 pub type BitCount = Int where 1 <= it <= 1 << 56  // The upper limit is only that of any Size.
 
 pub data WordSize { bits: BitCount }
@@ -11,9 +13,14 @@ pub spec fn two_to(exponent: Int) -> Int {
   big.power(2, exponent)
 }
 
+pub spec fn bit_of(number: Int, position: Int) -> Bool { number / two_to(position) % 2 == 1 }
+
 // What's left of a number, which may be negative, when it's stored in a word.
 pub spec fn WordSize.wrapped(self, number: Int) -> Int {
+  opaque
+
   claim 0 <= result < two_to(@bits)
+  claim if 0 <= number < two_to(@bits) { result == number }
 
   number.floor_mod(two_to(@bits))
 }
@@ -39,6 +46,8 @@ pub fn WordSize.multiply(self, left: Nat, right: Nat) -> Nat {
 pub fn WordSize.negate(self, word: Nat) -> Nat {
   claim result.value() == @wrapped(-word.value())
 
+  proof @wrap_in_difference(0, word.value())
+  proof @turns_are_lost(-@wrapped(word.value()), 1)
   @wrap(single_bit(@bits).checked_sub(@wrap(word)) else panic("a word is below 2^bits"))
 }
 
@@ -46,6 +55,7 @@ pub fn WordSize.subtract(self, left: Nat, right: Nat) -> Nat {
   claim result.value() == @wrapped(left.value() - right.value())
 
   if left.checked_sub(right) is some(difference) { return @wrap(difference) }
+  proof @wrap_in_sum(left.value(), -right.value())
   @add(left, @negate(right))
 }
 
