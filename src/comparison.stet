@@ -2,33 +2,87 @@
 // its result for zero and its results for the single-bit cases, so only those have to be compared.
 import big { Nat }
 import ./expression { Expression, Inputs, Variable }
-import ./linear { Case, Linear, case_count, is_set_in, zero_inputs }
-import ./word { WordSize }
+import ./linear { Case, Linear, case_count, case_of, is_set_in, zero_inputs }
+import ./word { WordSize, bit_of, two_to }
+
+part proofs/comparison
 
 // Inputs that separate two expressions, and what each gives for them.
 pub data Difference { inputs: Inputs, first: Nat, second: Nat }
 
+pub spec fn are_equivalent(first: Expression, second: Expression, size: WordSize) -> Bool {
+  every inputs: Inputs { first.value(inputs, size) == second.value(inputs, size) }
+}
+
 pub fn find_difference(first: Expression, second: Expression, size: WordSize) -> Difference? {
+  // Two expressions are only called the same if no input separates them.
+  claim if succeeds and result is none { are_equivalent(first, second, size) }
+
+  // A difference comes with words that demonstrate it, and with what each expression gives.
+  claim if succeeds and result is some(difference) {
+    (every input in difference.inputs { input.value() < two_to(size.bits) })
+      and difference.first.value() == first.value(difference.inputs, size)
+      and difference.second.value() == second.value(difference.inputs, size)
+      and difference.first.value() != difference.second.value()
+  }
+
   (left, right) = (Linear.of(first, size), Linear.of(second, size))
   inputs = try separating_inputs(left, right, size)
   Difference { inputs, first: left.evaluate(inputs, size), second: right.evaluate(inputs, size) }
 }
 
 fn separating_inputs(left: Linear, right: Linear, size: WordSize) -> Inputs? {
+  claim if result is none {
+    every inputs: Inputs { left.value(inputs, size) == right.value(inputs, size) }
+  }
+
+  claim if result is some(inputs) {
+    (every input in inputs { input.value() < two_to(size.bits) })
+      and left.value(inputs, size) != right.value(inputs, size)
+  }
+
   zeros = zero_inputs()
-  if left.evaluate(zeros, size) != right.evaluate(zeros, size) { return zeros }
+  (left_base, right_base) = (left.evaluate(zeros, size), right.evaluate(zeros, size))
+  proof left_base.equals_by_value(right_base)
+  if left_base != right_base { return zeros }
   for position in 0..size.bits {
-    for case in 1..case_count {
-      if left.effect(position, case, size) != right.effect(position, case, size) {
-        return single_bit_inputs(position, case)
-      }
+    invariant every done in 0..position { agree_at(left, right, done, size) }
+
+    if separating_case(left, right, position, size) is some(case) {
+      inputs = single_bit_inputs(position, case)
+      proof single_bit_case_separates(left, right, zeros, inputs, position, case, size)
+      return inputs
     }
+  }
+
+  prove every inputs: Inputs { left.value(inputs, size) == right.value(inputs, size) } by {
+    single_bit_cases_decide(left, right, zeros, inputs, size)
+  }
+
+  none
+}
+
+fn separating_case(left: Linear, right: Linear, position: Size, size: WordSize) -> Case? {
+  claim if result is some(case) {
+    not agree_on(left, right, position, case, size)
+  } else {
+    agree_at(left, right, position, size)
+  }
+
+  for case in 1..case_count {
+    invariant every done in 0..case { agree_on(left, right, position, done, size) }
+
+    (on_left, on_right) = (left.effect(position, case, size), right.effect(position, case, size))
+    proof on_left.equals_by_value(on_right)
+    if on_left != on_right { return case }
   }
 
   none
 }
 
 fn single_bit_inputs(position: Size, case: Case) -> Inputs {
+  claim is_single_bit_case(result, position, case)
+
   [
     single_bit_input(position, case, 0),
     single_bit_input(position, case, 1),

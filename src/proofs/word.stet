@@ -38,6 +38,12 @@ pub proof fn WordSize.wrap_in_product(self, factor: Int, number: Int) {
   @turns_are_lost(factor * @wrapped(number), factor * @turns(number))
 }
 
+pub proof fn WordSize.sum_can_be_undone(self, base: Int, step: Int) {
+  claim @wrapped(-base + @wrapped(base + step)) == @wrapped(step)
+
+  @wrap_in_sum(-base, base + step)
+}
+
 pub proof fn WordSize.all_ones_is_minus_one(self, number: Int) {
   claim @wrapped((two_to(@bits) - 1) * number) == @wrapped(-number)
 
