@@ -30,6 +30,16 @@ pub fn Logic.apply(self, left: Bool, right: Bool) -> Bool {
   }
 }
 
+// How long an expression is. The sign in -3 or ~0xF counts as part of the number.
+pub fn Expression.operator_count(self) -> Int {
+  match self {
+    :number(_) | :variable(_) | :negate(:number(_)) | :complement(:number(_)) => 0
+    :negate(operand) | :complement(operand) | :shift_left(operand, _) =>
+      1 + operand.operator_count()
+    :binary(_, left, right) => 1 + left.operator_count() + right.operator_count()
+  }
+}
+
 // What an expression gives on a machine with words of this size. Every claim about results is in
 // these terms, and the program never runs it.
 pub spec fn Expression.value(self, inputs: Inputs, size: WordSize) -> Int {

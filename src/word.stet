@@ -65,6 +65,17 @@ pub fn WordSize.all_ones(self) -> Nat {
   single_bit(@bits).checked_sub(Nat.from_u64(1)) else panic("a power of two is at least 1")
 }
 
+// Whether the word is nearer to zero when it's read as a signed number.
+pub fn WordSize.is_negative(self, word: Nat) -> Bool {
+  word.has_bit(@bits - 1) and word.count_ones() > 1
+}
+
+pub fn WordSize.magnitude(self, word: Nat) -> Nat {
+  if @is_negative(word) { @negate(word) } else { word }
+}
+
+pub fn is_one(number: Nat) -> Bool { number.bit_length() == 1 }
+
 pub fn single_bit(position: Size) -> Nat {
   claim result.value() == two_to(position)
 

@@ -19,3 +19,11 @@ test "a word can be wider than the processor's" {
   expect size.multiply(single_bit(50), single_bit(49)) == single_bit(99)
   expect size.multiply(single_bit(50), single_bit(50)).is_zero()
 }
+
+test "a word's magnitude is its distance from zero" {
+  size = WordSize { bits: 8 }
+  word = u64(each(0..256))
+
+  expect size.is_negative(Nat.from_u64(word)) == (word > 128)
+  expect size.magnitude(Nat.from_u64(word)).to_u64() == min(word, 256 - word)
+}

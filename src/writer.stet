@@ -1,0 +1,112 @@
+// Writes a sum of terms and a constant with as few operators as it can.
+import big { Nat }
+import ./expression { Expression }
+import ./word { WordSize, is_one }
+
+// One way to write a term: `coefficient * expression - offset`.
+pub data Spelling { coefficient: Nat, expression: Expression, offset: Nat }
+
+// Each term is given as all of its spellings. Starting from the shortest ones, this tries changing
+// one or two at a time, since their offsets may cancel the constant, as in ~x for -x - 1.
+pub fn write_sum(terms: [List<Spelling>], constant: Nat, size: WordSize) -> Expression {
+  var chosen = terms.map(spellings => shortest(spellings))
+  var best = assemble(chosen, constant, size)
+  for second in 0..terms.size {
+    for first in 0..=second {
+      for first_spelling in terms[first] {
+        for second_spelling in terms[second] {
+          var trial = copy chosen
+          trial[first] = first_spelling
+          trial[second] = second_spelling
+          written = assemble(trial, constant, size)
+          if is_better(written, best) { (best, chosen) = (written, trial) }
+        }
+      }
+    }
+  }
+
+  best
+}
+
+// Of two with as many operators, the one with fewer numbers is better.
+fn is_better(one: Expression, other: Expression) -> Bool {
+  (one.operator_count(), number_count(one)) < (other.operator_count(), number_count(other))
+}
+
+fn number_count(expression: Expression) -> Int {
+  match expression {
+    :number(_) => 1
+    :variable(_) => 0
+    :negate(operand) | :complement(operand) | :shift_left(operand, _) => number_count(operand)
+    :binary(_, left, right) => number_count(left) + number_count(right)
+  }
+}
+
+fn shortest(spellings: [Spelling]) -> Spelling {
+  spellings.min_by(spelling => spelling.expression.operator_count())
+    else panic("a term has a spelling")
+}
+
+// Something to add or subtract.
+data Summand { is_negative: Bool, expression: Expression }
+
+fn assemble(spellings: [Spelling], constant: Nat, size: WordSize) -> Expression {
+  var by_magnitude = Map<Nat, List<Summand>>(), left_over = copy constant
+  for spelling in spellings {
+    summand = Summand {
+      is_negative: size.is_negative(spelling.coefficient),
+      expression: spelling.expression,
+    }
+
+    by_magnitude.get_or_insert(size.magnitude(spelling.coefficient), []).push(summand)
+    left_over = size.subtract(left_over, spelling.offset)
+  }
+
+  var summands = List<Summand>()
+  for magnitude, group in by_magnitude {
+    if is_one(magnitude) { summands.extend(group) } else { summands.push(scaled(magnitude, group)) }
+  }
+
+  if summands.is_empty() or not left_over.is_zero() {
+    magnitude = size.magnitude(left_over)
+    summands.push(Summand {
+      is_negative: size.is_negative(left_over),
+      expression: :number(magnitude),
+    })
+  }
+
+  join(summands)
+}
+
+// Terms with the same magnitude share one multiplication, as in 3 * (x - y).
+fn scaled(magnitude: Nat, group: [Summand]) -> Summand {
+  is_negative = group.all(summand => summand.is_negative)
+  inner =
+    group.map(summand => Summand { ..summand, is_negative: summand.is_negative != is_negative })
+  Summand { is_negative, expression: :binary(:multiply, :number(magnitude), join(inner)) }
+}
+
+// It starts with a summand that needs no operator for its sign, if there is one.
+fn join(summands: [Summand]) -> Expression {
+  first = summands.find_min_by(summand => (sign_cost(summand), summand.is_negative))
+    else panic("there's a summand")
+  var sum = signed(summands[first])
+  for index, summand in summands {
+    if index == first { continue }
+    sum = :binary(if summand.is_negative { :subtract } else { :add }, sum, summand.expression)
+  }
+
+  sum
+}
+
+fn sign_cost(summand: Summand) -> Int {
+  signed(summand).operator_count() - summand.expression.operator_count()
+}
+
+fn signed(summand: Summand) -> Expression {
+  if not summand.is_negative { return summand.expression }
+  match summand.expression {
+    :binary(:multiply, factor, operand) => :binary(:multiply, :negate(factor), operand)
+    other => :negate(other)
+  }
+}
