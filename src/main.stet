@@ -8,6 +8,7 @@ import ./comparison { Difference }
 import ./linear { Unsupported }
 import ./parser { Parsed }
 import ./printer
+import ./simplifier { shorten }
 import ./word { BitCount, WordSize }
 
 const exit_different: u8 = 1
@@ -20,6 +21,7 @@ data Options {
 }
 
 type Command =
+  | simplify(expression: cli.AnyText)                 // print a shorter equivalent
   | compare(first: cli.AnyText, second: cli.AnyText)  // prove two the same, or separate them
 
 Options is cli.Cli { bits as "--bits N", command as "COMMAND" }
@@ -36,8 +38,31 @@ fn main() -> u8 {
 
 fn run(command: Command, size: WordSize) -> u8 {
   match command {
+    :simplify(expression) => simplify(expression.text(), size)
     :compare(first, second) => compare(first.text(), second.text(), size)
   }
+}
+
+// Standard output always gets an expression that can be used, even if it's only the original.
+fn simplify(text: Str, size: WordSize) -> u8 {
+  original = read(text, [], "the expression")
+  found = shorten(original, size) catch e {
+    fail match e {
+      Unsupported(unsupported) => outside_the_method(unsupported, original.names)
+      TooDeep(_) => too_long()
+    }
+  }
+
+  before = original.expression.operator_count().with_noun("operator", "operators")
+  if found is some(replacement) {
+    Console.print(replacement.text)
+    io.print_error("{before} down to {replacement.operator_count}, {same_for_all(size)}")
+  } else {
+    Console.print(text.trim())
+    io.print_error("found nothing shorter than its {before}")
+  }
+
+  0
 }
 
 fn compare(first_text: Str, second_text: Str, size: WordSize) -> u8 {
@@ -55,9 +80,11 @@ fn compare(first_text: Str, second_text: Str, size: WordSize) -> u8 {
     return exit_different
   }
 
-  Console.print("same for every {size.bits}-bit input")
+  Console.print(same_for_all(size))
   0
 }
+
+fn same_for_all(size: WordSize) -> Text { "same for every {size.bits}-bit input" }
 
 fn print_difference(difference: Difference, names: [Text], size: WordSize) {
   Console.print("different in {size.bits}-bit words")

@@ -7,6 +7,37 @@ fn refused(message: Str) -> CommandResult {
   CommandResult { exit_code: 2, stderr: "bittricks: {message}\n" }
 }
 
+test "simplify prints a shorter equivalent" with scenarios {
+  with_tool(() => {
+    expect run_command("simplify --bits 32 '(src ^ dst) + 2 * (src & dst)'") == CommandResult {
+      stdout: "src + dst\n",
+      stderr: "4 operators down to 1, same for every 32-bit input\n",
+    }
+  })
+}
+
+test "simplify prints the original if it finds nothing shorter" with scenarios {
+  with_tool(() => {
+    expect run_command("simplify --bits 32 ' b+a'")
+      == CommandResult { stdout: "b+a\n", stderr: "found nothing shorter than its 1 operator\n" }
+  })
+}
+
+test "simplify refuses what it can't handle, even if that part cancels" with scenarios {
+  with_tool(() => {
+    expect run_command("simplify --bits 8 'x * y - x * y'")
+      == refused("x * y is outside the method: it multiplies one variable by another")
+    expect run_command("simplify --bits 8 '1 + (x & x - 1)'") == refused(
+      "x & (x - 1) is outside the method: it applies a bitwise operator to the result of arithmetic"
+    )
+    expect run_command("simplify --bits 8 'x << 8'")
+      == refused("x << 8 is outside the method: it shifts by the word size or more")
+    expect run_command("simplify --bits 8 'x +\n(y'") == refused(
+      "in the expression, at line 2, column 3: expected an operator or a closing parenthesis"
+    )
+  })
+}
+
 test "compare proves two versions the same" with scenarios {
   with_tool(() => {
     expect run_command("compare --bits 32 '(x ^ y) + 2 * (x & y)' 'y + x'")

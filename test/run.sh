@@ -18,6 +18,9 @@ expect_text() {
   grep -qF -- "$2" "$1" || { echo "expected '$2' in $1, but got: $(cat "$1")"; exit 1; }
 }
 
+expect_exit 0 "$PROGRAM" simplify --bits 64 '(x | y) + (x & y)'
+echo 'x + y' | diff - out
+
 expect_exit 0 "$PROGRAM" compare --bits 64 '(x | y) + (x & y)' 'x + y'
 expect_text out 'same for every 64-bit input'
 

@@ -1,0 +1,31 @@
+// Splits a word into the sets of bit positions that an expression treats alike. Without masks,
+// there's only one.
+import big { Nat }
+import ./linear { Linear, case_count }
+import ./terms { Vector }
+import ./word { WordSize, single_bit }
+
+// `positions` has a bit for each position in the layer. Its coefficients are multiplied by at least
+// 2^lowest, so they wrap around sooner than the word does, at `size`.
+pub data Layer { lowest: Size, positions: Nat, size: WordSize, vector: Vector }
+
+// The layers come in order of their lowest positions.
+pub fn split(form: Linear, size: WordSize) -> List<Layer> {
+  var layers = List<Layer>()
+  for position in 0..size.bits {
+    narrow = WordSize { bits: size.bits - position }
+    vector: Vector =
+      List.filled_by(case_count, case => form.effect(position, case, size).shr(position))
+    if edit layers.first_where(layer => layer.matches(vector, narrow)) is some(layer) {
+      layer.positions = layer.positions.add(single_bit(position))
+    } else {
+      layers.push(Layer { lowest: position, positions: single_bit(position), size: narrow, vector })
+    }
+  }
+
+  layers
+}
+
+fn Layer.matches(self, vector: Vector, narrow: WordSize) -> Bool {
+  every case in 0..case_count { narrow.wrap(@vector[case]) == vector[case] }
+}

@@ -1,0 +1,16 @@
+import ./parser { parse }
+
+fn positions_of(text: Str) -> Text {
+  size = WordSize { bits: 8 }
+  layers = split(Linear.of(parse(text).expression, size), size)
+  layers.map(layer => layer.positions.to_radix(16)).join(" ")
+}
+
+test positions_of {
+  "3 * (x ^ y) - 7"         => "ff"
+  "(x & 0x0F) + (x & 0xF0)" => "ff"
+  "(x & 0x3C) + y"          => "c3 3c"
+  "(x & 0x0F) + (y & 0x3C)" => "3 c 30 c0"
+  "(x & 0x0F) << 4"         => "ff"
+  "x ^ 0x80"                => "ff"
+}

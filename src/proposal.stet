@@ -1,0 +1,27 @@
+// Looks for a short way to write a linear form. Nothing here is proved, so simplifier.stet checks
+// whatever it proposes.
+import ./catalog { Catalog }
+import ./expression { Expression, Variable, max_variables }
+import ./layers { Layer }
+import ./linear { Linear, zero_inputs }
+import ./terms
+import ./word { WordSize }
+
+pub fn propose(form: Linear, size: WordSize) -> Expression? {
+  all_layers = layers.split(form, size)
+  [layer] = all_layers else return none
+  catalog = Catalog.new(variables_that_matter(all_layers))
+  constant = form.evaluate(zero_inputs(), size)
+  terms.write(terms.conjunctions(layer.vector, size), constant, catalog, size)
+}
+
+fn variables_that_matter(all_layers: [Layer]) -> List<Variable> {
+  var variables = List<Variable>()
+  for variable in 0..max_variables {
+    if all_layers.any(layer => terms.depends_on(layer.vector, variable)) {
+      variables.push(variable)
+    }
+  }
+
+  variables
+}

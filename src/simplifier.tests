@@ -1,0 +1,40 @@
+import random
+import ./model { Bits, Generator, VariableCount }
+
+const names: List<Text> = ["x", "y", "z", "w"]
+
+fn shortened(text: Str, bits: Int) -> Text {
+  shorten(parse(text, names), WordSize { bits })?.text else "nothing shorter"
+}
+
+test shortened {
+  "(x ^ y) + 2 * (x & y)", 32     => "x + y"
+  "(x ^ y) - 2 * (~x & y)", 300   => "x - y"
+  "(x | y) - (x ^ y)", 1          => "x & y"
+  "(x | z) + (x & z) - z", 8      => "x"
+  "x + ~x", 16                    => "-1"
+  "~(x - 1)", 64                  => "-x"
+  "200 * x + 57 * x + 256 * y", 8 => "x"
+  "(x & 0x0F) + (x & 0xF0)", 8    => "x"
+  "1 + 2", 8                      => "3"
+  "x + y", 8                      => "nothing shorter"
+  "-3 * x", 8                     => "nothing shorter"
+  "7", 8                          => "nothing shorter"
+}
+
+test "a replacement gives what the processor would for the original" (
+  seed: u64,
+  bits: Bits,
+  variables: VariableCount,
+  has_masks: Bool,
+) {
+  var generator = Generator { rng: random.new(seed), bits, variables, has_masks }
+  expression = generator.linear(10)
+  replacement = shorten(Parsed { expression, names }, WordSize { bits }) else return
+  shorter = parse(replacement.text, names).expression
+
+  for _ in 0..50 {
+    values = generator.inputs()
+    expect model.run(shorter, values, bits) == model.run(expression, values, bits)
+  }
+}
