@@ -8,18 +8,24 @@ fn shortened(text: Str, bits: Int) -> Text {
 }
 
 test shortened {
-  "(x ^ y) + 2 * (x & y)", 32     => "x + y"
-  "(x ^ y) - 2 * (~x & y)", 300   => "x - y"
-  "(x | y) - (x ^ y)", 1          => "x & y"
-  "(x | z) + (x & z) - z", 8      => "x"
-  "x + ~x", 16                    => "-1"
-  "~(x - 1)", 64                  => "-x"
-  "200 * x + 57 * x + 256 * y", 8 => "x"
-  "(x & 0x0F) + (x & 0xF0)", 8    => "x"
-  "1 + 2", 8                      => "3"
-  "x + y", 8                      => "nothing shorter"
-  "-3 * x", 8                     => "nothing shorter"
-  "7", 8                          => "nothing shorter"
+  "(x ^ y) + 2 * (x & y)", 32          => "x + y"
+  "(x ^ y) - 2 * (~x & y)", 300        => "x - y"
+  "(x | y) - (x ^ y)", 1               => "x & y"
+  "(x | z) + (x & z) - z", 8           => "x"
+  "x + ~x", 16                         => "-1"
+  "~(x - 1)", 64                       => "-x"
+  "200 * x + 57 * x + 256 * y", 8      => "x"
+  "(x & 0x0F) + (x & 0xF0)", 8         => "x"
+  "x + y - 2 * (x & y)", 32            => "x ^ y"
+  "-x - y + (x & y) - 1", 32           => "~(x | y)"
+  "6 * x + 4 * y - 10 * (x & y)", 32   => "x - y + 5 * (x ^ y)"
+  "2 * (x | y) - (x ^ y) + z - ~w", 32 => "x + y + z + w + 1"
+  "x + y + 6 * (x & y)", 3             => "x ^ y"
+  "x + y + 6 * (x & y)", 4             => "nothing shorter"
+  "1 + 2", 8                           => "3"
+  "x + y", 8                           => "nothing shorter"
+  "-3 * x", 8                          => "nothing shorter"
+  "7", 8                               => "nothing shorter"
 }
 
 test "a replacement gives what the processor would for the original" (

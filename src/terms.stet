@@ -23,6 +23,28 @@ pub fn vector_of(terms: [Term], size: WordSize) -> Vector {
   })
 }
 
+pub fn without(vector: Vector, term: Term, size: WordSize) -> Vector {
+  List.filled_by(case_count, case => {
+    if is_true_in(term.table, case) {
+      size.subtract(vector[case], term.coefficient)
+    } else {
+      vector[case]
+    }
+  })
+}
+
+// Adds up the terms that have the same table, and drops those that come to nothing.
+pub fn collect(terms: [Term], size: WordSize) -> List<Term> {
+  var totals = Map<Table, Nat>()
+  for term in terms {
+    edit total = totals.get_or_insert(term.table, Nat.zero())
+    total = size.add(total, term.coefficient)
+  }
+
+  totals.retain((table, total) => table != 0 and not total.is_zero())
+  totals.map((table, coefficient) => Term { coefficient, table })
+}
+
 pub fn depends_on(vector: Vector, variable: Variable) -> Bool {
   any case in 0..case_count { vector[case] != vector[case ^ (1 << variable)] }
 }

@@ -28,18 +28,14 @@ pub fn write_sum(terms: [List<Spelling>], constant: Nat, size: WordSize) -> Expr
   best
 }
 
-// Of two with as many operators, the one with fewer numbers is better.
+// Of two with as many operators, ~x reads better than -1 - x, but x - ~y worse than x + y + 1.
 fn is_better(one: Expression, other: Expression) -> Bool {
-  (one.operator_count(), number_count(one)) < (other.operator_count(), number_count(other))
+  (one.operator_count(), starts_with_minus(one))
+    < (other.operator_count(), starts_with_minus(other))
 }
 
-fn number_count(expression: Expression) -> Int {
-  match expression {
-    :number(_) => 1
-    :variable(_) => 0
-    :negate(operand) | :complement(operand) | :shift_left(operand, _) => number_count(operand)
-    :binary(_, left, right) => number_count(left) + number_count(right)
-  }
+fn starts_with_minus(expression: Expression) -> Bool {
+  if expression is :binary(_, left, _) { starts_with_minus(left) } else { expression is :negate(_) }
 }
 
 fn shortest(spellings: [Spelling]) -> Spelling {
