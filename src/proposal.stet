@@ -1,22 +1,25 @@
 // Looks for a short way to write a linear form. Nothing here is proved, so simplifier.stet checks
 // whatever it proposes.
-import ./catalog { Catalog }
+import big { Nat }
+import ./catalog { Catalog, base_of, table_where }
 import ./expression { Expression, Variable, max_variables }
 import ./layers { Layer }
-import ./linear { Linear, zero_inputs }
+import ./linear { Case, Linear, zero_inputs }
 import ./search
-import ./terms
+import ./terms { Term }
 import ./word { WordSize }
 
-// This many take about a second.
+// This many take about half a second.
 const search_steps = 200_000
 
 pub fn propose(form: Linear, size: WordSize) -> Expression? {
   all_layers = layers.split(form, size)
   [layer] = all_layers else return none
-  catalog = Catalog.new(variables_that_matter(all_layers))
+  variables = variables_that_matter(all_layers)
+  catalog = Catalog.new(variables)
   constant = form.evaluate(zero_inputs(), size)
-  sum = search.sparse_sum(layer.vector, constant, catalog, size, search_steps)
+  start = terms_as_written(form, layer, variables)
+  sum = search.sparse_sum(start, constant, catalog, size, search_steps)
   terms.write(sum, constant, catalog, size)
 }
 
@@ -29,4 +32,28 @@ fn variables_that_matter(all_layers: [Layer]) -> List<Variable> {
   }
 
   variables
+}
+
+// The form's own terms in one layer, with zero in place of each variable that doesn't matter.
+fn terms_as_written(form: Linear, layer: Layer, variables: [Variable]) -> List<Term> {
+  present = variables.sum(variable => 1 << variable)
+  var found = List<Term>()
+  add_terms(edit found, form, Nat.from_u64(1), layer, present)
+  terms.collect(found, layer.size)
+}
+
+fn add_terms(edit found: List<Term>, form: Linear, factor: Nat, layer: Layer, present: Case) {
+  match form {
+    :bitwise(bitwise) => {
+      table = table_where(case => bitwise.is_true(layer.lowest, case & present))
+      coefficient = if table == base_of(table) { factor } else { layer.size.negate(factor) }
+      found.push(Term { coefficient, table: base_of(table) })
+    }
+    :sum(left, right) => {
+      add_terms(edit found, left, factor, layer, present)
+      add_terms(edit found, right, factor, layer, present)
+    }
+    :multiple(inner_factor, operand) =>
+      add_terms(edit found, operand, layer.size.multiply(factor, inner_factor), layer, present)
+  }
 }

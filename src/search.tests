@@ -6,6 +6,10 @@ fn length(sum: [Term], catalog: Catalog, size: WordSize) -> Int {
   terms.write(sum, Nat.zero(), catalog, size).operator_count()
 }
 
+fn disguised(sum: [Term], size: WordSize) -> List<Term> {
+  terms.conjunctions(terms.vector_of(sum, size), size)
+}
+
 fn any_table(edit rng: Rng, catalog: Catalog, max_cost: Int) -> Table {
   catalog.base_tables[
     rng.below(catalog.base_tables.count(table => catalog.cost(table) <= max_cost))
@@ -30,7 +34,7 @@ test "finds every sum of two terms in two variables, or one as short" {
           ],
           size,
         )
-        found = sparse_sum(terms.vector_of(hidden, size), Nat.zero(), catalog, size, 1000)
+        found = sparse_sum(disguised(hidden, size), Nat.zero(), catalog, size, 2000)
 
         expect terms.vector_of(found, size) == terms.vector_of(hidden, size)
         expect length(found, catalog, size) <= length(hidden, catalog, size)
@@ -50,16 +54,21 @@ test "finds a hidden sum of three terms, or one as short" (seed: u64, bits: Bits
   }
 
   hidden = terms.collect(drawn, size)
-  found = sparse_sum(terms.vector_of(hidden, size), Nat.zero(), catalog, size, 20_000)
+  found = sparse_sum(disguised(hidden, size), Nat.zero(), catalog, size, 40_000)
 
   expect terms.vector_of(found, size) == terms.vector_of(hidden, size)
   expect length(found, catalog, size) <= length(hidden, catalog, size)
 }
 
-test "with no steps to spend, it still has an answer" {
+test "with no steps to spend, it keeps the better of its start and the conjunctions" {
   size = WordSize { bits: 8 }
-  vector = terms.vector_of([Term { coefficient: Nat.from_u64(1), table: 0xAAAA ^ 0xCCCC }], size)
+  catalog = Catalog.new([0, 1])
+  one = Nat.from_u64(1)
+  (x, y) = (Table(0xAAAA), Table(0xCCCC))
+  exclusive_or = [Term { coefficient: one, table: x ^ y }]
+  both_halves = [Term { coefficient: one, table: x & y }, Term { coefficient: one, table: x & ~y }]
 
-  expect sparse_sum(vector, Nat.zero(), Catalog.new([0, 1]), size, 0)
-    == terms.conjunctions(vector, size)
+  expect sparse_sum(exclusive_or, Nat.zero(), catalog, size, 0) == exclusive_or
+  expect sparse_sum(both_halves, Nat.zero(), catalog, size, 0)
+    == [Term { coefficient: one, table: x }]
 }

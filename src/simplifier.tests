@@ -44,3 +44,10 @@ test "a replacement gives what the processor would for the original" (
     expect model.run(shorter, values, bits) == model.run(expression, values, bits)
   }
 }
+
+test "a long sum is shortened a few terms at a time" {
+  hard = "3 * (x ^ y ^ z) + 5 * ((x | w) & y) + 7 * (z ^ (w & x)) + 11 * ((x & y) | (z ^ w))"
+
+  expect shortened("{hard} + 13 * (x | z) - 13 * (x & z)", 64)
+    == "13 * (x ^ z) + 7 * ((x & w) ^ z) + 3 * (x ^ y ^ z) + 5 * ((x | w) & y) + 11 * ((x & y) | (z ^ w))"
+}
