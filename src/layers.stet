@@ -16,8 +16,14 @@ pub fn split(form: Linear, size: WordSize) -> List<Layer> {
     narrow = WordSize { bits: size.bits - position }
     vector: Vector =
       List.filled_by(case_count, case => form.effect(position, case, size).shr(position))
-    if edit layers.first_where(layer => layer.matches(vector, narrow)) is some(layer) {
-      layer.positions = layer.positions.add(single_bit(position))
+
+    // Wraparound can make a high position fit several layers. Keeping it with the position below
+    // gives the masks that a person would write, such as 0xFF and not 0xFF0000FF.
+    fitting = layers.find_where(
+      layer => layer.positions.has_bit(position - 1) and layer.matches(vector, narrow)
+    ) else layers.find_where(layer => layer.matches(vector, narrow))
+    if fitting is some(index) {
+      layers[index].positions = layers[index].positions.add(single_bit(position))
     } else {
       layers.push(Layer { lowest: position, positions: single_bit(position), size: narrow, vector })
     }

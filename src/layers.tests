@@ -12,5 +12,7 @@ test positions_of {
   "(x & 0x3C) + y"          => "c3 3c"
   "(x & 0x0F) + (y & 0x3C)" => "3 c 30 c0"
   "(x & 0x0F) << 4"         => "ff"
+  "(x & 0x03) << 4"         => "3 fc"
+  "x ^ 0x0F"                => "f f0"
   "x ^ 0x80"                => "ff"
 }

@@ -5,6 +5,7 @@ import ./catalog { Catalog, base_of, table_where }
 import ./expression { Expression, Variable, max_variables }
 import ./layers { Layer }
 import ./linear { Case, Linear, zero_inputs }
+import ./masks
 import ./search
 import ./terms { Term }
 import ./word { WordSize }
@@ -12,15 +13,26 @@ import ./word { WordSize }
 // This many take about half a second.
 const search_steps = 200_000
 
-pub fn propose(form: Linear, size: WordSize) -> Expression? {
+pub fn propose(form: Linear, size: WordSize) -> Expression {
   all_layers = layers.split(form, size)
-  [layer] = all_layers else return none
   variables = variables_that_matter(all_layers)
   catalog = Catalog.new(variables)
   constant = form.evaluate(zero_inputs(), size)
-  start = terms_as_written(form, layer, variables)
-  sum = search.sparse_sum(start, constant, catalog, size, search_steps)
-  terms.write(sum, constant, catalog, size)
+  starts = all_layers.map(layer => terms_as_written(form, layer, variables))
+  if starts is [start] {
+    sum = search.sparse_sum(start, constant, catalog, size, search_steps)
+    return terms.write(sum, constant, catalog, size)
+  }
+
+  steps = search_steps / starts.size
+  sums = List.filled_by(starts.size, index => {
+    search.sparse_sum(starts[index], Nat.zero(), catalog, all_layers[index].size, steps)
+  })
+
+  // The layers' shortest sums may have fewer terms in common than those that were written.
+  searched = masks.write(all_layers, sums, constant, catalog, size)
+  tidied = masks.write(all_layers, starts, constant, catalog, size)
+  if tidied.operator_count() < searched.operator_count() { tidied } else { searched }
 }
 
 fn variables_that_matter(all_layers: [Layer]) -> List<Variable> {
@@ -46,7 +58,7 @@ fn add_terms(edit found: List<Term>, form: Linear, factor: Nat, layer: Layer, pr
   match form {
     :bitwise(bitwise) => {
       table = table_where(case => bitwise.is_true(layer.lowest, case & present))
-      coefficient = if table == base_of(table) { factor } else { layer.size.negate(factor) }
+      coefficient = if table == base_of(table) { copy factor } else { layer.size.negate(factor) }
       found.push(Term { coefficient, table: base_of(table) })
     }
     :sum(left, right) => {

@@ -19,7 +19,7 @@ pub fn shorten(original: Parsed, size: WordSize) -> Replacement? {
       and replacement.operator_count < original.expression.operator_count()
   }
 
-  proposed = try proposal.propose(Linear.of(original.expression, size), size)
+  proposed = proposal.propose(Linear.of(original.expression, size), size)
   text = printer.print(proposed, original.names)
   reread = parse(text, original.names) catch _ { panic("what's printed can be read back") }
   operator_count = reread.expression.operator_count()

@@ -28,6 +28,21 @@ test shortened {
   "7", 8                               => "nothing shorter"
 }
 
+// Expressions with masks.
+test shortened {
+  "(x & 0x0F) + (x & 0xF0)", 32                          => "x & 0xFF"
+  "(x & 0xF800) + (x & 0x07E0) + (y & 0x1F)", 16         => "(x & ~0x1F) + (y & 0x1F)"
+  "x - (x & 0xF)", 64                                    => "x & ~0xF"
+  "x - (x & 0x80000000)", 64                             => "x & 0xFFFFFFFF7FFFFFFF"
+  "(x & ~0xF0) + 0xF0", 32                               => "x | 0xF0"
+  "(x | 0x0F) - (x & 0x0F)", 32                          => "x ^ 0xF"
+  "(x & 0xF0) + (y & 0xF0) - 2 * (x & y & 0xF0) + z", 32 => "z + ((x ^ y) & 0xF0)"
+  "(x & 0xFF) << 8", 16                                  => "256 * x"
+  "(x & 0xFF) << 8", 32                                  => "nothing shorter"
+  "(x | y) + (x & y & 0xF0) + z - z", 32                 => "(x & y & 0xF0) + (x | y)"
+  "(x & 0xFF) * 3 + y * 0x12345678 + z - z", 32          => "3 * (x & 0xFF) + 0x12345678 * y"
+}
+
 test "a replacement gives what the processor would for the original" (
   seed: u64,
   bits: Bits,

@@ -3,6 +3,9 @@ import big { Nat }
 import ./expression { Expression }
 import ./word { WordSize, is_one }
 
+// Changing spellings saves two operators at most, which isn't worth the time in a longer sum.
+const max_terms_to_vary = 16
+
 // One way to write a term: `coefficient * expression - offset`.
 pub data Spelling { coefficient: Nat, expression: Expression, offset: Nat }
 
@@ -11,6 +14,7 @@ pub data Spelling { coefficient: Nat, expression: Expression, offset: Nat }
 pub fn write_sum(terms: [List<Spelling>], constant: Nat, size: WordSize) -> Expression {
   var chosen = terms.map(spellings => shortest(spellings))
   var best = assemble(chosen, constant, size)
+  if terms.size > max_terms_to_vary { return best }
   for second in 0..terms.size {
     for first in 0..=second {
       for first_spelling in terms[first] {

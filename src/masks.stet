@@ -1,0 +1,103 @@
+// Joins the sums that were found for several layers into one expression with masks.
+import big { Nat }
+import ./catalog { Catalog, Table }
+import ./expression { Expression, Logic }
+import ./layers { Layer }
+import ./linear { Linear, zero_inputs }
+import ./terms { Term }
+import ./word { WordSize }
+import ./writer { Spelling }
+
+// `coefficient * ((table & added) - (table & subtracted))`, where the two masks share no bit.
+data MaskedTerm { coefficient: Nat, table: Table, added: Nat, subtracted: Nat }
+
+// `sums` has the terms of each layer.
+pub fn write(
+  all_layers: [Layer],
+  sums: [List<Term>],
+  constant: Nat,
+  catalog: Catalog,
+  size: WordSize,
+) -> Expression {
+  var merged = List<MaskedTerm>()
+  for index, layer in all_layers {
+    for term in sums[index] { merge(edit merged, term, layer, size) }
+  }
+
+  merged.sort_by(term => (catalog.cost(term.table), term.table))
+  writer.write_sum(merged.map(term => term.spellings(catalog, size)), constant, size)
+}
+
+// A term joins one from a lower layer if their coefficients only differ in sign, or in bits that
+// this layer loses to wraparound.
+fn merge(edit merged: List<MaskedTerm>, term: Term, layer: Layer, size: WordSize) {
+  for edit earlier in merged {
+    if earlier.table != term.table { continue }
+    if layer.size.wrap(earlier.coefficient) == term.coefficient {
+      earlier.added = earlier.added.add(layer.positions)
+      return
+    }
+
+    if layer.size.negate(earlier.coefficient) == term.coefficient {
+      earlier.subtracted = earlier.subtracted.add(layer.positions)
+      return
+    }
+  }
+
+  magnitude = layer.size.magnitude(term.coefficient)
+  coefficient = if layer.size.is_negative(term.coefficient) {
+    size.negate(magnitude)
+  } else {
+    magnitude
+  }
+
+  merged.push(MaskedTerm {
+    coefficient,
+    table: term.table,
+    added: layer.positions,
+    subtracted: Nat.zero(),
+  })
+}
+
+// Flipping a bit negates its share, apart from a constant. So does complementing the table, and the
+// positions outside the masks can be either cleared or set.
+fn MaskedTerm.spellings(self, catalog: Catalog, size: WordSize) -> List<Spelling> {
+  negated = size.negate(@coefficient)
+  inside = @added.add(@subtracted)
+  outside = size.subtract(size.all_ones(), inside)
+  var found = List<Spelling>()
+  for (coefficient, table, flipped) in [
+    (@coefficient, @table, @subtracted),
+    (negated, @table, @added),
+    (negated, ~@table, @subtracted),
+    (@coefficient, ~@table, @added),
+  ] {
+    var bits = catalog.expression(table)
+    if not flipped.is_zero() { bits = with_mask(bits, :bit_xor, flipped, size) }
+    if outside.is_zero() {
+      found.push(spelling(coefficient, bits, size))
+    } else {
+      found.push(spelling(coefficient, with_mask(bits, :bit_and, inside, size), size))
+      found.push(spelling(coefficient, with_mask(bits, :bit_or, outside, size), size))
+    }
+  }
+
+  found
+}
+
+fn spelling(coefficient: Nat, expression: Expression, size: WordSize) -> Spelling {
+  form = Linear.of(expression, size) catch _ { panic("a bitwise expression is linear") }
+  offset = size.multiply(coefficient, form.evaluate(zero_inputs(), size))
+  Spelling { coefficient, expression, offset }
+}
+
+// ~0xF reads better than 0xFFFFFFF0. But C would take ~0x80000000 to have only 32 bits.
+fn with_mask(take operand: Expression, logic: Logic, mask: Nat, size: WordSize) -> Expression {
+  opposite = size.subtract(size.all_ones(), mask)
+  is_clearer = opposite.bit_length() + 8 <= mask.bit_length() and opposite.bit_length() < 32
+  :binary(
+    :logic(logic),
+    operand,
+    if is_clearer { :complement(:number(opposite)) } else { :number(mask) },
+  )
+}
