@@ -59,6 +59,8 @@ test "compare shows inputs that separate two versions" with scenarios {
       """
     expect run_command("compare --bits 8 'x + (y & 0xF0)' 'x | (y & 0xF0)'")
       == CommandResult { exit_code: 1, stdout }
+    expect run_command("compare --bits 8 1 2").stdout
+      == "different in 8-bit words\n  the first gives 1\n  the second gives 2\n"
   })
 }
 
@@ -70,6 +72,15 @@ test "compare refuses what it can't handle" with scenarios {
       == refused("in the first expression, at column 3: the operator >> is outside the method")
     expect run_command("compare --bits 8 a+b+c d+e")
       == refused("in the second expression, at column 3: e is one variable more than the 4 allowed")
+  })
+}
+
+test "a chain that's too long is refused" with scenarios {
+  chain = "x" + "+x".repeat(4096)
+  command = each("simplify", "compare x")
+  with_tool(() => {
+    expect run_command("--bits 8 {command} {chain}")
+      == refused("a chain of 4096 operators or more is too long")
   })
 }
 

@@ -1,0 +1,46 @@
+#!/usr/bin/env python3
+"""Runs the built program on the longest, deepest and widest inputs."""
+import os
+import random
+import subprocess
+import time
+
+rng = random.Random(1)
+
+
+def expect(title, exit_code, text, *arguments):
+    start = time.monotonic()
+    result = subprocess.run([os.environ["PROGRAM"], *arguments], capture_output=True, text=True)
+    print(f"{title}: {time.monotonic() - start:.1f} s")
+    output = result.stdout + result.stderr
+    assert result.returncode == exit_code and text in output, (title, result.returncode, output[-300:])
+
+
+def expect_shortened(title, bits, text):
+    expect(title, 0, f"same for every {bits}-bit input", "simplify", "--bits", str(bits), text)
+
+
+def random_bitwise(operators):
+    if operators == 0:
+        return rng.choice(["a", "b", "c", "d", "~a", "~b"])
+    on_left = rng.randrange(operators)
+    return f"({random_bitwise(on_left)}{rng.choice('&|^')}{random_bitwise(operators - 1 - on_left)})"
+
+
+# Linux allows 128 KB in one argument.
+longest = "+".join(f"{rng.randrange(1000)}*{random_bitwise(5)}" for _ in range(4000))
+expect_shortened("simplify 4,000 terms", 64, longest)
+expect("compare 4,000 terms", 0, "same", "compare", "--bits", "64", longest, longest + "+0")
+
+masked = "+".join(f"({random_bitwise(3)}&{rng.getrandbits(64)})" for _ in range(2000))
+expect_shortened("a different vector at each position", 64, masked)
+
+expect_shortened("the longest chain", 8, "x" + "-x" * 4095)
+expect_shortened("the longest bitwise chain", 8, "x" + "^y" * 4095)
+expect_shortened("the deepest nesting", 8, "x+(" * 999 + "x" + ")" * 999)
+expect("a refusal that quotes the longest chain", 2, "outside", "simplify", "--bits", "8", "(x" + "-x" * 4094 + ")*y")
+expect("too long a chain", 2, "too long", "simplify", "--bits", "8", "x" + "+x" * 60000)
+expect("too deep a nesting", 2, "too deeply", "simplify", "--bits", "8", "(" * 120000)
+
+expect_shortened("16,384 bits", 16384, "(a|b)+(a&b)+3*(c^d)+6*(c&d)")
+expect("a difference in the last of 16,384 bits", 1, "the second gives 0\n", "compare", "--bits", "16384", "x", "x&~(1<<16383)")
