@@ -23,6 +23,14 @@ pub type Expression =
   | binary(Operator, Expression, Expression)
 
 pub fn Logic.apply(self, left: Bool, right: Bool) -> Bool {
+  // The code and the claims both rely on this, so it's stated a second way.
+  spec ones = (if left { 1 } else { 0 }) + (if right { 1 } else { 0 })
+  claim result == match self {
+    :bit_and => ones == 2
+    :bit_or => ones >= 1
+    :bit_xor => ones == 1
+  }
+
   match self {
     :bit_and => left and right
     :bit_or => left or right
