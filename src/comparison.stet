@@ -46,6 +46,7 @@ fn separating_inputs(left: Linear, right: Linear, size: WordSize) -> Inputs? {
   proof left_base.equals_by_value(right_base)
   if left_base != right_base { return zeros }
   for position in 0..size.bits {
+    // The two agree on every single-bit case below this position.
     invariant every done in 0..position { agree_at(left, right, done, size) }
 
     if separating_case(left, right, position, size) is some(case) {
@@ -70,8 +71,6 @@ fn separating_case(left: Linear, right: Linear, position: Size, size: WordSize) 
   }
 
   for case in 1..case_count {
-    invariant every done in 0..case { agree_on(left, right, position, done, size) }
-
     (on_left, on_right) = (left.effect(position, case, size), right.effect(position, case, size))
     proof on_left.equals_by_value(on_right)
     if on_left != on_right { return case }

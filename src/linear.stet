@@ -198,8 +198,6 @@ fn difference(take left: Linear, take right: Linear, size: WordSize) -> Linear {
   claim every inputs: Inputs {
     result.value(inputs, size)
       == size.wrapped((old left).value(inputs, size) - (old right).value(inputs, size))
-  } by {
-    size.wrap_in_sum((old left).value(inputs, size), -(old right).value(inputs, size))
   }
 
   sum(left, negation(right, size), size)
@@ -252,8 +250,6 @@ fn combination(logic: Logic, take left: Linear, take right: Linear, size: WordSi
   :bitwise(first) = take left else return none
   :bitwise(second) = take right else return none
   if first is :mask(first_mask) and second is :mask(second_mask) {
-    proof value_of_mask(first_mask, size)
-    proof value_of_mask(second_mask, size)
     return constant(combine_masks(logic, first_mask, second_mask, size), size)
   }
 

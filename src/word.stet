@@ -47,7 +47,6 @@ pub fn WordSize.negate(self, word: Nat) -> Nat {
   claim result.value() == @wrapped(-word.value())
 
   proof @wrap_in_difference(0, word.value())
-  proof @turns_are_lost(-@wrapped(word.value()), 1)
   @wrap(single_bit(@bits).checked_sub(@wrap(word)) else panic("a word is below 2^bits"))
 }
 

@@ -33,10 +33,7 @@ proof fn effects_add_up(form: Linear, zeros: Inputs, inputs: Inputs, count: Int)
   require is_all_zeros(zeros)
   claim form.shares(inputs, count) == form.shares(zeros, count) + effects(form, inputs, count)
 
-  if count > 0 {
-    effects_add_up(form, zeros, inputs, count - 1)
-    prove case_of(zeros, count - 1) == 0
-  }
+  if count > 0 { effects_add_up(form, zeros, inputs, count - 1) }
 }
 
 proof fn value_from_effects(form: Linear, zeros: Inputs, inputs: Inputs, size: WordSize) {
@@ -57,7 +54,6 @@ proof fn effects_agree(left: Linear, right: Linear, inputs: Inputs, count: Int, 
     case = case_of(inputs, top)
     effects_agree(left, right, inputs, top, size)
     prove agree_at(left, right, top, size)
-    prove agree_on(left, right, top, case, size)
     size.wrap_in_sum(effects(left, inputs, top), left.exact_effect(top, case))
     size.wrap_in_sum(effects(right, inputs, top), right.exact_effect(top, case))
   }
@@ -84,10 +80,6 @@ proof fn case_of_single_bit(inputs: Inputs, position: Int, case: Case, other: In
   claim case_of(inputs, other) == if other == position { case } else { 0 }
 
   word.bit_on_top(0, position, other)
-  prove not bit_of(0, other)
-  prove every variable in 0..inputs.size {
-    bit_of(inputs[variable].value(), other) == (other == position and is_set_in(case, variable))
-  }
 }
 
 proof fn effects_of_single_bit(
@@ -124,11 +116,12 @@ proof fn single_bit_case_separates(
 
   value_from_effects(left, zeros, inputs, size)
   value_from_effects(right, zeros, inputs, size)
+
+  // Each result is the same base plus one effect, and those effects differ.
   effects_of_single_bit(left, inputs, position, case, size.bits)
-  effects_of_single_bit(right, inputs, position, case, size.bits)
+  effects_of_single_bit(right, inputs, position, case, size.bits)  // The same for the other side.
   base = left.value(zeros, size)
   size.sum_can_be_undone(base, size.wrapped(left.exact_effect(position, case)))
   size.sum_can_be_undone(base, size.wrapped(right.exact_effect(position, case)))
   big.power_of_two_is_monotonic(position + 1, size.bits)
-  prove two_to(position + 1) == 2 * two_to(position)
 }

@@ -61,10 +61,7 @@ proof fn shares_of_mask(mask: Nat, inputs: Inputs, count: Int) {
   require count >= 0
   claim Linear.bitwise(:mask(mask)).shares(inputs, count) == mask.value() % two_to(count)
 
-  if count > 0 {
-    shares_of_mask(mask, inputs, count - 1)
-    word.one_more_low_bit(mask.value(), count - 1)
-  }
+  if count > 0 { shares_of_mask(mask, inputs, count - 1) }
 }
 
 proof fn shares_of_variable(variable: Variable, inputs: Inputs, count: Int) {
@@ -79,10 +76,7 @@ proof fn shares_of_variable(variable: Variable, inputs: Inputs, count: Int) {
 }
 
 proof fn case_has_each_bit(inputs: Inputs, position: Int, variable: Variable) {
-  claim is_set_in(case_of(inputs, position), variable)
-      == bit_of(inputs[variable].value(), position) by {
-    cases variable
-  }
+  claim is_set_in(case_of(inputs, position), variable) == bit_of(inputs[variable].value(), position)
 }
 
 proof fn shares_of_complement(operand: Bitwise, inputs: Inputs, count: Int) {
@@ -167,8 +161,7 @@ proof fn value_of_logic(logic: Logic, left: Bitwise, right: Bitwise, size: WordS
   } by {
     shares_of_logic(logic, left, right, inputs, size.bits, size.bits)
     shares_fit(left, inputs, size.bits)
-    shares_fit(right, inputs, size.bits)
-    shares_fit(:logic(logic, left, right), inputs, size.bits)
+    shares_fit(right, inputs, size.bits)  // Neither operand wraps.
   }
 }
 

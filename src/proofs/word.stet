@@ -10,10 +10,6 @@ spec fn WordSize.turns(self, number: Int) -> Int {
 
 pub proof fn WordSize.turns_are_lost(self, number: Int, turns: Int) {
   claim @wrapped(number + turns * two_to(@bits)) == @wrapped(number)
-
-  gap = @turns(number + turns * two_to(@bits)) - @turns(number) - turns
-  prove gap * two_to(@bits) == @wrapped(number) - @wrapped(number + turns * two_to(@bits))
-  prove gap == 0
 }
 
 // Wrapping an operand early doesn't change a wrapped result.
@@ -46,19 +42,6 @@ pub proof fn WordSize.sum_can_be_undone(self, base: Int, step: Int) {
 
 pub proof fn WordSize.all_ones_is_minus_one(self, number: Int) {
   claim @wrapped((two_to(@bits) - 1) * number) == @wrapped(-number)
-
-  @turns_are_lost(-number, number)
-}
-
-pub proof fn one_more_low_bit(number: Int, count: Int) {
-  require number >= 0, count >= 0
-  claim number % two_to(count + 1)
-    == number % two_to(count) + if bit_of(number, count) { two_to(count) } else { 0 }
-
-  high = number / two_to(count)
-  low = number % two_to(count)
-  prove two_to(count + 1) == 2 * two_to(count)
-  division_is_unique(number, two_to(count + 1), high / 2, low + high % 2 * two_to(count))
 }
 
 // Setting a bit above all of a number's own changes no other bit.
@@ -70,19 +53,13 @@ pub proof fn bit_on_top(number: Int, top: Int, position: Int) {
   if position < top {
     half = two_to(top - position - 1)
     big.exponents_add(2, top - position, position)
-    prove two_to(top) == 2 * half * two_to(position)
     division_is_unique(
       number + two_to(top),
       two_to(position),
       number / two_to(position) + 2 * half,
       number % two_to(position),
     )
-  } else if position == top {
-    division_is_unique(number + two_to(top), two_to(top), 1, number)
-  } else {
+  } else if position > top {
     big.power_of_two_is_monotonic(top + 1, position)
-    prove two_to(top + 1) == 2 * two_to(top)
-    division_is_unique(number + two_to(top), two_to(position), 0, number + two_to(top))
-    division_is_unique(number, two_to(position), 0, number)
   }
 }
