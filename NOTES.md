@@ -1,7 +1,7 @@
 # Notes
 
 ## Open questions about the spec
-- **What is "shorter"?** We take it to mean fewer operators.
+- **What is "shorter"?** We take it to mean fewer operators, even if that takes more characters.
 - **Are constant masks, as in `x & 0xFF`, inside the method?** We accept them, since graphics code is
   full of them. Each bit position then has a vector of its own.
 - **Do two versions get four variables each?** We allow four between them.
@@ -13,3 +13,13 @@
 4. A form outside the method is refused, and never guessed at.
 5. My expression is read as C would group it.
 6. A replacement is always shorter than what I typed.
+
+## Other rules
+- `--bits` has no default.
+- A number that's too large for the word wraps around, so at 8 bits `256 * x` is 0.
+- A `-` or `~` directly on a number isn't counted as an operator.
+- A form is judged as it's written, so `x * y - x * y` is refused although it cancels.
+- `--` and `++` are refused, since in C they change a variable. Write `x - -y`.
+- To stay within the stack, 1,000 levels of nesting or a chain of 4,096 operators is refused.
+- The same input always gets the same answer, on any machine.
+- The separating inputs are all zeros if those will do, and otherwise use the lowest bit that does.
