@@ -1,4 +1,3 @@
-import arrays
 import random
 import ./model { Bits, Generator }
 import ./parser { parse }
@@ -52,7 +51,10 @@ test "a difference comes with inputs that show it" (seed: u64, bits: Bits) {
   first = generator.linear(8)
   second = Expression.binary(:add, first, generator.bitwise(4))
   difference = find_difference(first, second, WordSize { bits }) else return
-  values = arrays.map(difference.inputs, input => input.to_u64() else panic("a word fits"))
+  var values = [u64(0); 4]
+  for variable, input in difference.inputs {
+    values[variable] = input.to_u64() else panic("a word fits")
+  }
 
   expect difference.first.to_u64() == model.run(first, values, bits)
   expect difference.second.to_u64() == model.run(second, values, bits)

@@ -1,6 +1,5 @@
 // A plain model of what an expression gives, in the processor's own arithmetic, and random
 // expressions to try. It calls none of the program's code.
-import arrays
 import big { Nat }
 import random { Rng }
 import ./expression { Expression, Inputs, Logic }
@@ -31,7 +30,10 @@ pub fn run(expression: Expression, inputs: [u64; 4], bits: Bits) -> u64 {
   value & (u64.max_value() >> (64 - bits))
 }
 
-pub fn as_inputs(values: [u64; 4]) -> Inputs { arrays.map(values, value => Nat.from_u64(value)) }
+pub fn as_inputs(values: [u64; 4]) -> Inputs {
+  [a, b, c, d] = values
+  [Nat.from_u64(a), Nat.from_u64(b), Nat.from_u64(c), Nat.from_u64(d)]
+}
 
 pub data Generator { rng: Rng, bits: Bits, variables: VariableCount, has_masks: Bool }
 
