@@ -52,7 +52,8 @@ the same vector, modulo the word size. Its effort is limited, so it may miss a s
 especially of a long sum or one with masks.
 
 An ordinary expression takes under a second. Time grows with the word size, to about five seconds
-at 131,072 bits, and with the length, to about ten for 4,000 terms.
+at 131,072 bits, and with the length, to about ten for 4,000 terms. The word size isn't capped, so
+one in the billions runs out of time or memory.
 
 ## How far to trust it
 
