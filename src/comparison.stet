@@ -3,6 +3,7 @@
 import big { Nat }
 import ./expression { Expression, Inputs, Variable }
 import ./linear { Case, Linear, case_count, case_of, is_set_in, zero_inputs }
+import ./method { is_accepted }
 import ./word { WordSize, bit_of, two_to }
 
 part proofs/comparison
@@ -15,6 +16,9 @@ pub spec fn are_equivalent(first: Expression, second: Expression, size: WordSize
 }
 
 pub fn find_difference(first: Expression, second: Expression, size: WordSize) -> Difference? {
+  // There's a verdict if both forms are accepted, and never otherwise.
+  claim succeeds == (is_accepted(first, size) and is_accepted(second, size))
+
   // Two expressions are only called the same if no input separates them.
   claim if succeeds and result is none { are_equivalent(first, second, size) }
 

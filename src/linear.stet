@@ -2,6 +2,7 @@
 // bit position adds its own share to the result, which depends only on the variables' bits there.
 import big { Nat }
 import ./expression { Expression, Inputs, Logic, Variable, max_variables }
+import ./method
 import ./word { WordSize, bit_of, two_to }
 
 part proofs/linear
@@ -106,28 +107,52 @@ pub fn zero_inputs() -> Inputs {
 }
 
 pub fn Linear.of(expression: Expression, size: WordSize) -> Linear fails Unsupported | TooDeep {
-  max_depth max_chain
-
   // The linear form gives what the expression does, for every input.
   claim if succeeds {
     every inputs: Inputs { result.value(inputs, size) == expression.value(inputs, size) }
   }
 
+  // It accepts just the forms that README.md says, and the reason for a refusal is true.
+  claim succeeds == method.is_accepted(expression, size)
+  claim if fails Unsupported(refusal) { method.explains(refusal, expression, size) }
+  claim if fails TooDeep(_) { method.is_too_long(expression) }
+
+  convert(expression, size, max_chain)
+}
+
+// This counts its own levels, since under `max_depth` a proof has to allow for any call to fail.
+fn convert(expression: Expression, size: WordSize, levels: Size) -> Linear
+    fails Unsupported | TooDeep {
+  claim if succeeds {
+    every inputs: Inputs { result.value(inputs, size) == expression.value(inputs, size) }
+  }
+
+  claim succeeds
+    == (method.is_inside(expression, size) and method.longest_chain(expression) < levels)
+  claim if fails Unsupported(refusal) { method.explains(refusal, expression, size) }
+  claim if fails TooDeep(_) { method.longest_chain(expression) >= levels }
+  claim if succeeds {
+    (result is :bitwise(:mask(_))) == method.is_constant(expression)
+  }
+
+  claim if succeeds { (result is :bitwise(_)) == method.is_bitwise(expression) }
+
+  if levels == 0 { fail TooDeep {} }
   match expression {
     :number(number) => constant(size.wrap(number), size)
     :variable(variable) => {
       proof value_of_variable(variable, size)
       :bitwise(:variable(variable))
     }
-    :negate(operand) => negation(Linear.of(operand, size), size)
-    :complement(operand) => complement(Linear.of(operand, size), size)
+    :negate(operand) => negation(convert(operand, size, levels - 1), size)
+    :complement(operand) => complement(convert(operand, size, levels - 1), size)
     :shift_left(operand, count) => {
-      shifted = Linear.of(operand, size)
+      shifted = convert(operand, size, levels - 1)
       if count >= size.bits { fail Unsupported { reason: :long_shift, part: expression } }
       multiple(word.single_bit(count), shifted, size)
     }
     :binary(operator, left, right) => {
-      (first, second) = (Linear.of(left, size), Linear.of(right, size))
+      (first, second) = (convert(left, size, levels - 1), convert(right, size, levels - 1))
       match operator {
         :add => sum(first, second, size)
         :subtract => difference(first, second, size)

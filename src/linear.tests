@@ -20,6 +20,12 @@ test refusal {
   "x << 1 | y"                => "arithmetic_in_bitwise: (x << 1) | y"
   "~(x + y) & z"              => "arithmetic_in_bitwise: ~(x + y) & z"
   "x << 8"                    => "long_shift: x << 8"
+  "x * y * 0"                 => "product: x * y"
+  "(x - x) * y"               => "product: (x - x) * y"
+  "(x & 0) * y"               => "product: (x & 0) * y"
+  "1 * x & y"                 => "arithmetic_in_bitwise: (1 * x) & y"
+  "x << 0 & 1"                => "arithmetic_in_bitwise: (x << 0) & 1"
+  "0 << 8"                    => "long_shift: 0 << 8"
   "x << 7"                    => "none"
   "~(x + y)"                  => "none"
   "x & (1 << 4) - 1"          => "none"
