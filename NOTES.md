@@ -21,5 +21,6 @@
 - A form is judged as it's written, so `x * y - x * y` is refused although it cancels.
 - `--` and `++` are refused, since in C they change a variable. Write `x - -y`.
 - To stay within the stack, 1,000 levels of nesting or a chain of 4,096 operators is refused.
+- A shorter form that would itself be such a chain can't be checked, so it isn't offered.
 - The same input always gets the same answer, on any machine.
 - The separating inputs are all zeros if those will do, and otherwise use the lowest bit that does.

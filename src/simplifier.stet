@@ -1,6 +1,7 @@
 // Offers a replacement only once its text has been read back and compared with the original.
 import ./comparison { are_equivalent, find_difference }
-import ./linear { Linear }
+import ./linear { Linear, Unsupported }
+import ./method
 import ./parser { Parsed, parse }
 import ./printer
 import ./proposal
@@ -10,6 +11,11 @@ pub data Replacement { text: Text, operator_count: Int }
 
 // Returns none if it finds nothing shorter.
 pub fn shorten(original: Parsed, size: WordSize) -> Replacement? {
+  // Only the original can be the cause of a refusal, whatever the search comes up with.
+  claim succeeds == method.is_accepted(original.expression, size)
+  claim if fails Unsupported(refusal) { method.explains(refusal, original.expression, size) }
+  claim if fails TooDeep(_) { method.is_too_long(original.expression) }
+
   // A replacement's text is shorter, and gives the same result for every input. This is checked on
   // every call, and the search for it is only tested.
   claim if succeeds and result is some(replacement) {
@@ -20,13 +26,21 @@ pub fn shorten(original: Parsed, size: WordSize) -> Replacement? {
   }
 
   proposed = proposal.propose(Linear.of(original.expression, size), size)
-  text = printer.print(proposed, original.names)
+  checked(printer.print(proposed, original.names), original, size)
+}
+
+fn checked(text: Str, original: Parsed, size: WordSize) -> Replacement? {
   reread = parse(text, original.names) catch _ { panic("what's printed can be read back") }
   operator_count = reread.expression.operator_count()
   if operator_count >= original.expression.operator_count() { return none }
-  if find_difference(original.expression, reread.expression, size) is not none {
-    panic("a proposal gives the same results as the original")
+  difference = find_difference(original.expression, reread.expression, size) catch e {
+    match e {
+      // A proposal is one flat sum, so with many masks it can be a longer chain than the original.
+      TooDeep(_) => return none
+      Unsupported(_) => panic("a proposal is inside the method")
+    }
   }
 
+  if difference is not none { panic("a proposal gives the same results as the original") }
   Replacement { text, operator_count }
 }

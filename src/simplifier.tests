@@ -66,3 +66,12 @@ test "a long sum is shortened a few terms at a time" {
   expect shortened("{hard} + 13 * (x | z) - 13 * (x & z)", 64)
     == "13 * (x ^ z) + 7 * ((x & w) ^ z) + 3 * (x ^ y ^ z) + 5 * ((x | w) & y) + 11 * ((x & y) | (z ^ w))"
 }
+
+test "a proposal that's too long to check is dropped, and the original isn't refused" {
+  half = "(0" + " + x".repeat(2500) + ")"
+  original = parse("{half} + {half}")
+  size = WordSize { bits: 1 }
+
+  expect checked("0" + " + 0".repeat(4095), original, size)?.operator_count == 4095
+  expect checked("0" + " + 0".repeat(4096), original, size) is none
+}
