@@ -15,6 +15,30 @@ pub spec fn are_equivalent(first: Expression, second: Expression, size: WordSize
   every inputs: Inputs { first.value(inputs, size) == second.value(inputs, size) }
 }
 
+// Whether the two agree on all inputs that have no bit set at this position or above.
+pub spec fn agree_below(
+  first: Expression,
+  second: Expression,
+  position: Int,
+  size: WordSize,
+) -> Bool {
+  every inputs: Inputs {
+    if are_below(inputs, position) { first.value(inputs, size) == second.value(inputs, size) }
+  }
+}
+
+pub spec fn are_below(inputs: Inputs, position: Int) -> Bool {
+  every input in inputs { input.value() < two_to(position) }
+}
+
+pub spec fn use_only_bit(inputs: Inputs, position: Int) -> Bool {
+  every input in inputs { input.value() == 0 or input.value() == two_to(position) }
+}
+
+pub spec fn is_all_zeros(inputs: Inputs) -> Bool {
+  every input in inputs { input.value() == 0 }
+}
+
 pub fn find_difference(first: Expression, second: Expression, size: WordSize) -> Difference? {
   // There's a verdict if both forms are accepted, and never otherwise.
   claim succeeds == (is_accepted(first, size) and is_accepted(second, size))
@@ -28,6 +52,14 @@ pub fn find_difference(first: Expression, second: Expression, size: WordSize) ->
       and difference.first.value() == first.value(difference.inputs, size)
       and difference.second.value() == second.value(difference.inputs, size)
       and difference.first.value() != difference.second.value()
+  }
+
+  // The inputs are all zeros if those will do. Otherwise they use one bit, and no inputs that are
+  // made of lower bits would do.
+  claim if succeeds and result is some(difference) {
+    is_all_zeros(difference.inputs) or any position in 0..size.bits {
+      use_only_bit(difference.inputs, position) and agree_below(first, second, position, size)
+    }
   }
 
   (left, right) = (Linear.of(first, size), Linear.of(second, size))
@@ -45,6 +77,12 @@ fn separating_inputs(left: Linear, right: Linear, size: WordSize) -> Inputs? {
       and left.value(inputs, size) != right.value(inputs, size)
   }
 
+  claim if result is some(inputs) {
+    is_all_zeros(inputs) or any position in 0..size.bits {
+      use_only_bit(inputs, position) and forms_agree_below(left, right, position, size)
+    }
+  }
+
   zeros = zero_inputs()
   (left_base, right_base) = (left.evaluate(zeros, size), right.evaluate(zeros, size))
   proof left_base.equals_by_value(right_base)
@@ -56,6 +94,10 @@ fn separating_inputs(left: Linear, right: Linear, size: WordSize) -> Inputs? {
     if separating_case(left, right, position, size) is some(case) {
       inputs = single_bit_inputs(position, case)
       proof single_bit_case_separates(left, right, zeros, inputs, position, case, size)
+      prove forms_agree_below(left, right, position, size) by {
+        low_cases_decide(left, right, zeros, position, size)
+      }
+
       return inputs
     }
   }

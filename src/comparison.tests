@@ -46,6 +46,37 @@ test "agrees with trying every input" (seed: u64, bits: TinyBits) {
     == is_separated(first, second, bits)
 }
 
+// The mask moves the lowest bit at which the two differ.
+test "the inputs are zeros if those will do, or else use the lowest bit that does" (
+  seed: u64,
+  bits: Bits,
+) {
+  var generator = Generator { rng: random.new(seed), bits, variables: 4, has_masks: true }
+  first = generator.linear(6)
+  mask = Expression.number(Nat.from_u64(generator.word() <<% generator.rng.below(bits)))
+  slip = Expression.binary(:logic(:bit_and), generator.bitwise(2), mask)
+  second = Expression.binary(:add, first, :binary(:multiply, generator.number(), slip))
+  difference = find_difference(first, second, WordSize { bits }) else return
+  bit = lowest_separating_bit(first, second, bits) else panic("some bit separates them")
+
+  expect difference.inputs.all(input => input.is_zero() or input.to_u64() == bit)
+}
+
+// Returns 0 if zeros separate the two.
+fn lowest_separating_bit(first: Expression, second: Expression, bits: Bits) -> u64? {
+  if model.run(first, [0; 4], bits) != model.run(second, [0; 4], bits) { return 0 }
+  for position in 0..bits {
+    bit = u64(1) << position
+    for chosen in u64(1)..16 {
+      values = [chosen & 1, (chosen >> 1) & 1, (chosen >> 2) & 1, chosen >> 3]
+      inputs = [values[0] * bit, values[1] * bit, values[2] * bit, values[3] * bit]
+      if model.run(first, inputs, bits) != model.run(second, inputs, bits) { return bit }
+    }
+  }
+
+  none
+}
+
 test "a difference comes with inputs that show it" (seed: u64, bits: Bits) {
   var generator = Generator { rng: random.new(seed), bits, variables: 4, has_masks: true }
   first = generator.linear(8)

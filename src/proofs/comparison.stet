@@ -10,8 +10,10 @@ spec fn agree_at(left: Linear, right: Linear, position: Int, size: WordSize) -> 
   every case in 0..case_count { agree_on(left, right, position, case, size) }
 }
 
-spec fn is_all_zeros(inputs: Inputs) -> Bool {
-  every input in inputs { input.value() == 0 }
+spec fn forms_agree_below(left: Linear, right: Linear, position: Int, size: WordSize) -> Bool {
+  every inputs: Inputs {
+    if are_below(inputs, position) { left.value(inputs, size) == right.value(inputs, size) }
+  }
 }
 
 spec fn is_single_bit_case(inputs: Inputs, position: Int, case: Case) -> Bool {
@@ -73,6 +75,38 @@ proof fn single_bit_cases_decide(
   value_from_effects(left, zeros, inputs, size)
   value_from_effects(right, zeros, inputs, size)
   effects_agree(left, right, inputs, size.bits, size)
+}
+
+proof fn clear_bits_have_no_effect(form: Linear, inputs: Inputs, position: Int, count: Int) {
+  require 0 <= position <= count, are_below(inputs, position)
+  claim effects(form, inputs, count) == effects(form, inputs, position)
+
+  if position < count {
+    clear_bits_have_no_effect(form, inputs, position, count - 1)
+    big.power_of_two_is_monotonic(position, count - 1)
+    prove case_of(inputs, count - 1) == 0
+  }
+}
+
+proof fn low_cases_decide(
+  left: Linear,
+  right: Linear,
+  zeros: Inputs,
+  position: Int,
+  size: WordSize,
+) {
+  require is_all_zeros(zeros), left.value(zeros, size) == right.value(zeros, size)
+  require 0 <= position <= size.bits,
+    every done in 0..position { agree_at(left, right, done, size) }
+  claim every inputs: Inputs {
+    if are_below(inputs, position) { left.value(inputs, size) == right.value(inputs, size) }
+  } by {
+    value_from_effects(left, zeros, inputs, size)
+    value_from_effects(right, zeros, inputs, size)
+    clear_bits_have_no_effect(left, inputs, position, size.bits)
+    clear_bits_have_no_effect(right, inputs, position, size.bits)
+    effects_agree(left, right, inputs, position, size)
+  }
 }
 
 proof fn case_of_single_bit(inputs: Inputs, position: Int, case: Case, other: Int) {
