@@ -5,6 +5,9 @@
 - **Are constant masks, as in `x & 0xFF`, inside the method?** We accept them, since graphics code is
   full of them. Each bit position then has a vector of its own.
 - **Do two versions get four variables each?** We allow four between them.
+- **What about a cast?** `(uint8_t)-x` looks like a subtraction, so we refuse `sizeof` and the usual
+  names of C's types wherever they appear. A project's own typedef can't be told from a variable, so
+  `(DWORD)-x` is still read as `DWORD - x`.
 
 ## Rules that must always hold
 1. A replacement gives the same result as my expression, for every input at my word size.

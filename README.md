@@ -41,6 +41,7 @@ suffixes play no part, so `~0u` is all ones at any size. Numbers may be decimal,
 | `+`, `-` and `~` of anything accepted | `>>`, `/`, `%`, comparisons and logical operators |
 | `*` by a constant | a product of two variables |
 | `<<` by a plain number below the word size | any other shift |
+| parentheses | casts and `sizeof` |
 
 ## How it works
 

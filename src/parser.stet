@@ -1,13 +1,12 @@
 // Reads an expression with C's syntax and precedence.
-import big { Nat }
 import scan { Scanner }
 import ./expression { Expression, Operator, Variable, max_variables }
+import ./words { is_reserved, parse_number }
 
 // This keeps the parser within its stack.
 const max_nesting = 1000
 
 const word_bytes = ascii_set_where(c => c is 'a'..='z' | 'A'..='Z' | '0'..='9' | '_')
-const suffix_bytes = ascii_set("uUlL")
 
 // C's operators that the method can't handle, with each one before any that it starts with.
 const unsupported_operators: List<Text> = [
@@ -100,6 +99,13 @@ fn Parser.read_operand(edit self) -> Expression {
     return :number(parse_number(word) else fail @input.error_at(start, "{word} isn't a number"))
   }
 
+  if is_reserved(word) {
+    fail @input.error_at(
+      start,
+      "{word} isn't a variable, and casts and sizeof are outside the method",
+    )
+  }
+
   :variable(@variable_named(word, start))
 }
 
@@ -110,12 +116,4 @@ fn Parser.variable_named(edit self, name: Str, start: Size) -> Variable {
 
   if index == @names.size { @names.push(name) }
   variable
-}
-
-// As in C, a leading zero means octal. A suffix such as UL is ignored.
-fn parse_number(word: Str) -> Nat? {
-  literal = word.trim_chars(suffix_bytes).lower_ascii()
-  if literal.strip_prefix("0x") is some(digits) { return Nat.parse_radix(digits, 16, digits.size) }
-  if literal.strip_prefix("0b") is some(digits) { return Nat.parse_radix(digits, 2, digits.size) }
-  Nat.parse_radix(literal, if literal.starts_with("0") { 8 } else { 10 }, literal.size)
 }

@@ -1,3 +1,5 @@
+import big { Nat }
+
 fn groups_as(text: Str, grouped: Str) -> Bool { parse(text) == parse(grouped) }
 
 fn error_in(text: Str) -> Text {
@@ -60,6 +62,14 @@ test error_in {
   "x--y"                      => "2: the operator -- is outside the method"
   "--x"                       => "1: the operator -- is outside the method"
   "!x"                        => "1: the operator ! is outside the method"
+}
+
+test "a cast isn't mistaken for a subtraction" {
+  name = each("uint8_t", "int32_t", "size_t", "unsigned", "int", "long")
+  expect error_in("({name})-x + x")
+    == "2: {name} isn't a variable, and casts and sizeof are outside the method"
+  expect error_in("sizeof -x").starts_with("1: sizeof isn't a variable")
+  expect parse("(delta_t)-integer").names == ["delta_t", "integer"]
 }
 
 test "deep nesting is refused" {

@@ -1,0 +1,21 @@
+// What a run of letters and digits means in C.
+import big { Nat }
+
+const suffix_bytes = ascii_set("uUlL")
+
+// If these were taken for variables, (uint8_t)-x would be read as a subtraction.
+const reserved_words: List<Text> = [
+  "sizeof", "char", "short", "int", "long", "signed", "unsigned", "float", "double", "bool",
+  "_Bool", "size_t", "ssize_t", "ptrdiff_t", "intptr_t", "uintptr_t", "intmax_t", "uintmax_t",
+  "int8_t", "int16_t", "int32_t", "int64_t", "uint8_t", "uint16_t", "uint32_t", "uint64_t",
+]
+
+pub fn is_reserved(word: Str) -> Bool { reserved_words.any(reserved => reserved == word) }
+
+// As in C, a leading zero means octal. A suffix such as UL is ignored.
+pub fn parse_number(word: Str) -> Nat? {
+  literal = word.trim_chars(suffix_bytes).lower_ascii()
+  if literal.strip_prefix("0x") is some(digits) { return Nat.parse_radix(digits, 16, digits.size) }
+  if literal.strip_prefix("0b") is some(digits) { return Nat.parse_radix(digits, 2, digits.size) }
+  Nat.parse_radix(literal, if literal.starts_with("0") { 8 } else { 10 }, literal.size)
+}
