@@ -1,11 +1,15 @@
 // Reads an expression with C's syntax and precedence.
 import scan { Scanner }
 import ./expression { Expression, Operator, Variable, max_variables }
+import ./grammar
 import ./words { is_reserved, parse_number }
+
+part proofs/parser
 
 // This keeps the parser within its stack.
 const max_nesting = 1000
 
+const space_bytes = ascii_set_where(c => c.is_space())
 const word_bytes = ascii_set_where(c => c is 'a'..='z' | 'A'..='Z' | '0'..='9' | '_')
 
 // C's operators that the method can't handle, with each one before any that it starts with.
@@ -32,23 +36,45 @@ type Parser { input: Scanner, names: List<Text> }
 
 // The variables in `known_names` keep their positions, so that two expressions can share them.
 pub fn parse(text: Str, known_names: [Text] = []) -> Parsed fails scan.ParseError {
-  var parser = Parser { input: scan.new(text), names: known_names }
-  expression = parser.read_operations(0) catch TooDeep(_) {
-    fail parser.input.error("this is nested too deeply")
+  // It accepts just what C's grammar does, and groups it in the same way.
+  spec reading = grammar.read(text, known_names)
+  claim succeeds == (reading is not none)
+  claim if succeeds and reading is some(expected) {
+    identical(result.expression, expected.expression)
+      and result.names.map(name => name.bytes) == expected.end.names
   }
 
-  if parser.input.skip_to_token() is not none { fail parser.input.error("expected an operator") }
+  var parser = Parser { input: scan.new(text), names: known_names }
+  expression = parser.read_operations(0, max_nesting)
+  parser.input.skip_while(space_bytes)
+  if not parser.input.is_at_end() { fail parser.input.error("expected an operator") }
 
   Parsed { expression, names: parser.names }
 }
 
 // Reads operands, for as long as they're joined by operators that bind tighter than `precedence`.
-fn Parser.read_operations(edit self, precedence: Int) -> Expression {
-  var left = @read_operand()
-  while @peek_symbol() is some(symbol) and symbol.precedence > precedence {
+// `nesting` is how many levels there's still room for. It's counted by hand, since under
+// `max_depth` a proof has to allow for any call to fail.
+fn Parser.read_operations(edit self, precedence: Int, nesting: Size) -> Expression {
+  proved require 0 <= precedence <= 6
+  spec expected = grammar.operations(precedence + 1, (old self).place(), nesting)
+  claim identical(expected, if succeeds { some(@reading(result)) } else { none })
+  claim if succeeds { stops_at(precedence + 1, @place()) }
+
+  proof operand_comes_first(precedence + 1, @place(), nesting)
+  var left = @read_operand(nesting)
+  loop {
+    invariant identical(expected, climbed(precedence + 1, @reading(left), nesting))
+
+    spec so_far = @reading(left)
+    proof climb_stops(precedence + 1, so_far, nesting)
+    proof climb_fails(precedence + 1, so_far, nesting)
+    symbol = @peek_symbol() else break
+    if symbol.precedence <= precedence { break }
+    proof climb_goes_on(precedence + 1, so_far, nesting)
     start = @input.offset()
-    @input.expect_token(symbol.text)
-    right = @read_operations(symbol.precedence)
+    _ = @input.eat(symbol.text)
+    right = @read_operations(symbol.precedence, nesting)
     left = match symbol.infix {
       :operator(operator) => :binary(operator, left, right)
       :shift_left => :shift_left(left, @shift_count(right, start))
@@ -66,7 +92,14 @@ fn Parser.shift_count(self, count: Expression, start: Size) -> Size {
 
 // Skips to the next token, and fails if that's an operator that the method can't handle.
 fn Parser.peek_symbol(edit self) -> Symbol? {
-  _ = @input.skip_to_token()
+  spec token = grammar.next_token((old self).place().rest)
+  claim fails == (token is :unsupported)
+  claim identical(@place(), (old self).place()) and @input.rest.bytes == @place().rest
+  claim if succeeds {
+    if result is some(symbol) { token == symbol.token() } else { grammar.level_of(token) == 0 }
+  }
+
+  @input.skip_while(space_bytes)
   rest = @input.rest
   if rest.starts_with(Symbol.shift.text) { return :shift }
   if unsupported_operators.first_where(text => rest.starts_with(text)) is some(text) {
@@ -76,21 +109,32 @@ fn Parser.peek_symbol(edit self) -> Symbol? {
   Symbol.all.first_where(symbol => rest.starts_with(symbol.text))
 }
 
-fn Parser.read_operand(edit self) -> Expression {
-  max_depth max_nesting
+fn Parser.read_operand(edit self, nesting: Size) -> Expression {
+  spec expected = grammar.operand((old self).place(), nesting)
+  claim identical(expected, if succeeds { some(@reading(result)) } else { none })
 
+  if nesting == 0 { fail @input.error("this is nested too deeply") }
   _ = @peek_symbol()
-  if @input.eat("+") { return @read_operand() }
-  if @input.eat("-") { return :negate(@read_operand()) }
-  if @input.eat("~") { return :complement(@read_operand()) }
+  if @input.eat("+") { return @read_operand(nesting - 1) }
+  if @input.eat("-") { return :negate(@read_operand(nesting - 1)) }
+  if @input.eat("~") { return :complement(@read_operand(nesting - 1)) }
   if @input.eat("(") {
-    inner = @read_operations(0)
+    inner = @read_operations(0, nesting - 1)
+    @input.skip_while(space_bytes)
     if not @input.eat(")") {
       fail @input.error("expected an operator or a closing parenthesis")
     }
 
     return inner
   }
+
+  @read_word()
+}
+
+fn Parser.read_word(edit self) -> Expression {
+  proved require @input.rest.bytes == @place().rest
+  spec expected = grammar.number_or_variable((old self).place())
+  claim identical(expected, if succeeds { some(@reading(result)) } else { none })
 
   start = @input.offset()
   word = @input.eat_while(word_bytes)

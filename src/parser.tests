@@ -74,5 +74,8 @@ test "a cast isn't mistaken for a subtraction" {
 
 test "deep nesting is refused" {
   expect error_in("(".repeat(999) + "x" + ")".repeat(999)) == "none"
+  expect error_in("(".repeat(1000) + "x" + ")".repeat(1000)) == "1001: this is nested too deeply"
+  expect error_in("~".repeat(999) + "x") == "none"
+  expect error_in("~".repeat(1000) + "x") == "1001: this is nested too deeply"
   expect error_in("(".repeat(5000)) == "1001: this is nested too deeply"
 }

@@ -10,11 +10,11 @@ const reserved_words: List<Text> = [
   "int8_t", "int16_t", "int32_t", "int64_t", "uint8_t", "uint16_t", "uint32_t", "uint64_t",
 ]
 
-pub fn is_reserved(word: Str) -> Bool { reserved_words.any(reserved => reserved == word) }
+pub fn is_reserved(word: [u8]) -> Bool { reserved_words.any(reserved => reserved.bytes == word) }
 
 // As in C, a leading zero means octal. A suffix such as UL is ignored.
-pub fn parse_number(word: Str) -> Nat? {
-  literal = word.trim_chars(suffix_bytes).lower_ascii()
+pub fn parse_number(word: [u8]) -> Nat? {
+  literal = (try word.utf8()).trim_chars(suffix_bytes).lower_ascii()
   if literal.strip_prefix("0x") is some(digits) { return Nat.parse_radix(digits, 16, digits.size) }
   if literal.strip_prefix("0b") is some(digits) { return Nat.parse_radix(digits, 2, digits.size) }
   Nat.parse_radix(literal, if literal.starts_with("0") { 8 } else { 10 }, literal.size)
