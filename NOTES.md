@@ -20,7 +20,8 @@
 ## Other rules
 - `--bits` has no default.
 - A number that's too large for the word wraps around, so at 8 bits `256 * x` is 0.
-- A `-` or `~` directly on a number isn't counted as an operator.
+- A `-` or `~` on a number, as in `-3` or `-(3)`, isn't counted as an operator, and nor is the `+` in
+  `+x`.
 - A form is judged as it's written, so `x * y - x * y` is refused although it cancels.
 - `--` and `++` are refused, since in C they change a variable. Write `x - -y`.
 - To stay within the stack, 1,000 levels of nesting or a chain of 4,096 operators is refused.

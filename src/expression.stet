@@ -40,11 +40,35 @@ pub fn Logic.apply(self, left: Bool, right: Bool) -> Bool {
 
 // How long an expression is. The sign in -3 or ~0xF counts as part of the number.
 pub fn Expression.operator_count(self) -> Int {
+  // Whether a replacement is shorter rests on this, so it's counted a second way.
+  claim result == @parts().count(part => is_counted(part))
+
+  // Only a lone variable or number is free, so no operator can hide in one.
+  claim (result == 0)
+    == (self is :variable(_) | :number(_) | :negate(:number(_)) | :complement(:number(_)))
+
   match self {
     :number(_) | :variable(_) | :negate(:number(_)) | :complement(:number(_)) => 0
     :negate(operand) | :complement(operand) | :shift_left(operand, _) =>
       1 + operand.operator_count()
     :binary(_, left, right) => 1 + left.operator_count() + right.operator_count()
+  }
+}
+
+// The expression itself, and everything inside it.
+pub spec fn Expression.parts(self) -> [Expression] {
+  [self] + match self {
+    :number(_) | :variable(_) => []
+    :negate(operand) | :complement(operand) | :shift_left(operand, _) => operand.parts()
+    :binary(_, left, right) => left.parts() + right.parts()
+  }
+}
+
+pub spec fn is_counted(part: Expression) -> Bool {
+  match part {
+    :binary(_, _, _) | :shift_left(_, _) => true
+    :negate(operand) | :complement(operand) => operand is not :number(_)
+    :number(_) | :variable(_) => false
   }
 }
 

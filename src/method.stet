@@ -20,7 +20,7 @@ pub spec fn is_inside(expression: Expression, size: WordSize) -> Bool {
 
 // Whether a refusal names a part of the expression, and what's really wrong with that part.
 pub spec fn explains(refusal: Unsupported, expression: Expression, size: WordSize) -> Bool {
-  has_part(expression, refusal.part) and fault_of(refusal.part, size) == refusal.reason
+  expression.parts().has(refusal.part) and fault_of(refusal.part, size) == refusal.reason
 }
 
 // What's wrong with the outermost operation, if anything.
@@ -61,13 +61,5 @@ pub spec fn longest_chain(expression: Expression) -> Int {
     :number(_) | :variable(_) => 0
     :negate(operand) | :complement(operand) | :shift_left(operand, _) => 1 + longest_chain(operand)
     :binary(_, left, right) => 1 + max(longest_chain(left), longest_chain(right))
-  }
-}
-
-spec fn has_part(whole: Expression, part: Expression) -> Bool {
-  identical(whole, part) or match whole {
-    :number(_) | :variable(_) => false
-    :negate(operand) | :complement(operand) | :shift_left(operand, _) => has_part(operand, part)
-    :binary(_, left, right) => has_part(left, part) or has_part(right, part)
   }
 }

@@ -85,3 +85,17 @@ pub fn Generator.linear(edit self, operators: Int) -> Expression {
     else => :binary(:subtract, @linear(on_left), @linear(operators - 1 - on_left))
   }
 }
+
+// Counts the operators in a text as its reader would, without building a tree. It's for printed
+// text, which has spaces around each binary operator and none after a sign.
+pub fn operators_in(text: Str) -> Int {
+  var count = 0
+  for at, byte in text.bytes {
+    is_on_number = text.get(at + 1) is some(next) and next.is_digit()
+    if byte is '+' | '*' | '&' | '|' | '^' or (byte is '-' | '~' and not is_on_number) {
+      count += 1
+    }
+  }
+
+  count + text.count("<<")
+}

@@ -43,7 +43,7 @@ test shortened {
   "(x & 0xFF) * 3 + y * 0x12345678 + z - z", 32          => "3 * (x & 0xFF) + 0x12345678 * y"
 }
 
-test "a replacement gives what the processor would for the original" (
+test "a replacement is shorter, and gives what the processor would for the original" (
   seed: u64,
   bits: Bits,
   variables: VariableCount,
@@ -54,6 +54,8 @@ test "a replacement gives what the processor would for the original" (
   replacement = shorten(Parsed { expression, names }, WordSize { bits }) else return
   shorter = parse(replacement.text, names).expression
 
+  expect replacement.operator_count == model.operators_in(replacement.text)
+  expect replacement.operator_count < model.operators_in(printer.print(expression, names))
   for _ in 0..50 {
     values = generator.inputs()
     expect model.run(shorter, values, bits) == model.run(expression, values, bits)
