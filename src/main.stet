@@ -4,9 +4,10 @@ import cli
 import io
 import scan
 import system
-import ./comparison { Difference }
+import ./comparison { Difference, are_equivalent }
 import ./linear { Unsupported }
-import ./parser { Parsed }
+import ./method { is_accepted }
+import ./parser { Parsed, parse }
 import ./printer
 import ./simplifier { shorten }
 import ./word { BitCount, WordSize }
@@ -45,6 +46,20 @@ fn run(command: Command, size: WordSize) -> u8 {
 
 // Standard output always gets an expression that can be used, even if it's only the original.
 fn simplify(text: Str, size: WordSize) -> u8 {
+  // It answers if the text is accepted, and otherwise prints no expression.
+  claim succeeds == (parse(text) returns typed and is_accepted(typed.expression, size))
+  claim if fails { Console.print never called }
+
+  // What it prints is my own text, or one that's shorter and gives the same for every input.
+  claim if succeeds { result == 0 and Console.print.calls.size == 1 }
+  claim before Console.print(line) {
+    line == text.trim()
+      or (parse(text) returns typed
+        and parse(line, typed.names) returns printed
+        and are_equivalent(typed.expression, printed.expression, size)
+        and printed.expression.operator_count() < typed.expression.operator_count())
+  }
+
   original = read(text, [], "the expression")
   found = shorten(original, size) catch e {
     fail match e {
@@ -66,6 +81,29 @@ fn simplify(text: Str, size: WordSize) -> u8 {
 }
 
 fn compare(first_text: Str, second_text: Str, size: WordSize) -> u8 {
+  // If both texts are accepted, the exit code says whether they're the same for every input.
+  claim if parse(first_text) returns one
+      and parse(second_text, one.names) returns other
+      and is_accepted(one.expression, size)
+      and is_accepted(other.expression, size) {
+    succeeds
+      and result == if are_equivalent(one.expression, other.expression, size) { 0 } else { 1 }
+  } else {
+    fails and Console.print never called
+  }
+
+  // What it prints agrees with that, and a difference is the one that was found for these texts.
+  claim if succeeds and result == 0 { io.printed() == "same for every {size.bits}-bit input\n" }
+  claim if succeeds and result == 1 { print_difference called }
+  claim before print_difference(difference, names, shown_size) {
+    parse(first_text) returns one
+      and parse(second_text, one.names) returns other
+      and names == other.names
+      and shown_size == size
+      and comparison.find_difference(one.expression, other.expression, size) returns some(found)
+      and identical(difference, found)
+  }
+
   first = read(first_text, [], "the first expression")
   second = read(second_text, first.names, "the second expression")
   found = comparison.find_difference(first.expression, second.expression, size) catch e {
@@ -102,7 +140,7 @@ fn word_text(value: Nat) -> Text {
 }
 
 fn read(text: Str, known_names: [Text], title: Str) -> Parsed {
-  parser.parse(text, known_names) catch e { fail unreadable(e, title) }
+  parse(text, known_names) catch e { fail unreadable(e, title) }
 }
 
 fn unreadable(error: scan.ParseError, title: Str) -> Refusal {
