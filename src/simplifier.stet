@@ -9,8 +9,9 @@ import ./word { WordSize }
 
 pub data Replacement { text: Text, operator_count: Int }
 
-// Returns none if it finds nothing shorter.
-pub fn shorten(original: Parsed, size: WordSize) -> Replacement? {
+// Returns none if it finds nothing shorter. With no clock or random numbers to go by, the search
+// always gives the same answer.
+pub fn shorten(original: Parsed, size: WordSize) -> Replacement? uses nothing {
   // Only the original can be the cause of a refusal, whatever the search comes up with.
   claim succeeds == method.is_accepted(original.expression, size)
   claim if fails Unsupported(refusal) { method.explains(refusal, original.expression, size) }
