@@ -84,7 +84,6 @@ proof fn clear_bits_have_no_effect(form: Linear, inputs: Inputs, position: Int, 
   if position < count {
     clear_bits_have_no_effect(form, inputs, position, count - 1)
     big.power_of_two_is_monotonic(position, count - 1)
-    prove case_of(inputs, count - 1) == 0
   }
 }
 
@@ -104,7 +103,7 @@ proof fn low_cases_decide(
     value_from_effects(left, zeros, inputs, size)
     value_from_effects(right, zeros, inputs, size)
     clear_bits_have_no_effect(left, inputs, position, size.bits)
-    clear_bits_have_no_effect(right, inputs, position, size.bits)
+    clear_bits_have_no_effect(right, inputs, position, size.bits)  // The same for the other side.
     effects_agree(left, right, inputs, position, size)
   }
 }

@@ -93,8 +93,5 @@ proof fn climb_goes_on(level: Int, left: grammar.Reading, nesting: Int) {
     climb_goes_on(level + 1, left, nesting)
   } else {
     climb_stops(level + 1, left, nesting)
-    if extended(left, nesting) is some(next) and stops_at(level + 1, next.end) {
-      climb_stops(level + 1, next, nesting)
-    }
   }
 }
