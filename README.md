@@ -43,6 +43,9 @@ suffixes play no part, so `~0u` is all ones at any size. Numbers may be decimal,
 | `<<` by a plain number below the word size | any other shift |
 | parentheses | casts and `sizeof` |
 
+A constant is any accepted form that has no variable, such as `(1 << 4) - 1`. A cast to a type of
+your own isn't recognized, so `(DWORD)-x` is read as `DWORD - x`.
+
 ## How it works
 
 In such a sum, each bit position adds its own share to the result. So an expression is fixed by its
@@ -58,19 +61,30 @@ one in the billions runs out of time or memory.
 
 ## How far to trust it
 
-**Proved,** for every expression and word size, given the claims of Stet's big-number library:
-- If `compare` finds no difference, the two parsed expressions give the same result for every input.
-- If it finds one, the inputs fit the word size, the two results are what the expressions give for
-  them, and those differ.
-
-So whatever is accepted gets a right verdict, and none is a guess. What an expression gives is
-defined by `Expression.value` in src/expression.stet.
+**Proved,** for every text and word size, given the claims of Stet's big-number library:
+- Text is grouped by C's precedence, and from the left. The parser accepts all that this grammar
+  allows, within four variables and the limit on nesting, and nothing else.
+- The forms in the Accepted column get an answer, unless they pass the limits in NOTES.md. Every
+  other form is refused, with nothing on standard output. When a refusal blames a part of the
+  parsed expression, that part is in it and has the fault that's named.
+- `compare` answers "same" just when the two give the same result for every input.
+- Otherwise the inputs that it finds fit the word size, its two results are what the expressions
+  give for them, and those differ. The inputs are all zeros if those will do. If not, they use one
+  bit, and no inputs made of lower bits would do. Writing them out is only tested.
+- The count of operators agrees with a second way of counting them, on the parsed expression.
 
 **Checked on every call:** a replacement's text is parsed again, and is only printed if it has fewer
-operators and that proved comparison finds no difference. It's proved that this check can't be
-skipped in making a replacement.
+operators and that proved comparison finds no difference. It's proved that `simplify` prints one
+expression, which is either yours or one that has passed this check.
 
-**Only tested:** parsing text as C would, which forms are accepted and which refused, counting
-operators, how short a replacement is, and the command line and its messages. The tests compare with
-the processor's own arithmetic, with trying every input at small sizes, and with Python's reading of
-the same text at up to 257 bits.
+**Where the proofs stop.** They rest on three definitions: C's grammar in src/grammar.stet, the table
+above in src/method.stet, and what an expression gives in `Expression.value`, in src/expression.stet.
+They start at the functions `simplify` and `compare` in src/main.stet, and cover the calls that
+finish. They don't rule out a crash, such as when the search proposes something wrong, or running out
+of time or memory.
+
+**Only tested:** that those definitions are right, the value of a number's digits, which names are
+refused as C's types, how short a replacement is, reading the command line, and the messages and
+summaries. The tests compare with the processor's own arithmetic, with trying every input at small
+sizes, with a C compiler's reading of every run of up to three operators, with Python's reading of the
+same text at up to 257 bits, and with a count of the operators in the printed text.
