@@ -2,8 +2,8 @@
 // its result for zero and its results for the single-bit cases, so only those have to be compared.
 import big { Nat }
 import ./expression { Expression, Inputs, Variable }
-import ./linear { Case, Linear, case_count, case_of, is_set_in, zero_inputs }
-import ./method { is_accepted }
+import ./linear { Case, Linear, Unsupported, case_count, case_of, is_set_in, zero_inputs }
+import ./method { explains, is_accepted, is_too_long }
 import ./word { WordSize, bit_of, two_to }
 
 part proofs/comparison
@@ -40,8 +40,13 @@ pub spec fn is_all_zeros(inputs: Inputs) -> Bool {
 }
 
 pub fn find_difference(first: Expression, second: Expression, size: WordSize) -> Difference? {
-  // There's a verdict if both forms are accepted, and never otherwise.
+  // There's a verdict if both forms are accepted, and otherwise a reason that's true.
   claim succeeds == (is_accepted(first, size) and is_accepted(second, size))
+  claim if fails Unsupported(refusal) {
+    explains(refusal, first, size) or explains(refusal, second, size)
+  }
+
+  claim if fails TooDeep(_) { is_too_long(first) or is_too_long(second) }
 
   // Two expressions are only called the same if no input separates them.
   claim if succeeds and result is none { are_equivalent(first, second, size) }

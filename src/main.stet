@@ -48,10 +48,14 @@ fn run(command: Command, size: WordSize) -> u8 {
 fn simplify(text: Str, size: WordSize) -> u8 {
   // It answers if the text is accepted, and otherwise prints no expression.
   claim succeeds == (parse(text) returns typed and is_accepted(typed.expression, size))
-  claim if fails { Console.print never called }
+  claim if fails { io.printed() == "" }
 
   // What it prints is my own text, or one that's shorter and gives the same for every input.
   claim if succeeds { result == 0 and Console.print.calls.size == 1 }
+  claim if succeeds {
+    any Console.print(line) returned _ { io.printed() == "{line}\n" }
+  }
+
   claim before Console.print(line) {
     line == text.trim()
       or (parse(text) returns typed
@@ -89,7 +93,7 @@ fn compare(first_text: Str, second_text: Str, size: WordSize) -> u8 {
     succeeds
       and result == if are_equivalent(one.expression, other.expression, size) { 0 } else { 1 }
   } else {
-    fails and Console.print never called
+    fails and io.printed() == ""
   }
 
   // What it prints agrees with that, and a difference is the one that was found for these texts.
