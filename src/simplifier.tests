@@ -43,6 +43,12 @@ test shortened {
   "(x & 0xFF) * 3 + y * 0x12345678 + z - z", 32          => "3 * (x & 0xFF) + 0x12345678 * y"
 }
 
+// In C, -0x80000000 is unsigned and 32 bits wide, so in a wider word it's positive.
+test shortened {
+  "0 - (x << 31)", 64      => "-2147483648 * x"
+  "0 - x - 0xFFFFFFFF", 64 => "-4294967295 - x"
+}
+
 test "a replacement is shorter, and gives what the processor would for the original" (
   seed: u64,
   bits: Bits,
