@@ -1,13 +1,9 @@
 #!/usr/bin/env python3
-"""Checks the built program's reading of text against a C compiler's.
-
-The parser is proved to follow src/grammar.stet, and this checks that that is C's grammar. It tries
-every run of up to three operators with no parentheses. The operands are constants, since the method
-accepts any mix of operators on those.
-"""
+"""Checks that a C compiler agrees with the built program, on what it reads and what it prints."""
 import itertools
 import os
 import random
+import re
 import shutil
 import subprocess
 import sys
@@ -41,14 +37,57 @@ def shifts_by_arithmetic(operators):
 def values_in_c(texts):
     prints = "".join(f'printf("%llu\\n", {text});\n' for text in texts)
     with open("values.c", "w") as file:
-        file.write(f"#include <stdio.h>\nint main(void) {{\n{prints}}}\n")
+        file.write(f"#include <stdint.h>\n#include <stdio.h>\nint main(void) {{\n{prints}}}\n")
     subprocess.run([compiler, "-w", "-o", "values", "values.c"], check=True)
     return subprocess.run(["./values"], check=True, capture_output=True, text=True).stdout.split()
 
 
-def compare(first, second):
-    command = [os.environ["PROGRAM"], "compare", "--bits", "64", "--", first, second]
-    return subprocess.run(command, capture_output=True, text=True)
+def run(command, bits, *texts):
+    arguments = [os.environ["PROGRAM"], command, "--bits", str(bits), "--", *texts]
+    return subprocess.run(arguments, capture_output=True, text=True)
+
+
+def check_grammar():
+    """The parser is proved to follow src/grammar.stet, and this checks that that is C's grammar.
+
+    It tries every run of up to three operators with no parentheses. The operands are constants,
+    since the method accepts any mix of operators on those.
+    """
+    runs = [each for size in range(4) for each in itertools.product(OPERATORS, repeat=size)]
+    texts = [text_with(each) for each in runs * 3 if not shifts_by_arithmetic(each)]
+    for text, value in zip(texts, values_in_c(texts), strict=True):
+        result = run("compare", 64, text, value)
+        assert result.returncode == 0, result
+
+    for operators in filter(shifts_by_arithmetic, runs):
+        result = run("compare", 64, text_with(operators), "0")
+        assert result.returncode == 2 and "a shift has to be by a plain number" in result.stderr, result
+
+    print(f"{len(texts)} texts gave what they do in C")
+
+
+def check_replacements(bits):
+    """A replacement that's pasted into C gives what the original stands for.
+
+    C takes a number's type from its length, so this tries every length, in each place that a
+    number can be printed.
+    """
+    forms = ["{n}", "-{n}", "{n} * x", "-{n} * x", "x - {n}", "-{n} - x", "x & {n}", "x & ~{n}", "x | ~{n}"]
+    c_type = f"uint{min(width for width in [8, 16, 32, 64] if width >= bits)}_t"
+    cases, texts = [], []
+    for length, form in itertools.product(range(1, bits + 1), forms):
+        original = "(" + form.format(n=(1 << length - 1) | rng.getrandbits(length)) + ") + x - x"
+        result = run("simplify", bits, original)
+        assert "down to" in result.stderr, result
+        replacement = result.stdout.strip()
+        for x in [1, (1 << bits) - 1, rng.getrandbits(bits)]:
+            cases.append((original, replacement, x))
+            with_value = re.sub(r"\bx\b", f"({c_type}){x}ULL", replacement)
+            texts.append(f"({with_value}) & {(1 << bits) - 1}ULL")
+
+    for (original, replacement, x), value in zip(cases, values_in_c(texts), strict=True):
+        expected = eval(original, {"x": x}) % (1 << bits)
+        assert int(value) == expected, f"at {bits} bits, C gives {value} for {replacement} if x is {x}, not {expected}"
 
 
 compiler = shutil.which("gcc") or shutil.which("cc")
@@ -57,14 +96,6 @@ if not compiler:
         file.write("there's no C compiler")
     sys.exit(0)
 
-runs = [run for size in range(4) for run in itertools.product(OPERATORS, repeat=size)]
-texts = [text_with(run) for run in runs * 3 if not shifts_by_arithmetic(run)]
-for text, value in zip(texts, values_in_c(texts), strict=True):
-    result = compare(text, value)
-    assert result.returncode == 0, result
-
-for run in filter(shifts_by_arithmetic, runs):
-    result = compare(text_with(run), "0")
-    assert result.returncode == 2 and "a shift has to be by a plain number" in result.stderr, result
-
-print(f"{len(texts)} texts gave what they do in C")
+check_grammar()
+for word_size in [8, 16, 32, 64, 48, 33]:
+    check_replacements(word_size)
