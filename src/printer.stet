@@ -18,6 +18,7 @@ fn Printer.write(edit self, expression: Expression, is_mask: Bool) {
   match expression {
     :number(number) => @output.add(number_text(number, is_mask))
     :variable(variable) => @output.add(@names[variable])
+    :negate(:number(number)) if is_unsigned_in_hex(number) => @output.add("-{number.decimal()}")
     :negate(operand) => {
       @output.add("-")
       @write_operand(operand, is_tight(operand) and operand is not :negate(_), false)
@@ -52,6 +53,10 @@ fn number_text(number: Nat, is_mask: Bool) -> Text {
 
   "0x{number.to_radix(16).upper_ascii()}"
 }
+
+// C takes such a number to be unsigned, so in a wider word -0x80000000 would be positive. In
+// decimal it gets a wider type.
+fn is_unsigned_in_hex(number: Nat) -> Bool { number.bit_length() is 32 | 64 }
 
 fn is_tight(operand: Expression) -> Bool { operand is not (:binary(_, _, _) | :shift_left(_, _)) }
 

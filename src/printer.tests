@@ -18,6 +18,15 @@ test reprinted {
   "65535*x+65536"     => "65535 * x + 0x10000"
 }
 
+// A sign never goes on a hex number that C would take to be unsigned.
+test reprinted {
+  "-0x7FFFFFFF"         => "-0x7FFFFFFF"
+  "-0x80000000"         => "-2147483648"
+  "-0x100000000"        => "-0x100000000"
+  "-0x8000000000000000" => "-9223372036854775808"
+  "x-0x80000000"        => "x - 0x80000000"
+}
+
 test "what's printed reads back as the same tree" (expression: Expression) {
   names: List<Text> = ["a", "b", "c", "d"]
   expect parse(print(expression, names), names).expression == expression
