@@ -75,6 +75,18 @@ test "compare refuses what it can't handle" with scenarios {
   })
 }
 
+test "-h is an expression where one is expected" with scenarios {
+  with_tool(() => {
+    expect run_command("compare --bits 8 -h ~h") == CommandResult {
+      exit_code: 1,
+      stdout: "different in 8-bit words\n  h = 0\n  the first gives 0\n  the second gives 255 (0xFF)\n",
+    }
+
+    expect run_command("simplify --bits 8 -h")
+      == CommandResult { stdout: "-h\n", stderr: "found nothing shorter than its 1 operator\n" }
+  })
+}
+
 test "a chain that's too long is refused" with scenarios {
   chain = "x" + "+x".repeat(4096)
   command = each("simplify", "compare x")
