@@ -87,6 +87,31 @@ test "-h is an expression where one is expected" with scenarios {
   })
 }
 
+// The help has the name of each option and command, so this will cover any that's added.
+test "no variable is taken for an option or a command" with scenarios {
+  sign = each("", "-")
+  with_tool(() => {
+    help = run_command("--help").stdout
+    var names = Set<Text>()
+    for word in help.split_in(ascii_set_where(byte => not byte.is_letter())) {
+      if not word.is_empty() { names.add(word) }
+    }
+
+    for letter in "abcdefghijklmnopqrstuvwxyzABCDEFGHIJKLMNOPQRSTUVWXYZ".chars {
+      names.add("{letter}")
+    }
+
+    expect names.has("bits") and names.has("compare")
+    for name in names {
+      text = "{sign}{name}"
+      expect run_command("simplify --bits 8 {text}").stdout == "{text}\n"
+      expect run_command("compare {text} '({text})' --bits 8")
+        == CommandResult { stdout: "same for every 8-bit input\n" }
+      expect run_command("--bits 8 compare '{text} + 1' {text}").exit_code == 1
+    }
+  })
+}
+
 test "a chain that's too long is refused" with scenarios {
   chain = "x" + "+x".repeat(4096)
   command = each("simplify", "compare x")
