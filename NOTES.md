@@ -18,7 +18,7 @@
 6. A replacement is always shorter than what I typed.
 
 ## Other rules
-- `--bits` has no default.
+- `--bits` has no default. Once it's given, `-h` is an expression, and only `--help` asks for help.
 - Any run of `u` and `l` after a number is ignored, even one that C wouldn't take.
 - A number that's too large for the word wraps around, so at 8 bits `256 * x` is 0.
 - A `-` or `~` on a number, as in `-3` or `-(3)`, isn't counted as an operator, and nor is the `+` in

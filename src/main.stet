@@ -30,11 +30,29 @@ Options is cli.Cli { bits as "--bits N", command as "COMMAND" }
 type Refusal { message: Text }
 
 fn main() -> u8 {
-  options = cli.read<Options>("bittricks") catch e { return cli.report(e) }
+  options = read_options() catch e { return cli.report(e) }
   size = WordSize { bits: options.bits }
   run(options.command, size) catch refusal {
     io.report(exit_refused, "bittricks: {system.unquoted_line(refusal.message)}")
   }
+}
+
+// Once there's a word size, -h is an expression and doesn't ask for help. A space at its end keeps
+// it from being taken for an option, and makes no difference to the expression.
+fn read_options() -> Options {
+  arguments = Env.args()
+  has_size = arguments.any(argument => argument.starts_with("--bits"))
+  words: List<Text> = arguments.map(argument => {
+    if has_size and is_negated_name(argument) { "{argument} " } else { "{argument}" }
+  })
+
+  cli.parse<Options>("bittricks", words.map(word => word[..]))
+}
+
+fn is_negated_name(argument: Str) -> Bool {
+  argument.strip_prefix("-") is some(name)
+    and not name.is_empty()
+    and name.bytes.all(byte => byte.is_letter())
 }
 
 fn run(command: Command, size: WordSize) -> u8 {

@@ -87,6 +87,20 @@ test "-h is an expression where one is expected" with scenarios {
   })
 }
 
+test "-h asks for help if there's no word size, and --help always does" with scenarios {
+  with_tool(() => {
+    result = run_command(each("-h", "compare -h", "--help", "simplify --bits 8 --help"))
+    expect result.exit_code == 0 and result.stdout.starts_with("usage: bittricks")
+  })
+}
+
+test "-h doesn't make a mistaken command line exit with 0" with scenarios {
+  with_tool(() => {
+    result = run_command(each("compare --bits 8 -h", "compare -h x --bits=0"))
+    expect result.exit_code == 2 and result.stdout == ""
+  })
+}
+
 // The help has the name of each option and command, so this will cover any that's added.
 test "no variable is taken for an option or a command" with scenarios {
   sign = each("", "-")
