@@ -65,7 +65,7 @@ test error_in {
 }
 
 test "a cast isn't mistaken for a subtraction" {
-  name = each("uint8_t", "int32_t", "size_t", "unsigned", "int", "long")
+  name = each("uint8_t", "int32_t", "uint_fast8_t", "size_t", "wchar_t", "unsigned", "int", "long")
   expect error_in("({name})-x + x")
     == "2: {name} isn't a variable, and casts and sizeof are outside the method"
   expect error_in("sizeof -x").starts_with("1: sizeof isn't a variable")
