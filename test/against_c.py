@@ -90,6 +90,26 @@ def check_replacements(bits):
         assert int(value) == expected, f"at {bits} bits, C gives {value} for {replacement} if x is {x}, not {expected}"
 
 
+def check_casts():
+    """Wherever C reads (name)-x as a cast, it's refused, and not taken for a subtraction.
+
+    The names are all those in C's headers of integer types, apart from the compiler's private ones.
+    """
+    def compile_c(text, flag):
+        headers = "".join(f"#include <{name}.h>\n" for name in ["stddef", "stdint", "uchar", "wchar"])
+        command = [compiler, "-std=c11", "-w", flag, "-P", "-xc", "-"]
+        return subprocess.run(command, input=headers + text, capture_output=True, text=True)
+
+    def is_number_type(name):
+        return compile_c(f"typedef {name} T; T f(int x) {{ return ({name})-x * 2; }}", "-fsyntax-only").returncode == 0
+
+    words = set(re.findall(r"\b[a-z]\w*", compile_c("", "-E").stdout))
+    types = sorted(filter(is_number_type, words))
+    assert "unsigned" in types and "uint8_t" in types, types
+    missed = [name for name in types if run("simplify", 32, f"({name})-x").returncode != 2]
+    assert not missed, f"these casts weren't refused: {missed}"
+
+
 compiler = shutil.which("gcc") or shutil.which("cc")
 if not compiler:
     with open(os.environ["SKIP_FILE"], "w") as file:
@@ -97,5 +117,6 @@ if not compiler:
     sys.exit(0)
 
 check_grammar()
+check_casts()
 for word_size in [8, 16, 32, 64, 48, 33]:
     check_replacements(word_size)
