@@ -8,6 +8,11 @@ const reserved_words: List<Text> = [
   "sizeof", "char", "short", "int", "long", "signed", "unsigned", "float", "double", "bool",
   "_Bool", "size_t", "ssize_t", "ptrdiff_t", "intptr_t", "uintptr_t", "intmax_t", "uintmax_t",
   "int8_t", "int16_t", "int32_t", "int64_t", "uint8_t", "uint16_t", "uint32_t", "uint64_t",
+  "int_least8_t", "int_least16_t", "int_least32_t", "int_least64_t",
+  "uint_least8_t", "uint_least16_t", "uint_least32_t", "uint_least64_t",
+  "int_fast8_t", "int_fast16_t", "int_fast32_t", "int_fast64_t",
+  "uint_fast8_t", "uint_fast16_t", "uint_fast32_t", "uint_fast64_t",
+  "char8_t", "char16_t", "char32_t", "wchar_t", "wint_t", "const", "volatile",
 ]
 
 pub fn is_reserved(word: [u8]) -> Bool { reserved_words.any(reserved => reserved.bytes == word) }
