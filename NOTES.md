@@ -5,9 +5,20 @@
 - **Are constant masks, as in `x & 0xFF`, inside the method?** We accept them, since graphics code is
   full of them. Each bit position then has a vector of its own.
 - **Do two versions get four variables each?** We allow four between them.
-- **What about a cast?** `(uint8_t)-x` looks like a subtraction, so we refuse `sizeof` and the usual
-  names of C's types wherever they appear. A project's own typedef can't be told from a variable, so
-  `(DWORD)-x` is still read as `DWORD - x`.
+- **What about a cast?** `(uint8_t)-x` looks like a subtraction, so we refuse `sizeof`, C's own
+  types and the integer types of stddef.h, stdint.h, uchar.h and wchar.h wherever they appear. Any
+  other typedef can't be told from a variable, so `(BYTE)-x - y` and `(BYTE)-y - x` are called the
+  same, though in C they differ. Refusing every lone name in parentheses before `+`, `-`, `*` or `&`
+  would stop that, but would also refuse a macro's `(a) - (b)`.
+- **Is a number as wide as the word, or as wide as C makes it?** We take the word. So at 64 bits
+  `x & ~0u` is called the same as `x`, though C clears the top half, and a replacement for such an
+  expression changes what the C code does. We could refuse `~` and `-` on such numbers instead.
+- **How should a number of more than 64 bits be printed?** We print it whole, though C has no such
+  numbers. At 128 bits, `(x << 100) + 0` becomes a product with one.
+- **Should the word size have a limit?** The spec says any size, so it has none. A slip such as
+  `--bits 3200000000` runs until it's stopped or memory runs out, and isn't refused.
+- **How hard should it try with masks?** A replacement only puts a mask around a whole term. So it
+  never finds `(x & 0xFF) ^ y`, even for `(x & 0xF0) ^ (x & 0x0F) ^ y`, and prints that unchanged.
 
 ## Rules that must always hold
 1. A replacement gives the same result as my expression, for every input at my word size.
@@ -24,6 +35,8 @@
 - A `-` or `~` on a number, as in `-3` or `-(3)`, isn't counted as an operator, and nor is the `+` in
   `+x`.
 - A form is judged as it's written, so `x * y - x * y` is refused although it cancels.
+- A negative number that C would take to be unsigned in hex, such as `-0x80000000`, is printed in
+  decimal.
 - `--` and `++` are refused, since in C they change a variable. Write `x - -y`.
 - To stay within the stack, 1,000 levels of nesting or a chain of 4,096 operators is refused.
 - A shorter form that would itself be such a chain can't be checked, so it isn't offered.

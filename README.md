@@ -33,7 +33,8 @@ for "same", 1 for "different", and 2 for anything that's refused.
 
 Expressions have C's syntax and precedence, so `x & y + 1` means `x & (y + 1)`. Every variable and
 number is an unsigned word of the stated size, and every result wraps around. C's promotions and
-suffixes play no part, so `~0u` is all ones at any size. Numbers may be decimal, hex, binary or octal.
+suffixes play no part, so `~0u` is all ones at any size. Take care above 32 bits, where C would give
+`~0u` or `~0x80000000` only 32 bits. Numbers may be decimal, hex, binary or octal.
 
 | Accepted | Refused |
 |-|-|
@@ -43,8 +44,8 @@ suffixes play no part, so `~0u` is all ones at any size. Numbers may be decimal,
 | `<<` by a plain number below the word size | any other shift |
 | parentheses | casts and `sizeof` |
 
-A constant is any accepted form that has no variable, such as `(1 << 4) - 1`. A cast to a type of
-your own isn't recognized, so `(DWORD)-x` is read as `DWORD - x`.
+A constant is any accepted form that has no variable, such as `(1 << 4) - 1`. Only casts to C's
+own types and its standard integer types are recognized, so `(DWORD)-x` is read as `DWORD - x`.
 
 ## How it works
 
@@ -55,9 +56,9 @@ position. `compare` compares those, and a case on which they differ is itself th
 the same vector, modulo the word size. Its effort is limited, so it may miss a shorter form,
 especially of a long sum or one with masks.
 
-An ordinary expression takes under a second. Time grows with the word size, to about five seconds
-at 131,072 bits, and with the length, to about ten for 4,000 terms. The word size isn't capped, so
-one in the billions runs out of time or memory.
+An ordinary expression takes under a second. Time grows with the word size, to as much as twenty
+seconds at 131,072 bits, and with the length, to about ten for 4,000 terms. The word size isn't
+capped, so one in the millions takes minutes or more, and one in the billions can run out of memory.
 
 ## How far to trust it
 
@@ -84,7 +85,8 @@ finish. They don't rule out a crash, such as when the search proposes something 
 of time or memory.
 
 **Only tested:** that those definitions are right, the value of a number's digits, which names are
-refused as C's types, how short a replacement is, reading the command line, and the messages and
-summaries. The tests compare with the processor's own arithmetic, with trying every input at small
-sizes, with a C compiler's reading of every run of up to three operators, with Python's reading of the
-same text at up to 257 bits, and with a count of the operators in the printed text.
+refused as C's types, how short a replacement is, that a replacement means the same when it's pasted
+into C (at up to 64 bits), reading the command line, and the messages and summaries. The tests compare
+with the processor's own arithmetic, with trying every input at small sizes, with a C compiler's
+reading of operators, casts and replacements, with Python's reading of the same text at up to 257
+bits, and with a count of the operators in the printed text.
