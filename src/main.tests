@@ -75,6 +75,33 @@ test "compare refuses what it can't handle" with scenarios {
   })
 }
 
+fn refused_as_cast(name: Str) -> CommandResult {
+  refused(
+    "({name}) may be a cast, which is outside the method. "
+      + "If {name} is a variable, drop the parentheses around it"
+  )
+}
+
+test "a cast to my own type is refused" with scenarios {
+  with_tool(() => {
+    expect run_command("simplify --bits 32 '(DWORD)-x + x'") == refused_as_cast("DWORD")
+    expect run_command("compare --bits 32 '(BYTE)-x - y' '(BYTE)-y - x'") == refused_as_cast("BYTE")
+    expect run_command("compare --bits 32 '((DWORD) &buf) + 15' '15 + ((DWORD)&(buf))'")
+      == refused_as_cast("DWORD")
+    expect run_command("compare --bits 32 x '(BYTE)+x'") == refused_as_cast("BYTE")
+  })
+}
+
+test "a macro's parentheses are accepted if another use shows a variable" with scenarios {
+  same = CommandResult { stdout: "same for every 32-bit input\n" }
+  with_tool(() => {
+    expect run_command("simplify --bits 32 '((x) ^ (y)) + 2 * ((x) & (y))'").stdout == "x + y\n"
+    expect run_command("compare --bits 32 '(a) - (b) + ((c) & 0xFF)' 'a + ~b + 1 + ((c) & 255)'")
+      == same
+    expect run_command("compare --bits 32 'a - b' '(a) - (b)'") == same
+  })
+}
+
 test "-h is an expression where one is expected" with scenarios {
   with_tool(() => {
     expect run_command("compare --bits 8 -h ~h") == CommandResult {
