@@ -47,6 +47,10 @@ def run(command, bits, *texts):
     return subprocess.run(arguments, capture_output=True, text=True)
 
 
+def is_refused(result):
+    return result.returncode == 2 and result.stdout == ""
+
+
 def check_grammar():
     """The parser is proved to follow src/grammar.stet, and this checks that that is C's grammar.
 
@@ -110,6 +114,31 @@ def check_casts():
     assert not missed, f"these casts weren't refused: {missed}"
 
 
+def check_own_casts():
+    """Whatever a cast to a typedef is applied to, and wherever it stands, it's refused.
+
+    The compiler says which of these texts are C, so the test doesn't share the program's rule.
+    """
+    signs = [each for size in range(3) for each in itertools.product([*"+-~!*&", "(T)"], repeat=size)]
+    operands = ["x", "_p", "1", "(x)", "(_p)", "(_p + 1)"]
+    places = ["{0}", "{0} + y", "y - {0}", "2 * {0}", "~{0}", "({0}) & 255", "y ^ {0}", "{0} - {0}"]
+    texts = []
+    for run_of_signs, operand, place in itertools.product(signs, operands, places):
+        tokens = ["(", "T", ")", *run_of_signs, operand]
+        texts.append(place.format("".join(token + rng.choice(["", "", " ", "\t "]) for token in tokens)))
+
+    functions = "".join(f"T f{at}(int x, int y, int *_p) {{ return {text}; }}\n" for at, text in enumerate(texts))
+    source = "typedef unsigned char T;\n#line 1\n" + functions
+    errors = subprocess.run([compiler, "-w", "-fsyntax-only", "-xc", "-"], input=source, capture_output=True, text=True)
+    bad_lines = set(map(int, re.findall(r"^<stdin>:(\d+):\d+: error", errors.stderr, re.MULTILINE)))
+    casts = [text for line, text in enumerate(texts, 1) if line not in bad_lines]
+    assert len(texts) / 4 < len(casts) < len(texts), len(casts)
+
+    commands = [["simplify", 32, text] for text in casts] + [["compare", 8, "x", text] for text in casts]
+    missed = [command for command in commands if not is_refused(run(*command))]
+    assert not missed, f"{len(missed)} of {len(commands)} casts weren't refused, such as {missed[0]}"
+
+
 compiler = shutil.which("gcc") or shutil.which("cc")
 if not compiler:
     with open(os.environ["SKIP_FILE"], "w") as file:
@@ -118,5 +147,6 @@ if not compiler:
 
 check_grammar()
 check_casts()
+check_own_casts()
 for word_size in [8, 16, 32, 64, 48, 33]:
     check_replacements(word_size)
