@@ -5,11 +5,6 @@
 - **Are constant masks, as in `x & 0xFF`, inside the method?** We accept them, since graphics code is
   full of them. Each bit position then has a vector of its own.
 - **Do two versions get four variables each?** We allow four between them.
-- **What about a cast?** `(uint8_t)-x` looks like a subtraction, so we refuse `sizeof`, C's own
-  types and the integer types of stddef.h, stdint.h, uchar.h and wchar.h wherever they appear. Any
-  other typedef can't be told from a variable, so `(BYTE)-x - y` and `(BYTE)-y - x` are called the
-  same, though in C they differ. Refusing every lone name in parentheses before `+`, `-`, `*` or `&`
-  would stop that, but would also refuse a macro's `(a) - (b)`.
 - **Is a number as wide as the word, or as wide as C makes it?** We take the word. So at 64 bits
   `x & ~0u` is called the same as `x`, though C clears the top half, and a replacement for such an
   expression changes what the C code does. We could refuse `~` and `-` on such numbers instead.
@@ -27,6 +22,7 @@
 4. A form outside the method is refused, and never guessed at.
 5. My expression is read as C would group it.
 6. A replacement is always shorter than what I typed.
+7. A cast is never read as a variable.
 
 ## Other rules
 - `--bits` has no default. Once it's given, `-h` is an expression, and only `--help` asks for help.
@@ -37,6 +33,8 @@
 - A form is judged as it's written, so `x * y - x * y` is refused although it cancels.
 - A negative number that C would take to be unsigned in hex, such as `-0x80000000`, is printed in
   decimal.
+- `sizeof`, `const`, `volatile`, C's own types and the integer types of stddef.h, stdint.h, uchar.h
+  and wchar.h are refused wherever they appear.
 - `--` and `++` are refused, since in C they change a variable. Write `x - -y`.
 - To stay within the stack, 1,000 levels of nesting or a chain of 4,096 operators is refused.
 - A shorter form that would itself be such a chain can't be checked, so it isn't offered.

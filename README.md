@@ -44,8 +44,17 @@ suffixes play no part, so `~0u` is all ones at any size. Take care above 32 bits
 | `<<` by a plain number below the word size | any other shift |
 | parentheses | casts and `sizeof` |
 
-A constant is any accepted form that has no variable, such as `(1 << 4) - 1`. Only casts to C's
-own types and its standard integer types are recognized, so `(DWORD)-x` is read as `DWORD - x`.
+A constant is any accepted form that has no variable, such as `(1 << 4) - 1`.
+
+### Casts
+
+The names of C's own types and its standard integer types are refused everywhere. A type of your own
+looks like a variable, so a name alone in parentheses is a *possible cast* when `+` or `-` comes next,
+or `&` and then a name or `(`. Spaces don't matter. If every use of a name is a possible cast, as in
+`(DWORD)-x + x`, the input is refused. One other use, in either of `compare`'s versions, shows that
+it's a variable. `(c) & 0xFF`, `(c) * 2` and `((c)) - d` have no possible cast.
+
+So a macro's `(a) - (b)` may need an edit, to `a - (b)`.
 
 ## How it works
 
@@ -65,9 +74,10 @@ capped, so one in the millions takes minutes or more, and one in the billions ca
 **Proved,** for every text and word size, given the claims of Stet's big-number library:
 - Text is grouped by C's precedence, and from the left. The parser accepts all that this grammar
   allows, within four variables and the limit on nesting, and nothing else.
-- The forms in the Accepted column get an answer, unless they pass the limits in NOTES.md. Every
-  other form is refused, with nothing on standard output. When a refusal blames a part of the
-  parsed expression, that part is in it and has the fault that's named.
+- The forms in the Accepted column get an answer, unless they pass the limits in NOTES.md or a name
+  is found that may be a type. All else is refused, with nothing on standard output. Finding such a
+  name is only tested. When a refusal blames a part of the parsed expression, that part is in it and
+  has the fault that's named.
 - `compare` answers "same" just when the two give the same result for every input.
 - Otherwise the inputs that it finds fit the word size, its two results are what the expressions
   give for them, and those differ. The inputs are all zeros if those will do. If not, they use one

@@ -4,6 +4,7 @@ import cli
 import io
 import scan
 import system
+import ./casts { find_cast }
 import ./comparison { Difference, are_equivalent }
 import ./linear { Unsupported }
 import ./method { is_accepted }
@@ -65,7 +66,10 @@ fn run(command: Command, size: WordSize) -> u8 {
 // Standard output always gets an expression that can be used, even if it's only the original.
 fn simplify(text: Str, size: WordSize) -> u8 {
   // It answers if the text is accepted, and otherwise prints no expression.
-  claim succeeds == (parse(text) returns typed and is_accepted(typed.expression, size))
+  claim succeeds
+    == (parse(text) returns typed
+      and find_cast([text]) is none
+      and is_accepted(typed.expression, size))
   claim if fails { io.printed() == "" }
 
   // What it prints is my own text, or one that's shorter and gives the same for every input.
@@ -83,6 +87,7 @@ fn simplify(text: Str, size: WordSize) -> u8 {
   }
 
   original = read(text, [], "the expression")
+  refuse_casts([text])
   found = shorten(original, size) catch e {
     fail match e {
       Unsupported(unsupported) => outside_the_method(unsupported, original.names)
@@ -106,6 +111,7 @@ fn compare(first_text: Str, second_text: Str, size: WordSize) -> u8 {
   // If both texts are accepted, the exit code says whether they're the same for every input.
   claim if parse(first_text) returns one
       and parse(second_text, one.names) returns other
+      and find_cast([first_text, second_text]) is none
       and is_accepted(one.expression, size)
       and is_accepted(other.expression, size) {
     succeeds
@@ -128,6 +134,7 @@ fn compare(first_text: Str, second_text: Str, size: WordSize) -> u8 {
 
   first = read(first_text, [], "the first expression")
   second = read(second_text, first.names, "the second expression")
+  refuse_casts([first_text, second_text])
   found = comparison.find_difference(first.expression, second.expression, size) catch e {
     fail match e {
       Unsupported(unsupported) => outside_the_method(unsupported, second.names)
@@ -168,6 +175,14 @@ fn read(text: Str, known_names: [Text], title: Str) -> Parsed {
 fn unreadable(error: scan.ParseError, title: Str) -> Refusal {
   line = if error.line > 1 { "line {error.line}, " } else { "" }
   Refusal { message: "in {title}, at {line}column {error.column}: {error.message}" }
+}
+
+fn refuse_casts(texts: [Str]) {
+  name = find_cast(texts) else return
+  fail Refusal {
+    message: "({name}) may be a cast, which is outside the method. "
+      + "If {name} is a variable, drop the parentheses around it",
+  }
 }
 
 fn outside_the_method(unsupported: Unsupported, names: [Text]) -> Refusal {

@@ -2,7 +2,7 @@
 import scan { Scanner }
 import ./expression { Expression, Operator, Variable, max_variables }
 import ./grammar
-import ./words { is_reserved, parse_number }
+import ./words { is_reserved, parse_number, word_bytes }
 
 part proofs/parser
 
@@ -10,7 +10,6 @@ part proofs/parser
 const max_nesting = 1000
 
 const space_bytes = ascii_set_where(c => c.is_space())
-const word_bytes = ascii_set_where(c => c is 'a'..='z' | 'A'..='Z' | '0'..='9' | '_')
 
 // C's operators that the method can't handle, with each one before any that it starts with.
 const unsupported_operators: List<Text> = [

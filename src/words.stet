@@ -1,6 +1,7 @@
 // What a run of letters and digits means in C.
 import big { Nat }
 
+pub const word_bytes = ascii_set_where(c => c is 'a'..='z' | 'A'..='Z' | '0'..='9' | '_')
 const suffix_bytes = ascii_set("uUlL")
 
 // If these were taken for variables, (uint8_t)-x would be read as a subtraction.

@@ -26,10 +26,15 @@ def number(bits):
     return rng.choice(["1", "2", "3", "0b101", hex(rng.getrandbits(bits)), str(1 << bits - 1)])
 
 
+def grouped(text):
+    """A name gets two pairs of parentheses, since in one it could be refused as a cast."""
+    return f"(({text}))" if text in NAMES else f"({text})"
+
+
 def bitwise(names, masks, depth=2):
     def operand():
         if depth > 0 and rng.random() < 0.2:
-            return f"({bitwise(names, masks, depth - 1)})"
+            return grouped(bitwise(names, masks, depth - 1))
         return rng.choice(names * 2 + masks)
 
     text = rng.choice(["", "", "~"]) + operand()
@@ -42,7 +47,7 @@ def linear(names, masks, bits):
     text = number(bits)
     for _ in range(rng.randint(1, 6)):
         form = rng.choice(["{term}", "{term}", "-{term}", "{n} * {term}", "~({term} + {n} << {shift})"])
-        term = f"({bitwise(names, masks)})"
+        term = grouped(bitwise(names, masks))
         text += f" {rng.choice('+-')} " + form.format(term=term, n=number(bits), shift=rng.randrange(bits))
     return text
 
