@@ -102,6 +102,36 @@ test "a macro's parentheses are accepted if another use shows a variable" with s
   })
 }
 
+fn refused_as_cut_short(part: Str) -> CommandResult {
+  refused(
+    "{part} is outside the method: it doesn't fit its type, since C works it out in 32 bits. "
+      + "Write its first number with the suffix ULL"
+  )
+}
+
+test "above 32 bits, a constant that C cuts short is refused" with scenarios {
+  with_tool(() => {
+    expect run_command("compare --bits 64 'p & ~15u' 'p & ~15'") == refused_as_cut_short("~15u")
+    expect run_command("compare --bits 64 'x & 0x80000000' 'x & (1 << 31)'")
+      == refused_as_cut_short("1 << 31")
+    expect run_command("simplify --bits 33 '(x & (1 << 31)) + 0'")
+      == refused_as_cut_short("1 << 31")
+    expect run_command("simplify --bits 128 '-0x80000000 * x'")
+      == refused_as_cut_short("-0x80000000")
+  })
+}
+
+test "a constant is accepted if it fits, or if the word has 32 bits or fewer" with scenarios {
+  with_tool(() => {
+    wide = "'(p & ~15ULL) + (p & (1u << 31)) - 1u' '(p & ~15) + (p & 0x80000000) + -1'"
+    expect run_command("compare --bits 64 {wide}")
+      == CommandResult { stdout: "same for every 64-bit input\n" }
+    narrow = "'(p & ~15u) + (p & (1 << 31))' '(p & ~15) + (p & 0x80000000)'"
+    expect run_command("compare --bits 32 {narrow}")
+      == CommandResult { stdout: "same for every 32-bit input\n" }
+  })
+}
+
 test "-h is an expression where one is expected" with scenarios {
   with_tool(() => {
     expect run_command("compare --bits 8 -h ~h") == CommandResult {
