@@ -12,9 +12,10 @@ OPERATORS = ["|", "^", "&", "<<", "+", "-", "*"]
 rng = random.Random(1)
 
 
-def literal(value):
+def literal(value, suffixes=("ULL", "ull", "LLU", "uLL")):
+    """The usual suffixes make C work in 64 bits."""
     digits = rng.choice(["{}", "0x{:x}", "0X{:X}", "0{:o}", "0b{:b}"]).format(value)
-    return digits + rng.choice(["ULL", "ull", "LLU", "uLL"])  # These make C work in 64 bits.
+    return digits + rng.choice(suffixes)
 
 
 def text_with(operators):
@@ -68,6 +69,33 @@ def check_grammar():
         assert result.returncode == 2 and "a shift has to be by a plain number" in result.stderr, result
 
     print(f"{len(texts)} texts gave what they do in C")
+
+
+def random_constant(operators, bits):
+    if operators == 0:
+        near = rng.choice([0, 2, 16, 1 << 16, 1 << 30, 1 << 31, 1 << 31, 1 << 32, 1 << 63])
+        value = rng.choice([max(near + rng.randint(-2, 1), 0), rng.randint(0, near)])
+        return literal(value, ["", "", "", "", "", "u", "u", "U", "l", "LL", "UL", "llu"])
+
+    operator = rng.choice([*OPERATORS, "sign", "sign"])
+    if operator == "sign":
+        return f"{rng.choice('-~+')}({random_constant(operators - 1, bits)})"
+    if operator == "<<":
+        count = rng.choice([0, 1, 30, 31, 32, rng.randrange(bits)])
+        return f"({random_constant(operators - 1, bits)}) << {literal(count, ['', 'u', 'ULL'])}"
+    on_left = rng.randrange(operators)
+    return f"({random_constant(on_left, bits)}) {operator} ({random_constant(operators - 1 - on_left, bits)})"
+
+
+def check_constants(bits):
+    """A constant is either refused or has the value that C gives it, however its numbers are written."""
+    texts = [random_constant(rng.randrange(5), bits) for _ in range(1000)]
+    values = values_in_c(f"(uint64_t)({text})" for text in texts)
+    results = {text: run("compare", bits, text, f"{value}ULL") for text, value in zip(texts, values, strict=True)}
+    refused = [text for text, result in results.items() if is_refused(result) and "ULL" in result.stderr]
+    wrong = [text for text, result in results.items() if result.returncode != 0 and text not in refused]
+    assert not wrong, f"at {bits} bits, {len(wrong)} constants don't have C's value, such as {min(wrong, key=len)}"
+    assert len(refused) < len(results) / 3, f"at {bits} bits, {len(refused)} constants were refused"
 
 
 def check_replacements(bits):
@@ -148,5 +176,7 @@ if not compiler:
 check_grammar()
 check_casts()
 check_own_casts()
+for word_size in [33, 48, 64]:
+    check_constants(word_size)
 for word_size in [8, 16, 32, 64, 48, 33]:
     check_replacements(word_size)
