@@ -53,7 +53,7 @@ test "the inputs are zeros if those will do, or else use the lowest bit that doe
 ) {
   var generator = Generator { rng: random.new(seed), bits, variables: 4, has_masks: true }
   first = generator.linear(6)
-  mask = Expression.number(Nat.from_u64(generator.word() <<% generator.rng.below(bits)))
+  mask = model.number_of(generator.word() <<% generator.rng.below(bits))
   slip = Expression.binary(:logic(:bit_and), generator.bitwise(2), mask)
   second = Expression.binary(:add, first, :binary(:multiply, generator.number(), slip))
   difference = find_difference(first, second, WordSize { bits }) else return

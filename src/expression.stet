@@ -1,6 +1,7 @@
 // An expression as it was written, and what it means.
 import big { Nat }
 import ./word { WordSize, bit_of, two_to }
+import ./words { Literal }
 
 pub const max_variables = 4
 
@@ -15,7 +16,7 @@ pub type Logic = bit_and | bit_or | bit_xor
 pub type Operator = add | subtract | multiply | logic(Logic)
 
 pub type Expression =
-  | number(Nat)
+  | number(Literal)
   | variable(Variable)
   | negate(Expression)
   | complement(Expression)
@@ -78,7 +79,7 @@ pub spec fn Expression.value(self, inputs: Inputs, size: WordSize) -> Int {
   claim 0 <= result < two_to(size.bits)
 
   size.wrapped(match self {
-    :number(number) => number.value()
+    :number(literal) => literal.number.value()
     :variable(variable) => inputs[variable].value()
     :negate(operand) => -operand.value(inputs, size)
     :complement(operand) => two_to(size.bits) - 1 - operand.value(inputs, size)

@@ -70,8 +70,8 @@ pub spec fn joined(token: Token, left: Expression, right: Expression) -> Express
     :ampersand => :binary(:logic(:bit_and), left, right)
     :caret => :binary(:logic(:bit_xor), left, right)
     :bar => :binary(:logic(:bit_or), left, right)
-    :shift if right is :number(count) and 0 <= count.value() <= 1 << 56 =>
-      :shift_left(left, count.value())
+    :shift if right is :number(count) and 0 <= count.number.value() <= 1 << 56 =>
+      :shift_left(left, count.number.value())
     else => none
   }
 }
@@ -134,8 +134,8 @@ pub spec fn number_or_variable(start: Place) -> Reading? {
   if size == 0 or size > 1 << 48 { return none }
   if word[0] is '0'..='9' {
     // With `try`, the proofs would have to show that the library's code returns.
-    if parse_number(word) returns some(number) {
-      return Reading { expression: :number(number), end }
+    if parse_number(word) returns some(literal) {
+      return Reading { expression: :number(literal), end }
     }
 
     return none

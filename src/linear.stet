@@ -139,7 +139,7 @@ fn convert(expression: Expression, size: WordSize, levels: Size) -> Linear
 
   if levels == 0 { fail TooDeep {} }
   match expression {
-    :number(number) => constant(size.wrap(number), size)
+    :number(literal) => constant(size.wrap(literal.number), size)
     :variable(variable) => {
       proof value_of_variable(variable, size)
       :bitwise(:variable(variable))

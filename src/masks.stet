@@ -6,6 +6,7 @@ import ./layers { Layer }
 import ./linear { Linear, zero_inputs }
 import ./terms { Term }
 import ./word { WordSize }
+import ./words { Literal }
 import ./writer { Spelling }
 
 // `coefficient * ((table & added) - (table & subtracted))`, where the two masks share no bit.
@@ -95,9 +96,6 @@ fn spelling(coefficient: Nat, expression: Expression, size: WordSize) -> Spellin
 fn with_mask(take operand: Expression, logic: Logic, mask: Nat, size: WordSize) -> Expression {
   opposite = size.subtract(size.all_ones(), mask)
   is_clearer = opposite.bit_length() + 8 <= mask.bit_length() and opposite.bit_length() < 32
-  :binary(
-    :logic(logic),
-    operand,
-    if is_clearer { :complement(:number(opposite)) } else { :number(mask) },
-  )
+  number = Expression.number(Literal { number: if is_clearer { opposite } else { mask } })
+  :binary(:logic(logic), operand, if is_clearer { :complement(number) } else { number })
 }

@@ -3,13 +3,14 @@
 import big { Nat }
 import random { Rng }
 import ./expression { Expression, Inputs, Logic }
+import ./words { Literal }
 
 pub type Bits = Int where 1 <= it <= 64
 pub type VariableCount = Int where 1 <= it <= 4
 
 pub fn run(expression: Expression, inputs: [u64; 4], bits: Bits) -> u64 {
   value = match expression {
-    :number(number) => number.low_limbs(1)[0]
+    :number(literal) => literal.number.low_limbs(1)[0]
     :variable(variable) => inputs[variable]
     :negate(operand) => 0 -% run(operand, inputs, bits)
     :complement(operand) => ~run(operand, inputs, bits)
@@ -35,6 +36,8 @@ pub fn as_inputs(values: [u64; 4]) -> Inputs {
   [Nat.from_u64(a), Nat.from_u64(b), Nat.from_u64(c), Nat.from_u64(d)]
 }
 
+pub fn number_of(value: u64) -> Expression { :number(Literal { number: Nat.from_u64(value) }) }
+
 pub data Generator { rng: Rng, bits: Bits, variables: VariableCount, has_masks: Bool }
 
 pub fn Generator.word(edit self) -> u64 {
@@ -46,15 +49,15 @@ pub fn Generator.inputs(edit self) -> [u64; 4] { [@word(), @word(), @word(), @wo
 // Mostly small, so that terms cancel, and sometimes near the top of the word, so that they wrap.
 pub fn Generator.number(edit self) -> Expression {
   match @rng.below(8) {
-    0 => :number(Nat.from_u64(@word()))
-    1 => :number(Nat.from_u64(u64(1) << (@bits - 1)))
+    0 => number_of(@word())
+    1 => number_of(u64(1) << (@bits - 1))
     2 => :complement(@number())
     3 => :binary(:logic(@logic()), @number(), :binary(:subtract, @small_number(), @small_number()))
     else => @small_number()
   }
 }
 
-fn Generator.small_number(edit self) -> Expression { :number(Nat.from_u64(u64(@rng.below(5)))) }
+fn Generator.small_number(edit self) -> Expression { number_of(u64(@rng.below(5))) }
 
 fn Generator.logic(edit self) -> Logic { Logic.all[@rng.below(Logic.all.size)] }
 

@@ -84,8 +84,8 @@ fn Parser.read_operations(edit self, precedence: Int, nesting: Size) -> Expressi
 }
 
 fn Parser.shift_count(self, count: Expression, start: Size) -> Size {
-  :number(number) = count else fail @input.error_at(start, "a shift has to be by a plain number")
-  if number.to_u64() is some(small) and Size.of(small) is some(size) { return size }
+  :number(literal) = count else fail @input.error_at(start, "a shift has to be by a plain number")
+  if literal.number.to_u64() is some(small) and Size.of(small) is some(size) { return size }
   fail @input.error_at(start, "this shifts by the word size or more")
 }
 

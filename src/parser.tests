@@ -1,4 +1,5 @@
 import big { Nat }
+import ./words { Literal }
 
 fn groups_as(text: Str, grouped: Str) -> Bool { parse(text) == parse(grouped) }
 
@@ -29,9 +30,11 @@ test groups_as {
 }
 
 test "reads C's numbers" {
-  expect groups_as(each("0xfF", "0XFF", "0b11111111", "0377", "255u", "0xFFULL"), "255")
-  expect parse("0").expression == :number(Nat.zero())
-  expect parse("18446744073709551616").expression == :number(Nat.from_limbs([0, 1]))
+  text = each("255", "0xfF", "0XFF", "0b11111111", "0377", "255u", "0xFFULL")
+  expect parse(text).expression == :number(Literal { number: Nat.from_u64(255), text })
+  expect parse("0").expression == :number(Literal { number: Nat.zero(), text: "0" })
+  expect parse("18446744073709551616").expression
+    == :number(Literal { number: Nat.from_limbs([0, 1]), text: "18446744073709551616" })
 }
 
 test "a second expression shares the first one's variables" {

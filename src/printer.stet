@@ -12,13 +12,22 @@ pub fn print(expression: Expression, names: [Text]) -> Text {
   printer.output
 }
 
-type Printer { names: [Text], output: Text = "" }
+// Writes each number as it was typed, so that C would give it the same type.
+pub fn print_as_typed(expression: Expression, names: [Text]) -> Text {
+  var printer = Printer { names, keeps_numbers: true }
+  printer.write(expression, is_mask: false)
+  printer.output
+}
+
+type Printer { names: [Text], keeps_numbers: Bool = false, output: Text = "" }
 
 fn Printer.write(edit self, expression: Expression, is_mask: Bool) {
   match expression {
-    :number(number) => @output.add(number_text(number, is_mask))
+    :number(literal) if @keeps_numbers and literal.text is some(text) => @output.add(text)
+    :number(literal) => @output.add(number_text(literal.number, is_mask))
     :variable(variable) => @output.add(@names[variable])
-    :negate(:number(number)) if is_unsigned_in_hex(number) => @output.add("-{number.decimal()}")
+    :negate(:number(literal)) if not @keeps_numbers and is_unsigned_in_hex(literal.number) =>
+      @output.add("-{literal.number.decimal()}")
     :negate(operand) => {
       @output.add("-")
       @write_operand(operand, is_tight(operand) and operand is not :negate(_), false)

@@ -1,4 +1,5 @@
 import ./parser { parse }
+import ./words { Literal }
 
 fn reprinted(text: Str) -> Text {
   parsed = parse(text)
@@ -27,7 +28,25 @@ test reprinted {
   "x-0x80000000"        => "x - 0x80000000"
 }
 
+test "numbers can be printed as they were typed" {
+  text = each("~15u", "-0x80000000", "(0b1 << 31) | 017L", "65536 * 0x1")
+  expect print_as_typed(parse(text).expression, []) == text
+}
+
+// The printer chooses its own text for each number.
+fn without_texts(expression: Expression) -> Expression {
+  match expression {
+    :number(literal) => :number(Literal { number: literal.number })
+    :variable(_) => expression
+    :negate(operand) => :negate(without_texts(operand))
+    :complement(operand) => :complement(without_texts(operand))
+    :shift_left(operand, count) => :shift_left(without_texts(operand), count)
+    :binary(operator, left, right) => :binary(operator, without_texts(left), without_texts(right))
+  }
+}
+
 test "what's printed reads back as the same tree" (expression: Expression) {
   names: List<Text> = ["a", "b", "c", "d"]
-  expect parse(print(expression, names), names).expression == expression
+  reread = parse(print(expression, names), names).expression
+  expect without_texts(reread) == without_texts(expression)
 }

@@ -18,9 +18,16 @@ const reserved_words: List<Text> = [
 
 pub fn is_reserved(word: [u8]) -> Bool { reserved_words.any(reserved => reserved.bytes == word) }
 
-// As in C, a leading zero means octal. A suffix such as UL is ignored.
-pub fn parse_number(word: [u8]) -> Nat? {
-  literal = (try word.utf8()).trim_chars(suffix_bytes).lower_ascii()
+// A number, and the text that it was read from. One that the program made up has no text.
+pub data Literal { number: Nat, text: Text? = none }
+
+pub fn parse_number(word: [u8]) -> Literal? {
+  text = try word.utf8()
+  Literal { number: try parse_digits(text.trim_chars(suffix_bytes).lower_ascii()), text }
+}
+
+// As in C, a leading zero means octal.
+fn parse_digits(literal: Str) -> Nat? {
   if literal.strip_prefix("0x") is some(digits) { return Nat.parse_radix(digits, 16, digits.size) }
   if literal.strip_prefix("0b") is some(digits) { return Nat.parse_radix(digits, 2, digits.size) }
   Nat.parse_radix(literal, if literal.starts_with("0") { 8 } else { 10 }, literal.size)

@@ -2,6 +2,7 @@
 import big { Nat }
 import ./expression { Expression }
 import ./word { WordSize, is_one }
+import ./words { Literal }
 
 // Changing spellings saves two operators at most, which isn't worth the time in a longer sum.
 const max_terms_to_vary = 16
@@ -71,7 +72,7 @@ fn assemble(spellings: [Spelling], constant: Nat, size: WordSize) -> Expression 
     magnitude = size.magnitude(left_over)
     summands.push(Summand {
       is_negative: size.is_negative(left_over),
-      expression: :number(magnitude),
+      expression: :number(Literal { number: magnitude }),
     })
   }
 
@@ -83,7 +84,8 @@ fn scaled(magnitude: Nat, group: [Summand]) -> Summand {
   is_negative = group.all(summand => summand.is_negative)
   inner =
     group.map(summand => Summand { ..summand, is_negative: summand.is_negative != is_negative })
-  Summand { is_negative, expression: :binary(:multiply, :number(magnitude), join(inner)) }
+  factor = Expression.number(Literal { number: magnitude })
+  Summand { is_negative, expression: :binary(:multiply, factor, join(inner)) }
 }
 
 // It starts with a summand that needs no operator for its sign, if there is one.
