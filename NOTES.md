@@ -5,9 +5,6 @@
 - **Are constant masks, as in `x & 0xFF`, inside the method?** We accept them, since graphics code is
   full of them. Each bit position then has a vector of its own.
 - **Do two versions get four variables each?** We allow four between them.
-- **Is a number as wide as the word, or as wide as C makes it?** We take the word. So at 64 bits
-  `x & ~0u` is called the same as `x`, though C clears the top half, and a replacement for such an
-  expression changes what the C code does. We could refuse `~` and `-` on such numbers instead.
 - **How should a number of more than 64 bits be printed?** We print it whole, though C has no such
   numbers. At 128 bits, `(x << 100) + 0` becomes a product with one.
 - **Should the word size have a limit?** The spec says any size, so it has none. A slip such as
@@ -23,10 +20,15 @@
 5. My expression is read as C would group it.
 6. A replacement is always shorter than what I typed.
 7. A cast is never read as a variable.
+8. From 33 to 64 bits, a constant that's accepted has the value that C gives it, if C defines one
+   (32-bit `int`, 64-bit `long`).
 
 ## Other rules
 - `--bits` has no default. Once it's given, `-h` is an expression, and only `--help` asks for help.
-- Any run of `u` and `l` after a number is ignored, even one that C wouldn't take.
+- Any run of `u` and `l` may follow a number, even one that C wouldn't take. It only decides whether
+  the number is narrow, and unsigned.
+- A refusal of a narrow constant quotes the first part that doesn't fit, innermost first, with its
+  numbers as I typed them.
 - A number that's too large for the word wraps around, so at 8 bits `256 * x` is 0.
 - A `-` or `~` on a number, as in `-3` or `-(3)`, isn't counted as an operator, and nor is the `+` in
   `+x`.

@@ -32,9 +32,8 @@ for "same", 1 for "different", and 2 for anything that's refused.
 ## What it reads
 
 Expressions have C's syntax and precedence, so `x & y + 1` means `x & (y + 1)`. Every variable and
-number is an unsigned word of the stated size, and every result wraps around. C's promotions and
-suffixes play no part, so `~0u` is all ones at any size. Take care above 32 bits, where C would give
-`~0u` or `~0x80000000` only 32 bits. Numbers may be decimal, hex, binary or octal.
+number is an unsigned word of the stated size, and every result wraps around. C's promotions play no
+part, but above 32 bits a constant is refused if C would cut it short (see below). Numbers may be decimal, hex, binary or octal.
 
 | Accepted | Refused |
 |-|-|
@@ -56,6 +55,25 @@ it's a variable. `(c) & 0xFF`, `(c) * 2` and `((c)) - d` have no possible cast.
 
 So a macro's `(a) - (b)` may need an edit, to `a - (b)`.
 
+### Constants above 32 bits
+
+C works out `~15u` in 32 bits, so in a wider word it isn't the mask that `~15` is. At word sizes above
+32, and only there, this rule applies:
+
+- A number is *narrow* if it has no `l` or `L` in its suffix, and one of these fits it:
+  - Signed: it has no `u` or `U`, and is below 2^31.
+  - Unsigned: it's below 2^32, and either has a `u` or `U`, or is at least 2^31 and isn't decimal.
+- An operator whose operands are all narrow gives a narrow result, which is unsigned if any operand
+  is. For `<<`, only the left operand counts. Variables and all other numbers are as wide as the word.
+- Each narrow result is worked out exactly, with `~n` as -n - 1. The input is refused if one falls
+  outside its type: -2^31 to 2^31 - 1 if signed, 0 to 2^32 - 1 if unsigned.
+
+So `~15u`, `-0x80000000`, `1 << 31` and `1 << 40` are refused, and `~15`, `~15ULL`, `1u << 31` and
+`x - 1u` aren't. The suffix ULL mends a refused one.
+
+`long` is taken to be as wide as the word. Where it has 32 bits, as on Windows, C cuts `~15UL` short
+and bittricks doesn't warn you.
+
 ## How it works
 
 In such a sum, each bit position adds its own share to the result. So an expression is fixed by its
@@ -74,10 +92,10 @@ capped, so one in the millions takes minutes or more, and one in the billions ca
 **Proved,** for every text and word size, given the claims of Stet's big-number library:
 - Text is grouped by C's precedence, and from the left. The parser accepts all that this grammar
   allows, within four variables and the limit on nesting, and nothing else.
-- The forms in the Accepted column get an answer, unless they pass the limits in NOTES.md or a name
-  is found that may be a type. All else is refused, with nothing on standard output. Finding such a
-  name is only tested. When a refusal blames a part of the parsed expression, that part is in it and
-  has the fault that's named.
+- The forms in the Accepted column get an answer, unless they pass the limits in NOTES.md, a narrow
+  result is outside its type, or a name is found that may be a type. All else is refused, with nothing
+  on standard output. Finding such a name is only tested. When a refusal blames a part of the parsed
+  expression, that part is in it and has the fault that's named.
 - `compare` answers "same" just when the two give the same result for every input.
 - Otherwise the inputs that it finds fit the word size, its two results are what the expressions
   give for them, and those differ. The inputs are all zeros if those will do. If not, they use one
@@ -94,7 +112,8 @@ They start at the functions `simplify` and `compare` in src/main.stet, and cover
 finish. They don't rule out a crash, such as when the search proposes something wrong, or running out
 of time or memory.
 
-**Only tested:** that those definitions are right, the value of a number's digits, which names are
+**Only tested:** that those definitions are right, the value of a number's digits, reading its
+radix and suffix, which names are
 refused as C's types, how short a replacement is, that a replacement means the same when it's pasted
 into C (at up to 64 bits), reading the command line, and the messages and summaries. The tests compare
 with the processor's own arithmetic, with trying every input at small sizes, with a C compiler's

@@ -19,7 +19,7 @@ test is_same {
   "x + 0x80", "x ^ 0x80", 9            => false
   "(x & 0xF0) + (x & 0x0F)", "x", 8    => true
   "(x & 0xF0) + (x & 0x0F)", "x", 9    => false
-  "x & ~(1 << 99)", "x", 100           => false
+  "x & ~(1ULL << 99)", "x", 100        => false
   "a + (a & b & c & d)", "a", 1        => false
   "x + 256", "x", 8                    => true
 }

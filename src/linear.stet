@@ -3,6 +3,7 @@
 import big { Nat }
 import ./expression { Expression, Inputs, Logic, Variable, max_variables }
 import ./method
+import ./narrow
 import ./word { WordSize, bit_of, two_to }
 
 part proofs/linear
@@ -28,6 +29,7 @@ pub table Reason        | message: Str {
   product               | "multiplies one variable by another"
   arithmetic_in_bitwise | "applies a bitwise operator to the result of arithmetic"
   long_shift            | "shifts by the word size or more"
+  cut_short             | "doesn't fit its type, since C works it out in 32 bits"
 }
 
 // `part` is the first operation that the method can't handle.
@@ -117,7 +119,9 @@ pub fn Linear.of(expression: Expression, size: WordSize) -> Linear fails Unsuppo
   claim if fails Unsupported(refusal) { method.explains(refusal, expression, size) }
   claim if fails TooDeep(_) { method.is_too_long(expression) }
 
-  convert(expression, size, max_chain)
+  linear = convert(expression, size, max_chain)
+  narrow.check(expression, size)  // This comes second, when the chain is known to fit the stack.
+  linear
 }
 
 // This counts its own levels, since under `max_depth` a proof has to allow for any call to fail.

@@ -186,8 +186,16 @@ fn refuse_casts(texts: [Str]) {
 }
 
 fn outside_the_method(unsupported: Unsupported, names: [Text]) -> Refusal {
-  part = printer.print(unsupported.part, names)
-  Refusal { message: "{part} is outside the method: it {unsupported.reason.message}" }
+  (part, advice) = if unsupported.reason is :cut_short {
+    (
+      printer.print_as_typed(unsupported.part, names),
+      ". Write its first number with the suffix ULL",
+    )
+  } else {
+    (printer.print(unsupported.part, names), "")
+  }
+
+  Refusal { message: "{part} is outside the method: it {unsupported.reason.message}{advice}" }
 }
 
 fn too_long() -> Refusal {

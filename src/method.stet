@@ -2,10 +2,10 @@
 // expression as it's written, and shares nothing with the code in linear.stet that decides.
 import ./expression { Expression }
 import ./linear { Reason, Unsupported }
-import ./word { WordSize }
+import ./word { WordSize, two_to }
 
 pub spec fn is_accepted(expression: Expression, size: WordSize) -> Bool {
-  is_inside(expression, size) and not is_too_long(expression)
+  is_inside(expression, size) and not is_too_long(expression) and not is_cut_short(expression, size)
 }
 
 pub spec fn is_too_long(expression: Expression) -> Bool { longest_chain(expression) >= 4096 }
@@ -20,7 +20,12 @@ pub spec fn is_inside(expression: Expression, size: WordSize) -> Bool {
 
 // Whether a refusal names a part of the expression, and what's really wrong with that part.
 pub spec fn explains(refusal: Unsupported, expression: Expression, size: WordSize) -> Bool {
-  expression.parts().has(refusal.part) and fault_of(refusal.part, size) == refusal.reason
+  expression.parts().has(refusal.part)
+    and if refusal.reason is :cut_short {
+      size.bits > 32 and not fits(refusal.part)
+    } else {
+      fault_of(refusal.part, size) == refusal.reason
+    }
 }
 
 // What's wrong with the outermost operation, if anything.
@@ -61,5 +66,62 @@ pub spec fn longest_chain(expression: Expression) -> Int {
     :number(_) | :variable(_) => 0
     :negate(operand) | :complement(operand) | :shift_left(operand, _) => 1 + longest_chain(operand)
     :binary(_, left, right) => 1 + max(longest_chain(left), longest_chain(right))
+  }
+}
+
+pub spec fn is_cut_short(expression: Expression, size: WordSize) -> Bool {
+  size.bits > 32 and not all_parts_fit(expression)
+}
+
+pub spec fn all_parts_fit(expression: Expression) -> Bool {
+  fits(expression) and match expression {
+    :number(_) | :variable(_) => true
+    :negate(operand) | :complement(operand) | :shift_left(operand, _) => all_parts_fit(operand)
+    :binary(_, left, right) => all_parts_fit(left) and all_parts_fit(right)
+  }
+}
+
+// Whether the outermost result is within its type. One that's as wide as the word always is.
+pub spec fn fits(expression: Expression) -> Bool {
+  Exact { value, is_unsigned } = exact(expression) else return true
+  if is_unsigned { 0 <= value < 1 << 32 } else { -(1 << 31) <= value < 1 << 31 }
+}
+
+pub spec data Exact { value: Int, is_unsigned: Bool }
+
+// A narrow constant's value, with nothing wrapped. It's none for what's as wide as the word.
+pub spec fn exact(expression: Expression) -> Exact? {
+  match expression {
+    :number(literal) => {
+      value = literal.number.value()
+      if literal.is_long() or value >= 1 << 32 { return none }
+      if not literal.is_unsigned() and value < 1 << 31 {
+        return Exact { value, is_unsigned: false }
+      }
+
+      if literal.is_unsigned() or not literal.is_decimal() {
+        Exact { value, is_unsigned: true }
+      } else {
+        none
+      }
+    }
+    :variable(_) => none
+    :negate(operand) => exact(operand).map(inner => Exact { ..inner, value: -inner.value })
+    :complement(operand) => exact(operand).map(inner => Exact { ..inner, value: -inner.value - 1 })
+    :shift_left(operand, count) =>
+      exact(operand).map(inner => Exact { ..inner, value: two_to(count) * inner.value })
+    :binary(operator, left, right) => {
+      (first, second) = (try exact(left), try exact(right))
+      value = match operator {
+        :add => first.value + second.value
+        :subtract => first.value - second.value
+        :multiply => first.value * second.value
+        :logic(:bit_and) => first.value & second.value
+        :logic(:bit_or) => first.value | second.value
+        :logic(:bit_xor) => first.value ^ second.value
+      }
+
+      Exact { value, is_unsigned: first.is_unsigned or second.is_unsigned }
+    }
   }
 }

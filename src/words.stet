@@ -18,8 +18,17 @@ const reserved_words: List<Text> = [
 
 pub fn is_reserved(word: [u8]) -> Bool { reserved_words.any(reserved => reserved.bytes == word) }
 
-// A number, and the text that it was read from. One that the program made up has no text.
+// A number, and the text that it was read from. One that the program made up has no text, and
+// counts as a long, since it stands for a whole word.
 pub data Literal { number: Nat, text: Text? = none }
+
+pub fn Literal.is_long(self) -> Bool { @text is none or @has_suffix('l') or @has_suffix('L') }
+
+pub fn Literal.is_unsigned(self) -> Bool { @has_suffix('u') or @has_suffix('U') }
+
+pub fn Literal.is_decimal(self) -> Bool { @text is some(text) and not text.starts_with("0") }
+
+fn Literal.has_suffix(self, letter: u8) -> Bool { @text is some(text) and text.bytes.has(letter) }
 
 pub fn parse_number(word: [u8]) -> Literal? {
   text = try word.utf8()

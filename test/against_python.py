@@ -19,7 +19,7 @@ def run(*arguments):
 
 
 def value(text, inputs, bits):
-    return eval(text, {}, inputs) % (1 << bits)
+    return eval(text.replace("ULL", ""), {}, inputs) % (1 << bits)
 
 
 def number(bits):
@@ -79,7 +79,7 @@ shortened = separated = 0
 for _ in range(rounds):
     bits = rng.choice([1, 2, 5, 8, 16, 32, 63, 64, 65, 128, 257])
     names = NAMES[: rng.randint(1, 4)]
-    masks = [hex(rng.getrandbits(bits)) for _ in range(rng.choice([0, 0, 1, 2]))]
+    masks = [hex(rng.getrandbits(bits)) + "ULL" for _ in range(rng.choice([0, 0, 1, 2]))]
     text = linear(names, masks, bits)
 
     result = run("simplify", "--bits", str(bits), text)
@@ -90,7 +90,7 @@ for _ in range(rounds):
     shortened += shorter != text
 
     # This changes at most one bit of the result, and only for some inputs.
-    slip = f"(({bitwise(names, masks)}) & 1 << {rng.randrange(bits)})"
+    slip = f"(({bitwise(names, masks)}) & 1ULL << {rng.randrange(bits)})"
     separated += not check_compare(text, f"({shorter}) + {slip}", bits)
 
 print(f"of {rounds} expressions, {shortened} were shortened and {separated} separated from a slip")

@@ -39,8 +39,12 @@ expect_shortened("the longest chain", 8, "x" + "-x" * 4095)
 expect_shortened("the longest bitwise chain", 8, "x" + "^y" * 4095)
 expect_shortened("the deepest nesting", 8, "x+(" * 999 + "x" + ")" * 999)
 expect("a refusal that quotes the longest chain", 2, "outside", "simplify", "--bits", "8", "(x" + "-x" * 4094 + ")*y")
+expect_shortened("the longest narrow constant", 64, "1" + "^1u" * 4095)
+expect("a refusal that quotes the longest narrow constant", 2, "ULL", "simplify", "--bits", "64", "1u" + "*1" * 4094 + "-2")
+expect("too long a narrow constant", 2, "too long", "simplify", "--bits", "64", "1" + "+1" * 60000)
+expect_shortened("the most possible casts", 8, "+".join(["(" + "(x)-" * 3000 + "1)"] * 10) + "+x")
 expect("too long a chain", 2, "too long", "simplify", "--bits", "8", "x" + "+x" * 60000)
 expect("too deep a nesting", 2, "too deeply", "simplify", "--bits", "8", "(" * 120000)
 
 expect_shortened("16,384 bits", 16384, "(a|b)+(a&b)+3*(c^d)+6*(c&d)")
-expect("a difference in the last of 16,384 bits", 1, "the second gives 0\n", "compare", "--bits", "16384", "x", "x&~(1<<16383)")
+expect("a difference in the last of 16,384 bits", 1, "the second gives 0\n", "compare", "--bits", "16384", "x", "x&~(1ULL<<16383)")

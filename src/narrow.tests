@@ -1,0 +1,79 @@
+import ./parser { parse }
+import ./printer { print_as_typed }
+
+fn refused_part(text: Str, bits: Int) -> Text {
+  parsed = parse(text)
+  check(parsed.expression, WordSize { bits }) catch e {
+    return print_as_typed(e.part, parsed.names)
+  }
+
+  "none"
+}
+
+fn is_refused(text: Str) -> Bool { refused_part(text, 64) != "none" }
+
+// Which numbers are narrow, and which of those are unsigned.
+test is_refused {
+  "~15"                                 => false
+  "~15u"                                => true
+  "~+(15U)"                             => true
+  "~15ULL"                              => false
+  "~15lu"                               => false
+  "-0x7FFFFFFF"                         => false
+  "-0x80000000"                         => true
+  "-020000000000"                       => true
+  "-0b10000000000000000000000000000000" => true
+  "-0x80000000L"                        => false
+  "-2147483648"                         => false
+  "-2147483648u"                        => true
+  "-0xFFFFFFFF"                         => true
+  "-0x100000000"                        => false
+  "-4294967296u"                        => false
+  "-0x10000000000000001u"               => false
+}
+
+// The ends of each type, under each operator.
+test is_refused {
+  "2147483646 + 1"          => false
+  "2147483647 + 1"          => true
+  "2147483647 + 1u"         => false
+  "2147483648 + 2147483648" => false
+  "0xFFFFFFFE + 1"          => false
+  "0xFFFFFFFF + 1"          => true
+  "-2147483647 - 1"         => false
+  "-2147483647 - 2"         => true
+  "-(-2147483647 - 1)"      => true
+  "-0u"                     => false
+  "1 - 2u"                  => true
+  "-1 + 2u"                 => false
+  "65536 * 32768"           => true
+  "65536 * -32768"          => false
+  "0xFFFFFFFF * 0xFFFFFFFF" => true
+  "~15 & 0xFFFFFFFF"        => false
+  "~15 | 1u"                => true
+  "~15 ^ 1u"                => true
+  "~15 ^ -1"                => false
+  "1 << 30"                 => false
+  "1 << 31"                 => true
+  "-1 << 31"                => false
+  "1u << 31"                => false
+  "2u << 31"                => true
+  "1u << 32"                => true
+  "1 << 31u"                => true
+  "1 << 40ULL"              => true
+  "1L << 40"                => false
+  "1 << 72057594037927936"  => true
+  "0 << 72057594037927936"  => false
+  "x - 1u"                  => false
+  "x + 0xFFFFFFFF + 1"      => false
+  "0xFFFFFFFF + 1 + x"      => true
+}
+
+test refused_part {
+  "x & ~15u", 32                 => "none"
+  "x & ~15u", 33                 => "~15u"
+  "x & ~15u", 200                => "~15u"
+  "x & (1 << 31) - 1", 64        => "1 << 31"
+  "-(x + (~0u & 0xFF)) << 2", 64 => "~0u"
+  "1ULL + 0x10000*0x10000", 64   => "0x10000 * 0x10000"
+}
