@@ -96,6 +96,8 @@ capped, so one in the millions takes minutes or more, and one in the billions ca
   result is outside its type, or a name is found that may be a type. All else is refused, with nothing
   on standard output. Finding such a name is only tested. When a refusal blames a part of the parsed
   expression, that part is in it and has the fault that's named.
+- From 33 to 64 bits, a constant that's accepted has the value that C gives it, wrapped to the word,
+  with a 32-bit `int` and a 64-bit `long`.
 - `compare` answers "same" just when the two give the same result for every input.
 - Otherwise the inputs that it finds fit the word size, its two results are what the expressions
   give for them, and those differ. The inputs are all zeros if those will do. If not, they use one
@@ -106,8 +108,9 @@ capped, so one in the millions takes minutes or more, and one in the billions ca
 operators and that proved comparison finds no difference. It's proved that `simplify` prints one
 expression, which is either yours or one that has passed this check.
 
-**Where the proofs stop.** They rest on three definitions: C's grammar in src/grammar.stet, the table
-above in src/method.stet, and what an expression gives in `Expression.value`, in src/expression.stet.
+**Where the proofs stop.** They rest on four definitions: C's grammar in src/grammar.stet, the table
+and the narrow rule above in src/method.stet, C's value for a constant in src/c_constants.stet, and
+what an expression gives in `Expression.value`, in src/expression.stet.
 They start at the functions `simplify` and `compare` in src/main.stet, and cover the calls that
 finish. They don't rule out a crash, such as when the search proposes something wrong, or running out
 of time or memory.
@@ -117,5 +120,5 @@ radix and suffix, which names are
 refused as C's types, how short a replacement is, that a replacement means the same when it's pasted
 into C (at up to 64 bits), reading the command line, and the messages and summaries. The tests compare
 with the processor's own arithmetic, with trying every input at small sizes, with a C compiler's
-reading of operators, casts and replacements, with Python's reading of the same text at up to 257
+reading of operators, casts, constants and replacements, with Python's reading of the same text at up to 257
 bits, and with a count of the operators in the printed text.

@@ -98,6 +98,18 @@ pub spec fn Operator.value(self, left: Int, right: Int, size: WordSize) -> Int {
   }
 }
 
+// The result in whole numbers, where a negative one has ones all the way up.
+pub spec fn Operator.exact(self, left: Int, right: Int) -> Int {
+  match self {
+    :add => left + right
+    :subtract => left - right
+    :multiply => left * right
+    :logic(:bit_and) => left & right
+    :logic(:bit_or) => left | right
+    :logic(:bit_xor) => left ^ right
+  }
+}
+
 // Applies the operator to each of the lowest `count` bits of two numbers.
 pub spec fn Logic.bit_by_bit(self, left: Int, right: Int, count: Int) -> Int {
   decreases count

@@ -112,15 +112,7 @@ pub spec fn exact(expression: Expression) -> Exact? {
       exact(operand).map(inner => Exact { ..inner, value: two_to(count) * inner.value })
     :binary(operator, left, right) => {
       (first, second) = (try exact(left), try exact(right))
-      value = match operator {
-        :add => first.value + second.value
-        :subtract => first.value - second.value
-        :multiply => first.value * second.value
-        :logic(:bit_and) => first.value & second.value
-        :logic(:bit_or) => first.value | second.value
-        :logic(:bit_xor) => first.value ^ second.value
-      }
-
+      value = operator.exact(first.value, second.value)
       Exact { value, is_unsigned: first.is_unsigned or second.is_unsigned }
     }
   }
