@@ -22,6 +22,7 @@
 7. A cast is never read as a variable.
 8. From 33 to 64 bits, a constant that's accepted has the value that C gives it, if C defines one
    (32-bit `int`, 64-bit `long`).
+9. Whatever `simplify` prints is accepted when I give it back at the same word size.
 
 ## Other rules
 - `--bits` has no default. Once it's given, `-h` is an expression, and only `--help` asks for help.

@@ -105,8 +105,8 @@ capped, so one in the millions takes minutes or more, and one in the billions ca
 - The count of operators agrees with a second way of counting them, on the parsed expression.
 
 **Checked on every call:** a replacement's text is parsed again, and is only printed if it has fewer
-operators and that proved comparison finds no difference. It's proved that `simplify` prints one
-expression, which is either yours or one that has passed this check.
+operators, none of the refusals applies to it, and that proved comparison finds no difference. It's
+proved that `simplify` prints one expression, which is either yours or one that has passed this check.
 
 **Where the proofs stop.** They rest on four definitions: C's grammar in src/grammar.stet, the table
 and the narrow rule above in src/method.stet, C's value for a constant in src/c_constants.stet, and

@@ -72,7 +72,8 @@ fn simplify(text: Str, size: WordSize) -> u8 {
       and is_accepted(typed.expression, size))
   claim if fails { io.printed() == "" }
 
-  // What it prints is my own text, or one that's shorter and gives the same for every input.
+  // What it prints is my own text, or an accepted one that's shorter and gives the same for every
+  // input.
   claim if succeeds { result == 0 and Console.print.calls.size == 1 }
   claim if succeeds {
     any Console.print(line) returned _ { io.printed() == "{line}\n" }
@@ -82,6 +83,8 @@ fn simplify(text: Str, size: WordSize) -> u8 {
     line == text.trim()
       or (parse(text) returns typed
         and parse(line, typed.names) returns printed
+        and find_cast([line]) is none
+        and is_accepted(printed.expression, size)
         and are_equivalent(typed.expression, printed.expression, size)
         and printed.expression.operator_count() < typed.expression.operator_count())
   }

@@ -132,6 +132,21 @@ test "a constant is accepted if it fits, or if the word has 32 bits or fewer" wi
   })
 }
 
+// The printer drops suffixes and picks its own radix, so a wide number could come out narrow.
+test "what simplify prints is accepted when it's given back" with scenarios {
+  bits = each(32, 33, 64, 65)
+  number = each("0x7FFFFFFF", "0x80000000", "0xFFFFFFFF", "0x100000000", "0xFFFFFFFF80000000")
+  with_tool(() => {
+    for form in ["-N", "~N", "-N * x", "-N - x", "N + N", "x & ~N", "x | ~N", "x ^ -N", "(x) - N"] {
+      text = "({form.replace("N", "{number}ULL")}) + x - x"
+      printed = run_command("simplify --bits {bits} '{text}'").stdout.trim()
+      expect printed != text
+      expect run_command("simplify --bits {bits} '{printed}'").exit_code == 0
+      expect run_command("compare --bits {bits} '{printed}' '{text}'").exit_code == 0
+    }
+  })
+}
+
 test "-h is an expression where one is expected" with scenarios {
   with_tool(() => {
     expect run_command("compare --bits 8 -h ~h") == CommandResult {

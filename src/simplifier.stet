@@ -1,4 +1,5 @@
 // Offers a replacement only once its text has been read back and compared with the original.
+import ./casts { find_cast }
 import ./comparison { are_equivalent, find_difference }
 import ./linear { Linear, Unsupported }
 import ./method
@@ -17,10 +18,12 @@ pub fn shorten(original: Parsed, size: WordSize) -> Replacement? uses nothing {
   claim if fails Unsupported(refusal) { method.explains(refusal, original.expression, size) }
   claim if fails TooDeep(_) { method.is_too_long(original.expression) }
 
-  // A replacement's text is shorter, and gives the same result for every input. This is checked on
-  // every call, and the search for it is only tested.
+  // A replacement's text is shorter, is accepted, and gives the same result for every input. This
+  // is checked on every call, and the search for it is only tested.
   claim if succeeds and result is some(replacement) {
     parse(replacement.text, original.names) returns reread
+      and find_cast([replacement.text]) is none
+      and method.is_accepted(reread.expression, size)
       and are_equivalent(original.expression, reread.expression, size)
       and replacement.operator_count == reread.expression.operator_count()
       and replacement.operator_count < original.expression.operator_count()
@@ -32,6 +35,7 @@ pub fn shorten(original: Parsed, size: WordSize) -> Replacement? uses nothing {
 
 fn checked(text: Str, original: Parsed, size: WordSize) -> Replacement? {
   reread = parse(text, original.names) catch _ { panic("what's printed can be read back") }
+  if find_cast([text]) is not none { panic("no name is printed alone in parentheses") }
   operator_count = reread.expression.operator_count()
   if operator_count >= original.expression.operator_count() { return none }
   difference = find_difference(original.expression, reread.expression, size) catch e {
