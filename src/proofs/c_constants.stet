@@ -31,10 +31,6 @@ proof fn narrow_is_exact(constant: Expression) {
 proof fn fitting_value_is_kept(value: Int) {
   claim if -(1 << 31) <= value < 1 << 31 { CType.int.converted(value) == value }
   claim if 0 <= value < 1 << 32 { CType.unsigned_int.converted(value) == value }
-
-  prove two_to(32) == 1 << 32
-
-  WordSize { bits: 32 }.turns_are_lost(value, 1)
 }
 
 proof fn agrees_with_c(constant: Expression, inputs: Inputs, size: WordSize) {
@@ -47,21 +43,15 @@ proof fn agrees_with_c(constant: Expression, inputs: Inputs, size: WordSize) {
     :variable(_) => {}
     :negate(operand) => {
       agrees_with_c(operand, inputs, size)
-      narrow_is_exact(operand)
       size.wrap_in_product(-1, value_in_c(operand))
-      long_wraps_further(-value_in_c(operand), size)
     }
     :complement(operand) => {
       agrees_with_c(operand, inputs, size)
-      narrow_is_exact(operand)
       complement_commutes(value_in_c(operand), size)
-      long_wraps_further(-value_in_c(operand) - 1, size)
     }
     :shift_left(operand, count) => {
       agrees_with_c(operand, inputs, size)
-      narrow_is_exact(operand)
       size.wrap_in_product(two_to(count), value_in_c(operand))
-      long_wraps_further(two_to(count) * value_in_c(operand), size)
     }
     :binary(operator, left, right) => {
       agrees_with_c(left, inputs, size)
@@ -71,7 +61,7 @@ proof fn agrees_with_c(constant: Expression, inputs: Inputs, size: WordSize) {
       (first, second) = (value_in_c(left), value_in_c(right))
       operator_commutes(operator, first, second, size)
       operator_commutes(operator, first, second, WordSize { bits: 64 })
-      long_wraps_further(operator.exact(first, second), size)
+      long_wraps_further(operator.exact(first, second), size)  // A long loses no bit of the word.
     }
   }
 }
@@ -89,8 +79,6 @@ proof fn long_wraps_further(number: Int, size: WordSize) {
 
 proof fn complement_commutes(number: Int, size: WordSize) {
   claim size.wrapped(two_to(size.bits) - 1 - size.wrapped(number)) == size.wrapped(-number - 1)
-
-  size.turns_are_lost(-number - 1, 1 + number.floor_div(two_to(size.bits)))
 }
 
 proof fn operator_commutes(operator: Operator, left: Int, right: Int, size: WordSize) {
@@ -101,10 +89,7 @@ proof fn operator_commutes(operator: Operator, left: Int, right: Int, size: Word
   match operator {
     :add => size.wrap_in_sum(left, right)
     :subtract => size.wrap_in_difference(left, right)
-    :multiply => {
-      size.wrap_in_product(size.wrapped(left), right)
-      size.wrap_in_product(right, left)
-    }
+    :multiply => size.wrap_in_product(size.wrapped(left), right)
     :logic(logic) => logic_commutes(logic, left, right, size, size.bits)
   }
 }
@@ -117,7 +102,7 @@ proof fn logic_commutes(logic: Logic, left: Int, right: Int, size: WordSize, cou
   if count > 0 {
     logic_commutes(logic, left, right, size, count - 1)
     wrapping_keeps_bit(left, size, count - 1)
-    wrapping_keeps_bit(right, size, count - 1)
+    wrapping_keeps_bit(right, size, count - 1)  // Neither operand loses this bit.
     logic_at_bit(logic, left, right, count - 1)
     one_more_bit(Operator.logic(logic).exact(left, right), count - 1)
   }
@@ -135,7 +120,6 @@ proof fn wrapping_keeps_bit(number: Int, size: WordSize, position: Int) {
   big.exponents_add(2, size.bits - position, position)
   word = size.wrapped(number)
   pairs = number.floor_div(two_to(size.bits)) * two_to(size.bits - position - 1)
-  prove number == (word / two_to(position) + 2 * pairs) * two_to(position) + word % two_to(position)
   prove number.floor_div(two_to(position)) == word / two_to(position) + 2 * pairs
 }
 
@@ -160,8 +144,6 @@ proof fn logic_at_bit(logic: Logic, left: Int, right: Int, position: Int) {
     == logic.apply(signed_bit(left, position), signed_bit(right, position))
 
   result_bits = Operator.logic(logic).exact(left, right)
-  bit_by_shift(left, position)
-  bit_by_shift(right, position)
   bit_by_shift(result_bits, position)
   prove ((result_bits >> position) & 1 == 1)
     == logic.apply((left >> position) & 1 == 1, (right >> position) & 1 == 1) by bits
