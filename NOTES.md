@@ -1,16 +1,10 @@
 # Notes
 
 ## Open questions about the spec
-- **What is "shorter"?** We take it to mean fewer operators, even if that takes more characters.
-- **Are constant masks, as in `x & 0xFF`, inside the method?** We accept them, since graphics code is
-  full of them. Each bit position then has a vector of its own.
-- **Do two versions get four variables each?** We allow four between them.
-- **How should a number of more than 64 bits be printed?** We print it whole, though C has no such
-  numbers. At 128 bits, `(x << 100) + 0` becomes a product with one.
-- **Should the word size have a limit?** The spec says any size, so it has none. A slip such as
-  `--bits 3200000000` runs until it's stopped or memory runs out, and isn't refused.
-- **How hard should it try with masks?** A replacement only puts a mask around a whole term. So it
-  never finds `(x & 0xFF) ^ y`, even for `(x & 0xF0) ^ (x & 0x0F) ^ y`, and prints that unchanged.
+- **Should a replacement be withheld if it's too long for a command line?** Linux allows 128 KB in one
+  argument. At thousands of bits each mask is long, so 140 masked terms at 4,200 bits can become
+  145 KB. The program would accept that text, as rule 9 asks, but the system won't pass it. We still
+  print it, since numbers are to be printed whole and accepted inputs are to keep their answers.
 
 ## Rules that must always hold
 1. A replacement gives the same result as my expression, for every input at my word size.
@@ -25,6 +19,13 @@
 9. Whatever `simplify` prints is accepted when I give it back at the same word size.
 
 ## Other rules
+- Shorter means fewer operators, even if that takes more characters.
+- Constant masks, as in `x & 0xFF`, are inside the method.
+- Two versions have four variables between them.
+- A number of more than 64 bits is printed whole, though C has no such numbers.
+- The word size has no cap, so `--bits 3200000000` runs until it's stopped or memory runs out.
+- A replacement only puts a mask around a whole term, so the search may miss a form such as
+  `(x & 0xFF) ^ y`.
 - `--bits` has no default. Once it's given, `-h` is an expression, and only `--help` asks for help.
 - Any run of `u` and `l` may follow a number, even one that C wouldn't take. It only decides whether
   the number is narrow, and unsigned.
