@@ -33,7 +33,8 @@ for "same", 1 for "different", and 2 for anything that's refused.
 
 Expressions have C's syntax and precedence, so `x & y + 1` means `x & (y + 1)`. Every variable and
 number is an unsigned word of the stated size, and every result wraps around. C's promotions play no
-part, but above 32 bits a constant is refused if C would cut it short (see below). Numbers may be decimal, hex, binary or octal.
+part, but above 32 bits a constant is refused if C would cut it short (see below). Numbers may be
+decimal, hex, binary or octal.
 
 | Accepted | Refused |
 |-|-|
@@ -96,8 +97,8 @@ capped, so one in the millions takes minutes or more, and one in the billions ca
   result is outside its type, or a name is found that may be a type. All else is refused, with nothing
   on standard output. Finding such a name is only tested. When a refusal blames a part of the parsed
   expression, that part is in it and has the fault that's named.
-- From 33 to 64 bits, a constant that's accepted has the value that C gives it, wrapped to the word,
-  with a 32-bit `int` and a 64-bit `long`.
+- From 33 to 64 bits, a constant that's accepted has the value that C gives it, if C defines one,
+  wrapped to the word. That's with a 32-bit `int` and a 64-bit `long`.
 - `compare` answers "same" just when the two give the same result for every input.
 - Otherwise the inputs that it finds fit the word size, its two results are what the expressions
   give for them, and those differ. The inputs are all zeros if those will do. If not, they use one
@@ -110,15 +111,14 @@ proved that `simplify` prints one expression, which is either yours or one that 
 
 **Where the proofs stop.** They rest on four definitions: C's grammar in src/grammar.stet, the table
 and the narrow rule above in src/method.stet, C's value for a constant in src/c_constants.stet, and
-what an expression gives in `Expression.value`, in src/expression.stet.
-They start at the functions `simplify` and `compare` in src/main.stet, and cover the calls that
-finish. They don't rule out a crash, such as when the search proposes something wrong, or running out
-of time or memory.
+what an expression gives in `Expression.value`, in src/expression.stet. They start at the functions
+`simplify` and `compare` in src/main.stet, and cover the calls that finish. They don't rule out a
+crash, such as when the search proposes something wrong, or running out of time or memory.
 
-**Only tested:** that those definitions are right, the value of a number's digits, reading its
-radix and suffix, which names are
-refused as C's types, how short a replacement is, that a replacement means the same when it's pasted
-into C (at up to 64 bits), reading the command line, and the messages and summaries. The tests compare
-with the processor's own arithmetic, with trying every input at small sizes, with a C compiler's
-reading of operators, casts, constants and replacements, with Python's reading of the same text at up to 257
-bits, and with a count of the operators in the printed text.
+**Only tested:** that those definitions are right, the value of a number's digits, reading its radix
+and suffix, which names are refused as C's types, how short a replacement is, that a replacement
+means the same when it's pasted into C (at up to 64 bits), reading the command line, and the
+messages and summaries. The tests compare with the processor's own arithmetic, with trying every
+input at small sizes, with a C compiler's reading of operators, casts, constants and replacements,
+with Python's reading of the same text at up to 257 bits, and with a count of the operators in the
+printed text.
