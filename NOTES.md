@@ -1,22 +1,21 @@
 # Notes
 
 ## Open questions about the spec
-- **Should a replacement be withheld if it's too long for a command line?** Linux allows 128 KB in one
-  argument. At thousands of bits each mask is long, so 140 masked terms at 4,200 bits can become
-  145 KB. The program would accept that text, as rule 9 asks, but the system won't pass it. We still
-  print it, since numbers are to be printed whole and accepted inputs are to keep their answers.
+None.
 
 ## Rules that must always hold
 1. A replacement gives the same result as my expression, for every input at my word size.
 2. Two versions are only called the same if no input separates them.
-3. When two versions are called different, I'm shown inputs on which they really differ.
+3. When two versions are called different, I'm shown inputs on which they really differ, and they're
+   the least that do.
 4. A form outside the method is refused, and never guessed at.
 5. My expression is read as C would group it.
 6. A replacement is always shorter than what I typed.
 7. A cast is never read as a variable.
-8. From 33 to 64 bits, a constant that's accepted has the value that C gives it, if C defines one
-   (32-bit `int`, 64-bit `long`).
+8. Up to 64 bits, an expression that's accepted gives what C gives, wrapped to the word, if C defines
+   a value (32-bit `int`, 64-bit `long`, variables in the smallest unsigned type that holds the word).
 9. Whatever `simplify` prints is accepted when I give it back at the same word size.
+10. Every pair that's accepted gets a verdict.
 
 ## Other rules
 - Shorter means fewer operators, even if that takes more characters.
@@ -43,4 +42,8 @@
 - To stay within the stack, 1,000 levels of nesting or a chain of 4,096 operators is refused.
 - A shorter form that would itself be such a chain can't be checked, so it isn't offered.
 - The same input always gets the same answer, on any machine.
-- The separating inputs are all zeros if those will do, and otherwise use the lowest bit that does.
+- A replacement is printed even if it's too long for a command line.
+- Pairs of variable and net shift are counted as they're written, even if they cancel or are masked
+  away. The refusal quotes the first part that has more than eight.
+- A refusal of bits above the word quotes the first such shift, innermost first, with its numbers as
+  I typed them. It comes after every other refusal, since a mask wouldn't mend those.
