@@ -1,0 +1,24 @@
+// Numbers the bits of all the variables together, by position and then by variable. Of two inputs,
+// the lesser is then the one that lacks the highest bit in which they differ.
+import ./expression { Inputs, Variable, max_variables }
+import ./word { bit_of }
+
+pub type Bit = Int where 0 <= it <= 1 << 60
+
+pub fn bit_at(position: Size, variable: Variable) -> Bit { max_variables * position + variable }
+
+pub spec fn is_set(inputs: Inputs, bit: Int) -> Bool {
+  bit >= 0 and bit_of(inputs[bit % max_variables].value(), bit / max_variables)
+}
+
+// Whether the inputs have just these bits below the limit.
+pub spec fn has_just(inputs: Inputs, ones: [Bit], limit: Int) -> Bool {
+  every bit: Bit { if bit < limit { is_set(inputs, bit) == ones.has(bit) } }
+}
+
+// Whether the inputs lack the bit `missing` of `ones`, and have no higher one that `ones` lacks.
+pub spec fn falls_short(inputs: Inputs, ones: [Bit], missing: Bit, limit: Int) -> Bool {
+  ones.has(missing) and not is_set(inputs, missing) and every bit: Bit {
+    if missing < bit < limit and is_set(inputs, bit) { ones.has(bit) }
+  }
+}
