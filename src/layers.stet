@@ -1,7 +1,7 @@
 // Splits a word into the sets of bit positions that an expression treats alike. Without masks,
 // there's only one.
 import big { Nat }
-import ./linear { Linear, case_count }
+import ./linear { Linear, case_count, ones_in }
 import ./terms { Vector }
 import ./word { WordSize, single_bit }
 
@@ -14,8 +14,10 @@ pub fn split(form: Linear, size: WordSize) -> List<Layer> {
   var layers = List<Layer>()
   for position in 0..size.bits {
     narrow = WordSize { bits: size.bits - position }
-    vector: Vector =
-      List.filled_by(case_count, case => form.effect(position, case, size).shr(position))
+    base = form.coefficient(position, [], size)
+    vector: Vector = List.filled_by(case_count, case => {
+      narrow.subtract(form.coefficient(position, ones_in(case, position), size), base)
+    })
 
     // Wraparound can make a high position fit several layers. Keeping it with the position below
     // gives the masks that a person would write, such as 0xFF and not 0xFF0000FF.

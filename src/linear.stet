@@ -1,6 +1,7 @@
 // The forms that the method handles: sums of multiples of bitwise expressions. In such a sum, each
 // bit position adds its own share to the result, which depends only on the variables' bits there.
 import big { Nat }
+import ./bits { Bit, bit_at, ones_of }
 import ./expression { Expression, Inputs, Logic, Variable, max_variables }
 import ./method
 import ./narrow
@@ -37,75 +38,61 @@ pub data Unsupported { reason: Reason, part: Expression }
 
 pub fn is_set_in(case: Case, variable: Variable) -> Bool { (case >> variable) & 1 == 1 }
 
-pub fn Bitwise.is_true(self, position: Size, case: Case) -> Bool {
-  claim result == @truth(position, case)
+// The bits that the variables have at this position, in this case.
+pub fn ones_in(case: Case, position: Size) -> List<Bit> {
+  var ones = List<Bit>()
+  for variable in 0..max_variables {
+    if is_set_in(case, variable) { ones.push(bit_at(position, variable)) }
+  }
+
+  ones
+}
+
+// Here and below, `ones` lists the bits of the variables that are set.
+pub fn Bitwise.is_true(self, position: Size, ones: [Bit]) -> Bool {
+  claim result == @truth(position, ones)
 
   match self {
     :mask(mask) => mask.has_bit(position)
-    :variable(variable) => is_set_in(case, variable)
-    :complement(operand) => not operand.is_true(position, case)
+    :variable(variable) => ones.has(bit_at(position, variable))
+    :complement(operand) => not operand.is_true(position, ones)
     :logic(logic, left, right) =>
-      logic.apply(left.is_true(position, case), right.is_true(position, case))
+      logic.apply(left.is_true(position, ones), right.is_true(position, ones))
   }
 }
 
-// How many times 2^position is added to the result, if the variables have these bits there.
-pub fn Linear.coefficient(self, position: Size, case: Case, size: WordSize) -> Nat {
-  claim result.value() == size.wrapped(@weight(position, case))
+// How many times 2^position is added to the result.
+pub fn Linear.coefficient(self, position: Size, ones: [Bit], size: WordSize) -> Nat {
+  claim result.value() == size.wrapped(@weight(position, ones))
 
   match self {
-    :bitwise(bitwise) => Nat.from_u64(if bitwise.is_true(position, case) { 1 } else { 0 })
+    :bitwise(bitwise) => Nat.from_u64(if bitwise.is_true(position, ones) { 1 } else { 0 })
     :sum(left, right) => {
-      proof size.wrap_in_sum(left.weight(position, case), right.weight(position, case))
-      size.add(left.coefficient(position, case, size), right.coefficient(position, case, size))
+      proof size.wrap_in_sum(left.weight(position, ones), right.weight(position, ones))
+      size.add(left.coefficient(position, ones, size), right.coefficient(position, ones, size))
     }
     :multiple(factor, operand) => {
-      proof size.wrap_in_product(factor.value(), operand.weight(position, case))
-      size.multiply(factor, operand.coefficient(position, case, size))
+      proof size.wrap_in_product(factor.value(), operand.weight(position, ones))
+      size.multiply(factor, operand.coefficient(position, ones, size))
     }
   }
 }
 
-// How much the result grows when the variables' bits at one position go from all zeros to `case`.
-pub fn Linear.effect(self, position: Size, case: Case, size: WordSize) -> Nat {
-  claim result.value() == size.wrapped(@exact_effect(position, case))
-
-  proof size.wrap_in_difference(@weight(position, case), @weight(position, 0))
-  proof size.wrap_in_product(two_to(position), @weight(position, case) - @weight(position, 0))
-  step = size.subtract(@coefficient(position, case, size), @coefficient(position, 0, size))
-  size.wrap(step.shl(position))
-}
-
-pub fn Linear.evaluate(self, inputs: Inputs, size: WordSize) -> Nat {
-  claim result.value() == @value(inputs, size)
+pub fn Linear.evaluate(self, ones: [Bit], size: WordSize) -> Nat {
+  claim result.value() == size.wrapped(@shares(ones, size.bits))
 
   var total = Nat.zero()
   for position in 0..size.bits {
-    invariant total.value() == size.wrapped(@shares(inputs, position))
+    invariant total.value() == size.wrapped(@shares(ones, position))
 
-    spec weight = @weight(position, case_of(inputs, position))
+    spec weight = @weight(position, ones)
     proof size.wrap_in_product(two_to(position), weight)
     proof size.wrap_in_sum(total.value(), two_to(position) * size.wrapped(weight))
-    proof size.wrap_in_sum(@shares(inputs, position), two_to(position) * weight)
-    total = size.add(total, @coefficient(position, case_at(inputs, position), size).shl(position))
+    proof size.wrap_in_sum(@shares(ones, position), two_to(position) * weight)
+    total = size.add(total, @coefficient(position, ones, size).shl(position))
   }
 
   total
-}
-
-fn case_at(inputs: Inputs, position: Size) -> Case {
-  claim result == case_of(inputs, position)
-
-  (if inputs[0].has_bit(position) { 1 } else { 0 })
-    + (if inputs[1].has_bit(position) { 2 } else { 0 })
-    + (if inputs[2].has_bit(position) { 4 } else { 0 })
-    + (if inputs[3].has_bit(position) { 8 } else { 0 })
-}
-
-pub fn zero_inputs() -> Inputs {
-  claim every input in result { input.value() == 0 }
-
-  [Nat.zero(), Nat.zero(), Nat.zero(), Nat.zero()]
 }
 
 pub fn Linear.of(expression: Expression, size: WordSize) -> Linear fails Unsupported | TooDeep {
@@ -292,8 +279,9 @@ fn combine_masks(logic: Logic, first: Nat, second: Nat, size: WordSize) -> Nat {
   claim result.value()
     == logic.bit_by_bit(size.wrapped(first.value()), size.wrapped(second.value()), size.bits)
 
-  proof value_of_mask(first, size)
-  proof value_of_mask(second, size)
-  proof value_of_logic(logic, :mask(first), :mask(second), size)
-  Linear.bitwise(:logic(logic, :mask(first), :mask(second))).evaluate(zero_inputs(), size)
+  proof shares_of_mask(first, [], size.bits)
+  proof shares_of_mask(second, [], size.bits)
+  proof shares_of_logic(logic, :mask(first), :mask(second), [], size.bits, size.bits)
+  proof shares_fit(:logic(logic, :mask(first), :mask(second)), [], size.bits)
+  Linear.bitwise(:logic(logic, :mask(first), :mask(second))).evaluate([], size)
 }

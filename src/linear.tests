@@ -38,7 +38,7 @@ test "a linear form gives what the processor would" (seed: u64, bits: Bits) {
   expression = generator.linear(12)
   values = generator.inputs()
 
-  expect Linear.of(expression, size).evaluate(model.as_inputs(values), size).to_u64()
+  expect Linear.of(expression, size).evaluate(model.as_ones(values), size).to_u64()
     == model.run(expression, values, bits)
 }
 
@@ -50,7 +50,7 @@ test "any expression is either refused or read correctly" (
   size = WordSize { bits }
   linear = Linear.of(expression, size) catch Unsupported(_) { return }
 
-  expect linear.evaluate(model.as_inputs(values), size).to_u64()
+  expect linear.evaluate(model.as_ones(values), size).to_u64()
     == model.run(expression, values, bits)
 }
 

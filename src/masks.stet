@@ -3,7 +3,7 @@ import big { Nat }
 import ./catalog { Catalog, Table }
 import ./expression { Expression, Logic }
 import ./layers { Layer }
-import ./linear { Linear, zero_inputs }
+import ./linear { Linear }
 import ./terms { Term }
 import ./word { WordSize }
 import ./words { Literal }
@@ -88,7 +88,7 @@ fn MaskedTerm.spellings(self, catalog: Catalog, size: WordSize) -> List<Spelling
 
 fn spelling(coefficient: Nat, expression: Expression, size: WordSize) -> Spelling {
   form = Linear.of(expression, size) catch _ { panic("a bitwise expression is linear") }
-  offset = size.multiply(coefficient, form.evaluate(zero_inputs(), size))
+  offset = size.multiply(coefficient, form.evaluate([], size))
   Spelling { coefficient, expression, offset }
 }
 

@@ -2,7 +2,8 @@
 // expressions to try. It calls none of the program's code.
 import big { Nat }
 import random { Rng }
-import ./expression { Expression, Inputs, Logic }
+import ./bits { Bit }
+import ./expression { Expression, Logic }
 import ./words { Literal }
 
 pub type Bits = Int where 1 <= it <= 64
@@ -31,9 +32,8 @@ pub fn run(expression: Expression, inputs: [u64; 4], bits: Bits) -> u64 {
   value & (u64.max_value() >> (64 - bits))
 }
 
-pub fn as_inputs(values: [u64; 4]) -> Inputs {
-  [a, b, c, d] = values
-  [Nat.from_u64(a), Nat.from_u64(b), Nat.from_u64(c), Nat.from_u64(d)]
+pub fn as_ones(values: [u64; 4]) -> List<Bit> {
+  List.filled_by(256, bit => Bit(bit)).filter(bit => (values[bit % 4] >> (bit / 4)) & 1 == 1)
 }
 
 pub fn number_of(value: u64) -> Expression { :number(Literal { number: Nat.from_u64(value) }) }

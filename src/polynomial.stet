@@ -1,12 +1,12 @@
 // Sums of multiples of products of the variables' bits. A function of those bits is such a sum in
 // just one way, so it's zero for every input only if each of the multiples is.
-import big { Integer }
 import ./bits { Bit, falls_short, has_just, is_set }
 import ./expression { Inputs }
+import ./whole { Whole }
 import ./word { WordSize }
 
 // `split(bit, base, step)` is `base + bit * step`, where those two have only lower bits.
-pub type Polynomial = constant(Integer) | split(Bit, Polynomial, Polynomial)
+pub type Polynomial = constant(Whole) | split(Bit, Polynomial, Polynomial)
 
 pub spec fn Polynomial.value(self, inputs: Inputs) -> Int {
   match self {
@@ -24,42 +24,52 @@ pub spec fn Polynomial.is_below(self, limit: Int) -> Bool {
   }
 }
 
-pub fn Polynomial.of(number: Int) -> Polynomial { :constant(Integer.from_int(number)) }
+pub fn Polynomial.of(number: i32) -> Polynomial { :constant(:small(number)) }
 
 // `base + bit * step`, without the bit if it makes no difference.
 pub fn joined(bit: Bit, take base: Polynomial, take step: Polynomial) -> Polynomial {
-  if step is :constant(number) and number.is_zero() { base } else { :split(bit, base, step) }
+  if step.is_zero() { base } else { :split(bit, base, step) }
 }
 
-// `self + factor * other`.
-pub fn Polynomial.plus(take self, factor: Integer, other: Polynomial) -> Polynomial {
+// Adds `factor * other`.
+pub fn Polynomial.add(edit self, factor: Whole, other: Polynomial) {
   claim every inputs: Inputs {
-    result.value(inputs) == (old self).value(inputs) + factor.value() * other.value(inputs)
+    @value(inputs) == (old self).value(inputs) + factor.value() * other.value(inputs)
   }
 
   claim every limit: Bit {
-    if (old self).is_below(limit) and other.is_below(limit) { result.is_below(limit) }
+    if (old self).is_below(limit) and other.is_below(limit) { @is_below(limit) }
   }
 
-  if other is :constant(number) and number.is_zero() { return self }
-  match (take self, other) {
-    (:constant(own), :constant(number)) => :constant(own.add(factor.mul(number)))
-    (:split(bit, base, step), :split(other_bit, other_base, other_step)) if bit == other_bit =>
-      joined(bit, base.plus(factor, other_base), step.plus(factor, other_step))
-    (own, :split(bit, base, step)) if not own.has_bit_above(bit) =>
-      joined(bit, own.plus(factor, base), Polynomial.of(0).plus(factor, step))
-    (:split(bit, base, step), _) => :split(bit, base.plus(factor, other), step)
-    (:constant(_), _) => panic("a constant has no bit above another")
+  if other.is_zero() { return }
+  if edit self is :constant(own) and other is :constant(number) {
+    own = own.plus(factor, number)
+    return
+  }
+
+  if other is :split(bit, _, _) and not @reaches(bit) {
+    self = :split(bit, replace(edit self, Polynomial.of(0)), Polynomial.of(0))
+  }
+
+  :split(bit, base, step) = edit self else panic("a split has been made for the other's top bit")
+  if other is :split(other_bit, other_base, other_step) and other_bit == bit {
+    base.add(factor, other_base)
+    step.add(factor, other_step)
+    if step.is_zero() { self = replace(edit base, Polynomial.of(0)) }
+  } else {
+    base.add(factor, other)
   }
 }
 
-fn Polynomial.has_bit_above(self, bit: Bit) -> Bool { self is :split(top, _, _) and top > bit }
+fn Polynomial.is_zero(self) -> Bool { self is :constant(:small(0)) }
+
+fn Polynomial.reaches(self, bit: Bit) -> Bool { self is :split(top, _, _) and top >= bit }
 
 // The bits of the least inputs for which `2^scale * self` isn't zero in a word. Those are the bits
 // of its least product, since every other product that they make true is less still.
 pub fn Polynomial.least_nonzero(self, scale: Size, size: WordSize) -> List<Bit>? {
   match self {
-    :constant(number) => if size.wrap(number.magnitude.shl(scale)).is_zero() {
+    :constant(number) => if size.wrap(number.integer().magnitude.shl(scale)).is_zero() {
       none
     } else {
       some([])

@@ -9,7 +9,7 @@ fn polynomial_of(products: [Product]) -> Polynomial {
       if (product.members >> bit) & 1 == 1 { single = joined(bit, Polynomial.of(0), single) }
     }
 
-    sum = sum.plus(Integer.from_int(product.factor), single)
+    sum.add(:small(product.factor), single)
   }
 
   sum
@@ -31,6 +31,7 @@ test "finds the least inputs that trying them in order does" (
 }
 
 test "a polynomial less itself has no bits left" (products: List<Product>) {
-  polynomial = polynomial_of(products)
-  expect polynomial.plus(Integer.from_int(-1), polynomial) == Polynomial.of(0)
+  var polynomial = polynomial_of(products)
+  polynomial.add(:small(-1), polynomial_of(products))
+  expect polynomial == Polynomial.of(0)
 }

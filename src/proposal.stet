@@ -4,7 +4,7 @@ import big { Nat }
 import ./catalog { Catalog, base_of, table_where }
 import ./expression { Expression, Variable, max_variables }
 import ./layers { Layer }
-import ./linear { Case, Linear, zero_inputs }
+import ./linear { Case, Linear, ones_in }
 import ./masks
 import ./search
 import ./terms { Term }
@@ -17,7 +17,7 @@ pub fn propose(form: Linear, size: WordSize) -> Expression {
   all_layers = layers.split(form, size)
   variables = variables_that_matter(all_layers)
   catalog = Catalog.new(variables)
-  constant = form.evaluate(zero_inputs(), size)
+  constant = form.evaluate([], size)
   starts = all_layers.map(layer => terms_as_written(form, layer, variables))
   if starts is [start] {
     sum = search.sparse_sum(start, constant, catalog, size, search_steps)
@@ -57,7 +57,8 @@ fn terms_as_written(form: Linear, layer: Layer, variables: [Variable]) -> List<T
 fn add_terms(edit found: List<Term>, form: Linear, factor: Nat, layer: Layer, present: Case) {
   match form {
     :bitwise(bitwise) => {
-      table = table_where(case => bitwise.is_true(layer.lowest, case & present))
+      table =
+        table_where(case => bitwise.is_true(layer.lowest, ones_in(case & present, layer.lowest)))
       coefficient = if table == base_of(table) { copy factor } else { layer.size.negate(factor) }
       found.push(Term { coefficient, table: base_of(table) })
     }

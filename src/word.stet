@@ -1,5 +1,5 @@
 // Arithmetic on words of any size. A word is an unsigned number, and every result wraps around.
-import big { Nat }
+import big { Integer, Nat }
 
 part proofs/word
 
@@ -71,6 +71,12 @@ pub fn WordSize.is_negative(self, word: Nat) -> Bool {
 
 pub fn WordSize.magnitude(self, word: Nat) -> Nat {
   if @is_negative(word) { @negate(word) } else { word }
+}
+
+pub fn WordSize.signed(self, word: Nat) -> Integer {
+  claim @wrapped(result.value()) == @wrapped(word.value())
+
+  if @is_negative(word) { @negate(word).to_integer().neg() } else { word.to_integer() }
 }
 
 pub fn is_one(number: Nat) -> Bool { number.bit_length() == 1 }
