@@ -24,6 +24,16 @@ test is_same {
   "x + 256", "x", 8                    => true
 }
 
+// Expressions with shifts.
+test is_same {
+  "x << 8 | y & 0xFF", "256 * x + (y & 0xFF)", 16  => true
+  "x << 8 | y", "256 * x + y", 16                  => false
+  "(x | x << 1) - (x & x << 1)", "x ^ x << 1", 200 => true
+  "((x << 1) & y) << 1", "x << 2 & y << 1", 64     => true
+  "~x << 2", "~(x << 2)", 8                        => false
+  "x << 7 & x << 4 << 4", "0", 8                   => true
+}
+
 type TinyBits = Int where 1 <= it <= 3
 
 fn is_separated(first: Expression, second: Expression, bits: Bits) -> Bool {
@@ -44,6 +54,45 @@ test "agrees with trying every input" (seed: u64, bits: TinyBits) {
 
   expect (find_difference(first, second, WordSize { bits }) is not none)
     == is_separated(first, second, bits)
+}
+
+// Counts through every input in the ticket's order: by position, and then by variable.
+fn least_separating(first: Expression, second: Expression, bits: Bits) -> [u64; 4]? {
+  for packed in u64(0)..u64(1) << (4 * bits) {
+    var values = [u64(0); 4]
+    for at in 0..4 * bits { values[at % 4] |= ((packed >> at) & 1) << (at / 4) }
+    if model.run(first, values, bits) != model.run(second, values, bits) { return values }
+  }
+
+  none
+}
+
+// The slip is a product of bits, so that it often takes several of them to show.
+test "with shifts, it finds the least inputs that trying them all does" (
+  seed: u64,
+  bits: TinyBits,
+) {
+  var generator = Generator {
+    rng: random.new(seed),
+    bits,
+    variables: 4,
+    has_masks: true,
+    has_shifts: true,
+  }
+
+  first = generator.linear(5)
+  slip = Expression.binary(:logic(:bit_and), generator.bitwise(1), generator.bitwise(2))
+  second = Expression.binary(:add, first, :binary(:multiply, generator.number(), slip))
+  found = find_difference(first, second, WordSize { bits })
+
+  expect found.map(difference => as_values(difference.inputs))
+    == least_separating(first, second, bits)
+}
+
+fn as_values(inputs: Inputs) -> [u64; 4] {
+  var values = [u64(0); 4]
+  for variable, input in inputs { values[variable] = input.to_u64() else panic("a word fits") }
+  values
 }
 
 // The mask moves the lowest bit at which the two differ.
@@ -77,15 +126,19 @@ fn lowest_separating_bit(first: Expression, second: Expression, bits: Bits) -> u
   none
 }
 
-test "a difference comes with inputs that show it" (seed: u64, bits: Bits) {
-  var generator = Generator { rng: random.new(seed), bits, variables: 4, has_masks: true }
+test "a difference comes with inputs that show it" (seed: u64, bits: Bits, has_shifts: Bool) {
+  var generator = Generator {
+    rng: random.new(seed),
+    bits,
+    variables: 4,
+    has_masks: true,
+    has_shifts,
+  }
+
   first = generator.linear(8)
   second = Expression.binary(:add, first, generator.bitwise(4))
   difference = find_difference(first, second, WordSize { bits }) else return
-  var values = [u64(0); 4]
-  for variable, input in difference.inputs {
-    values[variable] = input.to_u64() else panic("a word fits")
-  }
+  values = as_values(difference.inputs)
 
   expect difference.first.to_u64() == model.run(first, values, bits)
   expect difference.second.to_u64() == model.run(second, values, bits)

@@ -1,7 +1,7 @@
 // Splits a word into the sets of bit positions that an expression treats alike. Without masks,
 // there's only one.
 import big { Nat }
-import ./linear { Linear, case_count, ones_in }
+import ./linear { Bitwise, Linear, case_count, ones_in }
 import ./terms { Vector }
 import ./word { WordSize, single_bit }
 
@@ -9,7 +9,35 @@ import ./word { WordSize, single_bit }
 // 2^lowest, so they wrap around sooner than the word does, at `size`.
 pub data Layer { lowest: Size, positions: Nat, size: WordSize, vector: Vector }
 
-// The layers come in order of their lowest positions.
+// The same form, apart from its constant, if each of its shifts just multiplies a whole term.
+pub fn without_shifts(form: Linear, size: WordSize) -> Linear? {
+  match form {
+    :bitwise(bitwise) => term_without_shifts(bitwise, size)
+    :sum(left, right) => :sum(try without_shifts(left, size), try without_shifts(right, size))
+    :multiple(factor, operand) => :multiple(factor, try without_shifts(operand, size))
+  }
+}
+
+fn term_without_shifts(bitwise: Bitwise, size: WordSize) -> Linear? {
+  if not has_shift(bitwise) { return :bitwise(bitwise) }
+  match bitwise {
+    :complement(operand) => :multiple(size.all_ones(), try term_without_shifts(operand, size))
+    :shifted(operand, shift) if shift.distance >= 0 =>
+      :multiple(single_bit(shift.distance), try term_without_shifts(operand, size))
+    else => none
+  }
+}
+
+fn has_shift(bitwise: Bitwise) -> Bool {
+  match bitwise {
+    :mask(_) | :variable(_) => false
+    :complement(operand) => has_shift(operand)
+    :logic(_, left, right) => has_shift(left) or has_shift(right)
+    :shifted(_, _) => true
+  }
+}
+
+// The form has no shifts. The layers come in order of their lowest positions.
 pub fn split(form: Linear, size: WordSize) -> List<Layer> {
   var layers = List<Layer>()
   for position in 0..size.bits {

@@ -2,7 +2,8 @@ import ./parser { parse }
 
 fn positions_of(text: Str) -> Text {
   size = WordSize { bits: 8 }
-  layers = split(Linear.of(parse(text).expression, size), size)
+  form = without_shifts(Linear.of(parse(text).expression, size), size) else return "shifted"
+  layers = split(form, size)
   layers.map(layer => layer.positions.to_radix(16)).join(" ")
 }
 
@@ -13,6 +14,7 @@ test positions_of {
   "(x & 0x0F) + (y & 0x3C)" => "3 c 30 c0"
   "(x & 0x0F) << 4"         => "ff"
   "(x & 0x03) << 4"         => "3 fc"
+  "x << 4 | y"              => "shifted"
   "x ^ 0x0F"                => "f f0"
   "x ^ 0x80"                => "ff"
 }

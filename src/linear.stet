@@ -1,10 +1,12 @@
 // The forms that the method handles: sums of multiples of bitwise expressions. In such a sum, each
-// bit position adds its own share to the result, which depends only on the variables' bits there.
+// bit position adds its own share to the result, which depends on just a few of the variables'
+// bits.
 import big { Nat }
 import ./bits { Bit, bit_at, ones_of }
 import ./expression { Expression, Inputs, Logic, Variable, max_variables }
 import ./method
 import ./narrow
+import ./net_shifts
 import ./word { WordSize, bit_of, two_to }
 
 part proofs/linear
@@ -22,6 +24,10 @@ pub type Bitwise =
   | variable(Variable)
   | complement(Bitwise)
   | logic(Logic, Bitwise, Bitwise)
+  | shifted(Bitwise, Shift)
+
+// A positive distance is to the left. What moves out of the word is lost, and zeros move in.
+pub data Shift { distance: Int, size: WordSize }
 
 // A constant is a mask.
 pub type Linear = bitwise(Bitwise) | sum(Linear, Linear) | multiple(Nat, Linear)
@@ -30,6 +36,7 @@ pub table Reason        | message: Str {
   product               | "multiplies one variable by another"
   arithmetic_in_bitwise | "applies a bitwise operator to the result of arithmetic"
   long_shift            | "shifts by the word size or more"
+  too_many_shifts       | "has more than eight different pairs of variable and net shift"
   cut_short             | "doesn't fit its type, since C works it out in 32 bits"
 }
 
@@ -58,6 +65,10 @@ pub fn Bitwise.is_true(self, position: Size, ones: [Bit]) -> Bool {
     :complement(operand) => not operand.is_true(position, ones)
     :logic(logic, left, right) =>
       logic.apply(left.is_true(position, ones), right.is_true(position, ones))
+    :shifted(operand, shift) => {
+      origin = position - shift.distance
+      0 <= origin < shift.size.bits and operand.is_true(origin, ones)
+    }
   }
 }
 
@@ -107,7 +118,10 @@ pub fn Linear.of(expression: Expression, size: WordSize) -> Linear fails Unsuppo
   claim if fails TooDeep(_) { method.is_too_long(expression) }
 
   linear = convert(expression, size, max_chain)
-  narrow.check(expression, size)  // This comes second, when the chain is known to fit the stack.
+
+  // These come second, when the chain is known to fit the stack.
+  net_shifts.check(expression, size)
+  narrow.check(expression, size)
   linear
 }
 
@@ -140,7 +154,7 @@ fn convert(expression: Expression, size: WordSize, levels: Size) -> Linear
     :shift_left(operand, count) => {
       shifted = convert(operand, size, levels - 1)
       if count >= size.bits { fail Unsupported { reason: :long_shift, part: expression } }
-      multiple(word.single_bit(count), shifted, size)
+      shift_left(shifted, count, size)
     }
     :binary(operator, left, right) => {
       (first, second) = (convert(left, size, levels - 1), convert(right, size, levels - 1))
@@ -198,6 +212,18 @@ fn multiple(factor: Nat, take operand: Linear, size: WordSize) -> Linear {
 
   proof value_of_multiple(factor, operand, size)
   :multiple(factor, operand)
+}
+
+fn shift_left(take operand: Linear, count: Size, size: WordSize) -> Linear {
+  claim every inputs: Inputs {
+    result.value(inputs, size) == size.wrapped(two_to(count) * (old operand).value(inputs, size))
+  }
+
+  match take operand {
+    :bitwise(bitwise) if bitwise is not :mask(_) =>
+      :bitwise(:shifted(bitwise, Shift { distance: count, size }))
+    other => multiple(word.single_bit(count), other, size)
+  }
 }
 
 fn negation(take operand: Linear, size: WordSize) -> Linear {

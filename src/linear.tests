@@ -17,14 +17,16 @@ test refusal {
   "z + 2 * x * (x | 1)"       => "product: 2 * x * (x | 1)"
   "x & (x - 1)"               => "arithmetic_in_bitwise: x & (x - 1)"
   "-x ^ y"                    => "arithmetic_in_bitwise: -x ^ y"
-  "x << 1 | y"                => "arithmetic_in_bitwise: (x << 1) | y"
+  "x << 1 | y"                => "none"
+  "2 * x | y"                 => "arithmetic_in_bitwise: (2 * x) | y"
+  "a + b << 1 | c"            => "arithmetic_in_bitwise: ((a + b) << 1) | c"
   "~(x + y) & z"              => "arithmetic_in_bitwise: ~(x + y) & z"
   "x << 8"                    => "long_shift: x << 8"
   "x * y * 0"                 => "product: x * y"
   "(x - x) * y"               => "product: (x - x) * y"
   "(x & 0) * y"               => "product: (x & 0) * y"
   "1 * x & y"                 => "arithmetic_in_bitwise: (1 * x) & y"
-  "x << 0 & 1"                => "arithmetic_in_bitwise: (x << 0) & 1"
+  "x << 0 & 1"                => "none"
   "0 << 8"                    => "long_shift: 0 << 8"
   "x << 7"                    => "none"
   "~(x + y)"                  => "none"
@@ -32,8 +34,15 @@ test refusal {
   "(1 | 2) * -(x & ~(3 * 5))" => "none"
 }
 
-test "a linear form gives what the processor would" (seed: u64, bits: Bits) {
-  var generator = Generator { rng: random.new(seed), bits, variables: 4, has_masks: true }
+test "a linear form gives what the processor would" (seed: u64, bits: Bits, has_shifts: Bool) {
+  var generator = Generator {
+    rng: random.new(seed),
+    bits,
+    variables: 4,
+    has_masks: true,
+    has_shifts,
+  }
+
   size = WordSize { bits }
   expression = generator.linear(12)
   values = generator.inputs()

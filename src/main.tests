@@ -64,6 +64,24 @@ test "compare shows inputs that separate two versions" with scenarios {
   })
 }
 
+test "separating inputs can have bits at several positions" with scenarios {
+  stdout = """
+    different in 16-bit words
+      r = 0
+      g = 1
+      b = 32 (0x20)
+      the first gives 32 (0x20)
+      the second gives 64 (0x40)
+
+    """
+  first = "((r & 0x1F) << 11) | ((g & 0x3F) << 5) | (b & 0x3F)"
+  second = "(r << 11) + ((g & 0x3F) << 5) + (b & 0x3F)"
+  with_tool(() => {
+    expect run_command("compare --bits 16 '{first}' '{second}'")
+      == CommandResult { exit_code: 1, stdout }
+  })
+}
+
 test "compare refuses what it can't handle" with scenarios {
   with_tool(() => {
     expect run_command("compare --bits 8 x*y x*y")

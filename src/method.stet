@@ -5,7 +5,10 @@ import ./linear { Reason, Unsupported }
 import ./word { WordSize, two_to }
 
 pub spec fn is_accepted(expression: Expression, size: WordSize) -> Bool {
-  is_inside(expression, size) and not is_too_long(expression) and not is_cut_short(expression, size)
+  is_inside(expression, size)
+    and not is_too_long(expression)
+    and has_few_shifts(expression)
+    and not is_cut_short(expression, size)
 }
 
 pub spec fn is_too_long(expression: Expression) -> Bool { longest_chain(expression) >= 4096 }
@@ -20,12 +23,11 @@ pub spec fn is_inside(expression: Expression, size: WordSize) -> Bool {
 
 // Whether a refusal names a part of the expression, and what's really wrong with that part.
 pub spec fn explains(refusal: Unsupported, expression: Expression, size: WordSize) -> Bool {
-  expression.parts().has(refusal.part)
-    and if refusal.reason is :cut_short {
-      size.bits > 32 and not fits(refusal.part)
-    } else {
-      fault_of(refusal.part, size) == refusal.reason
-    }
+  expression.parts().has(refusal.part) and match refusal.reason {
+    :too_many_shifts => pairs_in(refusal.part).size > 8
+    :cut_short => size.bits > 32 and not fits(refusal.part)
+    else => fault_of(refusal.part, size) == refusal.reason
+  }
 }
 
 // What's wrong with the outermost operation, if anything.
@@ -52,7 +54,7 @@ pub spec fn is_constant(expression: Expression) -> Bool {
 pub spec fn is_bitwise(expression: Expression) -> Bool {
   match expression {
     :variable(_) => true
-    :complement(operand) => is_bitwise(operand)
+    :complement(operand) | :shift_left(operand, _) => is_bitwise(operand)
     :binary(:logic(_), left, right) => is_bitwise(left) and is_bitwise(right)
     else => is_constant(expression)
   }
@@ -66,6 +68,27 @@ pub spec fn longest_chain(expression: Expression) -> Int {
     :number(_) | :variable(_) => 0
     :negate(operand) | :complement(operand) | :shift_left(operand, _) => 1 + longest_chain(operand)
     :binary(_, left, right) => 1 + max(longest_chain(left), longest_chain(right))
+  }
+}
+
+// Whether each bitwise expression in it has at most eight pairs of variable and net shift.
+pub spec fn has_few_shifts(expression: Expression) -> Bool {
+  pairs_in(expression).size <= 8 and match expression {
+    :number(_) | :variable(_) => true
+    :negate(operand) | :complement(operand) | :shift_left(operand, _) => has_few_shifts(operand)
+    :binary(_, left, right) => has_few_shifts(left) and has_few_shifts(right)
+  }
+}
+
+// The different pairs of variable and net shift that are under bitwise operators alone.
+pub spec fn pairs_in(expression: Expression) -> [(Int, Int)] {
+  match expression {
+    :variable(variable) => [(variable, 0)]
+    :complement(operand) => pairs_in(operand)
+    :shift_left(operand, count) => pairs_in(operand).map(pair => (pair.0, pair.1 + count))
+    :binary(:logic(_), left, right) =>
+      pairs_in(left) + pairs_in(right).filter(pair => not pairs_in(left).has(pair))
+    else => []
   }
 }
 

@@ -38,7 +38,13 @@ pub fn as_ones(values: [u64; 4]) -> List<Bit> {
 
 pub fn number_of(value: u64) -> Expression { :number(Literal { number: Nat.from_u64(value) }) }
 
-pub data Generator { rng: Rng, bits: Bits, variables: VariableCount, has_masks: Bool }
+pub data Generator {
+  rng: Rng,
+  bits: Bits,
+  variables: VariableCount,
+  has_masks: Bool,
+  has_shifts: Bool = false,
+}
 
 pub fn Generator.word(edit self) -> u64 {
   (u64(@rng.below(1 << 32)) << 32) | u64(@rng.below(1 << 32))
@@ -62,6 +68,13 @@ fn Generator.small_number(edit self) -> Expression { number_of(u64(@rng.below(5)
 fn Generator.logic(edit self) -> Logic { Logic.all[@rng.below(Logic.all.size)] }
 
 pub fn Generator.bitwise(edit self, operators: Int) -> Expression {
+  unshifted = @unshifted(operators)
+  if not @has_shifts or @rng.below(3) > 0 { return unshifted }
+  count = @rng.below(if @rng.below(2) == 0 { min(@bits, 3) } else { @bits })
+  :shift_left(unshifted, count)
+}
+
+fn Generator.unshifted(edit self, operators: Int) -> Expression {
   if operators == 0 {
     if @has_masks and @rng.below(4) == 0 { return @number() }
     return :variable(@rng.below(@variables))

@@ -13,11 +13,15 @@ import ./word { WordSize }
 // This many take about half a second.
 const search_steps = 200_000
 
-pub fn propose(form: Linear, size: WordSize) -> Expression {
+pub fn propose(form: Linear, size: WordSize) -> Expression? {
+  constant = form.evaluate([], size)
+  propose_unshifted(try layers.without_shifts(form, size), constant, size)
+}
+
+fn propose_unshifted(form: Linear, constant: Nat, size: WordSize) -> Expression {
   all_layers = layers.split(form, size)
   variables = variables_that_matter(all_layers)
   catalog = Catalog.new(variables)
-  constant = form.evaluate([], size)
   starts = all_layers.map(layer => terms_as_written(form, layer, variables))
   if starts is [start] {
     sum = search.sparse_sum(start, constant, catalog, size, search_steps)

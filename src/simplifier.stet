@@ -29,7 +29,7 @@ pub fn shorten(original: Parsed, size: WordSize) -> Replacement? uses nothing {
       and replacement.operator_count < original.expression.operator_count()
   }
 
-  proposed = proposal.propose(Linear.of(original.expression, size), size)
+  proposed = try proposal.propose(Linear.of(original.expression, size), size)
   checked(printer.print(proposed, original.names), original, size)
 }
 

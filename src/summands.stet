@@ -15,7 +15,7 @@ pub fn add_summands(edit summands: List<Summand>, factor: Nat, form: Linear, siz
   match form {
     :bitwise(bitwise) => {
       var offsets = List<Int>()
-      add_offsets(edit offsets, bitwise)
+      add_offsets(edit offsets, bitwise, 0)
       summands.push(Summand { coefficient: size.signed(factor), bitwise, offsets })
     }
     :sum(left, right) => {
@@ -27,15 +27,20 @@ pub fn add_summands(edit summands: List<Summand>, factor: Nat, form: Linear, siz
   }
 }
 
-fn add_offsets(edit offsets: List<Int>, bitwise: Bitwise) {
+// `net_shift` is that of the shifts around it.
+fn add_offsets(edit offsets: List<Int>, bitwise: Bitwise, net_shift: Int) {
   match bitwise {
     :mask(_) => {}
-    :variable(variable) => if not offsets.has(variable) { offsets.push(variable) }
-    :complement(operand) => add_offsets(edit offsets, operand)
-    :logic(_, left, right) => {
-      add_offsets(edit offsets, left)
-      add_offsets(edit offsets, right)
+    :variable(variable) => {
+      offset = variable - max_variables * net_shift
+      if not offsets.has(offset) { offsets.push(offset) }
     }
+    :complement(operand) => add_offsets(edit offsets, operand, net_shift)
+    :logic(_, left, right) => {
+      add_offsets(edit offsets, left, net_shift)
+      add_offsets(edit offsets, right, net_shift)
+    }
+    :shifted(operand, shift) => add_offsets(edit offsets, operand, net_shift + shift.distance)
   }
 }
 

@@ -8,6 +8,8 @@ pub spec fn Bitwise.truth(self, position: Int, ones: [Bit]) -> Bool {
     :complement(operand) => not operand.truth(position, ones)
     :logic(logic, left, right) =>
       logic.apply(left.truth(position, ones), right.truth(position, ones))
+    :shifted(operand, shift) => 0 <= position - shift.distance < shift.size.bits
+      and operand.truth(position - shift.distance, ones)
   }
 }
 
