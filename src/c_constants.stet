@@ -23,7 +23,8 @@ spec fn type_in_c(constant: Expression) -> CType {
   match constant {
     :number(literal) => type_of_literal(literal)
     :variable(_) => :long
-    :negate(operand) | :complement(operand) | :shift_left(operand, _) => type_in_c(operand)
+    :negate(operand) | :complement(operand) | :shift_left(operand, _) | :shift_right(operand, _) =>
+      type_in_c(operand)
     :binary(_, left, right) => match (type_in_c(left), type_in_c(right)) {
       (:long, _) | (_, :long) => :long
       (:int, :int) => :int
@@ -51,6 +52,7 @@ spec fn value_in_c(constant: Expression) -> Int {
     :negate(operand) => -value_in_c(operand)
     :complement(operand) => -value_in_c(operand) - 1
     :shift_left(operand, count) => two_to(count) * value_in_c(operand)
+    :shift_right(operand, count) => value_in_c(operand).floor_div(two_to(count))
     :binary(operator, left, right) => {
       size = type_in_c(constant).size()
       operator.value(size.wrapped(value_in_c(left)), size.wrapped(value_in_c(right)), size)

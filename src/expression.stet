@@ -21,6 +21,7 @@ pub type Expression =
   | negate(Expression)
   | complement(Expression)
   | shift_left(Expression, Size)
+  | shift_right(Expression, Size)
   | binary(Operator, Expression, Expression)
 
 pub fn Logic.apply(self, left: Bool, right: Bool) -> Bool {
@@ -50,7 +51,7 @@ pub fn Expression.operator_count(self) -> Int {
 
   match self {
     :number(_) | :variable(_) | :negate(:number(_)) | :complement(:number(_)) => 0
-    :negate(operand) | :complement(operand) | :shift_left(operand, _) =>
+    :negate(operand) | :complement(operand) | :shift_left(operand, _) | :shift_right(operand, _) =>
       1 + operand.operator_count()
     :binary(_, left, right) => 1 + left.operator_count() + right.operator_count()
   }
@@ -60,14 +61,15 @@ pub fn Expression.operator_count(self) -> Int {
 pub spec fn Expression.parts(self) -> [Expression] {
   [self] + match self {
     :number(_) | :variable(_) => []
-    :negate(operand) | :complement(operand) | :shift_left(operand, _) => operand.parts()
+    :negate(operand) | :complement(operand) | :shift_left(operand, _) | :shift_right(operand, _) =>
+      operand.parts()
     :binary(_, left, right) => left.parts() + right.parts()
   }
 }
 
 pub spec fn is_counted(part: Expression) -> Bool {
   match part {
-    :binary(_, _, _) | :shift_left(_, _) => true
+    :binary(_, _, _) | :shift_left(_, _) | :shift_right(_, _) => true
     :negate(operand) | :complement(operand) => operand is not :number(_)
     :number(_) | :variable(_) => false
   }
@@ -84,6 +86,7 @@ pub spec fn Expression.value(self, inputs: Inputs, size: WordSize) -> Int {
     :negate(operand) => -operand.value(inputs, size)
     :complement(operand) => two_to(size.bits) - 1 - operand.value(inputs, size)
     :shift_left(operand, count) => two_to(count) * operand.value(inputs, size)
+    :shift_right(operand, count) => operand.value(inputs, size) / two_to(count)
     :binary(operator, left, right) =>
       operator.value(left.value(inputs, size), right.value(inputs, size), size)
   })

@@ -20,7 +20,8 @@ pub spec type Token =
   | bar
   | caret
   | ampersand
-  | shift
+  | shift_left
+  | shift_right
   | plus
   | minus
   | star
@@ -34,7 +35,8 @@ pub spec type Token =
 pub spec fn next_token(rest: [u8]) -> Token {
   match rest {
     ['&', '&', ..] | ['|', '|', ..] | ['+', '+', ..] | ['-', '-', ..] => :unsupported
-    ['<', '<', ..] => :shift
+    ['<', '<', ..] => :shift_left
+    ['>', '>', ..] => :shift_right
     ['<' | '>' | '=' | '/' | '%' | '!' | '?', ..] => :unsupported
     ['|', ..] => :bar
     ['^', ..] => :caret
@@ -54,12 +56,16 @@ pub spec fn level_of(token: Token) -> Int {
   match token {
     :star => 6
     :plus | :minus => 5
-    :shift => 4
+    :shift_left | :shift_right => 4
     :ampersand => 3
     :caret => 2
     :bar => 1
     else => 0
   }
+}
+
+pub spec fn size_of(operator: Token) -> Int {
+  if operator is :shift_left | :shift_right { 2 } else { 1 }
 }
 
 pub spec fn joined(token: Token, left: Expression, right: Expression) -> Expression? {
@@ -70,8 +76,10 @@ pub spec fn joined(token: Token, left: Expression, right: Expression) -> Express
     :ampersand => :binary(:logic(:bit_and), left, right)
     :caret => :binary(:logic(:bit_xor), left, right)
     :bar => :binary(:logic(:bit_or), left, right)
-    :shift if right is :number(count) and 0 <= count.number.value() <= 1 << 56 =>
+    :shift_left if right is :number(count) and 0 <= count.number.value() <= 1 << 56 =>
       :shift_left(left, count.number.value())
+    :shift_right if right is :number(count) and 0 <= count.number.value() <= 1 << 56 =>
+      :shift_right(left, count.number.value())
     else => none
   }
 }
@@ -97,7 +105,7 @@ pub spec fn continued(level: Int, left: Reading, nesting: Int) -> Reading? {
 
   token = next_token(left.end.rest)
   if level_of(token) == 0 or level_of(token) != level { return left }
-  right = try operations(level + 1, left.end.after(if token is :shift { 2 } else { 1 }), nesting)
+  right = try operations(level + 1, left.end.after(size_of(token)), nesting)
   expression = try joined(token, left.expression, right.expression)
   continued(level, Reading { expression, end: right.end }, nesting)
 }

@@ -4,6 +4,7 @@
 import big { Nat }
 import ./bits { Bit, bit_at, ones_of }
 import ./expression { Expression, Inputs, Logic, Variable, max_variables }
+import ./high_bits
 import ./method
 import ./narrow
 import ./net_shifts
@@ -32,12 +33,14 @@ pub data Shift { distance: Int, size: WordSize }
 // A constant is a mask.
 pub type Linear = bitwise(Bitwise) | sum(Linear, Linear) | multiple(Nat, Linear)
 
-pub table Reason        | message: Str {
-  product               | "multiplies one variable by another"
-  arithmetic_in_bitwise | "applies a bitwise operator to the result of arithmetic"
-  long_shift            | "shifts by the word size or more"
-  too_many_shifts       | "has more than eight different pairs of variable and net shift"
-  cut_short             | "doesn't fit its type, since C works it out in 32 bits"
+pub table Reason           | message: Str {
+  product                  | "multiplies one variable by another"
+  arithmetic_in_bitwise    | "applies a bitwise operator to the result of arithmetic"
+  arithmetic_shifted_right | "shifts the result of arithmetic to the right"
+  long_shift               | "shifts by the word size or more"
+  too_many_shifts          | "has more than eight different pairs of variable and net shift"
+  cut_short                | "doesn't fit its type, since C works it out in 32 bits"
+  high_bits                | "shifts down bits that C may keep above the word"
 }
 
 // `part` is the first operation that the method can't handle.
@@ -122,6 +125,7 @@ pub fn Linear.of(expression: Expression, size: WordSize) -> Linear fails Unsuppo
   // These come second, when the chain is known to fit the stack.
   net_shifts.check(expression, size)
   narrow.check(expression, size)
+  high_bits.check(expression, size)
   linear
 }
 
@@ -155,6 +159,12 @@ fn convert(expression: Expression, size: WordSize, levels: Size) -> Linear
       shifted = convert(operand, size, levels - 1)
       if count >= size.bits { fail Unsupported { reason: :long_shift, part: expression } }
       shift_left(shifted, count, size)
+    }
+    :shift_right(operand, count) => {
+      shifted = convert(operand, size, levels - 1)
+      if count >= size.bits { fail Unsupported { reason: :long_shift, part: expression } }
+      shift_right(shifted, count, size)
+        else fail Unsupported { reason: :arithmetic_shifted_right, part: expression }
     }
     :binary(operator, left, right) => {
       (first, second) = (convert(left, size, levels - 1), convert(right, size, levels - 1))
@@ -224,6 +234,22 @@ fn shift_left(take operand: Linear, count: Size, size: WordSize) -> Linear {
       :bitwise(:shifted(bitwise, Shift { distance: count, size }))
     other => multiple(word.single_bit(count), other, size)
   }
+}
+
+fn shift_right(take operand: Linear, count: Size, size: WordSize) -> Linear? {
+  claim if result is some(linear) {
+    every inputs: Inputs {
+      linear.value(inputs, size) == (old operand).value(inputs, size) / two_to(count)
+    }
+  }
+
+  :bitwise(bitwise) = take operand else return none
+  if bitwise is :mask(mask) {
+    proof value_of_mask(mask, size)
+    return constant(size.wrap(mask).shr(count), size)
+  }
+
+  :bitwise(:shifted(bitwise, Shift { distance: -count, size }))
 }
 
 fn negation(take operand: Linear, size: WordSize) -> Linear {

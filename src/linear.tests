@@ -28,6 +28,11 @@ test refusal {
   "1 * x & y"                 => "arithmetic_in_bitwise: (1 * x) & y"
   "x << 0 & 1"                => "none"
   "0 << 8"                    => "long_shift: 0 << 8"
+  "x >> 8"                    => "long_shift: x >> 8"
+  "a + b >> 1"                => "arithmetic_shifted_right: (a + b) >> 1"
+  "-x >> 1"                   => "arithmetic_shifted_right: -x >> 1"
+  "(x >> 1) * y"              => "product: (x >> 1) * y"
+  "(12 >> 1) * y"             => "none"
   "x << 7"                    => "none"
   "~(x + y)"                  => "none"
   "x & (1 << 4) - 1"          => "none"

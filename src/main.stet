@@ -6,12 +6,14 @@ import scan
 import system
 import ./casts { find_cast }
 import ./comparison { Difference, are_equivalent }
+import ./expression { Expression }
 import ./linear { Unsupported }
 import ./method { is_accepted }
 import ./parser { Parsed, parse }
 import ./printer
 import ./simplifier { shorten }
 import ./word { BitCount, WordSize }
+import ./words { Literal }
 
 const exit_different: u8 = 1
 const exit_refused: u8 = 2
@@ -93,7 +95,7 @@ fn simplify(text: Str, size: WordSize) -> u8 {
   refuse_casts([text])
   found = shorten(original, size) catch e {
     fail match e {
-      Unsupported(unsupported) => outside_the_method(unsupported, original.names)
+      Unsupported(unsupported) => outside_the_method(unsupported, original.names, size)
       TooDeep(_) => too_long()
     }
   }
@@ -140,7 +142,7 @@ fn compare(first_text: Str, second_text: Str, size: WordSize) -> u8 {
   refuse_casts([first_text, second_text])
   found = comparison.find_difference(first.expression, second.expression, size) catch e {
     fail match e {
-      Unsupported(unsupported) => outside_the_method(unsupported, second.names)
+      Unsupported(unsupported) => outside_the_method(unsupported, second.names, size)
       TooDeep(_) => too_long()
     }
   }
@@ -188,14 +190,21 @@ fn refuse_casts(texts: [Str]) {
   }
 }
 
-fn outside_the_method(unsupported: Unsupported, names: [Text]) -> Refusal {
-  (part, advice) = if unsupported.reason is :cut_short {
-    (
+fn outside_the_method(unsupported: Unsupported, names: [Text], size: WordSize) -> Refusal {
+  (part, advice) = match (unsupported.reason, unsupported.part) {
+    (:cut_short, _) => (
       printer.print_as_typed(unsupported.part, names),
       ". Write its first number with the suffix ULL",
     )
-  } else {
-    (printer.print(unsupported.part, names), "")
+    (:high_bits, :shift_right(operand, count)) => {
+      mask = Expression.number(Literal { number: size.all_ones() })
+      mended = Expression.shift_right(:binary(:logic(:bit_and), operand, mask), count)
+      (
+        printer.print_as_typed(unsupported.part, names),
+        ". Add a mask, as in {printer.print_as_typed(mended, names)}",
+      )
+    }
+    else => (printer.print(unsupported.part, names), "")
   }
 
   Refusal { message: "{part} is outside the method: it {unsupported.reason.message}{advice}" }

@@ -86,10 +86,54 @@ test "compare refuses what it can't handle" with scenarios {
   with_tool(() => {
     expect run_command("compare --bits 8 x*y x*y")
       == refused("x * y is outside the method: it multiplies one variable by another")
-    expect run_command("compare --bits 8 'x >> 1' x")
-      == refused("in the first expression, at column 3: the operator >> is outside the method")
+    expect run_command("compare --bits 8 'x / 2' x")
+      == refused("in the first expression, at column 3: the operator / is outside the method")
     expect run_command("compare --bits 8 a+b+c d+e")
       == refused("in the second expression, at column 3: e is one variable more than the 4 allowed")
+  })
+}
+
+test "compare takes shifts in both directions" with scenarios {
+  average = "(a & b) + (((a ^ b) & 0xFEFEFEFE) >> 1)"
+  halves = "((a & 0xFEFEFEFEUL) >> 1) + ((b >> 1) & 0x7F7F7F7F) + (a & b & 0x01010101)"
+  wrapping = "'(~x >> 1) + ((y << 8) >> 24)' '0x7FFFFFFF - (x >> 1) + (y >> 16 & 0xFF)'"
+  swapped = "(x << 56) | ((x & 0xFF00) << 40) | ((x & 0xFF0000) << 24) | ((x & 0xFF000000) << 8) | "
+    + "((x >> 8) & 0xFF000000) | ((x >> 24) & 0xFF0000) | ((x >> 40) & 0xFF00) | (x >> 56)"
+  bytes = List.filled_by(8, at => "(((x << {56 - 8 * at}) >> 56) << {56 - 8 * at})").join(" + ")
+  with_tool(() => {
+    expect run_command("compare --bits 32 '{average}' '{halves}'") == same_at(32)
+    expect run_command("compare --bits 32 {wrapping}") == same_at(32)
+    expect run_command("compare --bits 64 '{swapped}' '{bytes}'") == same_at(64)
+  })
+}
+
+fn same_at(bits: Int) -> CommandResult {
+  CommandResult { stdout: "same for every {bits}-bit input\n" }
+}
+
+test "shifts that are outside the method are refused" with scenarios {
+  nine = "x ^ (x >> 1) ^ (x >> 2) ^ (x >> 3) ^ (x >> 4) ^ (x >> 5) ^ (x >> 6) ^ (x >> 7) ^ y"
+  with_tool(() => {
+    expect run_command("compare --bits 32 '(a + b) >> 1' '(a & b) + ((a ^ b) >> 1)'") == refused(
+      "(a + b) >> 1 is outside the method: it shifts the result of arithmetic to the right"
+    )
+    expect run_command("simplify --bits 32 '{nine.replace("(", "").replace(")", "")}'") == refused(
+      "{nine} is outside the method: it has more than eight different pairs of variable and net shift"
+    )
+    expect run_command("simplify --bits 16 '~x >> 1'") == refused(
+      "~x >> 1 is outside the method: it shifts down bits that C may keep above the word. "
+        + "Add a mask, as in (~x & 0xFFFF) >> 1"
+    )
+  })
+}
+
+test "the mask that's suggested mends the refusal" with scenarios {
+  bits = each(8, 31, 32, 33, 63)
+  text = each("(~x | 1L) >> 1", "~15ULL >> 2", "(x ^ 0L) << 4 >> 1")
+  with_tool(() => {
+    (_, some(mended)) = run_command("simplify --bits {bits} '{text}'").stderr.cut_text("as in ")
+      else panic("it suggests a mask")
+    expect run_command("simplify --bits {bits} '{mended.trim()}'").exit_code == 0
   })
 }
 

@@ -2,13 +2,14 @@
 // expression as it's written, and shares nothing with the code in linear.stet that decides.
 import ./expression { Expression }
 import ./linear { Reason, Unsupported }
-import ./word { WordSize, two_to }
+import ./word { WordSize, bit_of, two_to }
 
 pub spec fn is_accepted(expression: Expression, size: WordSize) -> Bool {
   is_inside(expression, size)
     and not is_too_long(expression)
     and has_few_shifts(expression)
     and not is_cut_short(expression, size)
+    and no_bits_come_back(expression, size)
 }
 
 pub spec fn is_too_long(expression: Expression) -> Bool { longest_chain(expression) >= 4096 }
@@ -16,7 +17,8 @@ pub spec fn is_too_long(expression: Expression) -> Bool { longest_chain(expressi
 pub spec fn is_inside(expression: Expression, size: WordSize) -> Bool {
   fault_of(expression, size) is none and match expression {
     :number(_) | :variable(_) => true
-    :negate(operand) | :complement(operand) | :shift_left(operand, _) => is_inside(operand, size)
+    :negate(operand) | :complement(operand) | :shift_left(operand, _) | :shift_right(operand, _) =>
+      is_inside(operand, size)
     :binary(_, left, right) => is_inside(left, size) and is_inside(right, size)
   }
 }
@@ -26,6 +28,7 @@ pub spec fn explains(refusal: Unsupported, expression: Expression, size: WordSiz
   expression.parts().has(refusal.part) and match refusal.reason {
     :too_many_shifts => pairs_in(refusal.part).size > 8
     :cut_short => size.bits > 32 and not fits(refusal.part)
+    :high_bits => brings_bits_back(refusal.part, size)
     else => fault_of(refusal.part, size) == refusal.reason
   }
 }
@@ -36,7 +39,8 @@ spec fn fault_of(expression: Expression, size: WordSize) -> Reason? {
     :binary(:multiply, left, right) if not is_constant(left) and not is_constant(right) => :product
     :binary(:logic(_), left, right) if not is_bitwise(left) or not is_bitwise(right) =>
       :arithmetic_in_bitwise
-    :shift_left(_, count) if count >= size.bits => :long_shift
+    :shift_left(_, count) | :shift_right(_, count) if count >= size.bits => :long_shift
+    :shift_right(operand, _) if not is_bitwise(operand) => :arithmetic_shifted_right
     else => none
   }
 }
@@ -45,7 +49,8 @@ pub spec fn is_constant(expression: Expression) -> Bool {
   match expression {
     :number(_) => true
     :variable(_) => false
-    :negate(operand) | :complement(operand) | :shift_left(operand, _) => is_constant(operand)
+    :negate(operand) | :complement(operand) | :shift_left(operand, _) | :shift_right(operand, _) =>
+      is_constant(operand)
     :binary(_, left, right) => is_constant(left) and is_constant(right)
   }
 }
@@ -54,7 +59,7 @@ pub spec fn is_constant(expression: Expression) -> Bool {
 pub spec fn is_bitwise(expression: Expression) -> Bool {
   match expression {
     :variable(_) => true
-    :complement(operand) | :shift_left(operand, _) => is_bitwise(operand)
+    :complement(operand) | :shift_left(operand, _) | :shift_right(operand, _) => is_bitwise(operand)
     :binary(:logic(_), left, right) => is_bitwise(left) and is_bitwise(right)
     else => is_constant(expression)
   }
@@ -66,7 +71,8 @@ pub spec fn longest_chain(expression: Expression) -> Int {
 
   match expression {
     :number(_) | :variable(_) => 0
-    :negate(operand) | :complement(operand) | :shift_left(operand, _) => 1 + longest_chain(operand)
+    :negate(operand) | :complement(operand) | :shift_left(operand, _) | :shift_right(operand, _) =>
+      1 + longest_chain(operand)
     :binary(_, left, right) => 1 + max(longest_chain(left), longest_chain(right))
   }
 }
@@ -75,7 +81,8 @@ pub spec fn longest_chain(expression: Expression) -> Int {
 pub spec fn has_few_shifts(expression: Expression) -> Bool {
   pairs_in(expression).size <= 8 and match expression {
     :number(_) | :variable(_) => true
-    :negate(operand) | :complement(operand) | :shift_left(operand, _) => has_few_shifts(operand)
+    :negate(operand) | :complement(operand) | :shift_left(operand, _) | :shift_right(operand, _) =>
+      has_few_shifts(operand)
     :binary(_, left, right) => has_few_shifts(left) and has_few_shifts(right)
   }
 }
@@ -86,6 +93,7 @@ pub spec fn pairs_in(expression: Expression) -> [(Int, Int)] {
     :variable(variable) => [(variable, 0)]
     :complement(operand) => pairs_in(operand)
     :shift_left(operand, count) => pairs_in(operand).map(pair => (pair.0, pair.1 + count))
+    :shift_right(operand, count) => pairs_in(operand).map(pair => (pair.0, pair.1 - count))
     :binary(:logic(_), left, right) =>
       pairs_in(left) + pairs_in(right).filter(pair => not pairs_in(left).has(pair))
     else => []
@@ -99,7 +107,8 @@ pub spec fn is_cut_short(expression: Expression, size: WordSize) -> Bool {
 pub spec fn all_parts_fit(expression: Expression) -> Bool {
   fits(expression) and match expression {
     :number(_) | :variable(_) => true
-    :negate(operand) | :complement(operand) | :shift_left(operand, _) => all_parts_fit(operand)
+    :negate(operand) | :complement(operand) | :shift_left(operand, _) | :shift_right(operand, _) =>
+      all_parts_fit(operand)
     :binary(_, left, right) => all_parts_fit(left) and all_parts_fit(right)
   }
 }
@@ -133,10 +142,61 @@ pub spec fn exact(expression: Expression) -> Exact? {
     :complement(operand) => exact(operand).map(inner => Exact { ..inner, value: -inner.value - 1 })
     :shift_left(operand, count) =>
       exact(operand).map(inner => Exact { ..inner, value: two_to(count) * inner.value })
+    :shift_right(operand, count) =>
+      exact(operand).map(inner => Exact { ..inner, value: inner.value.floor_div(two_to(count)) })
     :binary(operator, left, right) => {
       (first, second) = (try exact(left), try exact(right))
       value = operator.exact(first.value, second.value)
       Exact { value, is_unsigned: first.is_unsigned or second.is_unsigned }
     }
+  }
+}
+
+pub spec fn no_bits_come_back(expression: Expression, size: WordSize) -> Bool {
+  not brings_bits_back(expression, size) and match expression {
+    :number(_) | :variable(_) => true
+    :negate(operand) | :complement(operand) | :shift_left(operand, _) | :shift_right(operand, _) =>
+      no_bits_come_back(operand, size)
+    :binary(_, left, right) => no_bits_come_back(left, size) and no_bits_come_back(right, size)
+  }
+}
+
+// A position of any height, since shifts can add up to more than an Int holds.
+pub spec data Height { position: Int }
+
+// Whether the outermost operation is a >> of something that C may give bits above the word.
+pub spec fn brings_bits_back(expression: Expression, size: WordSize) -> Bool {
+  expression is :shift_right(operand, _) and not c_wraps(operand, size) and any height: Height {
+    height.position >= size.bits and may_have_bit(operand, height.position, size)
+  }
+}
+
+pub spec fn c_wraps(operand: Expression, size: WordSize) -> Bool {
+  not is_constant(operand) and (size.bits >= 64 or (size.bits == 32 and is_all_narrow(operand)))
+}
+
+pub spec fn is_all_narrow(expression: Expression) -> Bool {
+  match expression {
+    :number(_) => exact(expression) is not none
+    :variable(_) => true
+    :negate(operand) | :complement(operand) | :shift_left(operand, _) | :shift_right(operand, _) =>
+      is_all_narrow(operand)
+    :binary(_, left, right) => is_all_narrow(left) and is_all_narrow(right)
+  }
+}
+
+// With nothing wrapped.
+pub spec fn may_have_bit(expression: Expression, position: Int, size: WordSize) -> Bool {
+  match expression {
+    :number(literal) => bit_of(literal.number.value(), position)
+    :variable(_) => position < size.bits
+    :binary(:logic(:bit_and), left, right) =>
+      may_have_bit(left, position, size) and may_have_bit(right, position, size)
+    :binary(:logic(_), left, right) =>
+      may_have_bit(left, position, size) or may_have_bit(right, position, size)
+    :shift_left(operand, count) =>
+      position >= count and may_have_bit(operand, position - count, size)
+    :shift_right(operand, count) => may_have_bit(operand, position + count, size)
+    else => true
   }
 }

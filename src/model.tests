@@ -16,6 +16,7 @@ pub fn run(expression: Expression, inputs: [u64; 4], bits: Bits) -> u64 {
     :negate(operand) => 0 -% run(operand, inputs, bits)
     :complement(operand) => ~run(operand, inputs, bits)
     :shift_left(operand, count) => run(operand, inputs, bits) <<% count
+    :shift_right(operand, count) => run(operand, inputs, bits) >> count
     :binary(operator, left, right) => {
       (a, b) = (run(left, inputs, bits), run(right, inputs, bits))
       match operator {
@@ -71,7 +72,10 @@ pub fn Generator.bitwise(edit self, operators: Int) -> Expression {
   unshifted = @unshifted(operators)
   if not @has_shifts or @rng.below(3) > 0 { return unshifted }
   count = @rng.below(if @rng.below(2) == 0 { min(@bits, 3) } else { @bits })
-  :shift_left(unshifted, count)
+  if @rng.below(2) == 0 { return :shift_left(unshifted, count) }
+  if unshifted is :variable(_) { return :shift_right(unshifted, count) }
+  word = number_of(u64.max_value() >> (64 - @bits))  // C could keep bits above this.
+  :shift_right(:binary(:logic(:bit_and), unshifted, word), count)
 }
 
 fn Generator.unshifted(edit self, operators: Int) -> Expression {
@@ -113,5 +117,5 @@ pub fn operators_in(text: Str) -> Int {
     }
   }
 
-  count + text.count("<<")
+  count + text.count("<<") + text.count(">>")
 }

@@ -61,6 +61,12 @@ fn work_out(expression: Expression) -> Narrow? fails Unsupported {
 
       fitted(i128(inner.value) * (1 << count), inner.is_unsigned, expression)
     }
+    :shift_right(operand, count) => {
+      inner = try work_out(operand)
+
+      // By then only its sign is left.
+      Narrow { ..inner, value: inner.value >> min(count, int_bits) }
+    }
     :binary(operator, left, right) => {
       (some(first), some(second)) = (work_out(left), work_out(right)) else return none
       value = apply(operator, first.value, second.value)
@@ -68,6 +74,8 @@ fn work_out(expression: Expression) -> Narrow? fails Unsupported {
     }
   }
 }
+
+pub fn is_narrow(literal: Literal) -> Bool { narrow_number(literal) is not none }
 
 fn narrow_number(literal: Literal) -> Narrow? {
   if literal.is_long() { return none }

@@ -64,6 +64,12 @@ test is_refused {
   "1L << 40"                => false
   "1 << 72057594037927936"  => true
   "0 << 72057594037927936"  => false
+  "~(15 >> 1u)"             => false
+  "~(15u >> 1)"             => true
+  "~(15u >> 40ULL)"         => true
+  "~(15UL >> 1)"            => false
+  "0x80000000 >> 1 << 1"    => false
+  "0x80000000 >> 1 << 2"    => true
   "x - 1u"                  => false
   "x + 0xFFFFFFFF + 1"      => false
   "0xFFFFFFFF + 1 + x"      => true

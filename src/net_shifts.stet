@@ -33,6 +33,7 @@ fn pairs_of(expression: Expression) -> List<(Int, Int)> fails Unsupported {
     }
     :complement(operand) => pairs_of(operand)
     :shift_left(operand, count) => pairs_of(operand).map(pair => (pair.0, pair.1 + count))
+    :shift_right(operand, count) => pairs_of(operand).map(pair => (pair.0, pair.1 - count))
     :binary(operator, left, right) => {
       (first, second) = (pairs_of(left), pairs_of(right))
       if operator is not :logic(_) { return [] }

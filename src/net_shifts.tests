@@ -14,6 +14,8 @@ test is_refused {
   "{eight} | a << 2 & 0"                 => true
   "{eight} << 1 | a << 1 << 1 << 0"      => false
   "{eight} << 1 | a"                     => true
+  "{eight} | a << 3 >> 2"                => false
+  "{eight} | a >> 1"                     => true
   "{eight} + ({eight} << 2)"             => false
   "1 + -(3 * ~({eight} ^ {eight} << 1))" => true
 }

@@ -13,22 +13,23 @@ const space_bytes = ascii_set_where(c => c.is_space())
 
 // C's operators that the method can't handle, with each one before any that it starts with.
 const unsupported_operators: List<Text> = [
-  "&&", "||", "++", "--", ">>", "<=", ">=", "==", "!=", "<", ">", "/", "%", "!", "?", "=",
+  "&&", "||", "++", "--", "<=", ">=", "==", "!=", "<", ">", "/", "%", "!", "?", "=",
 ]
 
 // `names` has the name of each variable, in the order that they first appeared.
 pub data Parsed { expression: Expression, names: List<Text> }
 
-type Infix = operator(Operator) | shift_left
+type Infix = operator(Operator) | shift_left | shift_right
 
-table Symbol | text: Str | precedence: Int | infix: Infix {
-  bar        | "|"       | 1               | :operator(:logic(:bit_or))
-  caret      | "^"       | 2               | :operator(:logic(:bit_xor))
-  ampersand  | "&"       | 3               | :operator(:logic(:bit_and))
-  shift      | "<<"      | 4               | :shift_left
-  plus       | "+"       | 5               | :operator(:add)
-  minus      | "-"       | 5               | :operator(:subtract)
-  star       | "*"       | 6               | :operator(:multiply)
+table Symbol  | text: Str | precedence: Int | infix: Infix {
+  bar         | "|"       | 1               | :operator(:logic(:bit_or))
+  caret       | "^"       | 2               | :operator(:logic(:bit_xor))
+  ampersand   | "&"       | 3               | :operator(:logic(:bit_and))
+  shift_left  | "<<"      | 4               | :shift_left
+  shift_right | ">>"      | 4               | :shift_right
+  plus        | "+"       | 5               | :operator(:add)
+  minus       | "-"       | 5               | :operator(:subtract)
+  star        | "*"       | 6               | :operator(:multiply)
 }
 
 type Parser { input: Scanner, names: List<Text> }
@@ -77,6 +78,7 @@ fn Parser.read_operations(edit self, precedence: Int, nesting: Size) -> Expressi
     left = match symbol.infix {
       :operator(operator) => :binary(operator, left, right)
       :shift_left => :shift_left(left, @shift_count(right, start))
+      :shift_right => :shift_right(left, @shift_count(right, start))
     }
   }
 
@@ -100,7 +102,8 @@ fn Parser.peek_symbol(edit self) -> Symbol? {
 
   @input.skip_while(space_bytes)
   rest = @input.rest
-  if rest.starts_with(Symbol.shift.text) { return :shift }
+  if rest.starts_with(Symbol.shift_left.text) { return :shift_left }
+  if rest.starts_with(Symbol.shift_right.text) { return :shift_right }
   if unsupported_operators.first_where(text => rest.starts_with(text)) is some(text) {
     fail @input.error("the operator {text} is outside the method")
   }

@@ -15,18 +15,20 @@ test "builds the tree" {
 }
 
 test groups_as {
-  "a | b ^ c & d", "a | (b ^ (c & d))" => true
-  "a & b ^ c | d", "((a & b) ^ c) | d" => true
-  "a & b + c", "a & (b + c)"           => true
-  "a & b << 1", "a & (b << 1)"         => true
-  "a + b << 1", "(a + b) << 1"         => true
-  "a << 1 << 2", "(a << 1) << 2"       => true
-  "a + 2 * b", "a + (2 * b)"           => true
-  "a - b + c", "(a - b) + c"           => true
-  "a - b - c", "a - (b - c)"           => false
-  "~a & b", "(~a) & b"                 => true
-  "-a * 2", "(-a) * 2"                 => true
-  "a - -b", "a - (-b)"                 => true
+  "a | b ^ c & d", "a | (b ^ (c & d))"       => true
+  "a & b ^ c | d", "((a & b) ^ c) | d"       => true
+  "a & b + c", "a & (b + c)"                 => true
+  "a & b << 1", "a & (b << 1)"               => true
+  "a + b << 1", "(a + b) << 1"               => true
+  "a << 1 << 2", "(a << 1) << 2"             => true
+  "a >> 1 << 2 >> 3", "((a >> 1) << 2) >> 3" => true
+  "a & b + c >> 1", "a & ((b + c) >> 1)"     => true
+  "a + 2 * b", "a + (2 * b)"                 => true
+  "a - b + c", "(a - b) + c"                 => true
+  "a - b - c", "a - (b - c)"                 => false
+  "~a & b", "(~a) & b"                       => true
+  "-a * 2", "(-a) * 2"                       => true
+  "a - -b", "a - (-b)"                       => true
 }
 
 test "reads C's numbers" {
@@ -58,7 +60,9 @@ test error_in {
   "x << y"                    => "3: a shift has to be by a plain number"
   "x << 1 + 2"                => "3: a shift has to be by a plain number"
   "x << 99999999999999999999" => "3: this shifts by the word size or more"
-  "x >> 1"                    => "3: the operator >> is outside the method"
+  "x >> y"                    => "3: a shift has to be by a plain number"
+  "x > > 1"                   => "3: the operator > is outside the method"
+  "x >>= 1"                   => "5: the operator = is outside the method"
   "x / 2"                     => "3: the operator / is outside the method"
   "x && y"                    => "3: the operator && is outside the method"
   "x < y"                     => "3: the operator < is outside the method"

@@ -40,6 +40,10 @@ fn Printer.write(edit self, expression: Expression, is_mask: Bool) {
       @write_operand(operand, is_tight(operand), false)
       @output.add(" << {count}")
     }
+    :shift_right(operand, count) => {
+      @write_operand(operand, is_tight(operand), false)
+      @output.add(" >> {count}")
+    }
     :binary(operator, left, right) => {
       has_masks = operator is :logic(_)
       @write_operand(left, binds_tighter(left, operator) or is_chained(left, operator), has_masks)
@@ -67,7 +71,9 @@ fn number_text(number: Nat, is_mask: Bool) -> Text {
 // decimal it gets a wider type.
 fn is_unsigned_in_hex(number: Nat) -> Bool { number.bit_length() is 32 | 64 }
 
-fn is_tight(operand: Expression) -> Bool { operand is not (:binary(_, _, _) | :shift_left(_, _)) }
+fn is_tight(operand: Expression) -> Bool {
+  operand is not (:binary(_, _, _) | :shift_left(_, _) | :shift_right(_, _))
+}
 
 fn binds_tighter(operand: Expression, operator: Operator) -> Bool {
   is_tight(operand) or (operand is :binary(:multiply, _, _) and is_additive(operator))

@@ -13,6 +13,7 @@ test reprinted {
   "x^y^z"             => "x ^ y ^ z"
   "x+y&z"             => "(x + y) & z"
   "x+y<<1"            => "(x + y) << 1"
+  "x>>1<<2&y"         => "((x >> 1) << 2) & y"
   "- -x"              => "-(-x)"
   "~(x|y)*-3"         => "~(x | y) * -3"
   "(x&255)+(y|~15)+9" => "(x & 0xFF) + (y | ~0xF) + 9"
@@ -41,6 +42,7 @@ fn without_texts(expression: Expression) -> Expression {
     :negate(operand) => :negate(without_texts(operand))
     :complement(operand) => :complement(without_texts(operand))
     :shift_left(operand, count) => :shift_left(without_texts(operand), count)
+    :shift_right(operand, count) => :shift_right(without_texts(operand), count)
     :binary(operator, left, right) => :binary(operator, without_texts(left), without_texts(right))
   }
 }

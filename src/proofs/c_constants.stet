@@ -13,7 +13,10 @@ proof fn narrow_is_exact(constant: Expression) {
 
   match constant {
     :number(_) | :variable(_) => {}
-    :negate(operand) | :complement(operand) | :shift_left(operand, _) => {
+    :negate(operand)
+        | :complement(operand)
+        | :shift_left(operand, _)
+        | :shift_right(operand, _) => {
       narrow_is_exact(operand)
       if method.exact(constant) is some(exact) { fitting_value_is_kept(exact.value) }
     }
@@ -53,6 +56,7 @@ proof fn agrees_with_c(constant: Expression, inputs: Inputs, size: WordSize) {
       agrees_with_c(operand, inputs, size)
       size.wrap_in_product(two_to(count), value_in_c(operand))
     }
+    :shift_right(operand, _) => agrees_with_c(operand, inputs, size)
     :binary(operator, left, right) => {
       agrees_with_c(left, inputs, size)
       agrees_with_c(right, inputs, size)

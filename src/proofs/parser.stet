@@ -12,7 +12,8 @@ spec fn Symbol.token(self) -> grammar.Token {
     :bar => :bar
     :caret => :caret
     :ampersand => :ampersand
-    :shift => :shift
+    :shift_left => :shift_left
+    :shift_right => :shift_right
     :plus => :plus
     :minus => :minus
     :star => :star
@@ -40,7 +41,7 @@ spec fn climbed(level: Int, left: grammar.Reading, nesting: Int) -> grammar.Read
 spec fn extended(left: grammar.Reading, nesting: Int) -> grammar.Reading? {
   token = grammar.next_token(left.end.rest)
   if grammar.level_of(token) == 0 { return none }
-  start = left.end.after(if token is :shift { 2 } else { 1 })
+  start = left.end.after(grammar.size_of(token))
   right = try grammar.operations(grammar.level_of(token) + 1, start, nesting)
   grammar.Reading {
     ..right,

@@ -1,0 +1,100 @@
+// C can keep bits above the word, as in ~x at 16 bits. This refuses a >> that could bring them
+// back.
+import ./expression { Expression }
+import ./linear { Unsupported }
+import ./method
+import ./narrow { is_narrow }
+import ./word { WordSize }
+
+// The bits that a value may have, with nothing wrapped. `beyond` stands for all that aren't listed.
+data Possible { listed: List<Bool>, beyond: Bool }
+
+data Operand { bits: Possible, has_variable: Bool, is_all_narrow: Bool }
+
+pub fn check(expression: Expression, size: WordSize) fails Unsupported {
+  claim succeeds == method.no_bits_come_back(expression, size)
+  claim if fails Unsupported(refusal) { method.explains(refusal, expression, size) }
+
+  match expression {
+    :number(_) | :variable(_) => {}
+    :negate(operand) | :complement(operand) | :shift_left(operand, _) => check(operand, size)
+    :shift_right(_, _) => _ = examine(expression, size)
+    :binary(_, left, right) => {
+      check(left, size)
+      check(right, size)
+    }
+  }
+}
+
+// It checks each >> that it comes to.
+fn examine(expression: Expression, size: WordSize) -> Operand fails Unsupported {
+  match expression {
+    :number(literal) => {
+      listed = List.filled_by(literal.number.bit_length(), at => literal.number.has_bit(at))
+      bits = Possible { listed, beyond: false }
+      Operand { bits, has_variable: false, is_all_narrow: is_narrow(literal) }
+    }
+    :variable(_) => {
+      bits = Possible { listed: List.filled(size.bits, true), beyond: false }
+      Operand { bits, has_variable: true, is_all_narrow: true }
+    }
+    :negate(operand) | :complement(operand) => Operand {
+      ..examine(operand, size),
+      bits: every_bit(),
+    }
+    :shift_left(operand, count) => {
+      inner = examine(operand, size)
+      Operand { ..inner, bits: inner.bits.moved(count) }
+    }
+    :shift_right(operand, count) => {
+      inner = examine(operand, size)
+      if not inner.is_wrapped_by_c(size) and inner.bits.has_any_from(size.bits) {
+        fail Unsupported { reason: :high_bits, part: expression }
+      }
+
+      Operand { ..inner, bits: inner.bits.moved(-count) }
+    }
+    :binary(operator, left, right) => {
+      (first, second) = (examine(left, size), examine(right, size))
+      Operand {
+        bits: if operator is :logic(logic) {
+          first.bits.combined(second.bits, needs_both: logic is :bit_and)
+        } else {
+          every_bit()
+        },
+        has_variable: first.has_variable or second.has_variable,
+        is_all_narrow: first.is_all_narrow and second.is_all_narrow,
+      }
+    }
+  }
+}
+
+fn Operand.is_wrapped_by_c(self, size: WordSize) -> Bool {
+  @has_variable and (size.bits >= 64 or (size.bits == 32 and @is_all_narrow))
+}
+
+fn every_bit() -> Possible { Possible { listed: [], beyond: true } }
+
+fn Possible.has(self, position: Size) -> Bool { @listed.get(position) else @beyond }
+
+fn Possible.has_any_from(self, start: Size) -> Bool {
+  @beyond or any position in start..@listed.size { @listed[position] }
+}
+
+// A positive distance is to the left.
+fn Possible.moved(self, distance: Int) -> Possible {
+  listed =
+    List.filled_by(max(@listed.size + distance, 0), at => at >= distance and @has(at - distance))
+  Possible { listed, beyond: @beyond }
+}
+
+fn Possible.combined(self, other: Possible, needs_both: Bool) -> Possible {
+  listed = List.filled_by(max(@listed.size, other.listed.size), at => {
+    if needs_both { @has(at) and other.has(at) } else { @has(at) or other.has(at) }
+  })
+
+  Possible {
+    listed,
+    beyond: if needs_both { @beyond and other.beyond } else { @beyond or other.beyond },
+  }
+}
