@@ -71,6 +71,25 @@ def check_grammar():
     print(f"{len(texts)} texts gave what they do in C")
 
 
+def check_right_shifts():
+    """Puts >> beside each other operator. Its numbers are small, so few of them need a mask."""
+    runs = [each for size in range(1, 4) for each in itertools.product([*OPERATORS, ">>"], repeat=size) if ">>" in each]
+    texts = []
+    for operators in runs:
+        rights = [rng.randint(1, 5) if operator in ["<<", ">>"] else rng.getrandbits(24) for operator in operators]
+        texts.append(literal(rng.getrandbits(24)) + "".join(f" {a} {literal(b)}" for a, b in zip(operators, rights)))
+
+    for operators, text, value in zip(runs, texts, values_in_c(texts), strict=True):
+        shape = "".join("s" if each in ["<<", ">>"] else "a" if each in "+-*" else "b" for each in operators)
+        result = run("compare", 64, text, value)
+        if "sa" in shape:
+            assert is_refused(result) and "a shift has to be by a plain number" in result.stderr, result
+        elif re.search(r"[-+*](<<)*>>", "".join(operators)):
+            assert is_refused(result) and "mask" in result.stderr, result
+        else:
+            assert result.returncode == 0, result
+
+
 def random_constant(operators, bits):
     if operators == 0:
         near = rng.choice([0, 2, 16, 1 << 16, 1 << 30, 1 << 31, 1 << 31, 1 << 32, 1 << 63])
@@ -174,6 +193,7 @@ if not compiler:
     sys.exit(0)
 
 check_grammar()
+check_right_shifts()
 check_casts()
 check_own_casts()
 for word_size in [33, 48, 64]:

@@ -1,0 +1,174 @@
+#!/usr/bin/env python3
+"""Checks expressions with shifts against a C compiler, and their refusals against README's rule.
+
+An expression is a name, a Number, or a tuple of an operator and its operands. An argument sets the
+number of expressions for each word size.
+"""
+import collections
+import os
+import random
+import re
+import shutil
+import subprocess
+import sys
+
+Number = collections.namedtuple("Number", "value text")
+NAMES = ["x", "y"]
+rng = random.Random(1)
+
+
+def run(command, bits, *texts):
+    arguments = [os.environ["PROGRAM"], command, "--bits", str(bits), "--", *texts]
+    return subprocess.run(arguments, capture_output=True, text=True)
+
+
+def number(bits):
+    length = rng.choice([1, 4, 8, bits, bits, min(bits + 1, 64), 31, 32, 64])
+    value = rng.choice([(1 << length) - 1, 1 << length - 1, rng.getrandbits(length)])
+    digits = hex(value) if value >> 63 or rng.random() < 0.7 else str(value)
+    return Number(value, digits + rng.choice(["", "", "", "u", "L", "ULL"]))
+
+
+def bitwise(operators, bits, is_constant=False):
+    if operators == 0:
+        return number(bits) if is_constant or rng.random() < 0.35 else rng.choice(NAMES)
+
+    is_constant = is_constant or rng.random() < 0.1
+    operator = rng.choice(["~", "<<", "<<", ">>", ">>", "&", "&", "|", "^"] + ["+", "-", "*"] * is_constant)
+    if operator == "~":
+        return operator, bitwise(operators - 1, bits, is_constant)
+    if operator in ["<<", ">>"]:
+        return operator, bitwise(operators - 1, bits, is_constant), rng.choice([min(1, bits - 1), rng.randrange(bits)])
+    on_left = rng.randrange(operators)
+    return operator, bitwise(on_left, bits, is_constant), bitwise(operators - 1 - on_left, bits, is_constant)
+
+
+def text_of(tree):
+    match tree:
+        case Number(_, text) | (str() as text):
+            return text
+        case (operator, operand):
+            return f"({operator}{text_of(operand)})"
+        case (operator, left, right):
+            return f"({text_of(left)} {operator} {text_of(right)})"
+    return str(tree)
+
+
+def parts(tree):
+    is_leaf = isinstance(tree, (Number, str, int))
+    return [tree] + ([] if is_leaf else [part for operand in tree[1:] for part in parts(operand)])
+
+
+def value_of(tree, inputs, bits):
+    """Every result wraps to the word."""
+    match tree:
+        case Number(value, _):
+            return value % (1 << bits)
+        case str():
+            return inputs[tree]
+        case int():
+            return tree
+        case (_, operand):
+            return ~value_of(operand, inputs, bits) % (1 << bits)
+    operator, left, right = tree
+    return eval(f"{value_of(left, inputs, bits)} {operator} {value_of(right, inputs, bits)}") % (1 << bits)
+
+
+def possible_bits(tree, bits):
+    match tree:
+        case Number(value, _):
+            return value
+        case str():
+            return (1 << bits) - 1
+        case ("&", left, right):
+            return possible_bits(left, bits) & possible_bits(right, bits)
+        case ("|" | "^", left, right):
+            return possible_bits(left, bits) | possible_bits(right, bits)
+        case ("<<", operand, count):
+            return possible_bits(operand, bits) << count
+        case (">>", operand, count):
+            return possible_bits(operand, bits) >> count
+    return -1
+
+
+def is_narrow(number):
+    may_be_unsigned = "u" in number.text or number.text.startswith("0x")
+    return "L" not in number.text and number.value < 1 << 31 + may_be_unsigned
+
+
+def needs_mask(tree, bits):
+    def is_skipped(operand):
+        numbers = [part for part in parts(operand) if isinstance(part, Number)]
+        has_variable = any(part in NAMES for part in parts(operand))
+        return has_variable and (bits >= 64 or (bits == 32 and all(map(is_narrow, numbers))))
+
+    operands = [part[1] for part in parts(tree) if type(part) is tuple and part[0] == ">>"]
+    return any(possible_bits(operand, bits) >> bits and not is_skipped(operand) for operand in operands)
+
+
+def values_in_c(cases, bits):
+    """Takes texts with their inputs, and gives None where C defines no value."""
+    c_type = f"uint{min(width for width in [8, 16, 32, 64] if width >= bits)}_t"
+    with open("values.c", "w") as file:
+        file.write("#include <setjmp.h>\n#include <signal.h>\n#include <stdint.h>\n#include <stdio.h>\n")
+        file.write("#define HIDDEN(n) (*(volatile __typeof__(n) *)&(__typeof__(n)){n})\n")
+        names = {text: f"f{at}" for at, text in enumerate(dict(cases))}
+        for text, name in names.items():
+            hidden = re.sub(r"\b\d\w*", r"HIDDEN(\g<0>)", text)
+            file.write(f"uint64_t {name}({c_type} x, {c_type} y) {{ return {hidden}; }}\n")
+        rows = "".join(f"{{{names[text]}, {inputs['x']}ULL, {inputs['y']}ULL}},\n" for text, inputs in cases)
+        file.write(f"""
+            struct {{ uint64_t (*f)({c_type}, {c_type}); uint64_t x, y; }} cases[] = {{{rows}}};
+            sigjmp_buf back;
+            void trapped(int signal) {{ siglongjmp(back, 1); }}
+            int main(void) {{
+                signal(SIGILL, trapped);
+                signal(SIGTRAP, trapped);
+                for (volatile int at = 0; at < {len(cases)}; at++) {{
+                    if (sigsetjmp(back, 1)) puts("undefined");
+                    else printf("%llu\\n", (unsigned long long)cases[at].f(cases[at].x, cases[at].y));
+                }}
+            }}""")
+    traps = ["-fsanitize=shift,signed-integer-overflow", "-fsanitize-undefined-trap-on-error"]
+    subprocess.run([compiler, "-w", *traps, "-o", "values", "values.c"], check=True)
+    lines = subprocess.run(["./values"], check=True, capture_output=True, text=True).stdout.split()
+    return [None if line == "undefined" else int(line) % (1 << bits) for line in lines]
+
+
+def check(bits, count):
+    cases, expected, refused = [], [], 0
+    for _ in range(count):
+        tree = rng.choice([(">>", bitwise(rng.randrange(5), bits), rng.randrange(bits)), bitwise(6, bits)])
+        text = text_of(tree)
+        result = run("compare", bits, text, "0 * x + 0 * y")
+        if bits > 32 and "suffix ULL" in result.stderr:
+            continue
+        assert (result.returncode == 2) == ("mask" in result.stderr) == needs_mask(tree, bits), (text, result)
+        if result.returncode == 2:
+            refused += 1
+            continue
+
+        samples = [dict.fromkeys(NAMES, (1 << bits) - 1)]
+        samples += [{name: rng.getrandbits(rng.choice([1, bits])) for name in NAMES} for _ in range(5)]
+        if result.returncode == 1:
+            shown = {name: int(digits) for name, digits in re.findall(r"(\w+) = (\d+)", result.stdout)}
+            assert f"first gives {value_of(tree, shown, bits)}" in result.stdout, (text, result)
+            samples.append(shown)
+        for inputs in samples:
+            cases.append((text, inputs))
+            expected.append(value_of(tree, inputs, bits))
+
+    values = values_in_c(cases, bits)
+    for case, value, wanted in zip(cases, values, expected, strict=True):
+        assert value in [None, wanted], f"at {bits} bits, C gives {value} for {case}, not {wanted}"
+    assert values.count(None) < len(values) / 2 and count / 50 < refused < count * 3 / 4, (bits, refused)
+
+
+compiler = shutil.which("gcc") or shutil.which("cc")
+if not compiler:
+    with open(os.environ["SKIP_FILE"], "w") as file:
+        file.write("there's no C compiler")
+    sys.exit(0)
+
+for word_size in [1, 5, 8, 16, 24, 31, 32, 33, 48, 63, 64]:
+    check(word_size, int(sys.argv[1]) if len(sys.argv) > 1 else 300)
