@@ -1,13 +1,15 @@
 // Splits a word into the sets of bit positions that an expression treats alike. Without masks,
 // there's only one.
 import big { Nat }
-import ./linear { Bitwise, Linear, case_count, ones_in }
+import ./linear { Bitwise, Case, Linear, case_count, ones_in }
+import ./sources { Source, blanks_at }
 import ./terms { Vector }
 import ./word { WordSize, single_bit }
 
 // `positions` has a bit for each position in the layer. Its coefficients are multiplied by at least
-// 2^lowest, so they wrap around sooner than the word does, at `size`.
-pub data Layer { lowest: Size, positions: Nat, size: WordSize, vector: Vector }
+// 2^lowest, so they wrap around sooner than the word does, at `size`. `sample` is the position
+// that its vector was taken from.
+pub data Layer { lowest: Size, sample: Size, positions: Nat, size: WordSize, vector: Vector }
 
 // The same form, apart from its constant, if each of its shifts just multiplies a whole term.
 pub fn without_shifts(form: Linear, size: WordSize) -> Linear? {
@@ -37,31 +39,54 @@ fn has_shift(bitwise: Bitwise) -> Bool {
   }
 }
 
-// The form has no shifts. The layers come in order of their lowest positions.
-pub fn split(form: Linear, size: WordSize) -> List<Layer> {
+// The form has no shifts, but its variables may stand for `sources`. The layers come in order of
+// their lowest positions.
+pub fn split(form: Linear, size: WordSize, sources: [Source] = []) -> List<Layer> {
+  // Where a source is blank, some cases can't happen. Those positions fit more layers, so go last.
+  var positions = List.filled_by(size.bits, position => Size(position))
+  positions.sort_by_int(position => u8(blanks_at(position, sources, size)).count_ones())
+
   var layers = List<Layer>()
-  for position in 0..size.bits {
-    narrow = WordSize { bits: size.bits - position }
+  for position in positions {
+    (narrow, blanks) = (WordSize { bits: size.bits - position }, blanks_at(position, sources, size))
     base = form.coefficient(position, [], size)
     vector: Vector = List.filled_by(case_count, case => {
-      narrow.subtract(form.coefficient(position, ones_in(case, position), size), base)
+      size.subtract(form.coefficient(position, ones_in(case, position), size), base)
     })
 
     // Wraparound can make a high position fit several layers. Keeping it with the position below
     // gives the masks that a person would write, such as 0xFF and not 0xFF0000FF.
-    fitting = layers.find_where(
-      layer => layer.positions.has_bit(position - 1) and layer.matches(vector, narrow)
-    ) else layers.find_where(layer => layer.matches(vector, narrow))
+    fitting = layers.find_where(layer => {
+      position > 0
+        and layer.positions.has_bit(position - 1)
+        and layer.matches(vector, blanks, narrow)
+    }) else layers.find_where(layer => layer.matches(vector, blanks, narrow))
+
     if fitting is some(index) {
-      layers[index].positions = layers[index].positions.add(single_bit(position))
+      edit layer = layers[index]
+      layer.positions = layer.positions.add(single_bit(position))
+      if position < layer.lowest { (layer.lowest, layer.size) = (position, narrow) }
     } else {
-      layers.push(Layer { lowest: position, positions: single_bit(position), size: narrow, vector })
+      positions_so_far = single_bit(position)
+      layers.push(Layer {
+        lowest: position,
+        sample: position,
+        positions: positions_so_far,
+        size: narrow,
+        vector,
+      })
     }
   }
 
-  layers
+  for edit layer in layers {
+    layer.vector = layer.vector.map(entry => layer.size.wrap(entry))
+  }
+
+  layers.sorted_by(layer => layer.lowest)
 }
 
-fn Layer.matches(self, vector: Vector, narrow: WordSize) -> Bool {
-  every case in 0..case_count { narrow.wrap(@vector[case]) == vector[case] }
+fn Layer.matches(self, vector: Vector, blanks: Case, narrow: WordSize) -> Bool {
+  every case in 0..case_count {
+    case & blanks != 0 or narrow.wrap(@vector[case]) == narrow.wrap(vector[case])
+  }
 }

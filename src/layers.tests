@@ -18,3 +18,12 @@ test positions_of {
   "x ^ 0x0F"                => "f f0"
   "x ^ 0x80"                => "ff"
 }
+
+test "a position joins a layer that only differs in cases that can't happen there" {
+  size = WordSize { bits: 8 }
+  form = Linear.of(parse("a ^ (b & 0xF0)").expression, size)
+  sources = [Source { variable: 0, shift: 0 }, Source { variable: 0, shift: 4 }]
+
+  expect split(form, size).size == 2
+  expect split(form, size, sources).map(layer => (layer.lowest, layer.sample)) == [(0, 4)]
+}

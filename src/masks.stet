@@ -1,32 +1,27 @@
 // Joins the sums that were found for several layers into one expression with masks.
 import big { Nat }
-import ./catalog { Catalog, Table }
+import ./catalog { Catalog, Table, is_true_in }
 import ./expression { Expression, Logic }
 import ./layers { Layer }
-import ./linear { Linear }
+import ./linear { Linear, case_count }
+import ./sources { Source, blanks_at }
 import ./terms { Term }
 import ./word { WordSize }
 import ./words { Literal }
-import ./writer { Spelling }
+import ./writer { Spelled, Spelling }
 
 // `coefficient * ((table & added) - (table & subtracted))`, where the two masks share no bit.
 data MaskedTerm { coefficient: Nat, table: Table, added: Nat, subtracted: Nat }
 
 // `sums` has the terms of each layer.
-pub fn write(
-  all_layers: [Layer],
-  sums: [List<Term>],
-  constant: Nat,
-  catalog: Catalog,
-  size: WordSize,
-) -> Expression {
+pub fn spell(all_layers: [Layer], sums: [List<Term>], catalog: Catalog, size: WordSize) -> Spelled {
   var merged = List<MaskedTerm>()
   for index, layer in all_layers {
     for term in sums[index] { merge(edit merged, term, layer, size) }
   }
 
   merged.sort_by(term => (catalog.cost(term.table), term.table))
-  writer.write_sum(merged.map(term => term.spellings(catalog, size)), constant, size)
+  merged.map(term => term.spellings(catalog, size))
 }
 
 // A term joins one from a lower layer if their coefficients only differ in sign, or in bits that
@@ -66,6 +61,7 @@ fn MaskedTerm.spellings(self, catalog: Catalog, size: WordSize) -> List<Spelling
   negated = size.negate(@coefficient)
   inside = @added.add(@subtracted)
   outside = size.subtract(size.all_ones(), inside)
+  needs_mask = not outside.is_zero() and @may_be_set(outside, catalog.sources, size)
   var found = List<Spelling>()
   for (coefficient, table, flipped) in [
     (@coefficient, @table, @subtracted),
@@ -75,7 +71,7 @@ fn MaskedTerm.spellings(self, catalog: Catalog, size: WordSize) -> List<Spelling
   ] {
     var bits = catalog.expression(table)
     if not flipped.is_zero() { bits = with_mask(bits, :bit_xor, flipped, size) }
-    if outside.is_zero() {
+    if not needs_mask {
       found.push(spelling(coefficient, bits, size))
     } else {
       found.push(spelling(coefficient, with_mask(bits, :bit_and, inside, size), size))
@@ -84,6 +80,15 @@ fn MaskedTerm.spellings(self, catalog: Catalog, size: WordSize) -> List<Spelling
   }
 
   found
+}
+
+// Whether the table can be true at any of these positions, given where its sources are blank.
+fn MaskedTerm.may_be_set(self, positions: Nat, sources: [Source], size: WordSize) -> Bool {
+  any position in 0..size.bits {
+    positions.has_bit(position) and any case in 0..case_count {
+      case & blanks_at(position, sources, size) == 0 and is_true_in(@table, case)
+    }
+  }
 }
 
 fn spelling(coefficient: Nat, expression: Expression, size: WordSize) -> Spelling {

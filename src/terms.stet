@@ -4,7 +4,7 @@ import ./catalog { Catalog, Table, is_true_in, table_where }
 import ./expression { Expression, Variable, max_variables }
 import ./linear { case_count }
 import ./word { WordSize }
-import ./writer { Spelling }
+import ./writer { Spelled, Spelling }
 
 // A coefficient for each case. The constant is kept apart, so that of case 0 is always zero.
 pub type Vector = List<Nat> where it.size == case_count
@@ -71,8 +71,12 @@ pub fn conjunctions(vector: Vector, size: WordSize) -> List<Term> {
 }
 
 pub fn write(terms: [Term], constant: Nat, catalog: Catalog, size: WordSize) -> Expression {
+  writer.write_sum(spell(terms, catalog, size), constant, size)
+}
+
+pub fn spell(terms: [Term], catalog: Catalog, size: WordSize) -> Spelled {
   in_order = terms.sorted_by(term => (catalog.cost(term.table), term.table))
-  writer.write_sum(in_order.map(term => term.spellings(catalog, size)), constant, size)
+  in_order.map(term => term.spellings(catalog, size))
 }
 
 // c * a is also -c * ~a - c.

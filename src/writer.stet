@@ -10,8 +10,11 @@ const max_terms_to_vary = 16
 // One way to write a term: `coefficient * expression - offset`.
 pub data Spelling { coefficient: Nat, expression: Expression, offset: Nat }
 
-// Each term is given as all of its spellings. Starting from the shortest ones, this tries changing
-// one or two at a time, since their offsets may cancel the constant, as in ~x for -x - 1.
+// The terms of a sum, each given as all of its spellings.
+pub type Spelled = List<List<Spelling>>
+
+// Starting from the shortest spellings, this tries changing one or two at a time,
+// since their offsets may cancel the constant, as in ~x for -x - 1.
 pub fn write_sum(terms: [List<Spelling>], constant: Nat, size: WordSize) -> Expression {
   var chosen = terms.map(spellings => shortest(spellings))
   var best = assemble(chosen, constant, size)
