@@ -16,6 +16,16 @@ test "simplify prints a shorter equivalent" with scenarios {
   })
 }
 
+test "simplify cancels shifts" with scenarios {
+  with_tool(() => {
+    expect run_command("simplify --bits 16 '(((p >> 8) & 0xFF) << 8) | (p & 0xFF)'")
+      == CommandResult {
+        stdout: "p\n",
+        stderr: "5 operators down to 0, same for every 16-bit input\n",
+      }
+  })
+}
+
 test "simplify prints the original if it finds nothing shorter" with scenarios {
   with_tool(() => {
     expect run_command("simplify --bits 32 ' b+a'")

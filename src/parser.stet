@@ -8,6 +8,7 @@ part proofs/parser
 
 // This keeps the parser within its stack.
 const max_nesting = 1000
+pub const too_deep = "this is nested too deeply"
 
 const space_bytes = ascii_set_where(c => c.is_space())
 
@@ -115,7 +116,7 @@ fn Parser.read_operand(edit self, nesting: Size) -> Expression {
   spec expected = grammar.operand((old self).place(), nesting)
   claim identical(expected, if succeeds { some(@reading(result)) } else { none })
 
-  if nesting == 0 { fail @input.error("this is nested too deeply") }
+  if nesting == 0 { fail @input.error(too_deep) }
   _ = @peek_symbol()
   if @input.eat("+") { return @read_operand(nesting - 1) }
   if @input.eat("-") { return :negate(@read_operand(nesting - 1)) }

@@ -3,7 +3,7 @@ import ./casts { find_cast }
 import ./comparison { are_equivalent, find_difference }
 import ./linear { Linear, Unsupported }
 import ./method
-import ./parser { Parsed, parse }
+import ./parser { Parsed, parse, too_deep }
 import ./printer
 import ./proposal
 import ./word { WordSize }
@@ -29,12 +29,17 @@ pub fn shorten(original: Parsed, size: WordSize) -> Replacement? uses nothing {
       and replacement.operator_count < original.expression.operator_count()
   }
 
-  proposed = try proposal.propose(Linear.of(original.expression, size), size)
+  proposed = proposal.propose(Linear.of(original.expression, size), size)
   checked(printer.print(proposed, original.names), original, size)
 }
 
 fn checked(text: Str, original: Parsed, size: WordSize) -> Replacement? {
-  reread = parse(text, original.names) catch _ { panic("what's printed can be read back") }
+  reread = parse(text, original.names) catch e {
+    // The printer's parentheses can nest deeper than those that were typed.
+    if e.message == too_deep { return none }
+    panic("what's printed can be read back")
+  }
+
   if find_cast([text]) is not none { panic("no name is printed alone in parentheses") }
   operator_count = reread.expression.operator_count()
   if operator_count >= original.expression.operator_count() { return none }

@@ -43,6 +43,33 @@ test shortened {
   "(x & 0xFF) * 3 + y * 0x12345678 + z - z", 32          => "3 * (x & 0xFF) + 0x12345678 * y"
 }
 
+// Expressions with shifts.
+test shortened {
+  "((x >> 8) & 0xFF) << 8", 16                                    => "x & ~0xFF"
+  "(((x >> 8) & 0xFF) << 8) | (x & 0xFF)", 16                     => "x"
+  "((x >> 11) << 10) | (((x >> 6) & 0x1F) << 5) | (x & 0x1F)", 16 => "(x & 0x1F) + ((x >> 1) & ~0x1F)"
+  "(x | (x >> 1)) - (x & (x >> 1))", 16                           => "x ^ (x >> 1)"
+  "(x | (x << 3)) - (x & (x << 3))", 200                          => "x ^ (x << 3)"
+  "((x >> 2) ^ (y << 5)) + 2 * ((x >> 2) & (y << 5))", 32         => "(x >> 2) + (y << 5)"
+  "((x | y) >> 1) - ((x & y) >> 1)", 16                           => "(x ^ y) >> 1"
+  "(x & 0xFF00) >> 4 >> 4", 16                                    => "x >> 8"
+  "((x >> 8) | y) + ((x >> 8) & y) - (y & 0xFF00)", 16            => "(x >> 8) + (y & 0xFF)"
+  "(x >> 9 >> 9) + 7", 16                                         => "7"
+  "(x & y) + ((x ^ y) >> 1)", 32                                  => "nothing shorter"
+}
+
+// A term is kept as it's written if it has too many sources, or is shorter that way.
+test shortened {
+  "(x ^ y ^ z ^ w ^ x >> 1) + (y | z) - (y & z)", 32            => "(y ^ z) + (x ^ y ^ z ^ w ^ (x >> 1))"
+  "(x ^ y ^ z ^ w ^ x >> 1) + 1 - (x ^ y ^ z ^ w ^ x >> 1)", 32 => "1"
+  "((x & 0xFF0) ^ (y >> 1 & 0xFF)) + z - z", 16                 => "(x & 0xFF0) ^ ((y >> 1) & 0xFF)"
+}
+
+test "a proposal that's nested too deeply to read back is dropped" {
+  deep = "(x ^ y ^ z ^ w ^ x >> 1)" + " << 1 >> 1".repeat(600)
+  expect shortened("({deep}) + x - x", 64) == "nothing shorter"
+}
+
 // In C, -0x80000000 is unsigned and 32 bits wide, so in a wider word it's positive.
 test shortened {
   "0 - (x << 31)", 64      => "-2147483648 * x"
@@ -54,8 +81,9 @@ test "a replacement is shorter, and gives what the processor would for the origi
   bits: Bits,
   variables: VariableCount,
   has_masks: Bool,
+  has_shifts: Bool,
 ) {
-  var generator = Generator { rng: random.new(seed), bits, variables, has_masks }
+  var generator = Generator { rng: random.new(seed), bits, variables, has_masks, has_shifts }
   expression = generator.linear(10)
   replacement = shorten(Parsed { expression, names }, WordSize { bits }) else return
   shorter = parse(replacement.text, names).expression

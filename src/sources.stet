@@ -1,11 +1,19 @@
 // The search works on four variables with no shifts. Each of those can stand for a shifted one.
 import ./bits { Bit, bit_at }
-import ./expression { Expression, Variable }
+import ./expression { Expression, Variable, max_variables }
 import ./linear { Case }
 import ./word { WordSize }
 
 // A variable and its net shift.
 pub data Source { variable: Variable, shift: Int }
+
+// The source whose bit at position 0 would have this number.
+pub fn Source.of(offset: Int) -> Source {
+  Source { variable: offset.floor_mod(max_variables), shift: -offset.floor_div(max_variables) }
+}
+
+// The order that they're written in, as in x ^ (x >> 1) ^ y.
+pub fn Source.rank(self) -> (Int, Int, Int) { (@variable, @shift.abs(), @shift) }
 
 // The variable's bit that's moved to this position. It's none where the shift brings in a zero.
 pub fn Source.bit(self, position: Size, size: WordSize) -> Bit? {

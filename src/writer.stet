@@ -36,6 +36,11 @@ pub fn write_sum(terms: [List<Spelling>], constant: Nat, size: WordSize) -> Expr
   best
 }
 
+// The operators that the sum has with its shortest spellings, which is quick to count.
+pub fn estimate(terms: [List<Spelling>], constant: Nat, size: WordSize) -> Int {
+  assemble(terms.map(spellings => shortest(spellings)), constant, size).operator_count()
+}
+
 // Of two with as many operators, ~x reads better than -1 - x, but x - ~y worse than x + y + 1.
 fn is_better(one: Expression, other: Expression) -> Bool {
   (one.operator_count(), starts_with_minus(one))
