@@ -70,6 +70,22 @@ fn results_at(bitwise: Bitwise, position: Size, sources: [Source], size: WordSiz
   results
 }
 
+// The same field with its sources shifted further to the left, or to the right if the distance is
+// negative. Its coefficient makes up for that. Returns none if a bit would be lost.
+pub fn Field.moved(self, distance: Int, size: WordSize) -> Field? {
+  sources = @sources.map(source => Source { ..source, shift: source.shift + distance })
+  if distance <= 0 {
+    if not @mask.low_bits(-distance).is_zero() { return none }
+    coefficient = size.wrap(@coefficient.shl(-distance))
+    return Field { coefficient, sources, table: @table, mask: @mask.shr(-distance) }
+  }
+
+  if not @coefficient.low_bits(distance).is_zero() { return none }
+  magnitude = size.magnitude(@coefficient).shr(distance)
+  coefficient = if size.is_negative(@coefficient) { size.negate(magnitude) } else { magnitude }
+  Field { coefficient, sources, table: @table, mask: size.wrap(@mask.shl(distance)) }
+}
+
 // The field as a form with no shifts, whose variables stand for `frame_sources`.
 pub fn Field.form(self, frame_sources: [Source]) -> Linear {
   variables = @sources.map(

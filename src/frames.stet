@@ -4,6 +4,7 @@ import ./fields { Field }
 import ./linear { Linear }
 import ./solver { Solver }
 import ./sources { Source }
+import ./word { WordSize }
 import ./writer { Spelled }
 
 pub data Frame { sources: List<Source>, fields: List<Field> }
@@ -27,15 +28,25 @@ fn Frame.sources_lacked(self, other: Frame) -> Int {
   other.sources.count(source => not @sources.has(source))
 }
 
-fn Frame.can_join(self, other: Frame) -> Bool {
+pub fn Frame.can_join(self, other: Frame) -> Bool {
   lacked = @sources_lacked(other)
   lacked < other.sources.size and @sources.size + lacked <= max_variables
 }
 
-fn Frame.join(edit self, other: Frame) {
+pub fn Frame.join(edit self, other: Frame) {
   for source in other.sources { @sources.push_unique(source) }
   @sources.sort_by(source => source.rank())
   @fields.extend(other.fields)
+}
+
+// The same sum with each shift changed by this distance, if that can be written.
+pub fn Frame.moved(self, distance: Int, size: WordSize) -> Frame? {
+  var sources = @sources.map(source => Source { ..source, shift: source.shift + distance })
+  if sources.any(source => source.shift.abs() >= size.bits) { return none }
+  sources.sort_by(source => source.rank())
+  var moved = List<Field>()
+  for field in @fields { moved.push(try field.moved(distance, size)) }
+  Frame { sources, fields: moved }
 }
 
 // The shortest sum that it finds.

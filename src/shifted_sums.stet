@@ -1,5 +1,6 @@
 // Searches for short sums that give a form with shifts.
 import big { Nat }
+import ./alignment { align }
 import ./expression { Expression }
 import ./fields
 import ./frames { Frame, gather }
@@ -78,7 +79,7 @@ fn solve_terms(terms: [Term], edit solver: Solver) -> Spelled {
     if term.frames is some(own) { split.extend(own) } else { kept.push([term.as_written]) }
   }
 
-  gathered = gather(split)
+  gathered = align(gather(split), edit solver)
   var sum = Spelled()
   for frame in gathered {
     sum.append(frame.solve(edit solver, search_steps / gathered.size))

@@ -58,6 +58,45 @@ test shortened {
   "(x & y) + ((x ^ y) >> 1)", 32                                  => "nothing shorter"
 }
 
+// A shift is traded for a factor, or a factor for a shift.
+test shortened {
+  "(x & 0xFF) | ((x & 0xFF) << 8)", 16                   => "257 * (x & 0xFF)"
+  "(x & 0xF0) | (x & 0xF0) >> 4", 16                     => "17 * ((x >> 4) & 0xF)"
+  "x & 15 | (x & 15) << 4 | (x & 15) << 8 | x << 12", 16 => "4369 * (x & 0xF)"
+  "256 * (x >> 8) + (x & 0xFF)", 16                      => "x"
+  "-2 * (x >> 1) + y", 16                                => "y - (x & ~1)"
+  "(x >> 1) + y - ((x >> 1 & y) << 1)", 32               => "(x >> 1) ^ y"
+  "(y & 255 | y << 8) + (x + (x >> 1))", 16              => "257 * (y & 0xFF) + x + (x >> 1)"
+}
+
+fn operators_left(text: Str) -> Int {
+  parsed = parse(text)
+  shorten(parsed, WordSize { bits: 16 })?.operator_count else parsed.expression.operator_count()
+}
+
+test "the ticket's forms are shortened as well with any counts and widths" {
+  count = each(1..16)
+  for width in 1..=16 - count {
+    (mask, rest) = ((1 << width) - 1, 16 - count - width)
+    expect operators_left("((p >> {count}) & {mask}) << {count}") <= 1
+    if width <= count {
+      expect operators_left("(c & {mask}) | ((c & {mask}) << {count})") <= 2
+    }
+
+    for distance in 1..count {
+      (top, low) = (count + width, (1 << (count - distance)) - 1)
+      middle = "(((p >> {count}) & {mask}) << {count - distance})"
+      if rest > 0 {
+        expect operators_left("((p >> {top}) << {top - distance}) | {middle} | (p & {low})") <= 4
+      }
+    }
+  }
+
+  for shifted in ["(x >> {count})", "(x << {count})", "(y >> {count})"] {
+    expect operators_left("(x | {shifted}) - (x & {shifted})") <= 2
+  }
+}
+
 // A term is kept as it's written if it has too many sources, or is shorter that way.
 test shortened {
   "(x ^ y ^ z ^ w ^ x >> 1) + (y | z) - (y & z)", 32            => "(y ^ z) + (x ^ y ^ z ^ w ^ (x >> 1))"
