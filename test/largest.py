@@ -48,3 +48,22 @@ expect("too deep a nesting", 2, "too deeply", "simplify", "--bits", "8", "(" * 1
 
 expect_shortened("16,384 bits", 16384, "(a|b)+(a&b)+3*(c^d)+6*(c&d)")
 expect("a difference in the last of 16,384 bits", 1, "the second gives 0\n", "compare", "--bits", "16384", "x", "x&~(1ULL<<16383)")
+
+
+def eight_pairs(bits):
+    shifts = [f"{rng.choice('abcd')}{rng.choice(['<<', '>>'])}{rng.randrange(bits // 4)}" for _ in range(8)]
+    return f"({'^'.join(shifts)})"
+
+
+# The limit of eight doesn't add up across a sum. slow/shifts.py has sums that fill an argument.
+terms = [eight_pairs(64) for _ in range(200)]
+expect("compare 200 terms of eight pairs", 0, "same", "compare", "--bits", "64", "+".join(terms), "+".join(reversed(terms)))
+expect_shortened("simplify 200 terms of eight pairs", 64, "+".join(terms + terms[:1]))
+fields = "+".join(f"((({random_bitwise(1)})>>{rng.randrange(64)}&{rng.getrandbits(64)})<<{rng.randrange(64)})" for _ in range(2000))
+expect_shortened("2,000 moved fields", 64, fields)
+expect_shortened("the longest chain of shifts", 64, "x" + "<<1>>1" * 2047)
+expect_shortened("the highest bits above the word", 48, "((x" + "<<47" * 4000 + "&1)|y)>>1")
+expect("a refusal that quotes the longest chain of shifts", 2, "mask", "simplify", "--bits", "48", "x" + "<<47" * 4094 + ">>1")
+expect_shortened("shifts in 16,384 bits", 16384, "(x|x>>9000)-(x&x>>9000)+((y>>8)<<8|y&255)")
+ends = "&".join(f"x>>{2340 * step}" for step in range(8))
+expect("a difference that takes eight bits of 16,384", 1, "the first gives 1\n", "compare", "--bits", "16384", ends, "0")

@@ -135,6 +135,13 @@ def values_in_c(cases, bits):
     return [None if line == "undefined" else int(line) % (1 << bits) for line in lines]
 
 
+def expect_in_c(cases, expected, bits):
+    values = values_in_c(cases, bits)
+    for case, value, wanted in zip(cases, values, expected, strict=True):
+        assert value in [None, wanted], f"at {bits} bits, C gives {value} for {case}, not {wanted}"
+    assert values.count(None) < len(values) / 2
+
+
 def check(bits, count):
     cases, expected, refused = [], [], 0
     for _ in range(count):
@@ -158,10 +165,27 @@ def check(bits, count):
             cases.append((text, inputs))
             expected.append(value_of(tree, inputs, bits))
 
-    values = values_in_c(cases, bits)
-    for case, value, wanted in zip(cases, values, expected, strict=True):
-        assert value in [None, wanted], f"at {bits} bits, C gives {value} for {case}, not {wanted}"
-    assert values.count(None) < len(values) / 2 and count / 50 < refused < count * 3 / 4, (bits, refused)
+    expect_in_c(cases, expected, bits)
+    assert count / 50 < refused < count * 3 / 4, (bits, refused)
+
+
+def check_replacements(bits, count):
+    """A replacement is accepted when it's given back, and means the same when it's pasted into C."""
+    cases, expected = [], []
+    while len(cases) < 4 * count:
+        first, second = bitwise(rng.randrange(4), bits), bitwise(rng.randrange(4), bits)
+        tree = (rng.choice("+-"), ("|", first, second), (rng.choice("&^"), second, first))
+        result = run("simplify", bits, text_of(tree))
+        assert result.returncode == run("compare", bits, text_of(tree), text_of(tree)).returncode, result
+        if "down to" in result.stderr:
+            replacement = result.stdout.strip()
+            assert run("compare", bits, replacement, text_of(tree)).returncode == 0, result
+            for _ in range(4):
+                inputs = {name: rng.getrandbits(bits) for name in NAMES}
+                cases.append((replacement, inputs))
+                expected.append(value_of(tree, inputs, bits))
+
+    expect_in_c(cases, expected, bits)
 
 
 compiler = shutil.which("gcc") or shutil.which("cc")
@@ -170,5 +194,7 @@ if not compiler:
         file.write("there's no C compiler")
     sys.exit(0)
 
+rounds = int(sys.argv[1]) if len(sys.argv) > 1 else 300
 for word_size in [1, 5, 8, 16, 24, 31, 32, 33, 48, 63, 64]:
-    check(word_size, int(sys.argv[1]) if len(sys.argv) > 1 else 300)
+    check(word_size, rounds)
+    check_replacements(word_size, rounds // 10)
