@@ -11,6 +11,11 @@ pub spec fn is_set(inputs: Inputs, bit: Int) -> Bool {
   bit >= 0 and bit_of(inputs[bit % max_variables].value(), bit / max_variables)
 }
 
+// A list of any length, for claims about every one. A word may have more bits than a List can hold.
+pub spec data Listing { ones: [Bit] }
+
+pub spec fn is_among(bit: Int, ones: [Bit]) -> Bool { 0 <= bit <= 1 << 60 and ones.has(bit) }
+
 // The inputs' bits below the limit.
 pub spec fn ones_below(inputs: Inputs, limit: Int) -> [Bit] {
   decreases limit
@@ -37,4 +42,16 @@ pub spec fn falls_short(inputs: Inputs, ones: [Bit], missing: Bit, limit: Int) -
   ones.has(missing) and not is_set(inputs, missing) and every bit: Bit {
     if missing < bit < limit and is_set(inputs, bit) { ones.has(bit) }
   }
+}
+
+pub proof fn clear_bits_add_nothing(inputs: Inputs, low: Bit, limit: Bit) {
+  require low <= limit,
+    every bit: Bit {
+      if low <= bit < limit { not is_set(inputs, bit) }
+    }
+
+  decreases limit
+  claim ones_below(inputs, limit) == ones_below(inputs, low)
+
+  if low < limit { clear_bits_add_nothing(inputs, low, limit - 1) }
 }

@@ -1,10 +1,13 @@
 // C can keep bits above the word, as in ~x at 16 bits. This refuses a >> that could bring them
 // back.
+import big { Nat }
 import ./expression { Expression }
 import ./linear { Unsupported }
-import ./method
+import ./method { Height }
 import ./narrow { is_narrow }
-import ./word { WordSize }
+import ./word { WordSize, bit_of }
+
+part proofs/high_bits
 
 // The bits that a value may have, with nothing wrapped. `beyond` stands for all that aren't listed.
 data Possible { listed: List<Bool>, beyond: Bool }
@@ -28,10 +31,25 @@ pub fn check(expression: Expression, size: WordSize) fails Unsupported {
 
 // It checks each >> that it comes to.
 fn examine(expression: Expression, size: WordSize) -> Operand fails Unsupported {
+  claim succeeds == method.no_bits_come_back(expression, size)
+  claim if fails Unsupported(refusal) {
+    refusal.reason is :high_bits
+      and expression.parts().has(refusal.part)
+      and method.brings_bits_back(refusal.part, size)
+  }
+
+  claim if succeeds {
+    result.has_variable != method.is_constant(expression)
+      and result.is_all_narrow == method.is_all_narrow(expression)
+  }
+
+  claim if succeeds { result.bits.describes(expression, size) }
+
   match expression {
     :number(literal) => {
       listed = List.filled_by(literal.number.bit_length(), at => literal.number.has_bit(at))
       bits = Possible { listed, beyond: false }
+      prove bits.describes(expression, size) by { no_higher_bits(literal.number) }
       Operand { bits, has_variable: false, is_all_narrow: is_narrow(literal) }
     }
     :variable(_) => {
@@ -44,7 +62,9 @@ fn examine(expression: Expression, size: WordSize) -> Operand fails Unsupported 
     }
     :shift_left(operand, count) => {
       inner = examine(operand, size)
-      Operand { ..inner, bits: inner.bits.moved(count) }
+      bits = inner.bits.moved(count)
+      proof moves_with_shift(inner.bits, bits, operand, count, size)
+      Operand { ..inner, bits }
     }
     :shift_right(operand, count) => {
       inner = examine(operand, size)
@@ -52,7 +72,9 @@ fn examine(expression: Expression, size: WordSize) -> Operand fails Unsupported 
         fail Unsupported { reason: :high_bits, part: expression }
       }
 
-      Operand { ..inner, bits: inner.bits.moved(-count) }
+      bits = inner.bits.moved(-count)
+      proof moves_with_shift(inner.bits, bits, operand, count, size)
+      Operand { ..inner, bits }
     }
     :binary(operator, left, right) => {
       (first, second) = (examine(left, size), examine(right, size))
@@ -78,17 +100,34 @@ fn every_bit() -> Possible { Possible { listed: [], beyond: true } }
 fn Possible.has(self, position: Size) -> Bool { @listed.get(position) else @beyond }
 
 fn Possible.has_any_from(self, start: Size) -> Bool {
-  @beyond or any position in start..@listed.size { @listed[position] }
+  claim result == any height: Height { height.position >= start and @includes(height.position) }
+
+  for position in start..@listed.size {
+    invariant every done in start..position { not @listed[done] }
+
+    proof @is_witness(start, Height { position })
+    if @listed[position] { return true }
+  }
+
+  proof @is_witness(start, Height { position: max(start, @listed.size) })
+  @beyond
 }
 
 // A positive distance is to the left.
 fn Possible.moved(self, distance: Int) -> Possible {
+  claim result.is_moved(self, distance)
+
   listed =
     List.filled_by(max(@listed.size + distance, 0), at => at >= distance and @has(at - distance))
   Possible { listed, beyond: @beyond }
 }
 
 fn Possible.combined(self, other: Possible, needs_both: Bool) -> Possible {
+  claim every height: Height {
+    (own, others) = (@includes(height.position), other.includes(height.position))
+    result.includes(height.position) == if needs_both { own and others } else { own or others }
+  }
+
   listed = List.filled_by(max(@listed.size, other.listed.size), at => {
     if needs_both { @has(at) and other.has(at) } else { @has(at) or other.has(at) }
   })

@@ -2,7 +2,7 @@
 // bit position adds its own share to the result, which depends on just a few of the variables'
 // bits.
 import big { Nat }
-import ./bits { Bit, bit_at, ones_of }
+import ./bits { Bit, bit_at, is_among, ones_of }
 import ./expression { Expression, Inputs, Logic, Variable, max_variables }
 import ./high_bits
 import ./method
@@ -225,18 +225,22 @@ fn multiple(factor: Nat, take operand: Linear, size: WordSize) -> Linear {
 }
 
 fn shift_left(take operand: Linear, count: Size, size: WordSize) -> Linear {
+  proved require count < size.bits
   claim every inputs: Inputs {
     result.value(inputs, size) == size.wrapped(two_to(count) * (old operand).value(inputs, size))
   }
 
   match take operand {
-    :bitwise(bitwise) if bitwise is not :mask(_) =>
+    :bitwise(bitwise) if bitwise is not :mask(_) => {
+      proof value_of_shifts(bitwise, count, size)
       :bitwise(:shifted(bitwise, Shift { distance: count, size }))
+    }
     other => multiple(word.single_bit(count), other, size)
   }
 }
 
 fn shift_right(take operand: Linear, count: Size, size: WordSize) -> Linear? {
+  proved require count < size.bits
   claim if result is some(linear) {
     every inputs: Inputs {
       linear.value(inputs, size) == (old operand).value(inputs, size) / two_to(count)
@@ -249,6 +253,7 @@ fn shift_right(take operand: Linear, count: Size, size: WordSize) -> Linear? {
     return constant(size.wrap(mask).shr(count), size)
   }
 
+  proof value_of_shifts(bitwise, count, size)
   :bitwise(:shifted(bitwise, Shift { distance: -count, size }))
 }
 
@@ -318,6 +323,8 @@ fn combination(logic: Logic, take left: Linear, take right: Linear, size: WordSi
   :bitwise(first) = take left else return none
   :bitwise(second) = take right else return none
   if first is :mask(first_mask) and second is :mask(second_mask) {
+    proof value_of_mask(first_mask, size)
+    proof value_of_mask(second_mask, size)
     return constant(combine_masks(logic, first_mask, second_mask, size), size)
   }
 

@@ -4,7 +4,7 @@ import big
 import ./expression { Expression, Operator }
 import ./linear { Unsupported }
 import ./method
-import ./word { WordSize }
+import ./word { WordSize, two_to }
 import ./words { Literal }
 
 const int_bits = 32
@@ -63,9 +63,7 @@ fn work_out(expression: Expression) -> Narrow? fails Unsupported {
     }
     :shift_right(operand, count) => {
       inner = try work_out(operand)
-
-      // By then only its sign is left.
-      Narrow { ..inner, value: inner.value >> min(count, int_bits) }
+      fitted(halved(inner.value, count), inner.is_unsigned, expression)
     }
     :binary(operator, left, right) => {
       (some(first), some(second)) = (work_out(left), work_out(right)) else return none
@@ -75,7 +73,11 @@ fn work_out(expression: Expression) -> Narrow? fails Unsupported {
   }
 }
 
-pub fn is_narrow(literal: Literal) -> Bool { narrow_number(literal) is not none }
+pub fn is_narrow(literal: Literal) -> Bool {
+  claim result == method.is_all_narrow(:number(literal))
+
+  narrow_number(literal) is not none
+}
 
 fn narrow_number(literal: Literal) -> Narrow? {
   if literal.is_long() { return none }
@@ -83,6 +85,19 @@ fn narrow_number(literal: Literal) -> Narrow? {
   if literal.is_unsigned() { return Narrow { value, is_unsigned: true } }
   if value < int_limit { return Narrow { value, is_unsigned: false } }
   if literal.is_decimal() { none } else { Narrow { value, is_unsigned: true } }
+}
+
+fn halved(value: Int, count: Size) -> Int {
+  proved require -int_limit <= value < unsigned_limit
+  claim result == value.floor_div(two_to(count))
+
+  if count >= int_bits {
+    proof big.power_of_two_is_monotonic(int_bits, count)
+    return if value < 0 { -1 } else { 0 }
+  }
+
+  proof big.power_of_two_is_shift(count)
+  value.floor_div(1 << count)
 }
 
 fn apply(operator: Operator, left: Int, right: Int) -> i128 {

@@ -3,7 +3,9 @@
 import ./bits { Bit, falls_short, has_just, is_set }
 import ./expression { Inputs }
 import ./whole { Whole }
-import ./word { WordSize }
+import ./word { WordSize, two_to }
+
+part proofs/polynomial
 
 // `split(bit, base, step)` is `base + bit * step`, where those two have only lower bits.
 pub type Polynomial = constant(Whole) | split(Bit, Polynomial, Polynomial)
@@ -22,6 +24,15 @@ pub spec fn Polynomial.is_below(self, limit: Int) -> Bool {
     :constant(_) => true
     :split(bit, base, step) => bit < limit and base.is_below(bit) and step.is_below(bit)
   }
+}
+
+// The lowest limit that it can be below.
+pub spec fn Polynomial.ceiling(self) -> Int {
+  if self is :split(bit, _, _) { bit + 1 } else { 0 }
+}
+
+pub spec fn Polynomial.vanishes(self, inputs: Inputs, scale: Size, size: WordSize) -> Bool {
+  size.wrapped(two_to(scale) * @value(inputs)) == 0
 }
 
 pub fn Polynomial.of(number: i32) -> Polynomial { :constant(:small(number)) }
@@ -68,6 +79,29 @@ fn Polynomial.reaches(self, bit: Bit) -> Bool { self is :split(top, _, _) and to
 // The bits of the least inputs for which `2^scale * self` isn't zero in a word. Those are the bits
 // of its least product, since every other product that they make true is less still.
 pub fn Polynomial.least_nonzero(self, scale: Size, size: WordSize) -> List<Bit>? {
+  spec limit = @ceiling()
+  proved require @is_below(limit)
+  claim if result is some(ones) {
+    every bit in ones { bit < limit }
+  }
+
+  claim every inputs: Inputs {
+    if result is some(ones) {
+      if has_just(inputs, ones, limit) { not @vanishes(inputs, scale, size) }
+    } else {
+      @vanishes(inputs, scale, size)
+    }
+  }
+
+  claim if result is some(ones) {
+    every inputs: Inputs {
+      every missing: Bit {
+        if falls_short(inputs, ones, missing, limit) { @vanishes(inputs, scale, size) }
+      }
+    }
+  }
+
+  proof if self is :constant(number) { sign_is_ignored(two_to(scale) * number.value(), size) }
   match self {
     :constant(number) => if size.wrap(number.integer().magnitude.shl(scale)).is_zero() {
       none
@@ -75,6 +109,7 @@ pub fn Polynomial.least_nonzero(self, scale: Size, size: WordSize) -> List<Bit>?
       some([])
     }
     :split(bit, base, step) => {
+      proof splits_vanish(bit, base, step, scale, size)
       if base.least_nonzero(scale, size) is some(ones) { return ones }
       var ones = try step.least_nonzero(scale, size)
       ones.push(bit)

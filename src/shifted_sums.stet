@@ -34,8 +34,9 @@ pub fn solve(form: Linear, edit solver: Solver) -> List<Spelled> {
 fn terms_of(form: Linear, size: WordSize) -> List<Term> {
   var summands = List<Summand>(), totals = Map<(Bitwise, List<Int>), Nat>()
   add_summands(edit summands, Nat.from_u64(1), form, size)
-  for Summand { coefficient, bitwise, offsets } in take summands {
-    edit total = totals.get_or_insert((bitwise, offsets), Nat.zero())
+  for summand in summands {
+    coefficient = summand.coefficient
+    edit total = totals.get_or_insert((summand.bitwise, summand.offsets), Nat.zero())
     total = if coefficient.negative {
       size.subtract(total, coefficient.magnitude)
     } else {

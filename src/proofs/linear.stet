@@ -4,7 +4,7 @@ part of linear
 pub spec fn Bitwise.truth(self, position: Int, ones: [Bit]) -> Bool {
   match self {
     :mask(mask) => bit_of(mask.value(), position)
-    :variable(variable) => ones.any(bit => bit == max_variables * position + variable)
+    :variable(variable) => is_among(max_variables * position + variable, ones)
     :complement(operand) => not operand.truth(position, ones)
     :logic(logic, left, right) =>
       logic.apply(left.truth(position, ones), right.truth(position, ones))
@@ -38,12 +38,12 @@ pub spec fn Linear.value(self, inputs: Inputs, size: WordSize) -> Int {
   size.wrapped(@shares(ones_of(inputs, size), size.bits))
 }
 
-proof fn shares_of_sum(left: Linear, right: Linear, ones: [Bit], count: Int) {
+pub proof fn shares_of_sum(left: Linear, right: Linear, ones: [Bit], count: Int) {
   claim Linear.sum(left, right).shares(ones, count)
     == left.shares(ones, count) + right.shares(ones, count)
 }
 
-proof fn shares_of_multiple(factor: Nat, operand: Linear, ones: [Bit], count: Int) {
+pub proof fn shares_of_multiple(factor: Nat, operand: Linear, ones: [Bit], count: Int) {
   claim Linear.multiple(factor, operand).shares(ones, count)
     == factor.value() * operand.shares(ones, count)
 }
@@ -70,12 +70,12 @@ proof fn shares_of_complement(operand: Bitwise, ones: [Bit], count: Int) {
 }
 
 // The shares of a bitwise expression are its bits, so nothing carries.
-proof fn shares_fit(bitwise: Bitwise, ones: [Bit], count: Int) {
+pub proof fn shares_fit(bitwise: Bitwise, ones: [Bit], count: Int) {
   require count >= 0
   claim 0 <= Linear.bitwise(bitwise).shares(ones, count) < two_to(count)
 }
 
-proof fn shares_are_bits(bitwise: Bitwise, ones: [Bit], count: Int, position: Int) {
+pub proof fn shares_are_bits(bitwise: Bitwise, ones: [Bit], count: Int, position: Int) {
   require 0 <= position < count
   claim bit_of(Linear.bitwise(bitwise).shares(ones, count), position)
     == bitwise.truth(position, ones)
@@ -104,6 +104,122 @@ proof fn shares_of_logic(
     shares_of_logic(logic, left, right, ones, bits, count - 1)
     shares_are_bits(left, ones, bits, count - 1)
     shares_are_bits(right, ones, bits, count - 1)
+  }
+}
+
+// What's above the lowest `count` bits is the same expression, shifted right.
+proof fn shares_split(operand: Bitwise, count: Size, ones: [Bit], above: Int, size: WordSize) {
+  require above >= 0, count + above <= size.bits
+  claim Linear.bitwise(operand).shares(ones, count + above)
+    == Linear.bitwise(operand).shares(ones, count)
+      + two_to(count) * moved(operand, -count, size).shares(ones, above)
+
+  if above > 0 {
+    shares_split(operand, count, ones, above - 1, size)
+    big.exponents_add(2, count, above - 1)
+  }
+}
+
+spec fn moved(operand: Bitwise, distance: Int, size: WordSize) -> Linear {
+  require -(1 << 56) <= distance <= 1 << 56
+
+  :bitwise(:shifted(operand, Shift { distance, size }))
+}
+
+proof fn shares_of_left_shift(
+  operand: Bitwise,
+  count: Size,
+  ones: [Bit],
+  bits: Int,
+  size: WordSize,
+) {
+  require 0 <= bits <= size.bits
+  claim moved(operand, count, size).shares(ones, bits)
+    == two_to(count) * Linear.bitwise(operand).shares(ones, bits - count)
+
+  if bits > 0 { shares_of_left_shift(operand, count, ones, bits - 1, size) }
+  if bits > count { big.exponents_add(2, count, bits - count - 1) }
+}
+
+proof fn zeros_move_in(operand: Bitwise, count: Size, ones: [Bit], bits: Int, size: WordSize) {
+  require 0 <= size.bits - count <= bits
+  claim moved(operand, -count, size).shares(ones, bits)
+    == moved(operand, -count, size).shares(ones, size.bits - count)
+
+  if bits > size.bits - count { zeros_move_in(operand, count, ones, bits - 1, size) }
+}
+
+proof fn left_shift_multiplies(operand: Bitwise, count: Size, ones: [Bit], size: WordSize) {
+  require count < size.bits
+  claim size.wrapped(moved(operand, count, size).shares(ones, size.bits))
+    == size.wrapped(two_to(count) * size.wrapped(Linear.bitwise(operand).shares(ones, size.bits)))
+
+  kept = size.bits - count
+  lost = moved(operand, -kept, size).shares(ones, count)
+  shares_of_left_shift(operand, count, ones, size.bits, size)
+  shares_split(operand, kept, ones, count, size)
+  big.exponents_add(2, count, kept)
+  prove two_to(count) * Linear.bitwise(operand).shares(ones, size.bits)
+    == moved(operand, count, size).shares(ones, size.bits) + lost * two_to(size.bits)
+  size.turns_are_lost(moved(operand, count, size).shares(ones, size.bits), lost)
+  size.wrap_in_product(two_to(count), Linear.bitwise(operand).shares(ones, size.bits))
+}
+
+proof fn right_shift_divides(operand: Bitwise, count: Size, ones: [Bit], size: WordSize) {
+  require count < size.bits
+  claim size.wrapped(moved(operand, -count, size).shares(ones, size.bits))
+    == size.wrapped(Linear.bitwise(operand).shares(ones, size.bits)) / two_to(count)
+
+  shares_split(operand, count, ones, size.bits - count, size)
+  zeros_move_in(operand, count, ones, size.bits, size)
+  shares_fit(operand, ones, count)
+  shares_fit(operand, ones, size.bits)
+  shares_fit(:shifted(operand, Shift { distance: -count, size }), ones, size.bits)
+  division_is_unique(
+    Linear.bitwise(operand).shares(ones, size.bits),
+    two_to(count),
+    moved(operand, -count, size).shares(ones, size.bits),
+    Linear.bitwise(operand).shares(ones, count),
+  )
+}
+
+// Only which bits are listed matters, and not their order.
+pub proof fn same_shares(form: Linear, one: [Bit], other: [Bit], count: Int) {
+  require every bit: Bit { one.has(bit) == other.has(bit) }
+  claim form.shares(one, count) == form.shares(other, count)
+
+  if count > 0 {
+    same_shares(form, one, other, count - 1)
+    same_weight(form, one, other, count - 1)
+  }
+}
+
+proof fn same_weight(form: Linear, one: [Bit], other: [Bit], position: Int) {
+  require every bit: Bit { one.has(bit) == other.has(bit) }
+  claim form.weight(position, one) == form.weight(position, other)
+
+  match form {
+    :bitwise(bitwise) => same_truth(bitwise, one, other, position)
+    :sum(left, right) => {
+      same_weight(left, one, other, position)
+      same_weight(right, one, other, position)
+    }
+    :multiple(_, operand) => same_weight(operand, one, other, position)
+  }
+}
+
+proof fn same_truth(bitwise: Bitwise, one: [Bit], other: [Bit], position: Int) {
+  require every bit: Bit { one.has(bit) == other.has(bit) }
+  claim bitwise.truth(position, one) == bitwise.truth(position, other)
+
+  match bitwise {
+    :mask(_) | :variable(_) => {}
+    :complement(operand) => same_truth(operand, one, other, position)
+    :logic(_, left, right) => {
+      same_truth(left, one, other, position)
+      same_truth(right, one, other, position)
+    }
+    :shifted(operand, shift) => same_truth(operand, one, other, position - shift.distance)
   }
 }
 
@@ -146,6 +262,23 @@ proof fn value_of_logic(logic: Logic, left: Bitwise, right: Bitwise, size: WordS
     shares_of_logic(logic, left, right, ones_of(inputs, size), size.bits, size.bits)
     shares_fit(left, ones_of(inputs, size), size.bits)
     shares_fit(right, ones_of(inputs, size), size.bits)  // Neither operand wraps.
+  }
+}
+
+proof fn value_of_shifts(operand: Bitwise, count: Size, size: WordSize) {
+  require count < size.bits
+  claim every inputs: Inputs {
+    moved(operand, count, size).value(inputs, size)
+      == size.wrapped(two_to(count) * Linear.bitwise(operand).value(inputs, size))
+  } by {
+    left_shift_multiplies(operand, count, ones_of(inputs, size), size)
+  }
+
+  claim every inputs: Inputs {
+    moved(operand, -count, size).value(inputs, size)
+      == Linear.bitwise(operand).value(inputs, size) / two_to(count)
+  } by {
+    right_shift_divides(operand, count, ones_of(inputs, size), size)
   }
 }
 
