@@ -1,0 +1,131 @@
+// What C gives for an expression, with a 32-bit int and a 64-bit long, stated for the claims. It
+// follows the C standard, and knows nothing of the rules that narrow.stet and high_bits.stet apply.
+import big
+import ./expression { Expression, Inputs, Logic, Operator }
+import ./method { Height, is_accepted, is_constant }
+import ./word { WordSize, bit_of, two_to }
+import ./words { Literal }
+
+part proofs/c_values
+
+// Up to 64 bits, an expression that's accepted gives what C gives, wrapped to the word.
+pub proof fn accepted_expression_has_c_value(
+  expression: Expression,
+  inputs: Inputs,
+  size: WordSize,
+) {
+  require size.bits <= 64, is_accepted(expression, size)
+  require not shifts_down_an_overflow(expression, inputs, size)  // C defines no value for that.
+  claim expression.value(inputs, size) == size.wrapped(value_in_c(expression, inputs, size))
+
+  agrees_with_c(expression, inputs, size)
+}
+
+spec type CType = int | unsigned_int | long | unsigned_long
+
+// A variable has the smallest unsigned type that holds the word, which C promotes to int if it can.
+spec fn type_in_c(expression: Expression, size: WordSize) -> CType {
+  match expression {
+    :number(literal) => type_of_literal(literal)
+    :variable(_) => if size.bits <= 16 {
+      :int
+    } else if size.bits <= 32 {
+      :unsigned_int
+    } else {
+      :unsigned_long
+    }
+    :negate(operand) | :complement(operand) | :shift_left(operand, _) | :shift_right(operand, _) =>
+      type_in_c(operand, size)
+    :binary(_, left, right) => match (type_in_c(left, size), type_in_c(right, size)) {
+      (:unsigned_long, _) | (_, :unsigned_long) => :unsigned_long
+      (:long, _) | (_, :long) => :long
+      (:int, :int) => :int
+      else => :unsigned_int
+    }
+  }
+}
+
+// It's the first type that holds the number, of those that its radix and suffix allow.
+spec fn type_of_literal(literal: Literal) -> CType {
+  may_be_int = not literal.is_long() and not literal.is_unsigned()
+  may_be_unsigned_int =
+    not literal.is_long() and (literal.is_unsigned() or not literal.is_decimal())
+  if may_be_int and literal.number.value() <= 0x7FFF_FFFF { return :int }
+  if may_be_unsigned_int and literal.number.value() <= 0xFFFF_FFFF { return :unsigned_int }
+  if not literal.is_unsigned() and literal.number.value() < 1 << 63 {
+    :long
+  } else {
+    :unsigned_long
+  }
+}
+
+// Where C defines no value, as when an int overflows, this wraps around.
+spec fn value_in_c(expression: Expression, inputs: Inputs, size: WordSize) -> Int {
+  claim type_in_c(expression, size).holds(result)
+
+  type_in_c(expression, size).converted(match expression {
+    :number(literal) => literal.number.value()
+    :variable(variable) => size.wrapped(inputs[variable].value())
+    :negate(operand) => -value_in_c(operand, inputs, size)
+    :complement(operand) => -value_in_c(operand, inputs, size) - 1
+    :shift_left(operand, count) => two_to(count) * value_in_c(operand, inputs, size)
+    :shift_right(operand, count) => value_in_c(operand, inputs, size).floor_div(two_to(count))
+    :binary(operator, left, right) => {
+      width = type_in_c(expression, size).size()
+      first = width.wrapped(value_in_c(left, inputs, size))
+      operator.value(first, width.wrapped(value_in_c(right, inputs, size)), width)
+    }
+  })
+}
+
+// Whether a signed << overflows inside the operand of a >>, as in (1 << 31) >> 1.
+spec fn shifts_down_an_overflow(expression: Expression, inputs: Inputs, size: WordSize) -> Bool {
+  match expression {
+    :number(_) | :variable(_) => false
+    :negate(operand) | :complement(operand) | :shift_left(operand, _) =>
+      shifts_down_an_overflow(operand, inputs, size)
+    :shift_right(operand, _) => has_overflowing_shift(operand, inputs, size)
+    :binary(_, left, right) =>
+      shifts_down_an_overflow(left, inputs, size) or shifts_down_an_overflow(right, inputs, size)
+  }
+}
+
+spec fn has_overflowing_shift(expression: Expression, inputs: Inputs, size: WordSize) -> Bool {
+  match expression {
+    :number(_) | :variable(_) => false
+    :negate(operand) | :complement(operand) | :shift_right(operand, _) =>
+      has_overflowing_shift(operand, inputs, size)
+    :shift_left(operand, count) => has_overflowing_shift(operand, inputs, size)
+      or type_in_c(operand, size).overflows(two_to(count) * value_in_c(operand, inputs, size))
+    :binary(_, left, right) =>
+      has_overflowing_shift(left, inputs, size) or has_overflowing_shift(right, inputs, size)
+  }
+}
+
+spec fn CType.size(self) -> WordSize {
+  WordSize { bits: if self is :long | :unsigned_long { 64 } else { 32 } }
+}
+
+spec fn CType.holds(self, value: Int) -> Bool {
+  match self {
+    :int => -(1 << 31) <= value < 1 << 31
+    :unsigned_int => 0 <= value < 1 << 32
+    :long => -(1 << 63) <= value < 1 << 63
+    :unsigned_long => 0 <= value < 1 << 64
+  }
+}
+
+spec fn CType.overflows(self, value: Int) -> Bool { self is :int | :long and not @holds(value) }
+
+spec fn CType.converted(self, value: Int) -> Int {
+  opaque
+
+  claim @holds(result) by { @has_its_width() }
+
+  word = @size().wrapped(value)
+  match self {
+    :int if word >= 1 << 31 => word - (1 << 32)
+    :long if word >= 1 << 63 => word - (1 << 64)
+    else => word
+  }
+}
