@@ -23,8 +23,8 @@ None.
 - Two versions have four variables between them.
 - A number of more than 64 bits is printed whole, though C has no such numbers.
 - The word size has no cap, so `--bits 3200000000` runs until it's stopped or memory runs out.
-- A replacement only puts a mask around a whole term, so the search may miss a form such as
-  `(x & 0xFF) ^ y`.
+- The search only puts a mask around a whole term, so it may miss a form such as `(x & 0xFF) ^ y`.
+- A replacement may join separate fields with `+` where I wrote `|`, and multiply where I wrote `<<`.
 - `--bits` has no default. Once it's given, `-h` is an expression, and only `--help` asks for help.
 - Any run of `u` and `l` may follow a number, even one that C wouldn't take. It only decides whether
   the number is narrow, and unsigned.
@@ -40,10 +40,11 @@ None.
   and wchar.h are refused wherever they appear.
 - `--` and `++` are refused, since in C they change a variable. Write `x - -y`.
 - To stay within the stack, 1,000 levels of nesting or a chain of 4,096 operators is refused.
-- A shorter form that would itself be such a chain can't be checked, so it isn't offered.
+- A shorter form that would itself pass either limit can't be checked, so it isn't offered.
 - The same input always gets the same answer, on any machine.
 - A replacement is printed even if it's too long for a command line.
 - Pairs of variable and net shift are counted as they're written, even if they cancel or are masked
   away. The refusal quotes the first part that has more than eight.
 - A refusal of bits above the word quotes the first such shift, innermost first, with its numbers as
-  I typed them. It comes after every other refusal, since a mask wouldn't mend those.
+  I typed them. Within an expression it comes after the other refusals, since a mask wouldn't mend
+  those.

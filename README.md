@@ -12,6 +12,10 @@ Build it with `stet build -o tmp/bittricks`, and put that file on your PATH.
     pixel ^ 0x1F
     3 operators down to 1, same for every 16-bit input
 
+    $ bittricks simplify --bits 16 '(c & 0xFF) | ((c & 0xFF) << 8)'
+    257 * (c & 0xFF)
+    4 operators down to 2, same for every 16-bit input
+
     $ bittricks compare --bits 8 '128 * (x + y)' '128 * (x ^ y)'
     same for every 8-bit input
 
@@ -29,22 +33,55 @@ Build it with `stet build -o tmp/bittricks`, and put that file on your PATH.
 nothing with fewer operators, it prints yours. The exit code is 0 for an answer from `simplify` or
 for "same", 1 for "different", and 2 for anything that's refused.
 
+`compare` gives a verdict on every pair that it accepts, and shows the *least* inputs that separate
+two. Of two candidates, take the highest bit position where they differ, and there the last-listed
+variable that differs: the one with 0 is less.
+
+`simplify` also cancels shifts, merges fields that move by the same distance, uses its identities on
+shifted variables, and sees that `|` of separate fields is `+`.
+
 ## What it reads
 
 Expressions have C's syntax and precedence, so `x & y + 1` means `x & (y + 1)`. Every variable and
-number is an unsigned word of the stated size, and every result wraps around. C's promotions play no
-part, but above 32 bits a constant is refused if C would cut it short (see below). Numbers may be
-decimal, hex, binary or octal.
+number is an unsigned word of the stated size, and every result wraps around. Where C would give
+something else, because it cuts a constant short or keeps bits above the word, the input is refused
+(see below). Numbers may be decimal, hex, binary or octal.
 
 | Accepted | Refused |
 |-|-|
-| `&`, `\|` and `^` of variables, constants and other bitwise expressions | those three on the result of arithmetic, as in `x & (x - 1)` or `(x << 8) \| y` |
-| `+`, `-` and `~` of anything accepted | `>>`, `/`, `%`, comparisons and logical operators |
+| `&`, `\|` and `^` of variables, constants and other bitwise expressions | those three on the result of arithmetic, as in `x & (x - 1)`, `(2 * x) \| y` or `((a + b) << 1) \| c` |
+| `+`, `-` and `~` of anything accepted | `/`, `%`, comparisons and logical operators |
 | `*` by a constant | a product of two variables |
-| `<<` by a plain number below the word size | any other shift |
+| `<<` of anything accepted, by a plain number below the word size | a shift by anything else |
+| `>>` of a bitwise expression or a constant, by such a number | `>>` of arithmetic on variables, as in `(a + b) >> 1` |
 | parentheses | casts and `sizeof` |
 
-A constant is any accepted form that has no variable, such as `(1 << 4) - 1`.
+A constant is any accepted form that has no variable, such as `(1 << 4) - 1`. A shifted bitwise
+expression is bitwise, so `(x << 8) | y` is accepted.
+
+### Shifts
+
+`>>` groups like `<<`, and fills with zeros. **A signed variable shifts differently in C,** where `>>`
+of a negative number usually fills with ones. These answers are only for unsigned variables.
+
+Within one bitwise expression, each use of a variable has a *net shift*: the left counts around it
+less the right ones. More than eight different pairs of variable and net shift are refused. The limit
+doesn't add up across a sum, or across `compare`'s versions.
+
+### Bits above the word
+
+C can keep bits above the word, and `>>` brings them back: at 16 bits, C's `~x >> 1` has its top bit
+set. So bittricks finds the bits that the left operand of `>>` may have, with nothing wrapped:
+
+- A variable has the word's bits, and a number has its own.
+- `&` has those common to both sides, `|` and `^` those of either, and a shift moves them.
+- Any other operator's result has every bit, however high.
+
+If any lies above the word, the input is refused. A mask mends it, as in `(~x & 0xFFFF) >> 1`.
+
+This check is skipped where C wraps too. That's when the operand has a variable, and the word has
+either 64 bits or more, or exactly 32 with every number in the operand narrow (see below). Shift
+counts needn't be narrow.
 
 ### Casts
 
@@ -65,7 +102,7 @@ C works out `~15u` in 32 bits, so in a wider word it isn't the mask that `~15` i
   - Signed: it has no `u` or `U`, and is below 2^31.
   - Unsigned: it's below 2^32, and either has a `u` or `U`, or is at least 2^31 and isn't decimal.
 - An operator whose operands are all narrow gives a narrow result, which is unsigned if any operand
-  is. For `<<`, only the left operand counts. Variables and all other numbers are as wide as the word.
+  is. For a shift, only the left operand counts. Variables and all other numbers are as wide as the word.
 - Each narrow result is worked out exactly, with `~n` as -n - 1. The input is refused if one falls
   outside its type: -2^31 to 2^31 - 1 if signed, 0 to 2^32 - 1 if unsigned.
 
@@ -77,48 +114,55 @@ and bittricks doesn't warn you.
 
 ## How it works
 
-In such a sum, each bit position adds its own share to the result. So an expression is fixed by its
-result for zero and by a vector of coefficients, one for each way to set the variables' bits at one
-position. `compare` compares those, and a case on which they differ is itself the separating input.
-`simplify` tries sets of cheap bitwise expressions, and solves for the multiples of them that give
-the same vector, modulo the word size. Its effort is limited, so it may miss a shorter form,
-especially of a long sum or one with masks.
+In such a sum, each bit position adds its own share to the result. Without shifts, an expression is
+fixed by its result for zero and by a vector of coefficients, one for each way to set the variables'
+bits at one position. `simplify` tries sets of cheap bitwise expressions, and solves for the multiples
+of them that give the same vector, modulo the word size. With shifts, it does that for up to four
+shifted variables at a time, and keeps a term as it's written if it mixes more at one position. Its
+effort is limited, so it may miss a shorter form, especially of a long sum or one with masks.
+
+`compare` writes the gap between two versions as a sum of multiples of products of the variables'
+bits. They're the same if every multiple wraps to zero, and otherwise the least product that's left
+is itself the separating input.
 
 An ordinary expression takes under a second. Time grows with the word size, to as much as twenty
-seconds at 131,072 bits, and with the length, to about ten for 4,000 terms. The word size isn't
-capped, so one in the millions takes minutes or more, and one in the billions can run out of memory.
+seconds at 131,072 bits, and with the length, to about ten for 4,000 terms, or a minute if they're
+full of shifts. The word size isn't capped, so one in the millions takes minutes or more, and one in
+the billions can run out of memory.
 
 ## How far to trust it
 
 **Proved,** for every text and word size, given the claims of Stet's big-number library:
 - Text is grouped by C's precedence, and from the left. The parser accepts all that this grammar
   allows, within four variables and the limit on nesting, and nothing else.
-- The forms in the Accepted column get an answer, unless they pass the limits in NOTES.md, a narrow
-  result is outside its type, or a name is found that may be a type. All else is refused, with nothing
-  on standard output. Finding such a name is only tested. When a refusal blames a part of the parsed
-  expression, that part is in it and has the fault that's named.
-- From 33 to 64 bits, a constant that's accepted has the value that C gives it, if C defines one,
-  wrapped to the word. That's with a 32-bit `int` and a 64-bit `long`.
+- The forms in the Accepted column get an answer, unless they pass the limits in NOTES.md or the limit
+  of eight, a narrow result is outside its type, a `>>` may bring back bits from above the word, or a
+  name is found that may be a type. All else is refused, with nothing on standard output. Finding
+  such a name is only tested. When a refusal blames a part of the parsed expression, that part is in
+  it and has the fault that's named.
+- Up to 64 bits, an expression that's accepted gives what C gives, wrapped to the word, if C defines a
+  value. That's with a 32-bit `int`, a 64-bit `long`, and variables in the smallest unsigned type that
+  holds the word.
 - `compare` answers "same" just when the two give the same result for every input.
 - Otherwise the inputs that it finds fit the word size, its two results are what the expressions
-  give for them, and those differ. The inputs are all zeros if those will do. If not, they use one
-  bit, and no inputs made of lower bits would do. Writing them out is only tested.
+  give for them, and those differ. No lesser inputs would do. Writing them out is only tested.
 - The count of operators agrees with a second way of counting them, on the parsed expression.
 
 **Checked on every call:** a replacement's text is parsed again, and is only printed if it has fewer
 operators, none of the refusals applies to it, and that proved comparison finds no difference. It's
 proved that `simplify` prints one expression, which is either yours or one that has passed this check.
 
-**Where the proofs stop.** They rest on four definitions: C's grammar in src/grammar.stet, the table
-and the narrow rule above in src/method.stet, C's value for a constant in src/c_constants.stet, and
-what an expression gives in `Expression.value`, in src/expression.stet. They start at the functions
-`simplify` and `compare` in src/main.stet, and cover the calls that finish. They don't rule out a
-crash, such as when the search proposes something wrong, or running out of time or memory.
+**Where the proofs stop.** They rest on five definitions: C's grammar in src/grammar.stet, the table
+and the rules above in src/method.stet, C's value for an expression in src/c_values.stet, what an
+expression gives in `Expression.value`, in src/expression.stet, and which inputs are less in `is_less`,
+in src/comparison.stet. They start at the functions `simplify` and `compare` in src/main.stet, and
+cover the calls that finish. They don't rule out a crash, such as when the search proposes something
+wrong, or running out of time or memory.
 
 **Only tested:** that those definitions are right, the value of a number's digits, reading its radix
 and suffix, which names are refused as C's types, how short a replacement is, that a replacement
-means the same when it's pasted into C (at up to 64 bits), reading the command line, and the
-messages and summaries. The tests compare with the processor's own arithmetic, with trying every
-input at small sizes, with a C compiler's reading of operators, casts, constants and replacements,
-with Python's reading of the same text at up to 257 bits, and with a count of the operators in the
-printed text.
+means the same when it's pasted into C (at up to 64 bits), reading the command line, and the messages
+and summaries, including the mask that's suggested. The tests compare with the processor's own
+arithmetic, with trying every input at small sizes, with a C compiler's reading of operators, casts,
+constants, shifts and replacements, with Python's reading of the same text at up to 257 bits, and with
+a count of the operators in the printed text.
