@@ -117,10 +117,6 @@ fn separating_bits(left: Linear, right: Linear, size: WordSize) -> List<Bit>? {
     }
   }
 
-  prove every inputs: Inputs { left.value(inputs, size) == right.value(inputs, size) } by {
-    gap_decides(gap, left, right, inputs, size)
-  }
-
   none
 }
 

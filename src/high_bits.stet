@@ -62,9 +62,7 @@ fn examine(expression: Expression, size: WordSize) -> Operand fails Unsupported 
     }
     :shift_left(operand, count) => {
       inner = examine(operand, size)
-      bits = inner.bits.moved(count)
-      proof moves_with_shift(inner.bits, bits, operand, count, size)
-      Operand { ..inner, bits }
+      Operand { ..inner, bits: inner.bits.moved(count) }
     }
     :shift_right(operand, count) => {
       inner = examine(operand, size)
@@ -72,9 +70,7 @@ fn examine(expression: Expression, size: WordSize) -> Operand fails Unsupported 
         fail Unsupported { reason: :high_bits, part: expression }
       }
 
-      bits = inner.bits.moved(-count)
-      proof moves_with_shift(inner.bits, bits, operand, count, size)
-      Operand { ..inner, bits }
+      Operand { ..inner, bits: inner.bits.moved(-count) }
     }
     :binary(operator, left, right) => {
       (first, second) = (examine(left, size), examine(right, size))

@@ -339,7 +339,7 @@ fn combine_masks(logic: Logic, first: Nat, second: Nat, size: WordSize) -> Nat {
     == logic.bit_by_bit(size.wrapped(first.value()), size.wrapped(second.value()), size.bits)
 
   proof shares_of_mask(first, [], size.bits)
-  proof shares_of_mask(second, [], size.bits)
+  proof shares_of_mask(second, [], size.bits)  // The same for the other side.
   proof shares_of_logic(logic, :mask(first), :mask(second), [], size.bits, size.bits)
   proof shares_fit(:logic(logic, :mask(first), :mask(second)), [], size.bits)
   Linear.bitwise(:logic(logic, :mask(first), :mask(second))).evaluate([], size)

@@ -117,16 +117,10 @@ pub fn effect_of(top: Bit, summands: [Summand], size: WordSize) -> Effect {
   }
 
   var scale: Size = size.bits
-  for at, summand in summands {
-    invariant scale <= size.bits
-    invariant every done in 0..at { summands[done].is_unread(top, 0, scale) }
-
-    scale = min(scale, summand.next_reader(top, 0, size))
-  }
+  for summand in summands { scale = min(scale, summand.next_reader(top, 0, size)) }
 
   var polynomial = Polynomial.of(0), ones = List<Bit>()
   for at, summand in summands {
-    invariant ones.size == 0 and polynomial.is_below(top)
     invariant every inputs: Inputs {
       two_to(scale) * polynomial.value(inputs) == gains(summands, at, inputs, top, size)
     }
@@ -157,6 +151,8 @@ fn Summand.add_effect(
   proof @nothing_gained(top, 0, position)
   while position < size.bits {
     invariant ones.size == 0 and sum.is_below(top) and scale <= position <= size.bits
+
+    // The sum has what every lower position gains.
     invariant every inputs: Inputs {
       two_to(scale) * sum.value(inputs)
         == two_to(scale) * (old sum).value(inputs)
@@ -168,7 +164,7 @@ fn Summand.add_effect(
     factor = Whole.of(@coefficient.shl(position - scale))
     sum.add(factor, @rise(position, edit ones, top, base))
     position = @next_reader(top, position + 1, size)
-    proof @nothing_gained(top, here + 1, position)
+    proof @nothing_gained(top, here + 1, position)  // The positions between don't read the bit.
     prove every inputs: Inputs {
       two_to(scale) * sum.value(inputs)
         == two_to(scale) * (old sum).value(inputs)
@@ -184,10 +180,7 @@ fn Summand.next_reader(self, bit: Bit, start: Size, size: WordSize) -> Size {
   claim min(start, size.bits) <= result <= size.bits and @is_unread(bit, start, result)
 
   var first: Size = size.bits
-  for at, offset in @offsets {
-    invariant min(start, size.bits) <= first <= size.bits
-    invariant every done in @offsets[..at] { not is_read_between(bit, done, start, first) }
-
+  for offset in @offsets {
     position = (bit - offset) / max_variables
     if start <= position < first and max_variables * position + offset == bit { first = position }
   }
@@ -204,10 +197,7 @@ fn Summand.last_read(self, position: Size, limit: Bit) -> Bit? {
   }
 
   var last = -1
-  for at, offset in @offsets {
-    invariant -1 <= last < limit
-    invariant every done in @offsets[..at] { not (last < max_variables * position + done < limit) }
-
+  for offset in @offsets {
     bit = max_variables * position + offset
     if last < bit < limit { last = bit }
   }

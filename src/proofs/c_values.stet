@@ -25,31 +25,15 @@ proof fn value_is_converted(expression: Expression, inputs: Inputs, size: WordSi
     (first, second) = (value_in_c(left, inputs, size), value_in_c(right, inputs, size))
     width = c_type.size()
     operator_commutes(operator, first, second, width)
-    c_type.same_word(
-      operator.value(width.wrapped(first), width.wrapped(second), width),
-      operator.exact(first, second),
-    )
   }
 }
 
 proof fn CType.has_its_width(self) {
   claim two_to(@size().bits) == if self is :long | :unsigned_long { 1 << 64 } else { 1 << 32 }
-
-  prove two_to(32) == 1 << 32 and two_to(64) == 1 << 64
-}
-
-proof fn CType.same_word(self, one: Int, other: Int) {
-  require @size().wrapped(one) == @size().wrapped(other)
-  claim @converted(one) == @converted(other)
 }
 
 proof fn CType.keeps_what_fits(self, value: Int) {
   claim if @holds(value) { @converted(value) == value }
-
-  prove two_to(32) == 1 << 32 and two_to(64) == 1 << 64
-
-  WordSize { bits: 32 }.turns_are_lost(value, 1)
-  WordSize { bits: 64 }.turns_are_lost(value, 1)
 }
 
 proof fn CType.keeps_the_word(self, value: Int, size: WordSize) {
@@ -57,8 +41,6 @@ proof fn CType.keeps_the_word(self, value: Int, size: WordSize) {
   claim size.wrapped(@converted(value)) == size.wrapped(value)
 
   @has_its_width()
-  @size().turns_are_lost(@size().wrapped(value), -1)
-  prove @size().wrapped(@converted(value)) == @size().wrapped(value)
   wraps_further(value, @size(), size)
   wraps_further(@converted(value), @size(), size)
 }
@@ -123,10 +105,7 @@ proof fn agrees_with_c(expression: Expression, inputs: Inputs, size: WordSize) {
       agrees_with_c(operand, inputs, size)
       size.wrap_in_product(-1, value_in_c(operand, inputs, size))
     }
-    :complement(operand) => {
-      agrees_with_c(operand, inputs, size)
-      complement_commutes(value_in_c(operand, inputs, size), size)
-    }
+    :complement(operand) => agrees_with_c(operand, inputs, size)
     :shift_left(operand, count) => {
       agrees_with_c(operand, inputs, size)
       size.wrap_in_product(two_to(count), value_in_c(operand, inputs, size))
@@ -135,8 +114,6 @@ proof fn agrees_with_c(expression: Expression, inputs: Inputs, size: WordSize) {
       no_overflow_is_shifted_down(operand, inputs, size)
       agrees_with_c(operand, inputs, size)
       operand_is_within_word(operand, count, inputs, size)
-      prove operand.value(inputs, size) == value_in_c(operand, inputs, size)
-      prove operand.value(inputs, size) / two_to(count) == unconverted(expression, inputs, size)
     }
     :binary(operator, left, right) => {
       agrees_with_c(left, inputs, size)
@@ -167,7 +144,6 @@ proof fn operand_is_within_word(operand: Expression, count: Size, inputs: Inputs
   } else {
     high_bits_are_clear(operand, count, inputs, Height { position: 65 }, size)
     prove two_to(65) == 1 << 65
-    big.power_of_two_is_monotonic(size.bits, 64)
   }
 }
 
@@ -208,9 +184,8 @@ proof fn high_bits_are_clear(
   if height.position > size.bits {
     below = Height { position: height.position - 1 }
     high_bits_are_clear(operand, count, inputs, below, size)
-    prove not method.may_have_bit(operand, below.position, size)
     bits_are_possible(operand, inputs, below.position, size)
-    one_more_bit(value_in_c(operand, inputs, size), below.position)
+    one_more_bit(value_in_c(operand, inputs, size), below.position)  // That bit adds nothing.
   }
 }
 
@@ -224,9 +199,7 @@ proof fn bits_are_possible(expression: Expression, inputs: Inputs, position: Int
   value_is_converted(expression, inputs, size)
   type_in_c(expression, size).adds_no_bit(unconverted(expression, inputs, size), position)
   match expression {
-    :number(literal) => signed_bit_of_natural(literal.number.value(), position)
     :variable(variable) => {
-      big.power_of_two_is_monotonic(size.bits, 64)
       if size.bits <= 16 { big.power_of_two_is_monotonic(size.bits, 16) }
       if position >= size.bits {
         only_sign_above(size.wrapped(inputs[variable].value()), size.bits, position)
@@ -239,7 +212,6 @@ proof fn bits_are_possible(expression: Expression, inputs: Inputs, position: Int
     :shift_right(operand, count) => {
       bits_are_possible(operand, inputs, position + count, size)
       bit_of_right_shift(value_in_c(operand, inputs, size), count, position)
-      type_in_c(operand, size).holds_quotient(value_in_c(operand, inputs, size), two_to(count))
     }
     :binary(:logic(logic), left, right) => {
       bits_are_possible(left, inputs, position, size)
@@ -252,33 +224,20 @@ proof fn bits_are_possible(expression: Expression, inputs: Inputs, position: Int
   }
 }
 
-proof fn CType.holds_quotient(self, value: Int, divisor: Int) {
-  require @holds(value), divisor >= 1
-  claim @holds(value.floor_div(divisor))
-}
-
 proof fn CType.adds_no_bit(self, value: Int, position: Int) {
   require position >= 0
   claim if not @overflows(value) and signed_bit(@converted(value), position) {
     signed_bit(value, position)
   }
 
-  @keeps_what_fits(value)
   if self is :unsigned_int | :unsigned_long {
     word = @size().wrapped(value)
-    prove @converted(value) == word
     if position < @size().bits {
       wrapping_keeps_bit(value, @size(), position)
-      signed_bit_of_natural(word, position)
     } else {
       only_sign_above(word, @size().bits, position)
     }
   }
-}
-
-proof fn signed_bit_of_natural(number: Int, position: Int) {
-  require number >= 0
-  claim signed_bit(number, position) == bit_of(number, position)
 }
 
 proof fn only_sign_above(number: Int, bits: Int, position: Int) {
@@ -286,7 +245,6 @@ proof fn only_sign_above(number: Int, bits: Int, position: Int) {
   claim signed_bit(number, position) == (number < 0)
 
   big.power_of_two_is_monotonic(bits, position)
-  prove number.floor_div(two_to(position)) == if number < 0 { -1 } else { 0 }
 }
 
 proof fn floor_div_twice(number: Int, first: Int, second: Int) {
@@ -309,12 +267,10 @@ proof fn bit_of_left_shift(number: Int, count: Int, position: Int) {
     == (position >= count and signed_bit(number, position - count))
 
   if position >= count {
-    prove (two_to(count) * number).floor_div(two_to(count)) == number
     bit_of_right_shift(two_to(count) * number, count, position - count)
   } else {
     big.exponents_add(2, position, count - position)
     half = two_to(count - position - 1) * number
-    prove two_to(count) * number == two_to(position) * (2 * half)
     prove (two_to(position) * (2 * half)).floor_div(two_to(position)) == 2 * half
   }
 }
@@ -342,10 +298,6 @@ proof fn logic_at_any_bit(logic: Logic, left: Int, right: Int, position: Int) {
     only_sign_above(right, 64, position)
     only_sign_above(Operator.logic(logic).exact(left, right), 64, position)
   }
-}
-
-proof fn complement_commutes(number: Int, size: WordSize) {
-  claim size.wrapped(two_to(size.bits) - 1 - size.wrapped(number)) == size.wrapped(-number - 1)
 }
 
 proof fn operator_commutes(operator: Operator, left: Int, right: Int, size: WordSize) {

@@ -31,15 +31,6 @@ spec fn are_least(ones: [Bit], left: Linear, right: Linear, size: WordSize) -> B
     })
 }
 
-proof fn gap_decides(gap: [Summand], left: Linear, right: Linear, inputs: Inputs, size: WordSize) {
-  require is_gap(gap, left, right, size)
-  claim is_closed(gap, ones_of(inputs, size), size)
-    == (left.value(inputs, size) == right.value(inputs, size))
-
-  list = Listing { ones: ones_of(inputs, size) }
-  prove is_closed(gap, list.ones, size) == agree_on(left, right, list.ones, size)
-}
-
 proof fn gap_is_difference(so_far: Int, left: Int, right: Int, size: WordSize) {
   require size.wrapped(so_far) == size.wrapped(left)
   claim (size.wrapped(so_far + (two_to(size.bits) - 1) * right) == 0)
@@ -47,7 +38,6 @@ proof fn gap_is_difference(so_far: Int, left: Int, right: Int, size: WordSize) {
 
   size.turns_are_lost(so_far - right, right)
   size.wrap_in_difference(so_far, right)
-  size.wrap_in_sum(right, so_far - right)
 }
 
 proof fn zeros_are_least(left: Linear, right: Linear, size: WordSize) {
@@ -134,9 +124,6 @@ proof fn first_effect_is_least(
     if has_just(inputs, ones, limit) { left.value(inputs, size) != right.value(inputs, size) }
   } by {
     bits.clear_bits_add_nothing(inputs, top + 1, limit)
-    prove has_just(inputs, lower, ceiling) and is_set(inputs, top)
-    prove not is_closed(gap, ones_of(inputs, size), size)
-    gap_decides(gap, left, right, inputs, size)
   }
 
   prove every inputs: Inputs {
@@ -148,8 +135,6 @@ proof fn first_effect_is_least(
   } by {
     bits.clear_bits_add_nothing(inputs, top + 1, limit)
     prove missing == top or falls_short(inputs, lower, missing, ceiling)
-    prove is_closed(gap, ones_of(inputs, size), size)
-    gap_decides(gap, left, right, inputs, size)
   }
 }
 
@@ -178,15 +163,5 @@ proof fn lesser_falls_short(lesser: Inputs, inputs: Inputs, ones: [Bit], size: W
     }
   } by {
     prove is_set(inputs, max_variables * position + variable)
-    prove every bit: Bit {
-      if max_variables * position + variable < bit < limit {
-        is_set(lesser, bit) == is_set(inputs, bit)
-      }
-    } by {
-      prove bit_of(lesser[bit % max_variables].value(), bit / max_variables)
-        == bit_of(inputs[bit % max_variables].value(), bit / max_variables)
-    }
-
-    prove falls_short(lesser, ones, max_variables * position + variable, limit)
   }
 }

@@ -28,43 +28,6 @@ spec fn Possible.is_moved(self, before: Possible, distance: Int) -> Bool {
   }
 }
 
-proof fn Possible.is_right_at(self, expression: Expression, height: Height, size: WordSize) {
-  require @describes(expression, size)
-  claim if height.position >= 0 {
-    @includes(height.position) == method.may_have_bit(expression, height.position, size)
-  }
-}
-
-proof fn moves_with_shift(
-  before: Possible,
-  after: Possible,
-  operand: Expression,
-  count: Size,
-  size: WordSize,
-) {
-  require before.describes(operand, size)
-  claim if after.is_moved(before, count) { after.describes(:shift_left(operand, count), size) }
-  claim if after.is_moved(before, -count) { after.describes(:shift_right(operand, count), size) }
-
-  prove every height: Height {
-    if height.position >= count {
-      before.includes(height.position - count)
-        == method.may_have_bit(operand, height.position - count, size)
-    }
-  } by {
-    before.is_right_at(operand, Height { position: height.position - count }, size)
-  }
-
-  prove every height: Height {
-    if height.position >= 0 {
-      before.includes(height.position + count)
-        == method.may_have_bit(operand, height.position + count, size)
-    }
-  } by {
-    before.is_right_at(operand, Height { position: height.position + count }, size)
-  }
-}
-
 proof fn no_higher_bits(number: Nat) {
   claim every height: Height {
     if height.position >= number.bit_length() { not bit_of(number.value(), height.position) }

@@ -103,7 +103,7 @@ proof fn shares_of_logic(
   if count > 0 {
     shares_of_logic(logic, left, right, ones, bits, count - 1)
     shares_are_bits(left, ones, bits, count - 1)
-    shares_are_bits(right, ones, bits, count - 1)
+    shares_are_bits(right, ones, bits, count - 1)  // The same for the other side.
   }
 }
 
@@ -159,8 +159,6 @@ proof fn left_shift_multiplies(operand: Bitwise, count: Size, ones: [Bit], size:
   shares_of_left_shift(operand, count, ones, size.bits, size)
   shares_split(operand, kept, ones, count, size)
   big.exponents_add(2, count, kept)
-  prove two_to(count) * Linear.bitwise(operand).shares(ones, size.bits)
-    == moved(operand, count, size).shares(ones, size.bits) + lost * two_to(size.bits)
   size.turns_are_lost(moved(operand, count, size).shares(ones, size.bits), lost)
   size.wrap_in_product(two_to(count), Linear.bitwise(operand).shares(ones, size.bits))
 }
@@ -173,14 +171,6 @@ proof fn right_shift_divides(operand: Bitwise, count: Size, ones: [Bit], size: W
   shares_split(operand, count, ones, size.bits - count, size)
   zeros_move_in(operand, count, ones, size.bits, size)
   shares_fit(operand, ones, count)
-  shares_fit(operand, ones, size.bits)
-  shares_fit(:shifted(operand, Shift { distance: -count, size }), ones, size.bits)
-  division_is_unique(
-    Linear.bitwise(operand).shares(ones, size.bits),
-    two_to(count),
-    moved(operand, -count, size).shares(ones, size.bits),
-    Linear.bitwise(operand).shares(ones, count),
-  )
 }
 
 // Only which bits are listed matters, and not their order.

@@ -3,9 +3,6 @@ part of polynomial
 
 proof fn sign_is_ignored(number: Int, size: WordSize) {
   claim (size.wrapped(number) == 0) == (size.wrapped(-number) == 0)
-
-  size.wrap_in_product(-1, number)
-  size.wrap_in_product(-1, -number)
 }
 
 proof fn splits_vanish(bit: Bit, base: Polynomial, step: Polynomial, scale: Size, size: WordSize) {

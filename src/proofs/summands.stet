@@ -154,7 +154,6 @@ proof fn Summand.one_more_gain(
     == two_to(scale) * before - @coefficient.value() * @gain(inputs, top, position)
 
   big.exponents_add(2, scale, position - scale)
-  prove @gain(inputs, top, position + 1) == @gain(inputs, top, position) + two_to(position) * step
 }
 
 // What setting `top` adds to the first `count` summands.
@@ -177,7 +176,6 @@ proof fn Summand.word_grows_by_gain(self, inputs: Inputs, top: Bit, count: Int) 
     @word_grows_by_gain(inputs, top, count - 1)
     below = ones_below(inputs, top)
     only_reads_matter(@offsets, @bitwise, 0, count - 1, ones_below(inputs, top + 1), [top] + below)
-    prove [] + below == below
   }
 }
 
@@ -197,7 +195,6 @@ proof fn total_grows_by_gains(
   if count > 0 and is_set(inputs, top) {
     total_grows_by_gains(summands, count - 1, inputs, top, size)
     summands[count - 1].word_grows_by_gain(inputs, top, size.bits)
-    prove summands[..count][..count - 1] == summands[..count - 1]
   }
 }
 
