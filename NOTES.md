@@ -16,6 +16,7 @@ None.
    a value (32-bit `int`, 64-bit `long`, variables in the smallest unsigned type that holds the word).
 9. Whatever `simplify` prints is accepted when I give it back at the same word size.
 10. Every pair that's accepted gets a verdict.
+11. A divisor that isn't a power of two is refused, and never rounded to one.
 
 ## Other rules
 - Shorter means fewer operators, even if that takes more characters.
@@ -46,5 +47,10 @@ None.
 - Pairs of variable and net shift are counted as they're written, even if they cancel or are masked
   away. The refusal quotes the first part that has more than eight.
 - A refusal of bits above the word quotes the first such shift, innermost first, with its numbers as
-  I typed them. Within an expression it comes after the other refusals, since a mask wouldn't mend
-  those.
+  I typed them. A refusal of a dividend does the same. Within an expression these come last, in that
+  order, since a mask wouldn't mend the others.
+- Rule 8 outranks "`p / 8` is `p >> 3`" and "`p % 8` is `p & 7`". Where C's `/` or `%` could give
+  something else, as for `~x / 2` and `~x % 8` at 16 bits, the input is refused.
+- A constant dividend is judged by its value in C with a 64-bit `long`, even in a wider word, so
+  `-7 % 4` is refused at every size.
+- A divisor doesn't wrap around, so at 8 bits `x / 260` is refused, and isn't `x / 4`.
