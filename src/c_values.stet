@@ -1,7 +1,7 @@
 // What C gives for an expression, with a 32-bit int and a 64-bit long, stated for the claims. It
 // follows the C standard, and knows nothing of the rules that narrow.stet and high_bits.stet apply.
 import big
-import ./expression { Expression, Inputs, Logic, Operator }
+import ./expression { Division, Expression, Inputs, Logic, Operator }
 import ./method { Height, is_accepted, is_constant }
 import ./word { WordSize, bit_of, two_to }
 import ./words { Literal }
@@ -36,12 +36,18 @@ spec fn type_in_c(expression: Expression, size: WordSize) -> CType {
     }
     :negate(operand) | :complement(operand) | :shift_left(operand, _) | :shift_right(operand, _) =>
       type_in_c(operand, size)
-    :binary(_, left, right) => match (type_in_c(left, size), type_in_c(right, size)) {
-      (:unsigned_long, _) | (_, :unsigned_long) => :unsigned_long
-      (:long, _) | (_, :long) => :long
-      (:int, :int) => :int
-      else => :unsigned_int
-    }
+    :division(_, operand, divisor) =>
+      common_type(type_in_c(operand, size), type_of_literal(divisor))
+    :binary(_, left, right) => common_type(type_in_c(left, size), type_in_c(right, size))
+  }
+}
+
+spec fn common_type(left: CType, right: CType) -> CType {
+  match (left, right) {
+    (:unsigned_long, _) | (_, :unsigned_long) => :unsigned_long
+    (:long, _) | (_, :long) => :long
+    (:int, :int) => :int
+    else => :unsigned_int
   }
 }
 
@@ -70,6 +76,11 @@ spec fn value_in_c(expression: Expression, inputs: Inputs, size: WordSize) -> In
     :complement(operand) => -value_in_c(operand, inputs, size) - 1
     :shift_left(operand, count) => two_to(count) * value_in_c(operand, inputs, size)
     :shift_right(operand, count) => value_in_c(operand, inputs, size).floor_div(two_to(count))
+    :division(division, operand, divisor) => divided_in_c(
+      division,
+      type_in_c(expression, size).converted(value_in_c(operand, inputs, size)),
+      divisor.number.value(),
+    )
     :binary(operator, left, right) => {
       width = type_in_c(expression, size).size()
       first = width.wrapped(value_in_c(left, inputs, size))
@@ -78,13 +89,20 @@ spec fn value_in_c(expression: Expression, inputs: Inputs, size: WordSize) -> In
   })
 }
 
-// Whether a signed << overflows inside the operand of a >>, as in (1 << 31) >> 1.
+// C rounds toward zero, so a remainder has its dividend's sign.
+spec fn divided_in_c(division: Division, dividend: Int, divisor: Int) -> Int {
+  if divisor == 0 { return 0 }
+  if division is :quotient { dividend / divisor } else { dividend % divisor }
+}
+
+// Whether a signed << overflows inside the left operand of a >>, / or %, as in (1 << 31) >> 1.
 spec fn shifts_down_an_overflow(expression: Expression, inputs: Inputs, size: WordSize) -> Bool {
   match expression {
     :number(_) | :variable(_) => false
     :negate(operand) | :complement(operand) | :shift_left(operand, _) =>
       shifts_down_an_overflow(operand, inputs, size)
-    :shift_right(operand, _) => has_overflowing_shift(operand, inputs, size)
+    :shift_right(operand, _) | :division(_, operand, _) =>
+      has_overflowing_shift(operand, inputs, size)
     :binary(_, left, right) =>
       shifts_down_an_overflow(left, inputs, size) or shifts_down_an_overflow(right, inputs, size)
   }
@@ -93,7 +111,7 @@ spec fn shifts_down_an_overflow(expression: Expression, inputs: Inputs, size: Wo
 spec fn has_overflowing_shift(expression: Expression, inputs: Inputs, size: WordSize) -> Bool {
   match expression {
     :number(_) | :variable(_) => false
-    :negate(operand) | :complement(operand) | :shift_right(operand, _) =>
+    :negate(operand) | :complement(operand) | :shift_right(operand, _) | :division(_, operand, _) =>
       has_overflowing_shift(operand, inputs, size)
     :shift_left(operand, count) => has_overflowing_shift(operand, inputs, size)
       or type_in_c(operand, size).overflows(two_to(count) * value_in_c(operand, inputs, size))

@@ -15,6 +15,12 @@ pub type Logic = bit_and | bit_or | bit_xor
 
 pub type Operator = add | subtract | multiply | logic(Logic)
 
+pub table Division | symbol: Str {
+  quotient         | "/"
+  remainder        | "%"
+}
+
+// A divisor is kept as it was typed, since in C its type counts toward the result's.
 pub type Expression =
   | number(Literal)
   | variable(Variable)
@@ -22,6 +28,7 @@ pub type Expression =
   | complement(Expression)
   | shift_left(Expression, Size)
   | shift_right(Expression, Size)
+  | division(Division, Expression, Literal)
   | binary(Operator, Expression, Expression)
 
 pub fn Logic.apply(self, left: Bool, right: Bool) -> Bool {
@@ -51,8 +58,11 @@ pub fn Expression.operator_count(self) -> Int {
 
   match self {
     :number(_) | :variable(_) | :negate(:number(_)) | :complement(:number(_)) => 0
-    :negate(operand) | :complement(operand) | :shift_left(operand, _) | :shift_right(operand, _) =>
-      1 + operand.operator_count()
+    :negate(operand)
+      | :complement(operand)
+      | :shift_left(operand, _)
+      | :shift_right(operand, _)
+      | :division(_, operand, _) => 1 + operand.operator_count()
     :binary(_, left, right) => 1 + left.operator_count() + right.operator_count()
   }
 }
@@ -61,15 +71,18 @@ pub fn Expression.operator_count(self) -> Int {
 pub spec fn Expression.parts(self) -> [Expression] {
   [self] + match self {
     :number(_) | :variable(_) => []
-    :negate(operand) | :complement(operand) | :shift_left(operand, _) | :shift_right(operand, _) =>
-      operand.parts()
+    :negate(operand)
+      | :complement(operand)
+      | :shift_left(operand, _)
+      | :shift_right(operand, _)
+      | :division(_, operand, _) => operand.parts()
     :binary(_, left, right) => left.parts() + right.parts()
   }
 }
 
 pub spec fn is_counted(part: Expression) -> Bool {
   match part {
-    :binary(_, _, _) | :shift_left(_, _) | :shift_right(_, _) => true
+    :binary(_, _, _) | :shift_left(_, _) | :shift_right(_, _) | :division(_, _, _) => true
     :negate(operand) | :complement(operand) => operand is not :number(_)
     :number(_) | :variable(_) => false
   }
@@ -87,9 +100,17 @@ pub spec fn Expression.value(self, inputs: Inputs, size: WordSize) -> Int {
     :complement(operand) => two_to(size.bits) - 1 - operand.value(inputs, size)
     :shift_left(operand, count) => two_to(count) * operand.value(inputs, size)
     :shift_right(operand, count) => operand.value(inputs, size) / two_to(count)
+    :division(division, operand, divisor) =>
+      division.value(operand.value(inputs, size), divisor.number.value())
     :binary(operator, left, right) =>
       operator.value(left.value(inputs, size), right.value(inputs, size), size)
   })
+}
+
+// This rounds down, as a shift or a mask does. No accepted expression divides by 0.
+pub spec fn Division.value(self, dividend: Int, divisor: Int) -> Int {
+  if divisor == 0 { return 0 }
+  if self is :quotient { dividend.floor_div(divisor) } else { dividend.floor_mod(divisor) }
 }
 
 pub spec fn Operator.value(self, left: Int, right: Int, size: WordSize) -> Int {

@@ -15,6 +15,7 @@ test count_in {
   "~-3"                   => 1
   "x - 3"                 => 1
   "x << 3"                => 1
+  "x / 4 % 2"             => 2
   "-3 * x"                => 1
   "1 << 3"                => 1
   "-(1 + 2)"              => 2

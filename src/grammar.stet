@@ -25,6 +25,8 @@ pub spec type Token =
   | plus
   | minus
   | star
+  | slash
+  | percent
   | tilde
   | open
   | close
@@ -37,13 +39,15 @@ pub spec fn next_token(rest: [u8]) -> Token {
     ['&', '&', ..] | ['|', '|', ..] | ['+', '+', ..] | ['-', '-', ..] => :unsupported
     ['<', '<', ..] => :shift_left
     ['>', '>', ..] => :shift_right
-    ['<' | '>' | '=' | '/' | '%' | '!' | '?', ..] => :unsupported
+    ['<' | '>' | '=' | '!' | '?', ..] => :unsupported
     ['|', ..] => :bar
     ['^', ..] => :caret
     ['&', ..] => :ampersand
     ['+', ..] => :plus
     ['-', ..] => :minus
     ['*', ..] => :star
+    ['/', ..] => :slash
+    ['%', ..] => :percent
     ['~', ..] => :tilde
     ['(', ..] => :open
     [')', ..] => :close
@@ -54,7 +58,7 @@ pub spec fn next_token(rest: [u8]) -> Token {
 // A higher level binds tighter. It's 0 for a token that doesn't join two operands.
 pub spec fn level_of(token: Token) -> Int {
   match token {
-    :star => 6
+    :star | :slash | :percent => 6
     :plus | :minus => 5
     :shift_left | :shift_right => 4
     :ampersand => 3
@@ -71,6 +75,8 @@ pub spec fn size_of(operator: Token) -> Int {
 pub spec fn joined(token: Token, left: Expression, right: Expression) -> Expression? {
   match token {
     :star => :binary(:multiply, left, right)
+    :slash if right is :number(divisor) => :division(:quotient, left, divisor)
+    :percent if right is :number(divisor) => :division(:remainder, left, divisor)
     :plus => :binary(:add, left, right)
     :minus => :binary(:subtract, left, right)
     :ampersand => :binary(:logic(:bit_and), left, right)

@@ -1,5 +1,5 @@
-// C can keep bits above the word, as in ~x at 16 bits. This refuses a >> that could bring them
-// back.
+// C can keep bits above the word, as in ~x at 16 bits. This refuses a >> or a / that could bring
+// them back.
 import big { Nat }
 import ./expression { Expression }
 import ./linear { Unsupported }
@@ -20,8 +20,11 @@ pub fn check(expression: Expression, size: WordSize) fails Unsupported {
 
   match expression {
     :number(_) | :variable(_) => {}
-    :negate(operand) | :complement(operand) | :shift_left(operand, _) => check(operand, size)
-    :shift_right(_, _) => _ = examine(expression, size)
+    :negate(operand)
+      | :complement(operand)
+      | :shift_left(operand, _)
+      | :division(:remainder, operand, _) => check(operand, size)
+    :shift_right(_, _) | :division(:quotient, _, _) => _ = examine(expression, size)
     :binary(_, left, right) => {
       check(left, size)
       check(right, size)
@@ -29,7 +32,7 @@ pub fn check(expression: Expression, size: WordSize) fails Unsupported {
   }
 }
 
-// It checks each >> that it comes to.
+// It checks each >> and / that it comes to.
 fn examine(expression: Expression, size: WordSize) -> Operand fails Unsupported {
   claim succeeds == method.no_bits_come_back(expression, size)
   claim if fails Unsupported(refusal) {
@@ -66,11 +69,24 @@ fn examine(expression: Expression, size: WordSize) -> Operand fails Unsupported 
     }
     :shift_right(operand, count) => {
       inner = examine(operand, size)
-      if not inner.is_wrapped_by_c(size) and inner.bits.has_any_from(size.bits) {
+      if inner.may_exceed_word(size) { fail Unsupported { reason: :high_bits, part: expression } }
+      Operand { ..inner, bits: inner.bits.moved(-count) }
+    }
+    :division(division, operand, divisor) => {
+      inner = examine(operand, size)
+      if division is :quotient and inner.may_exceed_word(size) {
         fail Unsupported { reason: :high_bits, part: expression }
       }
 
-      Operand { ..inner, bits: inner.bits.moved(-count) }
+      count = divisor.exponent()
+      Operand {
+        bits: match division {
+          :quotient => inner.bits.below(size.bits).moved(-count)
+          :remainder => inner.bits.below(count)
+        },
+        has_variable: inner.has_variable,
+        is_all_narrow: inner.is_all_narrow and is_narrow(divisor),
+      }
     }
     :binary(operator, left, right) => {
       (first, second) = (examine(left, size), examine(right, size))
@@ -85,6 +101,10 @@ fn examine(expression: Expression, size: WordSize) -> Operand fails Unsupported 
       }
     }
   }
+}
+
+fn Operand.may_exceed_word(self, size: WordSize) -> Bool {
+  not @is_wrapped_by_c(size) and @bits.has_any_from(size.bits)
 }
 
 fn Operand.is_wrapped_by_c(self, size: WordSize) -> Bool {
@@ -107,6 +127,16 @@ fn Possible.has_any_from(self, start: Size) -> Bool {
 
   proof @is_witness(start, Height { position: max(start, @listed.size) })
   @beyond
+}
+
+fn Possible.below(self, limit: Size) -> Possible {
+  claim every height: Height {
+    if height.position >= 0 {
+      result.includes(height.position) == (height.position < limit and @includes(height.position))
+    }
+  }
+
+  Possible { listed: List.filled_by(limit, at => @has(at)), beyond: false }
 }
 
 // A positive distance is to the left.

@@ -55,6 +55,24 @@ test is_refused {
   "(x & -2 >> 1) >> 1", 64        => true
 }
 
+// / is checked as the shift that it stands for, and % as the mask.
+test is_refused {
+  "~x / 2", 16                => true
+  "~x / 2", 32                => false
+  "~x / 2L / 2", 32           => false
+  "(x << 8) / 256", 16        => true
+  "(x << 8) % 512", 16        => false
+  "(~x / 2) % 8", 16          => true
+  "(x / 4 << 2) >> 1", 16     => false
+  "(x / 4 << 3) >> 1", 16     => true
+  "(x % 256 << 8) / 2", 16    => false
+  "(x % 512 << 8) / 2", 16    => true
+  "~(x / 2) >> 1", 32         => false
+  "~(x / 2L) >> 1", 32        => true
+  "~(x % 0x80000000) / 2", 32 => false
+  "~(x % 2147483648) / 2", 32 => true
+}
+
 test refused_part {
   "1 + -(y & ~x >> 1) << 2", 16 => "~x >> 1"
   "~(x << 1 >> 2) >> 3", 16     => "(x << 1) >> 2"

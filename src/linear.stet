@@ -3,12 +3,13 @@
 // bits.
 import big { Nat }
 import ./bits { Bit, bit_at, is_among, ones_of }
-import ./expression { Expression, Inputs, Logic, Variable, max_variables }
+import ./expression { Division, Expression, Inputs, Logic, Variable, max_variables }
 import ./high_bits
 import ./method
 import ./narrow
 import ./net_shifts
 import ./word { WordSize, bit_of, two_to }
+import ./words { Literal }
 
 part proofs/linear
 
@@ -37,6 +38,8 @@ pub table Reason           | message: Str {
   product                  | "multiplies one variable by another"
   arithmetic_in_bitwise    | "applies a bitwise operator to the result of arithmetic"
   arithmetic_shifted_right | "shifts the result of arithmetic to the right"
+  arithmetic_divided       | "divides the result of arithmetic"
+  bad_divisor              | "divides by a number that isn't a power of two that fits the word"
   long_shift               | "shifts by the word size or more"
   too_many_shifts          | "has more than eight different pairs of variable and net shift"
   cut_short                | "doesn't fit its type, since C works it out in 32 bits"
@@ -166,6 +169,13 @@ fn convert(expression: Expression, size: WordSize, levels: Size) -> Linear
       shift_right(shifted, count, size)
         else fail Unsupported { reason: :arithmetic_shifted_right, part: expression }
     }
+    :division(division, operand, divisor) => {
+      dividend = convert(operand, size, levels - 1)
+      count = count_for(divisor, size)
+        else fail Unsupported { reason: :bad_divisor, part: expression }
+      divided(division, dividend, count, size)
+        else fail Unsupported { reason: :arithmetic_divided, part: expression }
+    }
     :binary(operator, left, right) => {
       (first, second) = (convert(left, size, levels - 1), convert(right, size, levels - 1))
       match operator {
@@ -178,6 +188,17 @@ fn convert(expression: Expression, size: WordSize, levels: Size) -> Linear
       }
     }
   }
+}
+
+// The count of the shift that a divisor stands for, if there is one.
+fn count_for(divisor: Literal, size: WordSize) -> Size? {
+  claim (result is not none) == method.is_divisor(divisor, size)
+  claim if result is some(count) {
+    count < size.bits and divisor.number.value() == two_to(count)
+  }
+
+  count = divisor.exponent()
+  if count < size.bits and divisor.number == word.single_bit(count) { count } else { none }
 }
 
 fn constant(take value: Nat, size: WordSize) -> Linear {
@@ -255,6 +276,19 @@ fn shift_right(take operand: Linear, count: Size, size: WordSize) -> Linear? {
 
   proof value_of_shifts(bitwise, count, size)
   :bitwise(:shifted(bitwise, Shift { distance: -count, size }))
+}
+
+// Dividing by 2^count drops the low bits, and the remainder keeps them.
+fn divided(division: Division, take operand: Linear, count: Size, size: WordSize) -> Linear? {
+  proved require count < size.bits
+  claim if result is some(linear) {
+    every inputs: Inputs {
+      linear.value(inputs, size) == division.value((old operand).value(inputs, size), two_to(count))
+    }
+  }
+
+  if division is :quotient { return shift_right(operand, count, size) }
+  combination(:bit_and, operand, constant(size.all_ones().low_bits(count), size), size)
 }
 
 fn negation(take operand: Linear, size: WordSize) -> Linear {

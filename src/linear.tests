@@ -33,10 +33,27 @@ test refusal {
   "-x >> 1"                   => "arithmetic_shifted_right: -x >> 1"
   "(x >> 1) * y"              => "product: (x >> 1) * y"
   "(12 >> 1) * y"             => "none"
+  "(a + b) / 2"               => "arithmetic_divided: (a + b) / 2"
+  "2 * x / 4"                 => "arithmetic_divided: 2 * x / 4"
+  "-x % 1"                    => "arithmetic_divided: -x % 1"
+  "x / 4 * 2 | y"             => "arithmetic_in_bitwise: (x / 4 * 2) | y"
+  "x % 1 * y"                 => "product: x % 1 * y"
+  "(a + b) / 3"               => "bad_divisor: (a + b) / 3"
+  "x / 4 | y % 4"             => "none"
+  "12 / 4 * y * (7 % 4)"      => "none"
   "x << 7"                    => "none"
   "~(x + y)"                  => "none"
   "x & (1 << 4) - 1"          => "none"
   "(1 | 2) * -(x & ~(3 * 5))" => "none"
+}
+
+test "only a power of two that fits the word is a divisor" {
+  symbol = each("/", "%")
+  for divisor in 0..=520 {
+    text = "x {symbol} {divisor}"
+    is_allowed = divisor is 1 | 2 | 4 | 8 | 16 | 32 | 64 | 128
+    expect refusal(text) == if is_allowed { "none" } else { "bad_divisor: {text}" }
+  }
 }
 
 test "a linear form gives what the processor would" (seed: u64, bits: Bits, has_shifts: Bool) {

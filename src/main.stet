@@ -191,23 +191,30 @@ fn refuse_casts(texts: [Str]) {
 }
 
 fn outside_the_method(unsupported: Unsupported, names: [Text], size: WordSize) -> Refusal {
-  (part, advice) = match (unsupported.reason, unsupported.part) {
-    (:cut_short, _) => (
+  (part, advice) = match unsupported.reason {
+    :cut_short => (
       printer.print_as_typed(unsupported.part, names),
       ". Write its first number with the suffix ULL",
     )
-    (:high_bits, :shift_right(operand, count)) => {
-      mask = Expression.number(Literal { number: size.all_ones() })
-      mended = Expression.shift_right(:binary(:logic(:bit_and), operand, mask), count)
-      (
-        printer.print_as_typed(unsupported.part, names),
-        ". Add a mask, as in {printer.print_as_typed(mended, names)}",
-      )
-    }
+    :high_bits => (
+      printer.print_as_typed(unsupported.part, names),
+      ". Add a mask, as in {printer.print_as_typed(with_mask(unsupported.part, size), names)}",
+    )
     else => (printer.print(unsupported.part, names), "")
   }
 
   Refusal { message: "{part} is outside the method: it {unsupported.reason.message}{advice}" }
+}
+
+// Masks the left operand to the word.
+fn with_mask(part: Expression, size: WordSize) -> Expression {
+  mask = Expression.number(Literal { number: size.all_ones() })
+  match part {
+    :shift_right(operand, count) => :shift_right(:binary(:logic(:bit_and), operand, mask), count)
+    :division(division, operand, divisor) =>
+      :division(division, :binary(:logic(:bit_and), operand, mask), divisor)
+    else => panic("only >>, / and % need a mask")
+  }
 }
 
 fn too_long() -> Refusal {

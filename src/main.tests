@@ -96,8 +96,8 @@ test "compare refuses what it can't handle" with scenarios {
   with_tool(() => {
     expect run_command("compare --bits 8 x*y x*y")
       == refused("x * y is outside the method: it multiplies one variable by another")
-    expect run_command("compare --bits 8 'x / 2' x")
-      == refused("in the first expression, at column 3: the operator / is outside the method")
+    expect run_command("compare --bits 8 'x < 2' x")
+      == refused("in the first expression, at column 3: the operator < is outside the method")
     expect run_command("compare --bits 8 a+b+c d+e")
       == refused("in the second expression, at column 3: e is one variable more than the 4 allowed")
   })
@@ -137,9 +137,58 @@ test "shifts that are outside the method are refused" with scenarios {
   })
 }
 
+test "compare takes / and % by a power of two" with scenarios {
+  offset = "'80 * y + x / 4 + (c % 0x10 | c / 1 % 1)' '(y << 6) + (y << 4) + (x >> 2) + (c & 15)'"
+  wide = "'x / 0x10000000000000000000000000 % 0b100u' 'x >> 100 & 3'"
+  stdout = """
+    different in 32-bit words
+      a = 1
+      b = 1
+      the first gives 0
+      the second gives 1
+
+    """
+  with_tool(() => {
+    expect run_command("compare --bits 32 'p / 256 % 256' '(p >> 8) & 0xFF'") == same_at(32)
+    expect run_command("compare --bits 16 {offset}") == same_at(16)
+    expect run_command("compare --bits 128 {wide}") == same_at(128)
+    expect run_command("compare --bits 32 'a / 2 + b / 2' '(a & b) + (a ^ b) / 2'")
+      == CommandResult { exit_code: 1, stdout }
+  })
+}
+
+test "simplify takes / and %, and only prints them if it finds nothing shorter" with scenarios {
+  with_tool(() => {
+    expect run_command("simplify --bits 16 'x / 8 * 8 + x % 8'").stdout == "x\n"
+    expect run_command("simplify --bits 16 'p / 4 / 8 % 64'").stdout == "(p >> 5) & 0x3F\n"
+    expect run_command("simplify --bits 16 'p / 32 % 64'") == CommandResult {
+      stdout: "p / 32 % 64\n",
+      stderr: "found nothing shorter than its 2 operators\n",
+    }
+  })
+}
+
+test "divisions that are outside the method are refused" with scenarios {
+  fault =
+    "is outside the method: it divides by a number that isn't a power of two that fits the word"
+  with_tool(() => {
+    expect run_command("simplify --bits 32 'r / 3 + g / 3 + b / 3'") == refused("r / 3 {fault}")
+    expect run_command("compare --bits 8 'x % 256' x") == refused("x % 256 {fault}")
+    expect run_command("compare --bits 8 x 'x / y'") == refused(
+      "in the second expression, at column 3: a divisor has to be a power of two, written as a plain number"
+    )
+    expect run_command("simplify --bits 32 '2 * x / 4'")
+      == refused("2 * x / 4 is outside the method: it divides the result of arithmetic")
+    expect run_command("simplify --bits 16 '~x / 0x10u'") == refused(
+      "~x / 0x10u is outside the method: it shifts down bits that C may keep above the word. "
+        + "Add a mask, as in (~x & 0xFFFF) / 0x10u"
+    )
+  })
+}
+
 test "the mask that's suggested mends the refusal" with scenarios {
   bits = each(8, 31, 32, 33, 63)
-  text = each("(~x | 1L) >> 1", "~15ULL >> 2", "(x ^ 0L) << 4 >> 1")
+  text = each("(~x | 1L) >> 1", "~15ULL >> 2", "(x ^ 0L) << 4 >> 1", "(~x | 1L) / 2")
   with_tool(() => {
     (_, some(mended)) = run_command("simplify --bits {bits} '{text}'").stderr.cut_text("as in ")
       else panic("it suggests a mask")

@@ -3,6 +3,7 @@
 import ./expression { Expression }
 import ./linear { Reason, Unsupported }
 import ./word { WordSize, bit_of, two_to }
+import ./words { Literal }
 
 pub spec fn is_accepted(expression: Expression, size: WordSize) -> Bool {
   is_inside(expression, size)
@@ -17,8 +18,11 @@ pub spec fn is_too_long(expression: Expression) -> Bool { longest_chain(expressi
 pub spec fn is_inside(expression: Expression, size: WordSize) -> Bool {
   fault_of(expression, size) is none and match expression {
     :number(_) | :variable(_) => true
-    :negate(operand) | :complement(operand) | :shift_left(operand, _) | :shift_right(operand, _) =>
-      is_inside(operand, size)
+    :negate(operand)
+      | :complement(operand)
+      | :shift_left(operand, _)
+      | :shift_right(operand, _)
+      | :division(_, operand, _) => is_inside(operand, size)
     :binary(_, left, right) => is_inside(left, size) and is_inside(right, size)
   }
 }
@@ -41,16 +45,26 @@ spec fn fault_of(expression: Expression, size: WordSize) -> Reason? {
       :arithmetic_in_bitwise
     :shift_left(_, count) | :shift_right(_, count) if count >= size.bits => :long_shift
     :shift_right(operand, _) if not is_bitwise(operand) => :arithmetic_shifted_right
+    :division(_, _, divisor) if not is_divisor(divisor, size) => :bad_divisor
+    :division(_, operand, _) if not is_bitwise(operand) => :arithmetic_divided
     else => none
   }
+}
+
+// Whether it's a power of two that fits the word, with nothing wrapped or rounded.
+pub spec fn is_divisor(divisor: Literal, size: WordSize) -> Bool {
+  any count in 0..size.bits { divisor.number.value() == two_to(count) }
 }
 
 pub spec fn is_constant(expression: Expression) -> Bool {
   match expression {
     :number(_) => true
     :variable(_) => false
-    :negate(operand) | :complement(operand) | :shift_left(operand, _) | :shift_right(operand, _) =>
-      is_constant(operand)
+    :negate(operand)
+      | :complement(operand)
+      | :shift_left(operand, _)
+      | :shift_right(operand, _)
+      | :division(_, operand, _) => is_constant(operand)
     :binary(_, left, right) => is_constant(left) and is_constant(right)
   }
 }
@@ -59,7 +73,10 @@ pub spec fn is_constant(expression: Expression) -> Bool {
 pub spec fn is_bitwise(expression: Expression) -> Bool {
   match expression {
     :variable(_) => true
-    :complement(operand) | :shift_left(operand, _) | :shift_right(operand, _) => is_bitwise(operand)
+    :complement(operand)
+      | :shift_left(operand, _)
+      | :shift_right(operand, _)
+      | :division(_, operand, _) => is_bitwise(operand)
     :binary(:logic(_), left, right) => is_bitwise(left) and is_bitwise(right)
     else => is_constant(expression)
   }
@@ -71,8 +88,11 @@ pub spec fn longest_chain(expression: Expression) -> Int {
 
   match expression {
     :number(_) | :variable(_) => 0
-    :negate(operand) | :complement(operand) | :shift_left(operand, _) | :shift_right(operand, _) =>
-      1 + longest_chain(operand)
+    :negate(operand)
+      | :complement(operand)
+      | :shift_left(operand, _)
+      | :shift_right(operand, _)
+      | :division(_, operand, _) => 1 + longest_chain(operand)
     :binary(_, left, right) => 1 + max(longest_chain(left), longest_chain(right))
   }
 }
@@ -81,8 +101,11 @@ pub spec fn longest_chain(expression: Expression) -> Int {
 pub spec fn has_few_shifts(expression: Expression) -> Bool {
   pairs_in(expression).size <= 8 and match expression {
     :number(_) | :variable(_) => true
-    :negate(operand) | :complement(operand) | :shift_left(operand, _) | :shift_right(operand, _) =>
-      has_few_shifts(operand)
+    :negate(operand)
+      | :complement(operand)
+      | :shift_left(operand, _)
+      | :shift_right(operand, _)
+      | :division(_, operand, _) => has_few_shifts(operand)
     :binary(_, left, right) => has_few_shifts(left) and has_few_shifts(right)
   }
 }
@@ -91,9 +114,11 @@ pub spec fn has_few_shifts(expression: Expression) -> Bool {
 pub spec fn pairs_in(expression: Expression) -> [(Int, Int)] {
   match expression {
     :variable(variable) => [(variable, 0)]
-    :complement(operand) => pairs_in(operand)
+    :complement(operand) | :division(:remainder, operand, _) => pairs_in(operand)
     :shift_left(operand, count) => pairs_in(operand).map(pair => (pair.0, pair.1 + count))
     :shift_right(operand, count) => pairs_in(operand).map(pair => (pair.0, pair.1 - count))
+    :division(:quotient, operand, divisor) =>
+      pairs_in(operand).map(pair => (pair.0, pair.1 - divisor.exponent()))
     :binary(:logic(_), left, right) =>
       pairs_in(left) + pairs_in(right).filter(pair => not pairs_in(left).has(pair))
     else => []
@@ -107,8 +132,11 @@ pub spec fn is_cut_short(expression: Expression, size: WordSize) -> Bool {
 pub spec fn all_parts_fit(expression: Expression) -> Bool {
   fits(expression) and match expression {
     :number(_) | :variable(_) => true
-    :negate(operand) | :complement(operand) | :shift_left(operand, _) | :shift_right(operand, _) =>
-      all_parts_fit(operand)
+    :negate(operand)
+      | :complement(operand)
+      | :shift_left(operand, _)
+      | :shift_right(operand, _)
+      | :division(_, operand, _) => all_parts_fit(operand)
     :binary(_, left, right) => all_parts_fit(left) and all_parts_fit(right)
   }
 }
@@ -124,19 +152,7 @@ pub spec data Exact { value: Int, is_unsigned: Bool }
 // A narrow constant's value, with nothing wrapped. It's none for what's as wide as the word.
 pub spec fn exact(expression: Expression) -> Exact? {
   match expression {
-    :number(literal) => {
-      value = literal.number.value()
-      if literal.is_long() or value >= 1 << 32 { return none }
-      if not literal.is_unsigned() and value < 1 << 31 {
-        return Exact { value, is_unsigned: false }
-      }
-
-      if literal.is_unsigned() or not literal.is_decimal() {
-        Exact { value, is_unsigned: true }
-      } else {
-        none
-      }
-    }
+    :number(literal) => exact_number(literal)
     :variable(_) => none
     :negate(operand) => exact(operand).map(inner => Exact { ..inner, value: -inner.value })
     :complement(operand) => exact(operand).map(inner => Exact { ..inner, value: -inner.value - 1 })
@@ -144,6 +160,11 @@ pub spec fn exact(expression: Expression) -> Exact? {
       exact(operand).map(inner => Exact { ..inner, value: two_to(count) * inner.value })
     :shift_right(operand, count) =>
       exact(operand).map(inner => Exact { ..inner, value: inner.value.floor_div(two_to(count)) })
+    :division(division, operand, divisor) => {
+      (first, second) = (try exact(operand), try exact_number(divisor))
+      value = division.value(first.value, second.value)
+      Exact { value, is_unsigned: first.is_unsigned or second.is_unsigned }
+    }
     :binary(operator, left, right) => {
       (first, second) = (try exact(left), try exact(right))
       value = operator.exact(first.value, second.value)
@@ -152,11 +173,25 @@ pub spec fn exact(expression: Expression) -> Exact? {
   }
 }
 
+spec fn exact_number(literal: Literal) -> Exact? {
+  value = literal.number.value()
+  if literal.is_long() or value >= 1 << 32 { return none }
+  if not literal.is_unsigned() and value < 1 << 31 { return Exact { value, is_unsigned: false } }
+  if literal.is_unsigned() or not literal.is_decimal() {
+    Exact { value, is_unsigned: true }
+  } else {
+    none
+  }
+}
+
 pub spec fn no_bits_come_back(expression: Expression, size: WordSize) -> Bool {
   not brings_bits_back(expression, size) and match expression {
     :number(_) | :variable(_) => true
-    :negate(operand) | :complement(operand) | :shift_left(operand, _) | :shift_right(operand, _) =>
-      no_bits_come_back(operand, size)
+    :negate(operand)
+      | :complement(operand)
+      | :shift_left(operand, _)
+      | :shift_right(operand, _)
+      | :division(_, operand, _) => no_bits_come_back(operand, size)
     :binary(_, left, right) => no_bits_come_back(left, size) and no_bits_come_back(right, size)
   }
 }
@@ -164,9 +199,16 @@ pub spec fn no_bits_come_back(expression: Expression, size: WordSize) -> Bool {
 // A position of any height, since shifts can add up to more than an Int holds.
 pub spec data Height { position: Int }
 
-// Whether the outermost operation is a >> of something that C may give bits above the word.
+// Whether the outermost operation is a >> or / of something that C may give bits above the word.
 pub spec fn brings_bits_back(expression: Expression, size: WordSize) -> Bool {
-  expression is :shift_right(operand, _) and not c_wraps(operand, size) and any height: Height {
+  match expression {
+    :shift_right(operand, _) | :division(:quotient, operand, _) => may_exceed_word(operand, size)
+    else => false
+  }
+}
+
+pub spec fn may_exceed_word(operand: Expression, size: WordSize) -> Bool {
+  not c_wraps(operand, size) and any height: Height {
     height.position >= size.bits and may_have_bit(operand, height.position, size)
   }
 }
@@ -181,6 +223,7 @@ pub spec fn is_all_narrow(expression: Expression) -> Bool {
     :variable(_) => true
     :negate(operand) | :complement(operand) | :shift_left(operand, _) | :shift_right(operand, _) =>
       is_all_narrow(operand)
+    :division(_, operand, divisor) => is_all_narrow(operand) and exact_number(divisor) is not none
     :binary(_, left, right) => is_all_narrow(left) and is_all_narrow(right)
   }
 }
@@ -197,6 +240,10 @@ pub spec fn may_have_bit(expression: Expression, position: Int, size: WordSize) 
     :shift_left(operand, count) =>
       position >= count and may_have_bit(operand, position - count, size)
     :shift_right(operand, count) => may_have_bit(operand, position + count, size)
+    :division(:quotient, operand, divisor) => position + divisor.exponent() < size.bits
+      and may_have_bit(operand, position + divisor.exponent(), size)
+    :division(:remainder, operand, divisor) =>
+      position < divisor.exponent() and may_have_bit(operand, position, size)
     else => true
   }
 }

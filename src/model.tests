@@ -17,6 +17,10 @@ pub fn run(expression: Expression, inputs: [u64; 4], bits: Bits) -> u64 {
     :complement(operand) => ~run(operand, inputs, bits)
     :shift_left(operand, count) => run(operand, inputs, bits) <<% count
     :shift_right(operand, count) => run(operand, inputs, bits) >> count
+    :division(:quotient, operand, divisor) =>
+      run(operand, inputs, bits) / divisor.number.low_limbs(1)[0]
+    :division(:remainder, operand, divisor) =>
+      run(operand, inputs, bits) % divisor.number.low_limbs(1)[0]
     :binary(operator, left, right) => {
       (a, b) = (run(left, inputs, bits), run(right, inputs, bits))
       match operator {
@@ -112,7 +116,7 @@ pub fn operators_in(text: Str) -> Int {
   var count = 0
   for at, byte in text.bytes {
     is_on_number = text.get(at + 1) is some(next) and next.is_digit()
-    if byte is '+' | '*' | '&' | '|' | '^' or (byte is '-' | '~' and not is_on_number) {
+    if byte is '+' | '*' | '/' | '%' | '&' | '|' | '^' or (byte is '-' | '~' and not is_on_number) {
       count += 1
     }
   }

@@ -65,6 +65,15 @@ fn work_out(expression: Expression) -> Narrow? fails Unsupported {
       inner = try work_out(operand)
       fitted(halved(inner.value, count), inner.is_unsigned, expression)
     }
+    :division(division, operand, divisor) => {
+      (some(inner), some(by)) = (work_out(operand), narrow_number(divisor)) else return none
+      value = match division {
+        :quotient => inner.value.floor_div(by.value)
+        :remainder => inner.value.floor_mod(by.value)
+      }
+
+      fitted(value, inner.is_unsigned or by.is_unsigned, expression)
+    }
     :binary(operator, left, right) => {
       (some(first), some(second)) = (work_out(left), work_out(right)) else return none
       value = apply(operator, first.value, second.value)

@@ -75,6 +75,20 @@ test is_refused {
   "0xFFFFFFFF + 1 + x"      => true
 }
 
+// Unlike a shift's count, a divisor counts toward the type.
+test is_refused {
+  "~(15 / 2)"           => false
+  "~(15 / 2u)"          => true
+  "~(15 % 0x80000000)"  => true
+  "~(15u % 2147483648)" => false
+  "-7 % 4u"             => false
+  "4 / 2 << 29"         => false
+  "4 / 2 << 30"         => true
+  "4 / 2L << 30"        => false
+  "7 % 2 << 30"         => false
+  "(1 << 31) / 2L"      => true
+}
+
 test refused_part {
   "x & ~15u", 32                 => "none"
   "x & ~15u", 33                 => "~15u"

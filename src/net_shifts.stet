@@ -31,9 +31,11 @@ fn pairs_of(expression: Expression) -> List<(Int, Int)> fails Unsupported {
       _ = pairs_of(operand)
       []
     }
-    :complement(operand) => pairs_of(operand)
+    :complement(operand) | :division(:remainder, operand, _) => pairs_of(operand)
     :shift_left(operand, count) => pairs_of(operand).map(pair => (pair.0, pair.1 + count))
     :shift_right(operand, count) => pairs_of(operand).map(pair => (pair.0, pair.1 - count))
+    :division(:quotient, operand, divisor) =>
+      pairs_of(operand).map(pair => (pair.0, pair.1 - divisor.exponent()))
     :binary(operator, left, right) => {
       (first, second) = (pairs_of(left), pairs_of(right))
       if operator is not :logic(_) { return [] }

@@ -1,8 +1,8 @@
 // Reads an expression with C's syntax and precedence.
 import scan { Scanner }
-import ./expression { Expression, Operator, Variable, max_variables }
+import ./expression { Division, Expression, Operator, Variable, max_variables }
 import ./grammar
-import ./words { is_reserved, parse_number, word_bytes }
+import ./words { Literal, is_reserved, parse_number, word_bytes }
 
 part proofs/parser
 
@@ -14,13 +14,13 @@ const space_bytes = ascii_set_where(c => c.is_space())
 
 // C's operators that the method can't handle, with each one before any that it starts with.
 const unsupported_operators: List<Text> = [
-  "&&", "||", "++", "--", "<=", ">=", "==", "!=", "<", ">", "/", "%", "!", "?", "=",
+  "&&", "||", "++", "--", "<=", ">=", "==", "!=", "<", ">", "!", "?", "=",
 ]
 
 // `names` has the name of each variable, in the order that they first appeared.
 pub data Parsed { expression: Expression, names: List<Text> }
 
-type Infix = operator(Operator) | shift_left | shift_right
+type Infix = operator(Operator) | shift_left | shift_right | division(Division)
 
 table Symbol  | text: Str | precedence: Int | infix: Infix {
   bar         | "|"       | 1               | :operator(:logic(:bit_or))
@@ -31,6 +31,8 @@ table Symbol  | text: Str | precedence: Int | infix: Infix {
   plus        | "+"       | 5               | :operator(:add)
   minus       | "-"       | 5               | :operator(:subtract)
   star        | "*"       | 6               | :operator(:multiply)
+  slash       | "/"       | 6               | :division(:quotient)
+  percent     | "%"       | 6               | :division(:remainder)
 }
 
 type Parser { input: Scanner, names: List<Text> }
@@ -80,6 +82,7 @@ fn Parser.read_operations(edit self, precedence: Int, nesting: Size) -> Expressi
       :operator(operator) => :binary(operator, left, right)
       :shift_left => :shift_left(left, @shift_count(right, start))
       :shift_right => :shift_right(left, @shift_count(right, start))
+      :division(division) => :division(division, left, @divisor(right, start))
     }
   }
 
@@ -90,6 +93,11 @@ fn Parser.shift_count(self, count: Expression, start: Size) -> Size {
   :number(literal) = count else fail @input.error_at(start, "a shift has to be by a plain number")
   if literal.number.to_u64() is some(small) and Size.of(small) is some(size) { return size }
   fail @input.error_at(start, "this shifts by the word size or more")
+}
+
+fn Parser.divisor(self, divisor: Expression, start: Size) -> Literal {
+  if divisor is :number(literal) { return literal }
+  fail @input.error_at(start, "a divisor has to be a power of two, written as a plain number")
 }
 
 // Skips to the next token, and fails if that's an operator that the method can't handle.

@@ -15,20 +15,25 @@ test "builds the tree" {
 }
 
 test groups_as {
-  "a | b ^ c & d", "a | (b ^ (c & d))"       => true
-  "a & b ^ c | d", "((a & b) ^ c) | d"       => true
-  "a & b + c", "a & (b + c)"                 => true
-  "a & b << 1", "a & (b << 1)"               => true
-  "a + b << 1", "(a + b) << 1"               => true
-  "a << 1 << 2", "(a << 1) << 2"             => true
-  "a >> 1 << 2 >> 3", "((a >> 1) << 2) >> 3" => true
-  "a & b + c >> 1", "a & ((b + c) >> 1)"     => true
-  "a + 2 * b", "a + (2 * b)"                 => true
-  "a - b + c", "(a - b) + c"                 => true
-  "a - b - c", "a - (b - c)"                 => false
-  "~a & b", "(~a) & b"                       => true
-  "-a * 2", "(-a) * 2"                       => true
-  "a - -b", "a - (-b)"                       => true
+  "a | b ^ c & d", "a | (b ^ (c & d))"           => true
+  "a & b ^ c | d", "((a & b) ^ c) | d"           => true
+  "a & b + c", "a & (b + c)"                     => true
+  "a & b << 1", "a & (b << 1)"                   => true
+  "a + b << 1", "(a + b) << 1"                   => true
+  "a << 1 << 2", "(a << 1) << 2"                 => true
+  "a >> 1 << 2 >> 3", "((a >> 1) << 2) >> 3"     => true
+  "a & b + c >> 1", "a & ((b + c) >> 1)"         => true
+  "a + 2 * b", "a + (2 * b)"                     => true
+  "2 * a / 4 % 8 * 3", "(((2 * a) / 4) % 8) * 3" => true
+  "a % 8 / 4", "(a % 8) / 4"                     => true
+  "a + b / 2 << 1", "(a + (b / 2)) << 1"         => true
+  "~a % 2", "(~a) % 2"                           => true
+  "a / +(2)", "a / 2"                            => true
+  "a - b + c", "(a - b) + c"                     => true
+  "a - b - c", "a - (b - c)"                     => false
+  "~a & b", "(~a) & b"                           => true
+  "-a * 2", "(-a) * 2"                           => true
+  "a - -b", "a - (-b)"                           => true
 }
 
 test "reads C's numbers" {
@@ -43,6 +48,8 @@ test "a second expression shares the first one's variables" {
   expect parse("z + y", ["x", "y"])
     == Parsed { expression: :binary(:add, :variable(2), :variable(1)), names: ["x", "y", "z"] }
 }
+
+const not_plain = "a divisor has to be a power of two, written as a plain number"
 
 test error_in {
   ""                          => "1: expected a variable, a number or a parenthesis"
@@ -63,7 +70,13 @@ test error_in {
   "x >> y"                    => "3: a shift has to be by a plain number"
   "x > > 1"                   => "3: the operator > is outside the method"
   "x >>= 1"                   => "5: the operator = is outside the method"
-  "x / 2"                     => "3: the operator / is outside the method"
+  "x / y"                     => "3: {not_plain}"
+  "x % (1 << 4)"              => "3: {not_plain}"
+  "x / -2"                    => "3: {not_plain}"
+  "x >> 4 / 2"                => "3: a shift has to be by a plain number"
+  "x /= 2"                    => "4: the operator = is outside the method"
+  "x // 2"                    => "4: expected a variable, a number or a parenthesis"
+  "x /* 2 */"                 => "4: expected a variable, a number or a parenthesis"
   "x && y"                    => "3: the operator && is outside the method"
   "x < y"                     => "3: the operator < is outside the method"
   "x--y"                      => "2: the operator -- is outside the method"

@@ -1,7 +1,8 @@
 // Writes an expression in C's syntax. It puts parentheses wherever two kinds of operator meet,
-// apart from a product in a sum, since few people remember how C ranks the bitwise ones.
+// apart from *, / and % in a sum, since few people remember how C ranks the bitwise ones.
 import big { Nat }
 import ./expression { Expression, Operator }
+import ./words { Literal }
 
 // A larger number is written in hex, as a mask always is.
 const max_decimal_bits = 16
@@ -23,8 +24,7 @@ type Printer { names: [Text], keeps_numbers: Bool = false, output: Text = "" }
 
 fn Printer.write(edit self, expression: Expression, is_mask: Bool) {
   match expression {
-    :number(literal) if @keeps_numbers and literal.text is some(text) => @output.add(text)
-    :number(literal) => @output.add(number_text(literal.number, is_mask))
+    :number(literal) => @write_number(literal, is_mask)
     :variable(variable) => @output.add(@names[variable])
     :negate(:number(literal)) if not @keeps_numbers and is_unsigned_in_hex(literal.number) =>
       @output.add("-{literal.number.decimal()}")
@@ -44,6 +44,11 @@ fn Printer.write(edit self, expression: Expression, is_mask: Bool) {
       @write_operand(operand, is_tight(operand), false)
       @output.add(" >> {count}")
     }
+    :division(division, operand, divisor) => {
+      @write_operand(operand, is_tight(operand) or is_multiplicative(operand), false)
+      @output.add(" {division.symbol} ")
+      @write_number(divisor, false)
+    }
     :binary(operator, left, right) => {
       has_masks = operator is :logic(_)
       @write_operand(left, binds_tighter(left, operator) or is_chained(left, operator), has_masks)
@@ -59,6 +64,14 @@ fn Printer.write_operand(edit self, operand: Expression, is_bare: Bool, is_mask:
   if not is_bare { @output.add(")") }
 }
 
+fn Printer.write_number(edit self, literal: Literal, is_mask: Bool) {
+  if @keeps_numbers and literal.text is some(text) {
+    @output.add(text)
+  } else {
+    @output.add(number_text(literal.number, is_mask))
+  }
+}
+
 fn number_text(number: Nat, is_mask: Bool) -> Text {
   if number.bit_length() <= 1 or (not is_mask and number.bit_length() <= max_decimal_bits) {
     return number.decimal()
@@ -72,17 +85,22 @@ fn number_text(number: Nat, is_mask: Bool) -> Text {
 fn is_unsigned_in_hex(number: Nat) -> Bool { number.bit_length() is 32 | 64 }
 
 fn is_tight(operand: Expression) -> Bool {
-  operand is not (:binary(_, _, _) | :shift_left(_, _) | :shift_right(_, _))
+  operand is not (:binary(_, _, _) | :shift_left(_, _) | :shift_right(_, _) | :division(_, _, _))
 }
 
 fn binds_tighter(operand: Expression, operator: Operator) -> Bool {
-  is_tight(operand) or (operand is :binary(:multiply, _, _) and is_additive(operator))
+  is_tight(operand) or (is_multiplicative(operand) and is_additive(operator))
 }
 
 // Whether the operator continues a run such as `a - b + c`, which groups from the left.
 fn is_chained(left: Expression, operator: Operator) -> Bool {
+  if operator is :multiply { return is_multiplicative(left) }
   left is :binary(earlier, _, _)
     and (earlier == operator or (is_additive(earlier) and is_additive(operator)))
+}
+
+fn is_multiplicative(operand: Expression) -> Bool {
+  operand is :binary(:multiply, _, _) | :division(_, _, _)
 }
 
 fn is_additive(operator: Operator) -> Bool { operator is :add | :subtract }

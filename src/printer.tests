@@ -14,6 +14,9 @@ test reprinted {
   "x+y&z"             => "(x + y) & z"
   "x+y<<1"            => "(x + y) << 1"
   "x>>1<<2&y"         => "((x >> 1) << 2) & y"
+  "x*2/4%8*3+y/2"     => "x * 2 / 4 % 8 * 3 + y / 2"
+  "2*(x/4)"           => "2 * (x / 4)"
+  "~(x%4)&(x+y)/2"    => "~(x % 4) & ((x + y) / 2)"
   "- -x"              => "-(-x)"
   "~(x|y)*-3"         => "~(x | y) * -3"
   "(x&255)+(y|~15)+9" => "(x & 0xFF) + (y | ~0xF) + 9"
@@ -30,7 +33,7 @@ test reprinted {
 }
 
 test "numbers can be printed as they were typed" {
-  text = each("~15u", "-0x80000000", "(0b1 << 31) | 017L", "65536 * 0x1")
+  text = each("~15u", "-0x80000000", "(0b1 << 31) | 017L", "65536 * 0x1", "0x10 / 04u")
   expect print_as_typed(parse(text).expression, []) == text
 }
 
@@ -43,6 +46,8 @@ fn without_texts(expression: Expression) -> Expression {
     :complement(operand) => :complement(without_texts(operand))
     :shift_left(operand, count) => :shift_left(without_texts(operand), count)
     :shift_right(operand, count) => :shift_right(without_texts(operand), count)
+    :division(division, operand, divisor) =>
+      :division(division, without_texts(operand), Literal { number: divisor.number })
     :binary(operator, left, right) => :binary(operator, without_texts(left), without_texts(right))
   }
 }

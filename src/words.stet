@@ -1,5 +1,6 @@
 // What a run of letters and digits means in C.
 import big { Nat }
+import ./word { two_to }
 
 pub const word_bytes = ascii_set_where(c => c is 'a'..='z' | 'A'..='Z' | '0'..='9' | '_')
 const suffix_bytes = ascii_set("uUlL")
@@ -27,6 +28,13 @@ pub fn Literal.is_long(self) -> Bool { @text is none or @has_suffix('l') or @has
 pub fn Literal.is_unsigned(self) -> Bool { @has_suffix('u') or @has_suffix('U') }
 
 pub fn Literal.is_decimal(self) -> Bool { @text is some(text) and not text.starts_with("0") }
+
+// For a power of two, the count of the shift that dividing by it stands for.
+pub fn Literal.exponent(self) -> Size {
+  claim if @number.value() > 0 { two_to(result) <= @number.value() < two_to(result + 1) }
+
+  max(@number.bit_length() - 1, 0)
+}
 
 fn Literal.has_suffix(self, letter: u8) -> Bool { @text is some(text) and text.bytes.has(letter) }
 

@@ -11,6 +11,11 @@ spec fn unconverted(expression: Expression, inputs: Inputs, size: WordSize) -> I
     :complement(operand) => -value_in_c(operand, inputs, size) - 1
     :shift_left(operand, count) => two_to(count) * value_in_c(operand, inputs, size)
     :shift_right(operand, count) => value_in_c(operand, inputs, size).floor_div(two_to(count))
+    :division(division, operand, divisor) => divided_in_c(
+      division,
+      type_in_c(expression, size).converted(value_in_c(operand, inputs, size)),
+      divisor.number.value(),
+    )
     :binary(operator, left, right) =>
       operator.exact(value_in_c(left, inputs, size), value_in_c(right, inputs, size))
   }
@@ -71,8 +76,11 @@ proof fn narrow_is_exact(expression: Expression, inputs: Inputs, size: WordSize)
   type_in_c(expression, size).keeps_what_fits(unconverted(expression, inputs, size))
   match expression {
     :number(_) | :variable(_) => {}
-    :negate(operand) | :complement(operand) | :shift_left(operand, _) | :shift_right(operand, _) =>
-      narrow_is_exact(operand, inputs, size)
+    :negate(operand)
+      | :complement(operand)
+      | :shift_left(operand, _)
+      | :shift_right(operand, _)
+      | :division(_, operand, _) => narrow_is_exact(operand, inputs, size)
     :binary(_, left, right) => {
       narrow_is_exact(left, inputs, size)
       narrow_is_exact(right, inputs, size)
@@ -105,7 +113,7 @@ proof fn agrees_with_c(expression: Expression, inputs: Inputs, size: WordSize) {
       agrees_with_c(operand, inputs, size)
       size.wrap_in_product(-1, value_in_c(operand, inputs, size))
     }
-    :complement(operand) => agrees_with_c(operand, inputs, size)
+    :complement(operand) | :division(_, operand, _) => agrees_with_c(operand, inputs, size)
     :shift_left(operand, count) => {
       agrees_with_c(operand, inputs, size)
       size.wrap_in_product(two_to(count), value_in_c(operand, inputs, size))
@@ -159,8 +167,11 @@ proof fn type_is_the_word(operand: Expression, size: WordSize) {
 
   match operand {
     :number(_) | :variable(_) => {}
-    :negate(inner) | :complement(inner) | :shift_left(inner, _) | :shift_right(inner, _) =>
-      type_is_the_word(inner, size)
+    :negate(inner)
+      | :complement(inner)
+      | :shift_left(inner, _)
+      | :shift_right(inner, _)
+      | :division(_, inner, _) => type_is_the_word(inner, size)
     :binary(_, left, right) => {
       type_is_the_word(left, size)
       type_is_the_word(right, size)

@@ -17,6 +17,8 @@ spec fn Symbol.token(self) -> grammar.Token {
     :plus => :plus
     :minus => :minus
     :star => :star
+    :slash => :slash
+    :percent => :percent
   }
 }
 
