@@ -1,6 +1,6 @@
 // What C gives for an expression, with a 32-bit int and a 64-bit long, stated for the claims. It
-// follows the C standard, and knows nothing of the rules that narrow.stet and high_bits.stet apply.
-import big
+// follows the C standard, and knows nothing of the rules by which the program refuses.
+import big { Nat }
 import ./expression { Division, Expression, Inputs, Logic, Operator }
 import ./method { Height, is_accepted, is_constant }
 import ./word { WordSize, bit_of, two_to }
@@ -87,6 +87,14 @@ spec fn value_in_c(expression: Expression, inputs: Inputs, size: WordSize) -> In
       operator.value(first, width.wrapped(value_in_c(right, inputs, size)), width)
     }
   })
+}
+
+pub spec fn constant_in_c(constant: Expression, size: WordSize) -> Int {
+  value_in_c(constant, [Nat.zero(), Nat.zero(), Nat.zero(), Nat.zero()], size)
+}
+
+pub spec fn is_signed_in_c(expression: Expression, size: WordSize) -> Bool {
+  type_in_c(expression, size) is :int | :long
 }
 
 // C rounds toward zero, so a remainder has its dividend's sign.

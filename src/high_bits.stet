@@ -74,7 +74,9 @@ fn examine(expression: Expression, size: WordSize) -> Operand fails Unsupported 
     }
     :division(division, operand, divisor) => {
       inner = examine(operand, size)
-      if division is :quotient and inner.may_exceed_word(size) {
+
+      // dividends.stet works out a constant, which is more exact.
+      if division is :quotient and inner.has_variable and inner.may_exceed_word(size) {
         fail Unsupported { reason: :high_bits, part: expression }
       }
 

@@ -60,6 +60,7 @@ test is_refused {
   "~x / 2", 16                => true
   "~x / 2", 32                => false
   "~x / 2L / 2", 32           => false
+  "(1 + 1) / 2 >> 1", 16      => false
   "(x << 8) / 256", 16        => true
   "(x << 8) % 512", 16        => false
   "(~x / 2) % 8", 16          => true

@@ -3,6 +3,7 @@
 // bits.
 import big { Nat }
 import ./bits { Bit, bit_at, is_among, ones_of }
+import ./dividends
 import ./expression { Division, Expression, Inputs, Logic, Variable, max_variables }
 import ./high_bits
 import ./method
@@ -44,6 +45,8 @@ pub table Reason           | message: Str {
   too_many_shifts          | "has more than eight different pairs of variable and net shift"
   cut_short                | "doesn't fit its type, since C works it out in 32 bits"
   high_bits                | "shifts down bits that C may keep above the word"
+  negative_dividend        | "divides a value that's negative in C"
+  large_dividend           | "divides a constant that's too large for the word"
 }
 
 // `part` is the first operation that the method can't handle.
@@ -129,6 +132,7 @@ pub fn Linear.of(expression: Expression, size: WordSize) -> Linear fails Unsuppo
   net_shifts.check(expression, size)
   narrow.check(expression, size)
   high_bits.check(expression, size)
+  dividends.check(expression, size)
   linear
 }
 

@@ -196,7 +196,7 @@ fn outside_the_method(unsupported: Unsupported, names: [Text], size: WordSize) -
       printer.print_as_typed(unsupported.part, names),
       ". Write its first number with the suffix ULL",
     )
-    :high_bits => (
+    :high_bits | :negative_dividend | :large_dividend => (
       printer.print_as_typed(unsupported.part, names),
       ". Add a mask, as in {printer.print_as_typed(with_mask(unsupported.part, size), names)}",
     )

@@ -186,9 +186,33 @@ test "divisions that are outside the method are refused" with scenarios {
   })
 }
 
+test "a division is refused where C wouldn't give the shift or the mask" with scenarios {
+  with_tool(() => {
+    expect run_command("compare --bits 16 '~x % 8' '~x & 7'") == refused(
+      "~x % 8 is outside the method: it divides a value that's negative in C. "
+        + "Add a mask, as in (~x & 0xFFFF) % 8"
+    )
+    expect run_command("simplify --bits 16 'x + 640 * 480 / 8'") == refused(
+      "640 * 480 / 8 is outside the method: it divides a constant that's too large for the word. "
+        + "Add a mask, as in ((640 * 480) & 0xFFFF) / 8"
+    )
+    expect run_command("compare --bits 32 '~x % 8' '~x & 7'") == same_at(32)
+    expect run_command("compare --bits 16 '(x << 4) % 256' '16 * (x & 15)'") == same_at(16)
+    expect run_command("simplify --bits 16 'x + 320 * 200 / 8'").stdout == "x + 8000\n"
+  })
+}
+
 test "the mask that's suggested mends the refusal" with scenarios {
   bits = each(8, 31, 32, 33, 63)
-  text = each("(~x | 1L) >> 1", "~15ULL >> 2", "(x ^ 0L) << 4 >> 1", "(~x | 1L) / 2")
+  text = each(
+    "(~x | 1L) >> 1",
+    "~15ULL >> 2",
+    "(x ^ 0L) << 4 >> 1",
+    "(~x | 1L) / 2",
+    "-8 / 2",
+    "-7L % 4",
+    "~0ULL / 2",
+  )
   with_tool(() => {
     (_, some(mended)) = run_command("simplify --bits {bits} '{text}'").stderr.cut_text("as in ")
       else panic("it suggests a mask")

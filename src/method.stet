@@ -1,5 +1,6 @@
 // Which forms are inside the method. This is README.md's table, stated for the claims. It judges an
 // expression as it's written, and shares nothing with the code in linear.stet that decides.
+import ./c_values { constant_in_c, is_signed_in_c }
 import ./expression { Expression }
 import ./linear { Reason, Unsupported }
 import ./word { WordSize, bit_of, two_to }
@@ -11,6 +12,7 @@ pub spec fn is_accepted(expression: Expression, size: WordSize) -> Bool {
     and has_few_shifts(expression)
     and not is_cut_short(expression, size)
     and no_bits_come_back(expression, size)
+    and all_dividends_fit(expression, size)
 }
 
 pub spec fn is_too_long(expression: Expression) -> Bool { longest_chain(expression) >= 4096 }
@@ -33,6 +35,7 @@ pub spec fn explains(refusal: Unsupported, expression: Expression, size: WordSiz
     :too_many_shifts => pairs_in(refusal.part).size > 8
     :cut_short => size.bits > 32 and not fits(refusal.part)
     :high_bits => brings_bits_back(refusal.part, size)
+    :negative_dividend | :large_dividend => dividend_fault(refusal.part, size) == refusal.reason
     else => fault_of(refusal.part, size) == refusal.reason
   }
 }
@@ -199,10 +202,12 @@ pub spec fn no_bits_come_back(expression: Expression, size: WordSize) -> Bool {
 // A position of any height, since shifts can add up to more than an Int holds.
 pub spec data Height { position: Int }
 
-// Whether the outermost operation is a >> or / of something that C may give bits above the word.
+// Whether the outermost operation is a >> or / of something that C may give bits above the word. A
+// constant that's divided has its own rule.
 pub spec fn brings_bits_back(expression: Expression, size: WordSize) -> Bool {
   match expression {
-    :shift_right(operand, _) | :division(:quotient, operand, _) => may_exceed_word(operand, size)
+    :shift_right(operand, _) => may_exceed_word(operand, size)
+    :division(:quotient, operand, _) => not is_constant(operand) and may_exceed_word(operand, size)
     else => false
   }
 }
@@ -246,4 +251,47 @@ pub spec fn may_have_bit(expression: Expression, position: Int, size: WordSize) 
       position < divisor.exponent() and may_have_bit(operand, position, size)
     else => true
   }
+}
+
+pub spec fn all_dividends_fit(expression: Expression, size: WordSize) -> Bool {
+  dividend_fault(expression, size) is none and match expression {
+    :number(_) | :variable(_) => true
+    :negate(operand)
+      | :complement(operand)
+      | :shift_left(operand, _)
+      | :shift_right(operand, _)
+      | :division(_, operand, _) => all_dividends_fit(operand, size)
+    :binary(_, left, right) => all_dividends_fit(left, size) and all_dividends_fit(right, size)
+  }
+}
+
+// Why the outermost operation, if it's a / or a %, isn't a shift or a mask in C.
+pub spec fn dividend_fault(expression: Expression, size: WordSize) -> Reason? {
+  match expression {
+    :division(:quotient, operand, _) if is_negative(operand, size) => :negative_dividend
+    :division(:quotient, operand, _)
+      if is_constant(operand) and constant_in_c(operand, size) >= two_to(size.bits) =>
+        :large_dividend
+    :division(:remainder, operand, divisor)
+      if is_negative(operand, size)
+        and is_signed_in_c(expression, size)
+        and not is_multiple(operand, divisor.number.value(), size) => :negative_dividend
+    else => none
+  }
+}
+
+// Whether C makes a bitwise expression or a constant negative.
+pub spec fn is_negative(expression: Expression, size: WordSize) -> Bool {
+  if is_constant(expression) { return constant_in_c(expression, size) < 0 }
+  is_signed_in_c(expression, size) and match expression {
+    :complement(operand) => not is_negative(operand, size)
+    :shift_left(operand, _) | :shift_right(operand, _) => is_negative(operand, size)
+    :binary(:logic(logic), left, right) =>
+      logic.apply(is_negative(left, size), is_negative(right, size))
+    else => false
+  }
+}
+
+pub spec fn is_multiple(operand: Expression, divisor: Int, size: WordSize) -> Bool {
+  divisor <= 1 or (is_constant(operand) and constant_in_c(operand, size) % divisor == 0)
 }
