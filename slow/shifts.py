@@ -30,6 +30,7 @@ for title, term in [
     ("eight pairs", lambda: f"({'^'.join(shifted() for _ in range(8))})"),
     ("four pairs", lambda: f"({'^'.join(shifted() for _ in range(4))})"),
     ("four masked pairs", lambda: f"({'^'.join(f'{shifted()}&{rng.getrandbits(64):#x}' for _ in range(4))})"),
+    ("channels", lambda: f"{rng.choice('abcd')}/{1 << rng.randrange(32)}%{1 << rng.randrange(32)}*{rng.getrandbits(24)}"),
 ]:
     terms = filled(term)
     run(f"compare {len(terms)} terms of {title}", "compare", "+".join(terms), "+".join(reversed(terms)))

@@ -56,13 +56,19 @@ test "only a power of two that fits the word is a divisor" {
   }
 }
 
-test "a linear form gives what the processor would" (seed: u64, bits: Bits, has_shifts: Bool) {
+test "a linear form gives what the processor would" (
+  seed: u64,
+  bits: Bits,
+  has_shifts: Bool,
+  has_divisions: Bool,
+) {
   var generator = Generator {
     rng: random.new(seed),
     bits,
     variables: 4,
     has_masks: true,
     has_shifts,
+    has_divisions,
   }
 
   size = WordSize { bits }

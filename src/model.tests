@@ -3,7 +3,7 @@
 import big { Nat }
 import random { Rng }
 import ./bits { Bit }
-import ./expression { Expression, Logic }
+import ./expression { Division, Expression, Logic }
 import ./words { Literal }
 
 pub type Bits = Int where 1 <= it <= 64
@@ -49,6 +49,7 @@ pub data Generator {
   variables: VariableCount,
   has_masks: Bool,
   has_shifts: Bool = false,
+  has_divisions: Bool = false,
 }
 
 pub fn Generator.word(edit self) -> u64 {
@@ -74,12 +75,21 @@ fn Generator.logic(edit self) -> Logic { Logic.all[@rng.below(Logic.all.size)] }
 
 pub fn Generator.bitwise(edit self, operators: Int) -> Expression {
   unshifted = @unshifted(operators)
+  if @has_divisions and @rng.below(3) == 0 {
+    divisor = Literal { number: Nat.from_u64(u64(1) << @rng.below(@bits)) }
+    return :division(Division.all[@rng.below(2)], @within_word(unshifted), divisor)
+  }
+
   if not @has_shifts or @rng.below(3) > 0 { return unshifted }
   count = @rng.below(if @rng.below(2) == 0 { min(@bits, 3) } else { @bits })
   if @rng.below(2) == 0 { return :shift_left(unshifted, count) }
-  if unshifted is :variable(_) { return :shift_right(unshifted, count) }
-  word = number_of(u64.max_value() >> (64 - @bits))  // C could keep bits above this.
-  :shift_right(:binary(:logic(:bit_and), unshifted, word), count)
+  :shift_right(@within_word(unshifted), count)
+}
+
+// Without the mask, C could keep bits above the word.
+fn Generator.within_word(self, operand: Expression) -> Expression {
+  if operand is :variable(_) { return operand }
+  :binary(:logic(:bit_and), operand, number_of(u64.max_value() >> (64 - @bits)))
 }
 
 fn Generator.unshifted(edit self, operators: Int) -> Expression {

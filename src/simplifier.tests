@@ -1,5 +1,6 @@
 import random
 import ./model { Bits, Generator, VariableCount }
+import ./expression { Expression }
 
 const names: List<Text> = ["x", "y", "z", "w"]
 
@@ -121,18 +122,67 @@ test "a replacement is shorter, and gives what the processor would for the origi
   variables: VariableCount,
   has_masks: Bool,
   has_shifts: Bool,
+  has_divisions: Bool,
 ) {
-  var generator = Generator { rng: random.new(seed), bits, variables, has_masks, has_shifts }
+  var generator = Generator {
+    rng: random.new(seed),
+    bits,
+    variables,
+    has_masks,
+    has_shifts,
+    has_divisions,
+  }
+
   expression = generator.linear(10)
   replacement = shorten(Parsed { expression, names }, WordSize { bits }) else return
   shorter = parse(replacement.text, names).expression
 
   expect replacement.operator_count == model.operators_in(replacement.text)
   expect replacement.operator_count < model.operators_in(printer.print(expression, names))
+  expect not replacement.text.has('/') and not replacement.text.has('%')
   for _ in 0..50 {
     values = generator.inputs()
     expect model.run(shorter, values, bits) == model.run(expression, values, bits)
   }
+}
+
+// Writes each / as a shift, and each % as a mask.
+fn retyped(expression: Expression) -> Expression {
+  match expression {
+    :number(_) | :variable(_) => expression
+    :negate(operand) => :negate(retyped(operand))
+    :complement(operand) => :complement(retyped(operand))
+    :shift_left(operand, count) => :shift_left(retyped(operand), count)
+    :shift_right(operand, count) => :shift_right(retyped(operand), count)
+    :division(:quotient, operand, divisor) =>
+      :shift_right(retyped(operand), divisor.number.low_limbs(1)[0].trailing_zeros())
+    :division(:remainder, operand, divisor) => :binary(
+      :logic(:bit_and),
+      retyped(operand),
+      model.number_of(divisor.number.low_limbs(1)[0] - 1),
+    )
+    :binary(operator, left, right) => :binary(operator, retyped(left), retyped(right))
+  }
+}
+
+test "/ and % are shortened just as the same shifts and masks are" (
+  seed: u64,
+  bits: Bits,
+  variables: VariableCount,
+) {
+  var generator = Generator {
+    rng: random.new(seed),
+    bits,
+    variables,
+    has_masks: true,
+    has_divisions: true,
+  }
+
+  expression = generator.linear(5)
+  size = WordSize { bits }
+
+  expect shorten(Parsed { expression, names }, size)
+    == shorten(Parsed { expression: retyped(expression), names }, size)
 }
 
 test "a long sum is shortened a few terms at a time" {

@@ -32,7 +32,7 @@ def text_with(operators):
 
 
 def shifts_by_arithmetic(operators):
-    return any(a == "<<" and b in "+-*" for a, b in zip(operators, operators[1:]))
+    return any(a == "<<" and b in "+-*/%" for a, b in zip(operators, operators[1:]))
 
 
 def values_in_c(texts):
@@ -86,6 +86,22 @@ def check_right_shifts():
             assert is_refused(result) and "a shift has to be by a plain number" in result.stderr, result
         elif re.search(r"[-+*](<<)*>>", "".join(operators)):
             assert is_refused(result) and "mask" in result.stderr, result
+        else:
+            assert result.returncode == 0, result
+
+
+def check_divisions():
+    """Puts / and % beside each other operator but >>, which would need a mask."""
+    runs = [each for size in range(1, 4) for each in itertools.product([*OPERATORS, "/", "%"], repeat=size) if {"/", "%"} & {*each}]
+    texts = []
+    for operators in runs:
+        rights = [1 << rng.randint(1, 4) if operator in ["<<", "/", "%"] else rng.getrandbits(24) for operator in operators]
+        texts.append(literal(rng.getrandbits(24)) + "".join(f" {a} {literal(b)}" for a, b in zip(operators, rights)))
+
+    for operators, text, value in zip(runs, texts, values_in_c(texts), strict=True):
+        result = run("compare", 64, text, value)
+        if shifts_by_arithmetic(operators):
+            assert is_refused(result) and "a shift has to be by a plain number" in result.stderr, result
         else:
             assert result.returncode == 0, result
 
@@ -194,6 +210,7 @@ if not compiler:
 
 check_grammar()
 check_right_shifts()
+check_divisions()
 check_casts()
 check_own_casts()
 for word_size in [33, 48, 64]:

@@ -67,3 +67,11 @@ expect("a refusal that quotes the longest chain of shifts", 2, "mask", "simplify
 expect_shortened("shifts in 16,384 bits", 16384, "(x|x>>9000)-(x&x>>9000)+((y>>8)<<8|y&255)")
 ends = "&".join(f"x>>{2340 * step}" for step in range(8))
 expect("a difference that takes eight bits of 16,384", 1, "the first gives 1\n", "compare", "--bits", "16384", ends, "0")
+
+expect_shortened("the longest chain of divisions", 64, "x" + "/1%0x100" * 2047)
+expect_shortened("the longest constant dividend", 64, "3UL" + "*3" * 4094 + "/2")
+expect("a refusal that quotes the longest dividend", 2, "negative", "simplify", "--bits", "16", "~(x" + "%256" * 4093 + ")%8")
+expect("too long a divisor", 2, "power of two", "simplify", "--bits", "8", "x/(1" + "+1" * 60000 + ")")
+channels = "+".join(f"{random_bitwise(1)}/{1 << rng.randrange(32)}%{1 << rng.randrange(32)}*{rng.randrange(1000)}" for _ in range(500))
+expect_shortened("500 channels", 64, channels)
+expect_shortened("divisions in 16,384 bits", 16384, f"x/{1 << 9000:#x}*{1 << 9000:#x}+x%{1 << 9000:#x}")

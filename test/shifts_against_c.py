@@ -1,5 +1,5 @@
 #!/usr/bin/env python3
-"""Checks expressions with shifts against a C compiler, and their refusals against README's rule.
+"""Checks shifts and divisions against a C compiler, and the refusals of shifts against README's rule.
 
 An expression is a name, a Number, or a tuple of an operator and its operands. An argument sets the
 number of expressions for each word size.
@@ -29,18 +29,29 @@ def number(bits):
     return Number(value, digits + rng.choice(["", "", "", "u", "L", "ULL"]))
 
 
-def bitwise(operators, bits, is_constant=False):
+def divisor(bits):
+    value = 1 << rng.choice([min(2, bits - 1), min(31, bits - 1), rng.randrange(bits)])
+    digits = hex(value) if value >> 63 or rng.random() < 0.5 else str(value)
+    return Number(value, digits + rng.choice(["", "", "", "u", "L", "ULL"]))
+
+
+def bitwise(operators, bits, is_constant=False, divisions=()):
+    def operand(size):
+        return bitwise(size, bits, is_constant, divisions)
+
     if operators == 0:
         return number(bits) if is_constant or rng.random() < 0.35 else rng.choice(NAMES)
 
     is_constant = is_constant or rng.random() < 0.1
-    operator = rng.choice(["~", "<<", "<<", ">>", ">>", "&", "&", "|", "^"] + ["+", "-", "*"] * is_constant)
+    operator = rng.choice(["~", "<<", "<<", ">>", ">>", "&", "&", "|", "^", *divisions] + ["+", "-", "*"] * is_constant)
     if operator == "~":
-        return operator, bitwise(operators - 1, bits, is_constant)
+        return operator, operand(operators - 1)
     if operator in ["<<", ">>"]:
-        return operator, bitwise(operators - 1, bits, is_constant), rng.choice([min(1, bits - 1), rng.randrange(bits)])
+        return operator, operand(operators - 1), rng.choice([min(1, bits - 1), rng.randrange(bits)])
+    if operator in divisions:
+        return operator, operand(operators - 1), divisor(bits)
     on_left = rng.randrange(operators)
-    return operator, bitwise(on_left, bits, is_constant), bitwise(operators - 1 - on_left, bits, is_constant)
+    return operator, operand(on_left), operand(operators - 1 - on_left)
 
 
 def text_of(tree):
@@ -71,6 +82,7 @@ def value_of(tree, inputs, bits):
         case (_, operand):
             return ~value_of(operand, inputs, bits) % (1 << bits)
     operator, left, right = tree
+    operator = operator.replace("/", "//")
     return eval(f"{value_of(left, inputs, bits)} {operator} {value_of(right, inputs, bits)}") % (1 << bits)
 
 
@@ -169,16 +181,49 @@ def check(bits, count):
     assert count / 50 < refused < count * 3 / 4, (bits, refused)
 
 
-def check_replacements(bits, count):
+def check_divisions(bits, count):
+    """What's accepted gives what C does, and a dividend is only refused if C's answer could differ."""
+    cases, expected, blamed = [], [], []
+    for _ in range(count):
+        operand = bitwise(rng.randrange(5), bits, divisions="/%")
+        tree = rng.choice([(rng.choice("/%"), operand, divisor(bits)), bitwise(6, bits, divisions="/%")])
+        text = text_of(tree)
+        result = run("compare", bits, text, "0 * x + 0 * y")
+        if result.returncode == 2:
+            assert "mask" in result.stderr or (bits > 32 and "suffix ULL" in result.stderr), (text, result)
+            blamed += re.findall(r": (.*) ([/%]) (\w+) is outside the method: it divides", result.stderr)
+            continue
+
+        shown = {name: int(digits) for name, digits in re.findall(r"(\w+) = (\d+)", result.stdout)}
+        samples = [dict.fromkeys(NAMES, (1 << bits) - 1), {name: rng.getrandbits(bits) for name in NAMES}]
+        if shown:
+            assert f"first gives {value_of(tree, shown, bits)}" in result.stdout, (text, result)
+            samples.append(shown)
+        for inputs in samples:
+            cases.append((text, inputs))
+            expected.append(value_of(tree, inputs, bits))
+
+    for operand, operator, by in blamed:
+        is_too_large = f"({operand}) > {(1 << bits) - 1}ULL"
+        fault = f"({operand}) < 0 || {is_too_large}" if operator == "/" else f"({operand}) + 0 * {by} < 0"
+        cases.append((fault, {name: rng.getrandbits(bits) for name in NAMES}))
+        expected.append(1)
+
+    expect_in_c(cases, expected, bits)
+    assert blamed and len(cases) > count, (bits, len(blamed), len(cases))
+
+
+def check_replacements(bits, count, divisions=()):
     """A replacement is accepted when it's given back, and means the same when it's pasted into C."""
     cases, expected = [], []
     while len(cases) < 4 * count:
-        first, second = bitwise(rng.randrange(4), bits), bitwise(rng.randrange(4), bits)
+        first, second = [bitwise(rng.randrange(4), bits, divisions=divisions) for _ in range(2)]
         tree = (rng.choice("+-"), ("|", first, second), (rng.choice("&^"), second, first))
         result = run("simplify", bits, text_of(tree))
         assert result.returncode == run("compare", bits, text_of(tree), text_of(tree)).returncode, result
         if "down to" in result.stderr:
             replacement = result.stdout.strip()
+            assert "/" not in replacement and "%" not in replacement, result
             assert run("compare", bits, replacement, text_of(tree)).returncode == 0, result
             for _ in range(4):
                 inputs = {name: rng.getrandbits(bits) for name in NAMES}
@@ -195,6 +240,10 @@ if not compiler:
     sys.exit(0)
 
 rounds = int(sys.argv[1]) if len(sys.argv) > 1 else 300
-for word_size in [1, 5, 8, 16, 24, 31, 32, 33, 48, 63, 64]:
+word_sizes = [1, 5, 8, 16, 24, 31, 32, 33, 48, 63, 64]
+for word_size in word_sizes:
     check(word_size, rounds)
     check_replacements(word_size, rounds // 10)
+for word_size in word_sizes:
+    check_divisions(word_size, rounds)
+    check_replacements(word_size, rounds // 10, "/%")
