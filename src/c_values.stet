@@ -6,7 +6,7 @@ import ./method { Height, is_accepted, is_constant }
 import ./word { WordSize, bit_of, two_to }
 import ./words { Literal }
 
-part proofs/c_values
+part proofs/c_values, proofs/c_divisions
 
 // Up to 64 bits, an expression that's accepted gives what C gives, wrapped to the word.
 pub proof fn accepted_expression_has_c_value(
@@ -18,13 +18,14 @@ pub proof fn accepted_expression_has_c_value(
   require not shifts_down_an_overflow(expression, inputs, size)  // C defines no value for that.
   claim expression.value(inputs, size) == size.wrapped(value_in_c(expression, inputs, size))
 
+  divisions_are_plain(expression, inputs, size)
   agrees_with_c(expression, inputs, size)
 }
 
-spec type CType = int | unsigned_int | long | unsigned_long
+pub spec type CType = int | unsigned_int | long | unsigned_long
 
 // A variable has the smallest unsigned type that holds the word, which C promotes to int if it can.
-spec fn type_in_c(expression: Expression, size: WordSize) -> CType {
+pub spec fn type_in_c(expression: Expression, size: WordSize) -> CType {
   match expression {
     :number(literal) => type_of_literal(literal)
     :variable(_) => if size.bits <= 16 {
@@ -42,7 +43,7 @@ spec fn type_in_c(expression: Expression, size: WordSize) -> CType {
   }
 }
 
-spec fn common_type(left: CType, right: CType) -> CType {
+pub spec fn common_type(left: CType, right: CType) -> CType {
   match (left, right) {
     (:unsigned_long, _) | (_, :unsigned_long) => :unsigned_long
     (:long, _) | (_, :long) => :long
@@ -52,7 +53,7 @@ spec fn common_type(left: CType, right: CType) -> CType {
 }
 
 // It's the first type that holds the number, of those that its radix and suffix allow.
-spec fn type_of_literal(literal: Literal) -> CType {
+pub spec fn type_of_literal(literal: Literal) -> CType {
   may_be_int = not literal.is_long() and not literal.is_unsigned()
   may_be_unsigned_int =
     not literal.is_long() and (literal.is_unsigned() or not literal.is_decimal())
@@ -90,8 +91,10 @@ spec fn value_in_c(expression: Expression, inputs: Inputs, size: WordSize) -> In
 }
 
 pub spec fn constant_in_c(constant: Expression, size: WordSize) -> Int {
-  value_in_c(constant, [Nat.zero(), Nat.zero(), Nat.zero(), Nat.zero()], size)
+  value_in_c(constant, zeros(), size)
 }
+
+pub spec fn zeros() -> Inputs { [Nat.zero(), Nat.zero(), Nat.zero(), Nat.zero()] }
 
 pub spec fn is_signed_in_c(expression: Expression, size: WordSize) -> Bool {
   type_in_c(expression, size) is :int | :long
@@ -132,7 +135,7 @@ spec fn CType.size(self) -> WordSize {
   WordSize { bits: if self is :long | :unsigned_long { 64 } else { 32 } }
 }
 
-spec fn CType.holds(self, value: Int) -> Bool {
+pub spec fn CType.holds(self, value: Int) -> Bool {
   match self {
     :int => -(1 << 31) <= value < 1 << 31
     :unsigned_int => 0 <= value < 1 << 32
@@ -143,7 +146,7 @@ spec fn CType.holds(self, value: Int) -> Bool {
 
 spec fn CType.overflows(self, value: Int) -> Bool { self is :int | :long and not @holds(value) }
 
-spec fn CType.converted(self, value: Int) -> Int {
+pub spec fn CType.converted(self, value: Int) -> Int {
   opaque
 
   claim @holds(result) by { @has_its_width() }

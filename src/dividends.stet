@@ -1,18 +1,17 @@
 // C's / and % are only a shift and a mask if the dividend isn't negative, and C doesn't wrap a
 // constant to the word before it divides. This refuses a division that C would see differently.
+import big
+import ./c_values { CType, constant_in_c, type_in_c }
 import ./expression { Division, Expression, Operator }
 import ./linear { Unsupported }
 import ./method
-import ./word { WordSize }
+import ./word { WordSize, two_to }
 import ./words { Literal }
 
+part proofs/dividends
+
 // Two operands are converted to the later of their types.
-table Type      | bits: Int | is_signed: Bool {
-  int           | 32        | true
-  unsigned_int  | 32        | false
-  long          | 64        | true
-  unsigned_long | 64        | false
-}
+type Type = int | unsigned_int | long | unsigned_long
 
 type Value = i128 where -(1 << 63) <= it < 1 << 64
 
@@ -21,6 +20,7 @@ type Value = i128 where -(1 << 63) <= it < 1 << 64
 data Operand { c_type: Type, value: Value, has_variable: Bool }
 
 pub fn check(expression: Expression, size: WordSize) fails Unsupported {
+  proved require method.is_inside(expression, size)
   claim succeeds == method.all_dividends_fit(expression, size)
   claim if fails Unsupported(refusal) { method.explains(refusal, expression, size) }
 
@@ -38,33 +38,49 @@ pub fn check(expression: Expression, size: WordSize) fails Unsupported {
 
 // It checks each division that it comes to.
 fn work_out(expression: Expression, size: WordSize) -> Operand fails Unsupported {
+  proved require method.is_inside(expression, size), method.is_bitwise(expression)
+  claim succeeds == method.all_dividends_fit(expression, size)
+  claim if fails Unsupported(refusal) {
+    expression.parts().has(refusal.part)
+      and method.dividend_fault(refusal.part, size) == refusal.reason
+  }
+
+  claim if succeeds { result.describes(expression, size) }
+
   match expression {
-    :number(literal) => converted(type_of(literal), literal.number.low_limbs(1)[0], false)
+    :number(literal) => {
+      proof lowest_bits_decide(type_of(literal).in_c(), literal.number.value())
+      converted(type_of(literal), lowest_bits(literal), false)
+    }
     :variable(_) => Operand { c_type: variable_type(size), value: 0, has_variable: true }
     :negate(operand) => {
       inner = work_out(operand, size)
-      converted(inner.c_type, u64.wrap(-inner.value), inner.has_variable)
+      converted(inner.c_type, -inner.value, inner.has_variable)
     }
     :complement(operand) => {
       inner = work_out(operand, size)
-      converted(inner.c_type, u64.wrap(-inner.value - 1), inner.has_variable)
+      proof inner.c_type.in_c().keeps_what_fits(-inner.value - 1)
+      converted(inner.c_type, -inner.value - 1, inner.has_variable)
     }
     :shift_left(operand, count) => {
       inner = work_out(operand, size)
       if inner.has_variable { return inner }
-      converted(inner.c_type, if count < 64 { u64.wrap(inner.value) <<% count } else { 0 }, false)
+      proof left_shift_in_c(inner.c_type.in_c(), inner.value, count)
+      converted(inner.c_type, if count < 64 { inner.value * (1 << count) } else { 0 }, false)
     }
     :shift_right(operand, count) => {
       inner = work_out(operand, size)
+      proof right_shift_in_c(inner.c_type.in_c(), inner.value, count)
       Operand { ..inner, value: inner.value >> min(count, 64) }
     }
     :division(division, operand, divisor) =>
       divided(division, work_out(operand, size), divisor, expression, size)
     :binary(operator, left, right) => {
       (first, second) = (work_out(left, size), work_out(right, size))
+      proof binary_in_c(operator, left, right, first, second, size)
       converted(
         first.c_type.common_with(second.c_type),
-        apply(operator, u64.wrap(first.value), u64.wrap(second.value)),
+        apply(operator, first.value, second.value),
         first.has_variable or second.has_variable,
       )
     }
@@ -78,6 +94,20 @@ fn divided(
   part: Expression,
   size: WordSize,
 ) -> Operand {
+  proved require part is :division(kind, operand, written)
+    and kind == division
+    and identical(written, divisor)
+    and dividend.describes(operand, size)
+  proved require divisor.number.value() >= 1
+  claim succeeds == (method.dividend_fault(part, size) is none)
+  claim if fails Unsupported(refusal) {
+    identical(refusal.part, part) and method.dividend_fault(part, size) == refusal.reason
+  }
+
+  claim if succeeds { result.describes(part, size) }
+
+  proof word_limit(size)
+  proof dividend.c_type.common_with(type_of(divisor)).in_c().keeps_what_fits(dividend.value)
   c_type = dividend.c_type.common_with(type_of(divisor))
   by = if divisor.number.to_u64() is some(small) { i128(small) } else { 1 << 64 }
   if division is :quotient {
@@ -86,22 +116,32 @@ fn divided(
       fail Unsupported { reason: :large_dividend, part }
     }
 
+    proof c_type.in_c().keeps_what_fits(dividend.value / by)
     return Operand { ..dividend, c_type, value: dividend.value / by }
   }
 
-  remainder = converted(c_type, u64.wrap(dividend.value), dividend.has_variable).value % by
+  remainder = converted(c_type, dividend.value, dividend.has_variable).value % by
   if remainder < 0 { fail Unsupported { reason: :negative_dividend, part } }
-  Operand { ..dividend, c_type, value: remainder }
+  proof c_type.in_c().keeps_what_fits(remainder)
+  Operand { ..dividend, c_type, value: if dividend.has_variable { 0 } else { remainder } }
+}
+
+fn lowest_bits(literal: Literal) -> u64 {
+  claim result == literal.number.value() % (1 << 64)
+
+  literal.number.low_bits(64).to_u64() else panic("64 bits fit")
 }
 
 fn type_of(literal: Literal) -> Type {
-  length = literal.number.bit_length()
-  if not literal.is_long() and length <= 32 {
-    if length < 32 and not literal.is_unsigned() { return :int }
+  claim result.in_c() == c_values.type_of_literal(literal)
+
+  value = literal.number.to_u64() else return :unsigned_long
+  if not literal.is_long() and value < 1 << 32 {
+    if value < 1 << 31 and not literal.is_unsigned() { return :int }
     if literal.is_unsigned() or not literal.is_decimal() { return :unsigned_int }
   }
 
-  if length < 64 and not literal.is_unsigned() { :long } else { :unsigned_long }
+  if value < 1 << 63 and not literal.is_unsigned() { :long } else { :unsigned_long }
 }
 
 // C promotes the smaller unsigned types to int.
@@ -110,29 +150,36 @@ fn variable_type(size: WordSize) -> Type {
 }
 
 fn Type.common_with(self, other: Type) -> Type {
+  claim result.in_c() == c_values.common_type(@in_c(), other.in_c())
+
   if Int(self) < Int(other) { other } else { self }
 }
 
-// `word` has a result's lowest 64 bits.
-fn converted(c_type: Type, word: u64, has_variable: Bool) -> Operand {
-  modulus = i128(1) << c_type.bits
-  low = i128(word) % modulus
-  is_negative = c_type.is_signed and low >= modulus / 2
-  value = if has_variable {
-    if is_negative { -1 } else { 0 }
-  } else if is_negative {
-    low - modulus
-  } else {
-    low
+// Only the number's lowest 64 bits matter.
+fn converted(c_type: Type, number: i128, has_variable: Bool) -> Operand {
+  spec in_c = c_type.in_c().converted(number)
+  claim result.c_type == c_type and result.has_variable == has_variable
+  claim result.value == if has_variable { sign_of(in_c < 0) } else { in_c }
+
+  proof c_type.in_c().has_its_width()
+  value: Value = match c_type {
+    :int => i128(i32.wrap(number))
+    :unsigned_int => i128(u32.wrap(number))
+    :long => i128(Int.wrap(number))
+    :unsigned_long => i128(u64.wrap(number))
   }
 
-  Operand { c_type, value, has_variable }
+  if not has_variable { return Operand { c_type, value, has_variable } }
+  Operand { c_type, value: if value < 0 { -1 } else { 0 }, has_variable }
 }
 
-fn apply(operator: Operator, left: u64, right: u64) -> u64 {
+fn apply(operator: Operator, left: Value, right: Value) -> i128 {
+  claim result.floor_mod(1 << 64) == operator.exact(left, right).floor_mod(1 << 64)
+  claim operator is :multiply or result == operator.exact(left, right)
+
   match operator {
-    :add => left +% right
-    :subtract => left -% right
+    :add => left + right
+    :subtract => left - right
     :multiply => left *% right
     :logic(:bit_and) => left & right
     :logic(:bit_or) => left | right

@@ -202,6 +202,8 @@ fn count_for(divisor: Literal, size: WordSize) -> Size? {
   }
 
   count = divisor.exponent()
+  proof method.divisor_has_its_exponent(divisor, size)
+  proof divisor.number.equals_by_value(word.single_bit(count))
   if count < size.bits and divisor.number == word.single_bit(count) { count } else { none }
 }
 
@@ -292,7 +294,8 @@ fn divided(division: Division, take operand: Linear, count: Size, size: WordSize
   }
 
   if division is :quotient { return shift_right(operand, count, size) }
-  combination(:bit_and, operand, constant(size.all_ones().low_bits(count), size), size)
+  proof low_ones_keep_low_bits(operand, count, size)
+  combination(:bit_and, operand, constant(word.low_ones(count), size), size)
 }
 
 fn negation(take operand: Linear, size: WordSize) -> Linear {

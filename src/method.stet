@@ -1,5 +1,6 @@
 // Which forms are inside the method. This is README.md's table, stated for the claims. It judges an
 // expression as it's written, and shares nothing with the code in linear.stet that decides.
+import big
 import ./c_values { constant_in_c, is_signed_in_c }
 import ./expression { Expression }
 import ./linear { Reason, Unsupported }
@@ -59,6 +60,19 @@ pub spec fn is_divisor(divisor: Literal, size: WordSize) -> Bool {
   any count in 0..size.bits { divisor.number.value() == two_to(count) }
 }
 
+pub proof fn divisor_has_its_exponent(divisor: Literal, size: WordSize) {
+  spec exponent = divisor.exponent()
+  claim is_divisor(divisor, size)
+    == (exponent < size.bits and divisor.number.value() == two_to(exponent))
+
+  prove every count in 0..size.bits {
+    if divisor.number.value() == two_to(count) { count == exponent }
+  } by {
+    if count < exponent { big.power_of_two_is_monotonic(count + 1, exponent) }
+    if count > exponent { big.power_of_two_is_monotonic(exponent + 1, count) }
+  }
+}
+
 pub spec fn is_constant(expression: Expression) -> Bool {
   match expression {
     :number(_) => true
@@ -74,6 +88,8 @@ pub spec fn is_constant(expression: Expression) -> Bool {
 
 // Whether any arithmetic in it is on constants alone.
 pub spec fn is_bitwise(expression: Expression) -> Bool {
+  claim if is_constant(expression) { result }
+
   match expression {
     :variable(_) => true
     :complement(operand)

@@ -78,15 +78,29 @@ fn Parser.read_operations(edit self, precedence: Int, nesting: Size) -> Expressi
     start = @input.offset()
     _ = @input.eat(symbol.text)
     right = @read_operations(symbol.precedence, nesting)
-    left = match symbol.infix {
-      :operator(operator) => :binary(operator, left, right)
-      :shift_left => :shift_left(left, @shift_count(right, start))
-      :shift_right => :shift_right(left, @shift_count(right, start))
-      :division(division) => :division(division, left, @divisor(right, start))
-    }
+    left = @join(symbol, left, right, start)
   }
 
   left
+}
+
+// `start` is where the symbol is.
+fn Parser.join(
+  self,
+  symbol: Symbol,
+  take left: Expression,
+  take right: Expression,
+  start: Size,
+) -> Expression {
+  spec expected = grammar.joined(symbol.token(), old left, old right)
+  claim identical(expected, if succeeds { some(result) } else { none })
+
+  match symbol.infix {
+    :operator(operator) => :binary(operator, left, right)
+    :shift_left => :shift_left(left, @shift_count(right, start))
+    :shift_right => :shift_right(left, @shift_count(right, start))
+    :division(division) => :division(division, left, @divisor(right, start))
+  }
 }
 
 fn Parser.shift_count(self, count: Expression, start: Size) -> Size {

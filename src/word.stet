@@ -61,7 +61,7 @@ pub fn WordSize.subtract(self, left: Nat, right: Nat) -> Nat {
 pub fn WordSize.all_ones(self) -> Nat {
   claim result.value() == two_to(@bits) - 1
 
-  single_bit(@bits).checked_sub(Nat.from_u64(1)) else panic("a power of two is at least 1")
+  low_ones(@bits)
 }
 
 // Whether the word is nearer to zero when it's read as a signed number.
@@ -85,4 +85,10 @@ pub fn single_bit(position: Size) -> Nat {
   claim result.value() == two_to(position)
 
   Nat.from_u64(1).shl(position)
+}
+
+pub fn low_ones(count: Size) -> Nat {
+  claim result.value() == two_to(count) - 1
+
+  single_bit(count).checked_sub(Nat.from_u64(1)) else panic("a power of two is at least 1")
 }

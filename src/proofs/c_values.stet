@@ -1,5 +1,5 @@
-// Why C agrees: each operator but >> commutes with wrapping, a narrow result that fits never wraps,
-// and what's shifted right is within the word.
+// Why C agrees: each operator but >> and / commutes with wrapping, a narrow result that fits never
+// wraps, and what's shifted right or divided is within the word.
 part of c_values
 
 // An operator's result, before it's converted to its type.
@@ -21,7 +21,7 @@ spec fn unconverted(expression: Expression, inputs: Inputs, size: WordSize) -> I
   }
 }
 
-proof fn value_is_converted(expression: Expression, inputs: Inputs, size: WordSize) {
+pub proof fn value_is_converted(expression: Expression, inputs: Inputs, size: WordSize) {
   spec c_type = type_in_c(expression, size)
   claim value_in_c(expression, inputs, size)
     == c_type.converted(unconverted(expression, inputs, size))
@@ -33,11 +33,11 @@ proof fn value_is_converted(expression: Expression, inputs: Inputs, size: WordSi
   }
 }
 
-proof fn CType.has_its_width(self) {
+pub proof fn CType.has_its_width(self) {
   claim two_to(@size().bits) == if self is :long | :unsigned_long { 1 << 64 } else { 1 << 32 }
 }
 
-proof fn CType.keeps_what_fits(self, value: Int) {
+pub proof fn CType.keeps_what_fits(self, value: Int) {
   claim if @holds(value) { @converted(value) == value }
 }
 
@@ -64,6 +64,7 @@ proof fn wraps_further(number: Int, wider: WordSize, size: WordSize) {
 // A narrow constant has its exact value in C.
 proof fn narrow_is_exact(expression: Expression, inputs: Inputs, size: WordSize) {
   require size.bits > 32, method.all_parts_fit(expression)
+  require divides_plainly(expression, inputs, size)
   claim if method.exact(expression) is some(exact) {
     type_in_c(expression, size) == (if exact.is_unsigned { :unsigned_int } else { :int })
       and value_in_c(expression, inputs, size) == exact.value
@@ -90,6 +91,7 @@ proof fn narrow_is_exact(expression: Expression, inputs: Inputs, size: WordSize)
 
 proof fn conversion_keeps_the_word(expression: Expression, inputs: Inputs, size: WordSize) {
   require size.bits <= 64, not method.is_cut_short(expression, size)
+  require divides_plainly(expression, inputs, size)
   claim size.wrapped(value_in_c(expression, inputs, size))
     == size.wrapped(unconverted(expression, inputs, size))
 
@@ -102,6 +104,7 @@ proof fn conversion_keeps_the_word(expression: Expression, inputs: Inputs, size:
 
 proof fn agrees_with_c(expression: Expression, inputs: Inputs, size: WordSize) {
   require size.bits <= 64, not method.is_cut_short(expression, size)
+  require divides_plainly(expression, inputs, size)
   require method.no_bits_come_back(expression, size)
   require not shifts_down_an_overflow(expression, inputs, size)
   claim expression.value(inputs, size) == size.wrapped(value_in_c(expression, inputs, size))
@@ -113,7 +116,12 @@ proof fn agrees_with_c(expression: Expression, inputs: Inputs, size: WordSize) {
       agrees_with_c(operand, inputs, size)
       size.wrap_in_product(-1, value_in_c(operand, inputs, size))
     }
-    :complement(operand) | :division(_, operand, _) => agrees_with_c(operand, inputs, size)
+    :complement(operand) => agrees_with_c(operand, inputs, size)
+    :division(division, operand, divisor) => {
+      no_overflow_is_shifted_down(operand, inputs, size)
+      agrees_with_c(operand, inputs, size)
+      division_commutes(division, value_in_c(operand, inputs, size), divisor.exponent(), size)
+    }
     :shift_left(operand, count) => {
       agrees_with_c(operand, inputs, size)
       size.wrap_in_product(two_to(count), value_in_c(operand, inputs, size))
@@ -121,7 +129,7 @@ proof fn agrees_with_c(expression: Expression, inputs: Inputs, size: WordSize) {
     :shift_right(operand, count) => {
       no_overflow_is_shifted_down(operand, inputs, size)
       agrees_with_c(operand, inputs, size)
-      operand_is_within_word(operand, count, inputs, size)
+      operand_is_within_word(operand, inputs, size)
     }
     :binary(operator, left, right) => {
       agrees_with_c(left, inputs, size)
@@ -142,15 +150,16 @@ proof fn no_overflow_is_shifted_down(expression: Expression, inputs: Inputs, siz
   }
 }
 
-proof fn operand_is_within_word(operand: Expression, count: Size, inputs: Inputs, size: WordSize) {
-  require size.bits <= 64, not method.brings_bits_back(:shift_right(operand, count), size)
+proof fn operand_is_within_word(operand: Expression, inputs: Inputs, size: WordSize) {
+  require size.bits <= 64, not method.may_exceed_word(operand, size)
+  require divides_plainly(operand, inputs, size)
   require not has_overflowing_shift(operand, inputs, size)
   claim 0 <= value_in_c(operand, inputs, size) < two_to(size.bits)
 
   if method.c_wraps(operand, size) {
     type_is_the_word(operand, size)
   } else {
-    high_bits_are_clear(operand, count, inputs, Height { position: 65 }, size)
+    high_bits_are_clear(operand, inputs, Height { position: 65 }, size)
     prove two_to(65) == 1 << 65
   }
 }
@@ -179,22 +188,17 @@ proof fn type_is_the_word(operand: Expression, size: WordSize) {
   }
 }
 
-proof fn high_bits_are_clear(
-  operand: Expression,
-  count: Size,
-  inputs: Inputs,
-  height: Height,
-  size: WordSize,
-) {
+proof fn high_bits_are_clear(operand: Expression, inputs: Inputs, height: Height, size: WordSize) {
   require size.bits <= min(height.position, 64), not has_overflowing_shift(operand, inputs, size)
   require not method.c_wraps(operand, size)
-  require not method.brings_bits_back(:shift_right(operand, count), size)
+  require not method.may_exceed_word(operand, size)
+  require divides_plainly(operand, inputs, size)
   decreases height.position
   claim value_in_c(operand, inputs, size).floor_mod(two_to(height.position)) < two_to(size.bits)
 
   if height.position > size.bits {
     below = Height { position: height.position - 1 }
-    high_bits_are_clear(operand, count, inputs, below, size)
+    high_bits_are_clear(operand, inputs, below, size)
     bits_are_possible(operand, inputs, below.position, size)
     one_more_bit(value_in_c(operand, inputs, size), below.position)  // That bit adds nothing.
   }
@@ -203,6 +207,7 @@ proof fn high_bits_are_clear(
 // C's value has no bit that the rule doesn't allow for.
 proof fn bits_are_possible(expression: Expression, inputs: Inputs, position: Int, size: WordSize) {
   require size.bits <= 64, position >= 0, not has_overflowing_shift(expression, inputs, size)
+  require divides_plainly(expression, inputs, size)
   claim if signed_bit(value_in_c(expression, inputs, size), position) {
     method.may_have_bit(expression, position, size)
   }
@@ -223,6 +228,16 @@ proof fn bits_are_possible(expression: Expression, inputs: Inputs, position: Int
     :shift_right(operand, count) => {
       bits_are_possible(operand, inputs, position + count, size)
       bit_of_right_shift(value_in_c(operand, inputs, size), count, position)
+    }
+    :division(:quotient, operand, divisor) => {
+      (dividend, count) = (value_in_c(operand, inputs, size), divisor.exponent())
+      bits_are_possible(operand, inputs, position + count, size)
+      bit_of_right_shift(dividend, count, position)
+      if position + count >= size.bits { only_sign_above(dividend, size.bits, position + count) }
+    }
+    :division(:remainder, operand, divisor) => {
+      bits_are_possible(operand, inputs, position, size)
+      bit_of_remainder(value_in_c(operand, inputs, size), divisor.exponent(), position)
     }
     :binary(:logic(logic), left, right) => {
       bits_are_possible(left, inputs, position, size)
@@ -286,7 +301,7 @@ proof fn bit_of_left_shift(number: Int, count: Int, position: Int) {
   }
 }
 
-proof fn logic_stays_in_range(logic: Logic, left: Int, right: Int) {
+pub proof fn logic_stays_in_range(logic: Logic, left: Int, right: Int) {
   require -(1 << 64) <= left < 1 << 64, -(1 << 64) <= right < 1 << 64
 
   spec value = Operator.logic(logic).exact(left, right)

@@ -294,3 +294,39 @@ proof fn value_of_multiple(factor: Nat, operand: Linear, size: WordSize) {
     size.wrap_in_product(factor.value(), operand.shares(ones_of(inputs, size), size.bits))
   }
 }
+
+proof fn low_ones_keep_low_bits(operand: Linear, count: Size, size: WordSize) {
+  require count < size.bits
+  claim size.wrapped(two_to(count) - 1) == two_to(count) - 1
+  claim every inputs: Inputs {
+    Logic.bit_and.bit_by_bit(operand.value(inputs, size), two_to(count) - 1, size.bits)
+      == operand.value(inputs, size) % two_to(count)
+  } by {
+    masked_by_low_ones(operand.value(inputs, size), count, size.bits)
+  }
+
+  big.power_of_two_is_monotonic(count, size.bits)
+}
+
+proof fn masked_by_low_ones(number: Int, count: Int, bits: Int) {
+  require number >= 0, count >= 0, bits >= 0
+  decreases bits
+  claim Logic.bit_and.bit_by_bit(number, two_to(count) - 1, bits)
+    == number % two_to(min(count, bits))
+
+  if bits > 0 {
+    masked_by_low_ones(number, count, bits - 1)
+    bit_of_low_ones(count, bits - 1)
+  }
+}
+
+proof fn bit_of_low_ones(count: Int, position: Int) {
+  require count >= 0, position >= 0
+  decreases count
+  claim bit_of(two_to(count) - 1, position) == (position < count)
+
+  if count > 0 {
+    bit_of_low_ones(count - 1, position)
+    word.bit_on_top(two_to(count - 1) - 1, count - 1, position)
+  }
+}

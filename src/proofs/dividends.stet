@@ -1,0 +1,106 @@
+// Why working in 64 bits, and keeping only the sign of what has a variable, follows C.
+part of dividends
+
+spec fn Type.in_c(self) -> CType {
+  match self {
+    :int => :int
+    :unsigned_int => :unsigned_int
+    :long => :long
+    :unsigned_long => :unsigned_long
+  }
+}
+
+spec fn sign_of(is_negative: Bool) -> Int {
+  if is_negative { -1 } else { 0 }
+}
+
+spec fn Operand.describes(self, expression: Expression, size: WordSize) -> Bool {
+  @c_type.in_c() == type_in_c(expression, size)
+    and @has_variable != method.is_constant(expression)
+    and @c_type.in_c().holds(@value)
+    and @value
+      == if @has_variable {
+        sign_of(method.is_negative(expression, size))
+      } else {
+        constant_in_c(expression, size)
+      }
+}
+
+proof fn word_limit(size: WordSize) {
+  claim if size.bits < 64 {
+    two_to(size.bits) == 1 << size.bits
+  } else {
+    two_to(size.bits) >= 1 << 64
+  }
+
+  if size.bits < 64 {
+    big.power_of_two_is_shift(size.bits)
+  } else {
+    big.power_of_two_is_monotonic(64, size.bits)
+  }
+}
+
+proof fn lowest_bits_decide(c_type: CType, number: Int) {
+  claim c_type.converted(number.floor_mod(1 << 64)) == c_type.converted(number)
+
+  c_type.has_its_width()
+}
+
+proof fn left_shift_in_c(c_type: CType, value: Int, count: Size) {
+  claim c_type.converted(two_to(count) * value)
+    == c_type.converted(if count < 64 { value * (1 << count) } else { 0 })
+
+  if count < 64 {
+    big.power_of_two_is_shift(count)
+  } else {
+    big.exponents_add(2, 64, count - 64)
+    prove two_to(count) * value == (1 << 64) * (two_to(count - 64) * value)
+    lowest_bits_decide(c_type, two_to(count) * value)
+  }
+}
+
+proof fn right_shift_in_c(c_type: CType, value: Int, count: Size) {
+  require c_type.holds(value)
+
+  spec shifted = value.floor_div(two_to(count))
+  claim value >> min(count, 64) == shifted and c_type.converted(shifted) == shifted
+  claim c_type.holds(shifted) and (value is not (-1 | 0) or shifted == value)
+
+  if count < 64 {
+    big.power_of_two_is_shift(count)
+  } else {
+    big.power_of_two_is_monotonic(64, count)
+  }
+
+  c_type.keeps_what_fits(shifted)
+}
+
+proof fn binary_in_c(
+  operator: Operator,
+  left: Expression,
+  right: Expression,
+  first: Operand,
+  second: Operand,
+  size: WordSize,
+) {
+  require first.describes(left, size), second.describes(right, size)
+  require operator is :logic(_) or not (first.has_variable or second.has_variable)
+
+  spec expression = Expression.binary(operator, left, right)
+  spec in_c = type_in_c(expression, size).converted(apply(operator, first.value, second.value))
+  claim if first.has_variable or second.has_variable {
+    (in_c < 0) == method.is_negative(expression, size)
+  } else {
+    in_c == constant_in_c(expression, size)
+  }
+
+  (c_type, exact) = (type_in_c(expression, size), operator.exact(first.value, second.value))
+  if operator is :logic(logic) and (first.has_variable or second.has_variable) {
+    c_values.logic_stays_in_range(logic, first.value, second.value)
+    c_type.keeps_what_fits(exact)
+  } else {
+    c_values.value_is_converted(expression, c_values.zeros(), size)
+    lowest_bits_decide(c_type, exact)
+    lowest_bits_decide(c_type, apply(operator, first.value, second.value))
+  }
+}
