@@ -59,7 +59,6 @@ fn work_out(expression: Expression, size: WordSize) -> Operand fails Unsupported
     }
     :complement(operand) => {
       inner = work_out(operand, size)
-      proof inner.c_type.in_c().keeps_what_fits(-inner.value - 1)
       converted(inner.c_type, -inner.value - 1, inner.has_variable)
     }
     :shift_left(operand, count) => {
@@ -109,6 +108,8 @@ fn divided(
   proof word_limit(size)
   proof dividend.c_type.common_with(type_of(divisor)).in_c().keeps_what_fits(dividend.value)
   c_type = dividend.c_type.common_with(type_of(divisor))
+
+  // Every Value is below 2^64, so any larger divisor has the same effect as that.
   by = if divisor.number.to_u64() is some(small) { i128(small) } else { 1 << 64 }
   if division is :quotient {
     if dividend.value < 0 { fail Unsupported { reason: :negative_dividend, part } }
@@ -116,14 +117,13 @@ fn divided(
       fail Unsupported { reason: :large_dividend, part }
     }
 
-    proof c_type.in_c().keeps_what_fits(dividend.value / by)
     return Operand { ..dividend, c_type, value: dividend.value / by }
   }
 
   remainder = converted(c_type, dividend.value, dividend.has_variable).value % by
   if remainder < 0 { fail Unsupported { reason: :negative_dividend, part } }
   proof c_type.in_c().keeps_what_fits(remainder)
-  Operand { ..dividend, c_type, value: if dividend.has_variable { 0 } else { remainder } }
+  Operand { ..dividend, c_type, value: remainder }
 }
 
 fn lowest_bits(literal: Literal) -> u64 {

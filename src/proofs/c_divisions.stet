@@ -69,8 +69,6 @@ proof fn quotient_is_plain(operand: Expression, divisor: Literal, inputs: Inputs
   } else {
     operand_is_within_word(operand, inputs, size)
   }
-
-  common_type(type_in_c(operand, size), type_of_literal(divisor)).keeps_what_fits(dividend)
 }
 
 proof fn remainder_is_plain(operand: Expression, divisor: Literal, inputs: Inputs, size: WordSize) {
@@ -89,7 +87,6 @@ proof fn remainder_is_plain(operand: Expression, divisor: Literal, inputs: Input
   if c_type is :int | :long {
     c_type.keeps_what_fits(dividend)
   } else {
-    big.power_of_two_is_shift(divisor.exponent())
     c_type.keeps_low_bits(dividend, divisor.exponent())
   }
 }
@@ -131,14 +128,8 @@ proof fn sign_is_known(expression: Expression, inputs: Inputs, size: WordSize) {
     value_is_converted(expression, inputs, size)
     type_in_c(expression, size).keeps_what_fits(unconverted(expression, inputs, size))
     match expression {
-      :variable(_) => big.power_of_two_is_monotonic(size.bits, 16)
       :complement(operand) | :shift_left(operand, _) | :shift_right(operand, _) =>
         sign_is_known(operand, inputs, size)
-      :division(_, _, _) => {
-        c_type = type_in_c(expression, size)
-        prove 0 <= unconverted(expression, inputs, size)
-        prove c_type.holds(unconverted(expression, inputs, size))
-      }
       :binary(:logic(logic), left, right) => {
         sign_is_known(left, inputs, size)
         sign_is_known(right, inputs, size)

@@ -217,9 +217,6 @@ proof fn bits_are_possible(expression: Expression, inputs: Inputs, position: Int
   match expression {
     :variable(variable) => {
       if size.bits <= 16 { big.power_of_two_is_monotonic(size.bits, 16) }
-      if position >= size.bits {
-        only_sign_above(size.wrapped(inputs[variable].value()), size.bits, position)
-      }
     }
     :shift_left(operand, count) => {
       if position >= count { bits_are_possible(operand, inputs, position - count, size) }

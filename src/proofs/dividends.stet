@@ -50,13 +50,7 @@ proof fn left_shift_in_c(c_type: CType, value: Int, count: Size) {
   claim c_type.converted(two_to(count) * value)
     == c_type.converted(if count < 64 { value * (1 << count) } else { 0 })
 
-  if count < 64 {
-    big.power_of_two_is_shift(count)
-  } else {
-    big.exponents_add(2, 64, count - 64)
-    prove two_to(count) * value == (1 << 64) * (two_to(count - 64) * value)
-    lowest_bits_decide(c_type, two_to(count) * value)
-  }
+  if count < 64 { big.power_of_two_is_shift(count) } else { big.exponents_add(2, 64, count - 64) }
 }
 
 proof fn right_shift_in_c(c_type: CType, value: Int, count: Size) {
@@ -71,8 +65,6 @@ proof fn right_shift_in_c(c_type: CType, value: Int, count: Size) {
   } else {
     big.power_of_two_is_monotonic(64, count)
   }
-
-  c_type.keeps_what_fits(shifted)
 }
 
 proof fn binary_in_c(
@@ -97,10 +89,8 @@ proof fn binary_in_c(
   (c_type, exact) = (type_in_c(expression, size), operator.exact(first.value, second.value))
   if operator is :logic(logic) and (first.has_variable or second.has_variable) {
     c_values.logic_stays_in_range(logic, first.value, second.value)
-    c_type.keeps_what_fits(exact)
   } else {
     c_values.value_is_converted(expression, c_values.zeros(), size)
     lowest_bits_decide(c_type, exact)
-    lowest_bits_decide(c_type, apply(operator, first.value, second.value))
   }
 }

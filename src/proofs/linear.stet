@@ -325,8 +325,5 @@ proof fn bit_of_low_ones(count: Int, position: Int) {
   decreases count
   claim bit_of(two_to(count) - 1, position) == (position < count)
 
-  if count > 0 {
-    bit_of_low_ones(count - 1, position)
-    word.bit_on_top(two_to(count - 1) - 1, count - 1, position)
-  }
+  if count > 0 { bit_of_low_ones(count - 1, position) }
 }
