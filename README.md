@@ -16,6 +16,9 @@ Build it with `stet build -o tmp/bittricks`, and put that file on your PATH.
     257 * (c & 0xFF)
     4 operators down to 2, same for every 16-bit input
 
+    $ bittricks compare --bits 32 'p / 256 % 256' '(p >> 8) & 0xFF'
+    same for every 32-bit input
+
     $ bittricks compare --bits 8 '128 * (x + y)' '128 * (x ^ y)'
     same for every 8-bit input
 
@@ -44,16 +47,17 @@ shifted variables, and sees that `|` of separate fields is `+`.
 
 Expressions have C's syntax and precedence, so `x & y + 1` means `x & (y + 1)`. Every variable and
 number is an unsigned word of the stated size, and every result wraps around. Where C would give
-something else, because it cuts a constant short or keeps bits above the word, the input is refused
-(see below). Numbers may be decimal, hex, binary or octal.
+something else, because it cuts a constant short, keeps bits above the word or divides a negative
+value, the input is refused (see below). Numbers may be decimal, hex, binary or octal.
 
 | Accepted | Refused |
 |-|-|
 | `&`, `\|` and `^` of variables, constants and other bitwise expressions | those three on the result of arithmetic, as in `x & (x - 1)`, `(2 * x) \| y` or `((a + b) << 1) \| c` |
-| `+`, `-` and `~` of anything accepted | `/`, `%`, comparisons and logical operators |
+| `+`, `-` and `~` of anything accepted | comparisons and logical operators |
 | `*` by a constant | a product of two variables |
 | `<<` of anything accepted, by a plain number below the word size | a shift by anything else |
 | `>>` of a bitwise expression or a constant, by such a number | `>>` of arithmetic on variables, as in `(a + b) >> 1` |
+| `/` and `%` of a bitwise expression or a constant, by a power of two | any other divisor, and those two on arithmetic on variables, as in `(a + b) / 2` or `2 * x / 4` |
 | parentheses | casts and `sizeof` |
 
 A constant is any accepted form that has no variable, such as `(1 << 4) - 1`. A shifted bitwise
@@ -68,6 +72,32 @@ Within one bitwise expression, each use of a variable has a *net shift*: the lef
 less the right ones. More than eight different pairs of variable and net shift are refused. The limit
 doesn't add up across a sum, or across `compare`'s versions.
 
+### Division and remainder
+
+`/` and `%` group like `*`, from the left, and each counts as one operator. Dividing drops the low
+bits, and the remainder keeps them: `p / 8` is `p >> 3`, and `p % 8` is `p & 7`. The result is bitwise
+or constant, as the left operand is. Toward the limit of eight, `/` counts as its shift.
+
+The divisor is a plain number, written in any way that a shift's count may be. It has to be a power
+of two that fits the word, so 1 to 128 at 8 bits. Any other is refused, and never rounded: 0, 3, 256
+at 8 bits, a variable, or `(1 << 4)`.
+
+`simplify` shortens these as it does the same shifts and masks. A replacement never has `/` or `%`,
+but a refusal that quotes your expression shows them where you wrote them.
+
+In C they aren't always a shift and a mask, so these are refused too:
+
+- `/` of something with a variable that may have bits above the word, by the rule for `>>` below. An
+  example is `~x / 2` at 16 bits.
+- `/` of a constant that C makes negative, or too large for the word. At 16 bits, `-8 / 2` and
+  `640 * 480 / 8` are refused, and `320 * 200 / 8` isn't.
+- `%` of a value that C makes negative, since the remainder keeps the sign. So `-7 % 4` is refused, and
+  so is `~x % 8` at 16 bits or fewer, where C promotes `x` to `int`. It's accepted if the divisor makes
+  the operation unsigned, as in `~x % 8u`, or is 1, or goes evenly into a constant.
+
+A mask mends each of them, as in `(~x & 0xFFFF) % 8`. **These answers too are only for unsigned
+variables.**
+
 ### Bits above the word
 
 C can keep bits above the word, and `>>` brings them back: at 16 bits, C's `~x >> 1` has its top bit
@@ -75,13 +105,14 @@ set. So bittricks finds the bits that the left operand of `>>` may have, with no
 
 - A variable has the word's bits, and a number has its own.
 - `&` has those common to both sides, `|` and `^` those of either, and a shift moves them.
+- `%` keeps the bits below its divisor, and `/` moves those that are within the word.
 - Any other operator's result has every bit, however high.
 
 If any lies above the word, the input is refused. A mask mends it, as in `(~x & 0xFFFF) >> 1`.
 
 This check is skipped where C wraps too. That's when the operand has a variable, and the word has
 either 64 bits or more, or exactly 32 with every number in the operand narrow (see below). Shift
-counts needn't be narrow.
+counts needn't be narrow, but divisors must be.
 
 ### Casts
 
@@ -102,7 +133,8 @@ C works out `~15u` in 32 bits, so in a wider word it isn't the mask that `~15` i
   - Signed: it has no `u` or `U`, and is below 2^31.
   - Unsigned: it's below 2^32, and either has a `u` or `U`, or is at least 2^31 and isn't decimal.
 - An operator whose operands are all narrow gives a narrow result, which is unsigned if any operand
-  is. For a shift, only the left operand counts. Variables and all other numbers are as wide as the word.
+  is. For a shift, only the left operand counts, but for `/` and `%` the divisor does too. Variables
+  and all other numbers are as wide as the word.
 - Each narrow result is worked out exactly, with `~n` as -n - 1. The input is refused if one falls
   outside its type: -2^31 to 2^31 - 1 if signed, 0 to 2^32 - 1 if unsigned.
 
@@ -136,10 +168,11 @@ the billions can run out of memory.
 - Text is grouped by C's precedence, and from the left. The parser accepts all that this grammar
   allows, within four variables and the limit on nesting, and nothing else.
 - The forms in the Accepted column get an answer, unless they pass the limits in NOTES.md or the limit
-  of eight, a narrow result is outside its type, a `>>` may bring back bits from above the word, or a
-  name is found that may be a type. All else is refused, with nothing on standard output. Finding
-  such a name is only tested. When a refusal blames a part of the parsed expression, that part is in
-  it and has the fault that's named.
+  of eight, a narrow result is outside its type, a `>>` or `/` may bring back bits from above the
+  word, a dividend is negative or too large as described above, or a name is found that may be a type.
+  All else is refused, with nothing on standard output. Finding such a name is only tested. When a
+  refusal blames a part of the parsed expression, that part is in it and has the fault that's named.
+- A divisor is only accepted if it's exactly a power of two that fits the word.
 - Up to 64 bits, an expression that's accepted gives what C gives, wrapped to the word, if C defines a
   value. That's with a 32-bit `int`, a 64-bit `long`, and variables in the smallest unsigned type that
   holds the word.
@@ -160,9 +193,9 @@ cover the calls that finish. They don't rule out a crash, such as when the searc
 wrong, or running out of time or memory.
 
 **Only tested:** that those definitions are right, the value of a number's digits, reading its radix
-and suffix, which names are refused as C's types, how short a replacement is, that a replacement
-means the same when it's pasted into C (at up to 64 bits), reading the command line, and the messages
-and summaries, including the mask that's suggested. The tests compare with the processor's own
-arithmetic, with trying every input at small sizes, with a C compiler's reading of operators, casts,
-constants, shifts and replacements, with Python's reading of the same text at up to 257 bits, and with
-a count of the operators in the printed text.
+and suffix, which names are refused as C's types, how short a replacement is, that it has no `/` or
+`%`, that it means the same when it's pasted into C (at up to 64 bits), reading the command line, and
+the messages and summaries, including the mask that's suggested. The tests compare with the
+processor's own arithmetic, with trying every input at small sizes, with a C compiler's reading of
+operators, casts, constants, shifts, divisions and replacements, with Python's reading of the same
+text at up to 257 bits, and with a count of the operators in the printed text.
