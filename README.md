@@ -48,7 +48,8 @@ shifted variables, and sees that `|` of separate fields is `+`.
 Expressions have C's syntax and precedence, so `x & y + 1` means `x & (y + 1)`. Every variable and
 number is an unsigned word of the stated size, and every result wraps around. Where C would give
 something else, because it cuts a constant short, keeps bits above the word or divides a negative
-value, the input is refused (see below). Numbers may be decimal, hex, binary or octal.
+value, the input is refused (see below). An overflow in C isn't always refused: see "How far to trust
+it". Numbers may be decimal, hex, binary or octal.
 
 | Accepted | Refused |
 |-|-|
@@ -165,37 +166,50 @@ the billions can run out of memory.
 ## How far to trust it
 
 **Proved,** for every text and word size, given the claims of Stet's big-number library:
-- Text is grouped by C's precedence, and from the left. The parser accepts all that this grammar
-  allows, within four variables and the limit on nesting, and nothing else.
-- The forms in the Accepted column get an answer, unless they pass the limits in NOTES.md or the limit
-  of eight, a narrow result is outside its type, a `>>` or `/` may bring back bits from above the
-  word, a dividend is negative or too large as described above, or a name is found that may be a type.
-  All else is refused, with nothing on standard output. Finding such a name is only tested. When a
-  refusal blames a part of the parsed expression, that part is in it and has the fault that's named.
+- Text is grouped by C's precedence, and from the left. The parser accepts just what that grammar
+  allows, within four variables and the limit on nesting.
+- A form in the Accepted column gets an answer, unless one of the rules above or a limit in NOTES.md
+  refuses it. All else is refused, with nothing on standard output. Finding a possible cast is only
+  tested.
+- When a refusal blames a part of your expression, that part is in it and has the fault that's named.
 - A divisor is only accepted if it's exactly a power of two that fits the word.
 - Up to 64 bits, an expression that's accepted gives what C gives, wrapped to the word, if C defines a
   value. That's with a 32-bit `int`, a 64-bit `long`, and variables in the smallest unsigned type that
   holds the word.
 - `compare` answers "same" just when the two give the same result for every input.
-- Otherwise the inputs that it finds fit the word size, its two results are what the expressions
-  give for them, and those differ. No lesser inputs would do. Writing them out is only tested.
-- The count of operators agrees with a second way of counting them, on the parsed expression.
+- Otherwise it finds the least inputs that separate them. They fit the word, and its two results are
+  what the expressions give for them. Writing them out is only tested.
+- The count of operators agrees with a second way of counting them.
 
 **Checked on every call:** a replacement's text is parsed again, and is only printed if it has fewer
 operators, none of the refusals applies to it, and that proved comparison finds no difference. It's
 proved that `simplify` prints one expression, which is either yours or one that has passed this check.
 
-**Where the proofs stop.** They rest on five definitions: C's grammar in src/grammar.stet, the table
-and the rules above in src/method.stet, C's value for an expression in src/c_values.stet, what an
-expression gives in `Expression.value`, in src/expression.stet, and which inputs are less in `is_less`,
-in src/comparison.stet. They start at the functions `simplify` and `compare` in src/main.stet, and
-cover the calls that finish. They don't rule out a crash, such as when the search proposes something
-wrong, or running out of time or memory.
+**Where C defines no value, there may be no warning.** That's when a signed value overflows, or a
+number is too large for C's types. "Same" is then true of wrapping words, but maybe not of your C:
+- Your compiler may give something else. At 32 bits, `(0xFF << 24) >> 8` is 0xFF0000 here, and
+  0xFFFF0000 in gcc.
+- A replacement may overflow an `int` where yours doesn't. At 16 bits, `20000u * x + 20000u * y`
+  becomes `20000 * (x + y)`.
+- A constant dividend that's too large may be wrapped instead of refused. At 64 bits,
+  `0x10000000000000000 / 256` gives 0.
 
-**Only tested:** that those definitions are right, the value of a number's digits, reading its radix
-and suffix, which names are refused as C's types, how short a replacement is, that it has no `/` or
-`%`, that it means the same when it's pasted into C (at up to 64 bits), reading the command line, and
-the messages and summaries, including the mask that's suggested. The tests compare with the
-processor's own arithmetic, with trying every input at small sizes, with a C compiler's reading of
-operators, casts, constants, shifts, divisions and replacements, with Python's reading of the same
-text at up to 257 bits, and with a count of the operators in the printed text.
+**Where the proofs stop.** They don't rule out a crash, such as when the search proposes something
+wrong, or running out of time or memory. They start at the functions `simplify` and `compare` in
+src/main.stet, and take five definitions on trust:
+- C's grammar, in src/grammar.stet
+- the table and the rules above, in src/method.stet
+- C's value for an expression, in src/c_values.stet
+- what an expression gives in wrapping words, in `Expression.value` in src/expression.stet
+- which inputs are less, in `is_less` in src/comparison.stet
+
+**Only tested:**
+- that those definitions are right
+- reading the command line, and a number's digits, radix and suffix
+- which names are refused as C's types
+- how short a replacement is, and that it has no `/` or `%`
+- that a C compiler reads a replacement as bittricks does, at up to 64 bits
+- the messages and summaries, including the mask that's suggested
+
+The tests compare with the processor's own arithmetic, with trying every input at small sizes, with a
+C compiler, with Python at up to 257 bits, and with a count of the operators in the printed text.
