@@ -46,3 +46,47 @@ These follow README or NOTES.md, but could hurt a user.
    is accepted.
 4. **Is README's warning on a 32-bit `long` enough?** At 64 bits, `x & ~15UL` is called the same as
    `x & ~15`, which is false on Windows.
+
+## 2027-01-09, a second look, at 46e6295
+
+I found no new bug. The two above are still there, since the code hasn't changed.
+
+### What I tried
+- 33,000 verdicts of `compare` at 1 to 12 bits, against trying every input. The whole printed answer
+  matched each time, including the least inputs.
+- 60,000 inputs at 4 to 128 bits, against README's rules on forms, narrow constants and bits above the
+  word, written afresh in Python. All agreed. Each part that a refusal quoted as typed got the same
+  refusal when I gave it back, and the suffix ULL mended each narrow one.
+- 20,000 inputs built from a known short answer: fields that cancel, merge or repeat, and identities
+  on shifted variables. All but 24 came back as short. The misses that I read were like
+  `y + (y << 1) - ((y & (y << 1)) << 1)`, which README allows.
+- 11,000 sums with many masks and shifts at 5 to 4,096 bits, with no crash and none over 6 seconds.
+  Short inputs at 131,072 bits took up to 21 seconds, and so did comparing one term of 82 KB.
+- By hand: common pixel idioms, white space inside casts, malformed numbers, odd `--bits`, closed
+  outputs, and deep nesting that mixes levels of precedence.
+
+### For the owner to decide
+These follow README or NOTES.md, but could hurt a user. The C values are from `gcc -O2`.
+
+1. **Should `simplify` warn when it drops the mask that wraps the result?** At 24 bits,
+   `~p & 0xFFFFFF` becomes `~p`. C has no 24-bit type to wrap it, so for `p = 0` a `uint32_t` gets
+   0xFFFFFFFF and not 0xFFFFFF. At 8 bits, `~x & 0xFF` becomes `~x`, which as a table's index is -1
+   and not 255. README never says that a pasted replacement may need the mask back, and its words
+   that an input is refused where C "keeps bits above the word" suggest that it doesn't.
+2. **Should the program itself say that its answers are for unsigned variables?** Only README does,
+   and old code often keeps pixels and coordinates in an `int`. At 32 bits, `(p >> 24) & 0xFF` becomes
+   `p >> 24`, so an opaque pixel's alpha goes from 255 to -1. `x / 8 * 8` becomes `x & ~0x7`, so for
+   `x = -1` it goes from 0 to -8.
+3. **Should the answers above 64 bits hold for gcc's `unsigned __int128`?** At 128 bits, with
+   `x` = 2^64:
+   - The refusal of `x & ~15u` says to write ULL, and `x & ~15ULL` is then called the same as
+     `x & ~15`. In gcc they give 0 and 2^64, with no warning.
+   - `(x >> 64) << 64` becomes `x & 0xFFFFFFFFFFFFFFFF0000000000000000`. gcc warns, cuts that number
+     short, and gives 0.
+4. **Should the mask for `>>` come with a warning that it changes the C?** This is question 2 of the
+   first review, but with variables. At 8 bits, `((c << 6) | c) >> 4` rightly widens a 6-bit colour, so
+   63 gives 255. The refusal says to write `(((c << 6) | c) & 0xFF) >> 4`, which gives 15.
+5. **Should a term with a mask inside it stop the rest from being shortened?** NOTES.md says that such
+   a form may be missed, but it can hide an unrelated identity too. At 32 bits, nothing shorter is
+   found for `((p & 0xFF) | k) + (a | b) - (a & b)`, though `(a | b) - (a & b)` alone becomes `a ^ b`.
+   Nor is anything found for `((x & 0xFF) ^ y) + 0`, or for `((p >> 8) << 8) | c`.
