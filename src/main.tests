@@ -7,6 +7,23 @@ fn refused(message: Str) -> CommandResult {
   CommandResult { exit_code: 2, stderr: "bittricks: {message}\n" }
 }
 
+fn assumes(bits: Int) -> Text {
+  "assumes unsigned variables, and a result wrapped to {bits} bits\n"
+}
+
+test "an answer says what it assumes, since it may drop a mask that my C needs" with scenarios {
+  with_tool(() => {
+    expect run_command("simplify --bits 24 '~p & 0xFFFFFF'") == CommandResult {
+      stdout: "~p\n",
+      stderr: "2 operators down to 1, same for every 24-bit input\n"
+        + "assumes unsigned variables, and a result wrapped to 24 bits\n",
+    }
+
+    expect run_command("compare --bits 32 '(p >> 24) & 0xFF' 'p >> 24'")
+      == CommandResult { stdout: "same for every 32-bit input\n", stderr: assumes(32) }
+  })
+}
+
 test "simplify prints a shorter equivalent" with scenarios {
   with_tool(() => {
     expect run_command("simplify --bits 32 '(src ^ dst) + 2 * (src & dst)'") == CommandResult {
