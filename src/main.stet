@@ -91,6 +91,11 @@ fn simplify(text: Str, size: WordSize) -> u8 {
         and printed.expression.operator_count() < typed.expression.operator_count())
   }
 
+  // A replacement always comes with what it assumes.
+  claim after Console.print(line) returned _ {
+    line == text.trim() or io.print_error(assumptions(size)) called
+  }
+
   original = read(text, [], "the expression")
   refuse_casts([text])
   found = shorten(original, size) catch e {
@@ -137,6 +142,9 @@ fn compare(first_text: Str, second_text: Str, size: WordSize) -> u8 {
       and identical(difference, found)
   }
 
+  // "Same" always comes with what it assumes.
+  claim if succeeds and result == 0 { io.print_error(assumptions(size)) called }
+
   first = read(first_text, [], "the first expression")
   second = read(second_text, first.names, "the second expression")
   refuse_casts([first_text, second_text])
@@ -157,6 +165,11 @@ fn compare(first_text: Str, second_text: Str, size: WordSize) -> u8 {
 }
 
 fn same_for_all(size: WordSize) -> Text { "same for every {size.bits}-bit input" }
+
+// The program can't know my types, and an answer may drop a mask that they need.
+fn assumptions(size: WordSize) -> Text {
+  "assumes unsigned variables, and a result wrapped to {size.bits} bits"
+}
 
 fn print_difference(difference: Difference, names: [Text], size: WordSize) {
   Console.print("different in {size.bits}-bit words")
