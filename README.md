@@ -7,20 +7,25 @@ Build it with `stet build -o tmp/bittricks`, and put that file on your PATH.
     $ bittricks simplify --bits 32 '(x ^ y) + 2 * (x & y)'
     x + y
     4 operators down to 1, same for every 32-bit input
+    assumes unsigned variables, and a result wrapped to 32 bits
 
     $ bittricks simplify --bits 16 '(pixel | 0x1F) - (pixel & 0x1F)'
     pixel ^ 0x1F
     3 operators down to 1, same for every 16-bit input
+    assumes unsigned variables, and a result wrapped to 16 bits
 
     $ bittricks simplify --bits 16 '(c & 0xFF) | ((c & 0xFF) << 8)'
     257 * (c & 0xFF)
     4 operators down to 2, same for every 16-bit input
+    assumes unsigned variables, and a result wrapped to 16 bits
 
     $ bittricks compare --bits 32 'p / 256 % 256' '(p >> 8) & 0xFF'
     same for every 32-bit input
+    assumes unsigned variables, and a result wrapped to 32 bits
 
     $ bittricks compare --bits 8 '128 * (x + y)' '128 * (x ^ y)'
     same for every 8-bit input
+    assumes unsigned variables, and a result wrapped to 8 bits
 
     $ bittricks compare --bits 9 '128 * (x + y)' '128 * (x ^ y)'
     different in 9-bit words
@@ -42,6 +47,19 @@ variable that differs: the one with 0 is less.
 
 `simplify` also cancels shifts, merges fields that move by the same distance, uses its identities on
 shifted variables, and sees that `|` of separate fields is `+`.
+
+### Before you paste a replacement
+
+bittricks can't know your types, so each replacement and each "same" ends with a line on standard
+error that says what it assumes.
+
+- **A replacement may need its mask back.** It drops a mask that only wraps the result to the word, so
+  at 24 bits `~p & 0xFFFFFF` becomes `~p`. Put the mask back around the whole replacement, unless the
+  result goes straight into an unsigned type with just the word's bits. So it's needed in a wider
+  variable, as with 24 bits in a `uint32_t`, and as an index, in a comparison or inside a larger
+  expression, where C's `~x` for a `uint8_t` is negative.
+- **Keep your own masks if a variable is signed,** or may hold bits above the word. At 32 bits,
+  `(p >> 24) & 0xFF` becomes `p >> 24`, and in an `int` an alpha of 255 then becomes -1.
 
 ## What it reads
 

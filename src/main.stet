@@ -109,6 +109,7 @@ fn simplify(text: Str, size: WordSize) -> u8 {
   if found is some(replacement) {
     Console.print(replacement.text)
     io.print_error("{before} down to {replacement.operator_count}, {same_for_all(size)}")
+    io.print_error(assumptions(size))
   } else {
     Console.print(text.trim())
     io.print_error("found nothing shorter than its {before}")
@@ -161,6 +162,7 @@ fn compare(first_text: Str, second_text: Str, size: WordSize) -> u8 {
   }
 
   Console.print(same_for_all(size))
+  io.print_error(assumptions(size))
   0
 }
 

@@ -28,7 +28,7 @@ test "simplify prints a shorter equivalent" with scenarios {
   with_tool(() => {
     expect run_command("simplify --bits 32 '(src ^ dst) + 2 * (src & dst)'") == CommandResult {
       stdout: "src + dst\n",
-      stderr: "4 operators down to 1, same for every 32-bit input\n",
+      stderr: "4 operators down to 1, same for every 32-bit input\n" + assumes(32),
     }
   })
 }
@@ -38,7 +38,7 @@ test "simplify cancels shifts" with scenarios {
     expect run_command("simplify --bits 16 '(((p >> 8) & 0xFF) << 8) | (p & 0xFF)'")
       == CommandResult {
         stdout: "p\n",
-        stderr: "5 operators down to 0, same for every 16-bit input\n",
+        stderr: "5 operators down to 0, same for every 16-bit input\n" + assumes(16),
       }
   })
 }
@@ -67,10 +67,8 @@ test "simplify refuses what it can't handle, even if that part cancels" with sce
 
 test "compare proves two versions the same" with scenarios {
   with_tool(() => {
-    expect run_command("compare --bits 32 '(x ^ y) + 2 * (x & y)' 'y + x'")
-      == CommandResult { stdout: "same for every 32-bit input\n" }
-    expect run_command("--bits 128 compare -x ~x+1")
-      == CommandResult { stdout: "same for every 128-bit input\n" }
+    expect run_command("compare --bits 32 '(x ^ y) + 2 * (x & y)' 'y + x'") == same_at(32)
+    expect run_command("--bits 128 compare -x ~x+1") == same_at(128)
   })
 }
 
@@ -135,7 +133,7 @@ test "compare takes shifts in both directions" with scenarios {
 }
 
 fn same_at(bits: Int) -> CommandResult {
-  CommandResult { stdout: "same for every {bits}-bit input\n" }
+  CommandResult { stdout: "same for every {bits}-bit input\n", stderr: assumes(bits) }
 }
 
 test "shifts that are outside the method are refused" with scenarios {
@@ -255,7 +253,7 @@ test "a cast to my own type is refused" with scenarios {
 }
 
 test "a macro's parentheses are accepted if another use shows a variable" with scenarios {
-  same = CommandResult { stdout: "same for every 32-bit input\n" }
+  same = same_at(32)
   with_tool(() => {
     expect run_command("simplify --bits 32 '((x) ^ (y)) + 2 * ((x) & (y))'").stdout == "x + y\n"
     expect run_command("compare --bits 32 '(a) - (b) + ((c) & 0xFF)' 'a + ~b + 1 + ((c) & 255)'")
@@ -286,11 +284,9 @@ test "above 32 bits, a constant that C cuts short is refused" with scenarios {
 test "a constant is accepted if it fits, or if the word has 32 bits or fewer" with scenarios {
   with_tool(() => {
     wide = "'(p & ~15ULL) + (p & (1u << 31)) - 1u' '(p & ~15) + (p & 0x80000000) + -1'"
-    expect run_command("compare --bits 64 {wide}")
-      == CommandResult { stdout: "same for every 64-bit input\n" }
+    expect run_command("compare --bits 64 {wide}") == same_at(64)
     narrow = "'(p & ~15u) + (p & (1 << 31))' '(p & ~15) + (p & 0x80000000)'"
-    expect run_command("compare --bits 32 {narrow}")
-      == CommandResult { stdout: "same for every 32-bit input\n" }
+    expect run_command("compare --bits 32 {narrow}") == same_at(32)
   })
 }
 
@@ -353,8 +349,7 @@ test "no variable is taken for an option or a command" with scenarios {
     for name in names {
       text = "{sign}{name}"
       expect run_command("simplify --bits 8 {text}").stdout == "{text}\n"
-      expect run_command("compare {text} '({text})' --bits 8")
-        == CommandResult { stdout: "same for every 8-bit input\n" }
+      expect run_command("compare {text} '({text})' --bits 8") == same_at(8)
       expect run_command("--bits 8 compare '{text} + 1' {text}").exit_code == 1
     }
   })
