@@ -217,6 +217,24 @@ test "a division is refused where C wouldn't give the shift or the mask" with sc
   })
 }
 
+fn refused_as_huge(part: Str) -> CommandResult {
+  refused("{part} is outside the method: it shifts down or divides a number that's too large for C")
+}
+
+test "a number that C has no type for isn't wrapped and then divided" with scenarios {
+  (bits, text) = each(
+    (32, "0x10000000000000000 / 256"),
+    (64, "0x10000000000000000 / 256"),
+    (64, "0x10000000000000000 >> 8"),
+    (64, "-9223372036854775808 / 2"),
+    (16, "(x | 9223372036854775808LL) % 8"),
+    (128, "0x100000000000000000000000000000000 / 2"),
+  )
+  with_tool(() => {
+    expect run_command("simplify --bits {bits} '{text}'") == refused_as_huge(text)
+  })
+}
+
 test "the mask that's suggested mends the refusal" with scenarios {
   bits = each(8, 31, 32, 33, 63)
   text = each(
