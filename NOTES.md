@@ -47,8 +47,8 @@ None.
 - Pairs of variable and net shift are counted as they're written, even if they cancel or are masked
   away. The refusal quotes the first part that has more than eight.
 - A refusal of bits above the word quotes the first such shift, innermost first, with its numbers as
-  I typed them. A refusal of a dividend does the same. Within an expression these come last, in that
-  order, since a mask wouldn't mend the others.
+  I typed them. Refusals of a number that's too large and of a dividend do the same. Within an
+  expression these come last, in the order: number, bits, dividend.
 - Rule 8 outranks "`p / 8` is `p >> 3`" and "`p % 8` is `p & 7`". Where C's `/` or `%` could give
   something else, as for `~x / 2` and `~x % 8` at 16 bits, the input is refused.
 - A constant dividend is judged by its value in C with a 64-bit `long`, even in a wider word, so

@@ -133,6 +133,13 @@ This check is skipped where C wraps too. That's when the operand has a variable,
 either 64 bits or more, or exactly 32 with every number in the operand narrow (see below). Shift
 counts needn't be narrow, but divisors must be.
 
+### Numbers that are too large
+
+C has no type for a number of 2^64 or more, or for a decimal from 2^63 with no `u`. A `>>`, `/` or `%`
+with one anywhere in its left operand is refused, as in `0x10000000000000000 / 256`. So is a negative
+value that's divided by one, as in `-7 % 9223372036854775808`. Above 64 bits, a number is only too
+large if it doesn't fit the word either.
+
 ### Casts
 
 The names of C's own types and its standard integer types are refused everywhere. A type of your own
@@ -209,8 +216,6 @@ number is too large for C's types. "Same" is then true of wrapping words, but ma
   0xFFFF0000 in gcc.
 - A replacement may overflow an `int` where yours doesn't. At 16 bits, `20000u * x + 20000u * y`
   becomes `20000 * (x + y)`.
-- A constant dividend that's too large may be wrapped instead of refused. At 64 bits,
-  `0x10000000000000000 / 256` gives 0.
 
 **Where the proofs stop.** They don't rule out a crash, such as when the search proposes something
 wrong, or running out of time or memory. They start at the functions `simplify` and `compare` in

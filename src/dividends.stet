@@ -3,6 +3,7 @@
 import big
 import ./c_values { CType, constant_in_c, type_in_c }
 import ./expression { Division, Expression, Operator }
+import ./huge_numbers { is_huge }
 import ./linear { Unsupported }
 import ./method
 import ./word { WordSize, two_to }
@@ -111,6 +112,14 @@ fn divided(
 
   // Every Value is below 2^64, so any larger divisor has the same effect as that.
   by = if divisor.number.to_u64() is some(small) { i128(small) } else { 1 << 64 }
+
+  // gcc gives such a divisor a signed type of its own, so the dividend keeps its sign.
+  if is_huge(divisor, size)
+      and dividend.value < 0
+      and (division is :quotient or dividend.value % by != 0) {
+    fail Unsupported { reason: :huge_divisor, part }
+  }
+
   if division is :quotient {
     if dividend.value < 0 { fail Unsupported { reason: :negative_dividend, part } }
     if size.bits < 64 and dividend.value >= 1 << size.bits {

@@ -75,5 +75,9 @@ test is_refused {
 test refusal {
   "1 + -(y & ~x % 0x10) << 2", 16 => "negative_dividend: ~x % 0x10"
   "~(-7 / 2) % 4", 16             => "negative_dividend: -7 / 2"
+  "-7 % 9223372036854775808", 64  => "huge_divisor: -7 % 9223372036854775808"
+  "-7 % 9223372036854775808", 65  => "none"
+  "-7 % 9223372036854775808u", 64 => "none"
+  "~x % 9223372036854775808", 64  => "none"
   "x + 640 * 480 / 8", 16         => "large_dividend: 640 * 480 / 8"
 }

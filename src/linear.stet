@@ -6,6 +6,7 @@ import ./bits { Bit, bit_at, is_among, ones_of }
 import ./dividends
 import ./expression { Division, Expression, Inputs, Logic, Variable, max_variables }
 import ./high_bits
+import ./huge_numbers
 import ./method
 import ./narrow
 import ./net_shifts
@@ -44,6 +45,8 @@ pub table Reason           | message: Str {
   long_shift               | "shifts by the word size or more"
   too_many_shifts          | "has more than eight different pairs of variable and net shift"
   cut_short                | "doesn't fit its type, since C works it out in 32 bits"
+  huge_number              | "shifts down or divides a number that's too large for C"
+  huge_divisor             | "divides a negative value by a number that's too large for C"
   high_bits                | "shifts down bits that C may keep above the word"
   negative_dividend        | "divides a value that's negative in C"
   large_dividend           | "divides a constant that's too large for the word"
@@ -131,6 +134,7 @@ pub fn Linear.of(expression: Expression, size: WordSize) -> Linear fails Unsuppo
   // These come second, when the chain is known to fit the stack.
   net_shifts.check(expression, size)
   narrow.check(expression, size)
+  huge_numbers.check(expression, size)
   high_bits.check(expression, size)
   dividends.check(expression, size)
   linear

@@ -215,6 +215,7 @@ fn outside_the_method(unsupported: Unsupported, names: [Text], size: WordSize) -
       printer.print_as_typed(unsupported.part, names),
       ". Add a mask, as in {printer.print_as_typed(with_mask(unsupported.part, size), names)}",
     )
+    :huge_number | :huge_divisor => (printer.print_as_typed(unsupported.part, names), "")
     else => (printer.print(unsupported.part, names), "")
   }
 

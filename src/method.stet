@@ -12,6 +12,7 @@ pub spec fn is_accepted(expression: Expression, size: WordSize) -> Bool {
     and not is_too_long(expression)
     and has_few_shifts(expression)
     and not is_cut_short(expression, size)
+    and lowers_no_huge_number(expression, size)
     and no_bits_come_back(expression, size)
     and all_dividends_fit(expression, size)
 }
@@ -35,8 +36,10 @@ pub spec fn explains(refusal: Unsupported, expression: Expression, size: WordSiz
   expression.parts().has(refusal.part) and match refusal.reason {
     :too_many_shifts => pairs_in(refusal.part).size > 8
     :cut_short => size.bits > 32 and not fits(refusal.part)
+    :huge_number => lowers_huge_number(refusal.part, size)
     :high_bits => brings_bits_back(refusal.part, size)
-    :negative_dividend | :large_dividend => dividend_fault(refusal.part, size) == refusal.reason
+    :negative_dividend | :large_dividend | :huge_divisor =>
+      dividend_fault(refusal.part, size) == refusal.reason
     else => fault_of(refusal.part, size) == refusal.reason
   }
 }
@@ -203,6 +206,43 @@ spec fn exact_number(literal: Literal) -> Exact? {
   }
 }
 
+pub spec fn lowers_no_huge_number(expression: Expression, size: WordSize) -> Bool {
+  not lowers_huge_number(expression, size) and match expression {
+    :number(_) | :variable(_) => true
+    :negate(operand)
+      | :complement(operand)
+      | :shift_left(operand, _)
+      | :shift_right(operand, _)
+      | :division(_, operand, _) => lowers_no_huge_number(operand, size)
+    :binary(_, left, right) =>
+      lowers_no_huge_number(left, size) and lowers_no_huge_number(right, size)
+  }
+}
+
+// Whether the outermost operation is a >>, / or % with a huge number in its left operand.
+pub spec fn lowers_huge_number(expression: Expression, size: WordSize) -> Bool {
+  expression is :shift_right(operand, _) | :division(_, operand, _)
+    and has_huge_number(operand, size)
+}
+
+pub spec fn has_huge_number(expression: Expression, size: WordSize) -> Bool {
+  match expression {
+    :number(literal) => is_huge(literal, size)
+    :variable(_) => false
+    :negate(operand) | :complement(operand) | :shift_left(operand, _) | :shift_right(operand, _) =>
+      has_huge_number(operand, size)
+    :division(_, operand, divisor) => has_huge_number(operand, size) or is_huge(divisor, size)
+    :binary(_, left, right) => has_huge_number(left, size) or has_huge_number(right, size)
+  }
+}
+
+// Whether C has no type for it, and above 64 bits, it doesn't fit the word either.
+pub spec fn is_huge(literal: Literal, size: WordSize) -> Bool {
+  value = literal.number.value()
+  if size.bits > 64 { return value >= two_to(size.bits) }
+  value >= 1 << 64 or (value >= 1 << 63 and literal.is_decimal() and not literal.is_unsigned())
+}
+
 pub spec fn no_bits_come_back(expression: Expression, size: WordSize) -> Bool {
   not brings_bits_back(expression, size) and match expression {
     :number(_) | :variable(_) => true
@@ -284,6 +324,11 @@ pub spec fn all_dividends_fit(expression: Expression, size: WordSize) -> Bool {
 // Why the outermost operation, if it's a / or a %, isn't a shift or a mask in C.
 pub spec fn dividend_fault(expression: Expression, size: WordSize) -> Reason? {
   match expression {
+    :division(division, operand, divisor)
+      if is_huge(divisor, size)
+        and is_negative(operand, size)
+        and (division is :quotient or not is_multiple(operand, divisor.number.value(), size)) =>
+          :huge_divisor
     :division(:quotient, operand, _) if is_negative(operand, size) => :negative_dividend
     :division(:quotient, operand, _)
       if is_constant(operand) and constant_in_c(operand, size) >= two_to(size.bits) =>
