@@ -217,6 +217,34 @@ test "a division is refused where C wouldn't give the shift or the mask" with sc
   })
 }
 
+fn advice_for(text: Str, bits: Int) -> Text {
+  result = run_command("simplify --bits {bits} '{text}'")
+  expect result.exit_code == 2 and result.stdout == ""
+  result.stderr.trim().cut_text(". ").1 else "none"
+}
+
+test "for a constant, the advice is its value in gcc, with its type" with scenarios {
+  with_tool(() => {
+    expect advice_for("640 * 480 / 8", 16) == "Write its value in gcc, which is 38400"
+    expect advice_for("x * (65536 / 256)", 16) == "Write its value in gcc, which is 256"
+    expect advice_for("-7 % 4", 64) == "Write its value in gcc, which is -3"
+    expect advice_for("(-7 / 2 + 1) >> 1", 8) == "Write its value in gcc, which is -1"
+    expect advice_for("~0u >> 28", 32) == "Write its value in gcc, which is 15, as 15u"
+    expect advice_for("~0ULL >> 0", 64)
+      == "Write its value in gcc, which is 18446744073709551615, as 18446744073709551615ULL"
+    expect advice_for("(1 << 31) / 1", 32)
+      == "Write its value in gcc, which is -2147483648, as (-2147483647 - 1)"
+    expect advice_for(each("-7 % 4", "~0ULL >> 1"), 65) == "none"
+  })
+}
+
+test "a mask is suggested with a warning, since it can break C that was right" with scenarios {
+  with_tool(() => {
+    expect advice_for("((c << 6) | c) >> 4", 8)
+      == "Add a mask, as in (((c << 6) | c) & 0xFF) >> 4. That can change the result in C"
+  })
+}
+
 fn refused_as_huge(part: Str) -> CommandResult {
   refused("{part} is outside the method: it shifts down or divides a number that's too large for C")
 }
