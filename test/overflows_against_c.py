@@ -1,8 +1,8 @@
 #!/usr/bin/env python3
 """Checks the built program against gcc where C itself defines no value.
 
-That's where a number has no type, or a signed value overflows. An argument sets the number of
-expressions for each word size.
+That's where a number has no type, or a signed value overflows. It also follows the advice in the
+refusals. An argument sets the number of expressions for each word size.
 """
 import os
 import random
@@ -64,6 +64,51 @@ def check_huge_numbers(bits, count):
             assert ("number that's too large for C" in result.stderr) == (line in huge_lines), (bits, text, result)
 
 
+def operand(operators, bits, names):
+    """A bitwise expression or a constant, in parentheses, with numbers that overflow easily."""
+    if operators == 0:
+        if names and rng.random() < 0.5:
+            return f"(({rng.choice(names)}))"
+        return literal(rng.choice([0, 1, 7, 0xFF, 0xFF, 0x80, (1 << min(bits, 63)) - 1, rng.getrandbits(min(bits, 63))]))
+
+    names = names if rng.random() < 0.7 else []
+    operator = rng.choice(["~", "<<", "<<", "<<", "down", "&", "|", "^"] + ([] if names else ["+", "-", "*"]))
+    if operator == "~":
+        return f"(~{operand(operators - 1, bits, names)})"
+    if operator == "<<":
+        return f"({operand(operators - 1, bits, names)} << {rng.choice([bits - 1, bits - 8, rng.randrange(bits)])})"
+    if operator == "down":
+        return f"({with_right_operand(operand(operators - 1, bits, names), bits)})"
+    on_left = rng.randrange(operators)
+    return f"({operand(on_left, bits, names)} {operator} {operand(operators - 1 - on_left, bits, names)})"
+
+
+def check_advice(bits, count):
+    """Following the advice changes neither the value nor the type in gcc, unless it says that it can."""
+    cases = []
+    for _ in range(count):
+        result = run("simplify", bits, with_right_operand(operand(rng.randrange(5), bits, ["x"]), bits))
+        if result.returncode == 0 or "suffix ULL" in result.stderr or "too large for C" in result.stderr:
+            continue
+        part, advice = re.fullmatch(r"bittricks: (.*) is outside the method: [^.]*\. (.*)\n", result.stderr).groups()
+        if re.search(r"\bx\b", part):
+            assert advice.startswith("Add a mask") and "can change the result in C" in advice, result
+        else:
+            given = re.fullmatch(r"Write its value in gcc, which is (-?\d+)(?:, as (.*))?", advice)
+            assert given, f"at {bits} bits, the advice for {part} is: {advice}"
+            cases.append((part, given[1], given[2] or given[1]))
+            assert run("simplify", bits, cases[-1][2]).returncode == 0, result
+
+    prints = [
+        f'printf(({part}) < 0 ? "%lld %d\\n" : "%llu %d\\n", (long long)({part}), ({part}) == ({written})'
+        f" && sizeof({part}) == sizeof({written}) && (({part}) * 0 - 1 < 0) == (({written}) * 0 - 1 < 0));"
+        for part, _, written in cases
+    ]
+    for case, line in zip(cases, output_of_c(prints), strict=True):
+        assert line == f"{case[1]} 1", (bits, case, line)
+    assert len(cases) > count / 30, (bits, len(cases))
+
+
 compiler = shutil.which("gcc")
 if not compiler:
     with open(os.environ["SKIP_FILE"], "w") as file:
@@ -73,3 +118,5 @@ if not compiler:
 rounds = int(sys.argv[1]) if len(sys.argv) > 1 else 300
 for word_size in [64, 48, 32, 16]:
     check_huge_numbers(word_size, rounds)
+for word_size in [8, 16, 24, 32, 48, 64]:
+    check_advice(word_size, rounds)
