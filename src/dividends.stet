@@ -1,7 +1,8 @@
 // C's / and % are only a shift and a mask if the dividend isn't negative, and C doesn't wrap a
 // constant to the word before it divides. This refuses a division that C would see differently.
 import big
-import ./c_values { CType, constant_in_c, type_in_c }
+import ./c_types { Type, Value, apply, lowest_bits, type_of, variable_type }
+import ./c_values { constant_in_c, type_in_c }
 import ./expression { Division, Expression, Operator }
 import ./huge_numbers { is_huge }
 import ./linear { Unsupported }
@@ -10,11 +11,6 @@ import ./word { WordSize, two_to }
 import ./words { Literal }
 
 part proofs/dividends
-
-// Two operands are converted to the later of their types.
-type Type = int | unsigned_int | long | unsigned_long
-
-type Value = i128 where -(1 << 63) <= it < 1 << 64
 
 // What C makes of a dividend, or a part of one. No input changes the sign of a bitwise expression,
 // so if it has a variable, `value` is -1 for a negative one and otherwise 0.
@@ -50,7 +46,7 @@ fn work_out(expression: Expression, size: WordSize) -> Operand fails Unsupported
 
   match expression {
     :number(literal) => {
-      proof lowest_bits_decide(type_of(literal).in_c(), literal.number.value())
+      proof c_types.lowest_bits_decide(type_of(literal).in_c(), literal.number.value())
       converted(type_of(literal), lowest_bits(literal), false)
     }
     :variable(_) => Operand { c_type: variable_type(size), value: 0, has_variable: true }
@@ -65,12 +61,12 @@ fn work_out(expression: Expression, size: WordSize) -> Operand fails Unsupported
     :shift_left(operand, count) => {
       inner = work_out(operand, size)
       if inner.has_variable { return inner }
-      proof left_shift_in_c(inner.c_type.in_c(), inner.value, count)
+      proof c_types.left_shift_in_c(inner.c_type.in_c(), inner.value, count)
       converted(inner.c_type, if count < 64 { inner.value * (1 << count) } else { 0 }, false)
     }
     :shift_right(operand, count) => {
       inner = work_out(operand, size)
-      proof right_shift_in_c(inner.c_type.in_c(), inner.value, count)
+      proof c_types.right_shift_in_c(inner.c_type.in_c(), inner.value, count)
       Operand { ..inner, value: inner.value >> min(count, 64) }
     }
     :division(division, operand, divisor) =>
@@ -135,63 +131,12 @@ fn divided(
   Operand { ..dividend, c_type, value: remainder }
 }
 
-fn lowest_bits(literal: Literal) -> u64 {
-  claim result == literal.number.value() % (1 << 64)
-
-  literal.number.low_bits(64).to_u64() else panic("64 bits fit")
-}
-
-fn type_of(literal: Literal) -> Type {
-  claim result.in_c() == c_values.type_of_literal(literal)
-
-  value = literal.number.to_u64() else return :unsigned_long
-  if not literal.is_long() and value < 1 << 32 {
-    if value < 1 << 31 and not literal.is_unsigned() { return :int }
-    if literal.is_unsigned() or not literal.is_decimal() { return :unsigned_int }
-  }
-
-  if value < 1 << 63 and not literal.is_unsigned() { :long } else { :unsigned_long }
-}
-
-// C promotes the smaller unsigned types to int.
-fn variable_type(size: WordSize) -> Type {
-  if size.bits <= 16 { :int } else if size.bits <= 32 { :unsigned_int } else { :unsigned_long }
-}
-
-fn Type.common_with(self, other: Type) -> Type {
-  claim result.in_c() == c_values.common_type(@in_c(), other.in_c())
-
-  if Int(self) < Int(other) { other } else { self }
-}
-
-// Only the number's lowest 64 bits matter.
 fn converted(c_type: Type, number: i128, has_variable: Bool) -> Operand {
   spec in_c = c_type.in_c().converted(number)
   claim result.c_type == c_type and result.has_variable == has_variable
   claim result.value == if has_variable { sign_of(in_c < 0) } else { in_c }
 
-  proof c_type.in_c().has_its_width()
-  value: Value = match c_type {
-    :int => i128(i32.wrap(number))
-    :unsigned_int => i128(u32.wrap(number))
-    :long => i128(Int.wrap(number))
-    :unsigned_long => i128(u64.wrap(number))
-  }
-
+  value = c_type.convert(number)
   if not has_variable { return Operand { c_type, value, has_variable } }
   Operand { c_type, value: if value < 0 { -1 } else { 0 }, has_variable }
-}
-
-fn apply(operator: Operator, left: Value, right: Value) -> i128 {
-  claim result.floor_mod(1 << 64) == operator.exact(left, right).floor_mod(1 << 64)
-  claim operator is :multiply or result == operator.exact(left, right)
-
-  match operator {
-    :add => left + right
-    :subtract => left - right
-    :multiply => left *% right
-    :logic(:bit_and) => left & right
-    :logic(:bit_or) => left | right
-    :logic(:bit_xor) => left ^ right
-  }
 }
