@@ -114,8 +114,7 @@ In C they aren't always a shift and a mask, so these are refused too:
   so is `~x % 8` at 16 bits or fewer, where C promotes `x` to `int`. It's accepted if the divisor makes
   the operation unsigned, as in `~x % 8u`, or is 1, or goes evenly into a constant.
 
-A mask mends each of them, as in `(~x & 0xFFFF) % 8`. **These answers too are only for unsigned
-variables.**
+**These answers too are only for unsigned variables.**
 
 ### Bits above the word
 
@@ -127,11 +126,20 @@ set. So bittricks finds the bits that the left operand of `>>` may have, with no
 - `%` keeps the bits below its divisor, and `/` moves those that are within the word.
 - Any other operator's result has every bit, however high.
 
-If any lies above the word, the input is refused. A mask mends it, as in `(~x & 0xFFFF) >> 1`.
+If any lies above the word, the input is refused.
 
 This check is skipped where C wraps too. That's when the operand has a variable, and the word has
 either 64 bits or more, or exactly 32 with every number in the operand narrow (see below). Shift
 counts needn't be narrow, but divisors must be.
+
+### Mending a refused `>>`, `/` or `%`
+
+A refusal by the rules above on dividends and bits quotes the part at fault, and advises:
+
+- If that part has a variable, a mask, as in `(~x & 0xFFFF) >> 1`. **The mask can change the result in
+  C.** At 8 bits, `((c << 6) | c) >> 4` widens 63 to 255, and with the mask it gives 15.
+- If it has none, its value in gcc, such as 38400 for `640 * 480 / 8`. If that isn't an `int`, it's
+  also shown with the suffix that keeps its type. Above 64 bits, there's no advice for a constant.
 
 ### Numbers that are too large
 
@@ -232,7 +240,7 @@ src/main.stet, and take five definitions on trust:
 - which names are refused as C's types
 - how short a replacement is, and that it has no `/` or `%`
 - that a C compiler reads a replacement as bittricks does, at up to 64 bits
-- the messages and summaries, including the mask that's suggested
+- the messages and summaries, including the mask or the value that's suggested
 
 The tests compare with the processor's own arithmetic, with trying every input at small sizes, with a
 C compiler, with Python at up to 257 bits, and with a count of the operators in the printed text.

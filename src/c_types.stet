@@ -8,7 +8,12 @@ import ./words { Literal }
 part proofs/c_types
 
 // Two operands are converted to the later of their types.
-pub type Type = int | unsigned_int | long | unsigned_long
+pub table Type  | suffix: Str {
+  int           | ""
+  unsigned_int  | "u"
+  long          | "LL"
+  unsigned_long | "ULL"
+}
 
 // A value of any of them.
 pub type Value = i128 where -(1 << 63) <= it < 1 << 64

@@ -67,6 +67,19 @@ pub fn Expression.operator_count(self) -> Int {
   }
 }
 
+pub fn Expression.has_variable(self) -> Bool {
+  match self {
+    :number(_) => false
+    :variable(_) => true
+    :negate(operand)
+      | :complement(operand)
+      | :shift_left(operand, _)
+      | :shift_right(operand, _)
+      | :division(_, operand, _) => operand.has_variable()
+    :binary(_, left, right) => left.has_variable() or right.has_variable()
+  }
+}
+
 // The expression itself, and everything inside it.
 pub spec fn Expression.parts(self) -> [Expression] {
   [self] + match self {

@@ -4,16 +4,15 @@ import cli
 import io
 import scan
 import system
+import ./advice
 import ./casts { find_cast }
 import ./comparison { Difference, are_equivalent }
-import ./expression { Expression }
 import ./linear { Unsupported }
 import ./method { is_accepted }
 import ./parser { Parsed, parse }
 import ./printer
 import ./simplifier { shorten }
 import ./word { BitCount, WordSize }
-import ./words { Literal }
 
 const exit_different: u8 = 1
 const exit_refused: u8 = 2
@@ -206,31 +205,21 @@ fn refuse_casts(texts: [Str]) {
 }
 
 fn outside_the_method(unsupported: Unsupported, names: [Text], size: WordSize) -> Refusal {
-  (part, advice) = match unsupported.reason {
+  (part, remedy): (Text, Text?) = match unsupported.reason {
     :cut_short => (
       printer.print_as_typed(unsupported.part, names),
-      ". Write its first number with the suffix ULL",
+      "Write its first number with the suffix ULL",
     )
     :high_bits | :negative_dividend | :large_dividend => (
       printer.print_as_typed(unsupported.part, names),
-      ". Add a mask, as in {printer.print_as_typed(with_mask(unsupported.part, size), names)}",
+      advice.for_part(unsupported.part, names, size),
     )
-    :huge_number | :huge_divisor => (printer.print_as_typed(unsupported.part, names), "")
-    else => (printer.print(unsupported.part, names), "")
+    :huge_number | :huge_divisor => (printer.print_as_typed(unsupported.part, names), none)
+    else => (printer.print(unsupported.part, names), none)
   }
 
-  Refusal { message: "{part} is outside the method: it {unsupported.reason.message}{advice}" }
-}
-
-// Masks the left operand to the word.
-fn with_mask(part: Expression, size: WordSize) -> Expression {
-  mask = Expression.number(Literal { number: size.all_ones() })
-  match part {
-    :shift_right(operand, count) => :shift_right(:binary(:logic(:bit_and), operand, mask), count)
-    :division(division, operand, divisor) =>
-      :division(division, :binary(:logic(:bit_and), operand, mask), divisor)
-    else => panic("only >>, / and % need a mask")
-  }
+  fault = "{part} is outside the method: it {unsupported.reason.message}"
+  Refusal { message: if remedy is some(text) { "{fault}. {text}" } else { fault } }
 }
 
 fn too_long() -> Refusal {

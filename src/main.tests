@@ -147,7 +147,7 @@ test "shifts that are outside the method are refused" with scenarios {
     )
     expect run_command("simplify --bits 16 '~x >> 1'") == refused(
       "~x >> 1 is outside the method: it shifts down bits that C may keep above the word. "
-        + "Add a mask, as in (~x & 0xFFFF) >> 1"
+        + "Add a mask, as in (~x & 0xFFFF) >> 1. That can change the result in C"
     )
   })
 }
@@ -196,7 +196,7 @@ test "divisions that are outside the method are refused" with scenarios {
       == refused("2 * x / 4 is outside the method: it divides the result of arithmetic")
     expect run_command("simplify --bits 16 '~x / 0x10u'") == refused(
       "~x / 0x10u is outside the method: it shifts down bits that C may keep above the word. "
-        + "Add a mask, as in (~x & 0xFFFF) / 0x10u"
+        + "Add a mask, as in (~x & 0xFFFF) / 0x10u. That can change the result in C"
     )
   })
 }
@@ -205,11 +205,11 @@ test "a division is refused where C wouldn't give the shift or the mask" with sc
   with_tool(() => {
     expect run_command("compare --bits 16 '~x % 8' '~x & 7'") == refused(
       "~x % 8 is outside the method: it divides a value that's negative in C. "
-        + "Add a mask, as in (~x & 0xFFFF) % 8"
+        + "Add a mask, as in (~x & 0xFFFF) % 8. That can change the result in C"
     )
     expect run_command("simplify --bits 16 'x + 640 * 480 / 8'") == refused(
       "640 * 480 / 8 is outside the method: it divides a constant that's too large for the word. "
-        + "Add a mask, as in ((640 * 480) & 0xFFFF) / 8"
+        + "Write its value in gcc, which is 38400"
     )
     expect run_command("compare --bits 32 '~x % 8' '~x & 7'") == same_at(32)
     expect run_command("compare --bits 16 '(x << 4) % 256' '16 * (x & 15)'") == same_at(16)
@@ -263,7 +263,7 @@ test "a number that C has no type for isn't wrapped and then divided" with scena
   })
 }
 
-test "the mask that's suggested mends the refusal" with scenarios {
+test "the mask or the value that's suggested mends the refusal" with scenarios {
   bits = each(8, 31, 32, 33, 63)
   text = each(
     "(~x | 1L) >> 1",
@@ -275,9 +275,15 @@ test "the mask that's suggested mends the refusal" with scenarios {
     "~0ULL / 2",
   )
   with_tool(() => {
-    (_, some(mended)) = run_command("simplify --bits {bits} '{text}'").stderr.cut_text("as in ")
-      else panic("it suggests a mask")
-    expect run_command("simplify --bits {bits} '{mended.trim()}'").exit_code == 0
+    advice = advice_for(text, bits)
+    mended = if text.has('x') {
+      advice.cut_text("as in ").1?.cut('.').0
+    } else {
+      advice.cut_last(' ').1
+    }
+
+    expect run_command("simplify --bits {bits} '{mended else panic("it has advice")}'").exit_code
+      == 0
   })
 }
 

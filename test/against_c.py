@@ -85,7 +85,7 @@ def check_right_shifts():
         if "sa" in shape:
             assert is_refused(result) and "a shift has to be by a plain number" in result.stderr, result
         elif re.search(r"[-+*](<<)*>>", "".join(operators)):
-            assert is_refused(result) and "mask" in result.stderr, result
+            assert is_refused(result) and "Write its value in gcc" in result.stderr, result
         else:
             assert result.returncode == 0, result
 

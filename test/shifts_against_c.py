@@ -22,6 +22,10 @@ def run(command, bits, *texts):
     return subprocess.run(arguments, capture_output=True, text=True)
 
 
+def has_advice(result):
+    return "Add a mask" in result.stderr or "Write its value in gcc" in result.stderr
+
+
 def number(bits):
     length = rng.choice([1, 4, 8, bits, bits, min(bits + 1, 64), 31, 32, 64])
     value = rng.choice([(1 << length) - 1, 1 << length - 1, rng.getrandbits(length)])
@@ -162,7 +166,7 @@ def check(bits, count):
         result = run("compare", bits, text, "0 * x + 0 * y")
         if bits > 32 and "suffix ULL" in result.stderr:
             continue
-        assert (result.returncode == 2) == ("mask" in result.stderr) == needs_mask(tree, bits), (text, result)
+        assert (result.returncode == 2) == has_advice(result) == needs_mask(tree, bits), (text, result)
         if result.returncode == 2:
             refused += 1
             continue
@@ -190,7 +194,7 @@ def check_divisions(bits, count):
         text = text_of(tree)
         result = run("compare", bits, text, "0 * x + 0 * y")
         if result.returncode == 2:
-            assert "mask" in result.stderr or (bits > 32 and "suffix ULL" in result.stderr), (text, result)
+            assert has_advice(result) or (bits > 32 and "suffix ULL" in result.stderr), (text, result)
             blamed += re.findall(r": (.*) ([/%]) (\w+) is outside the method: it divides", result.stderr)
             continue
 
