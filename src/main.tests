@@ -245,6 +245,25 @@ test "a mask is suggested with a warning, since it can break C that was right" w
   })
 }
 
+test "a constant that overflows isn't shifted down as if it were unsigned" with scenarios {
+  with_tool(() => {
+    expect run_command("simplify --bits 32 'p & ((0xFF << 24) >> 8)'") == refused(
+      "(0xFF << 24) >> 8 is outside the method: it gives something else in gcc, where a signed "
+        + "value overflows. Write its value in gcc, which is -65536"
+    )
+    expect advice_for("(0xFFLL << 56) >> 8", 64)
+      == "Write its value in gcc, which is -281474976710656, as -281474976710656LL"
+    expect advice_for("((p & 0xFFL) | (0xFF << 24)) >> 8", 32).starts_with("Add a mask")
+  })
+}
+
+test "an overflow that makes no difference is accepted" with scenarios {
+  first = "((p & (0xFF << 24)) >> 24) + ((0xFFu << 24) >> 8)"
+  with_tool(() => {
+    expect run_command("compare --bits 32 '{first}' '(p >> 24) + 0xFF0000'") == same_at(32)
+  })
+}
+
 fn refused_as_huge(part: Str) -> CommandResult {
   refused("{part} is outside the method: it shifts down or divides a number that's too large for C")
 }
