@@ -8,14 +8,14 @@ import ./words { Literal }
 
 part proofs/c_values, proofs/c_divisions
 
-// Up to 64 bits, an expression that's accepted gives what C gives, wrapped to the word.
+// Up to 64 bits, an expression that's accepted gives what gcc gives, wrapped to the word, even
+// where a signed value overflows.
 pub proof fn accepted_expression_has_c_value(
   expression: Expression,
   inputs: Inputs,
   size: WordSize,
 ) {
   require size.bits <= 64, is_accepted(expression, size)
-  require not shifts_down_an_overflow(expression, inputs, size)  // C defines no value for that.
   claim expression.value(inputs, size) == size.wrapped(value_in_c(expression, inputs, size))
 
   divisions_are_plain(expression, inputs, size)
@@ -66,7 +66,7 @@ pub spec fn type_of_literal(literal: Literal) -> CType {
   }
 }
 
-// Where C defines no value, as when an int overflows, this wraps around.
+// Where C defines no value, as when an int overflows, this wraps around, as gcc does.
 spec fn value_in_c(expression: Expression, inputs: Inputs, size: WordSize) -> Int {
   claim type_in_c(expression, size).holds(result)
 

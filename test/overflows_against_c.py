@@ -4,6 +4,7 @@
 That's where a number has no type, or a signed value overflows. It also follows the advice in the
 refusals. An argument sets the number of expressions for each word size.
 """
+import ast
 import os
 import random
 import re
@@ -32,6 +33,22 @@ def output_of_c(statements):
 def words_in_c(texts, bits):
     lines = output_of_c([f'printf("%llu\\n", (unsigned long long)({text}));' for text in texts])
     return [int(line) % (1 << bits) for line in lines]
+
+
+def word_of(text, inputs, bits):
+    """What the text gives if every result wraps to the word. Python ranks the operators as C does."""
+    def value_of(node):
+        match node:
+            case ast.Name(name):
+                return inputs[name]
+            case ast.UnaryOp(operator, inner):
+                node = ast.UnaryOp(operator, ast.Constant(value_of(inner)))
+            case ast.BinOp(left, operator, right):
+                node = ast.BinOp(ast.Constant(value_of(left)), operator, ast.Constant(value_of(right)))
+        return eval(ast.unparse(node)) % (1 << bits)
+
+    in_python = re.sub(r"\b0(?=\d)", "0o", re.sub("[uUL]", "", text)).replace("/", "//")
+    return value_of(ast.parse(in_python, mode="eval").body)
 
 
 def literal(value):
@@ -83,11 +100,34 @@ def operand(operators, bits, names):
     return f"({operand(on_left, bits, names)} {operator} {operand(operators - 1 - on_left, bits, names)})"
 
 
+def check_overflows(bits, count):
+    """What's accepted gives what gcc gives, and a constant that's blamed for an overflow doesn't."""
+    accepted, blamed = [], []
+    for _ in range(count):
+        left = operand(rng.randrange(1, 6), bits, rng.choice([[], ["x"], ["x", "y"]]))
+        text = with_right_operand(left, bits)
+        result = run("compare", bits, text, text)
+        if result.returncode == 0:
+            for _ in range(4):
+                inputs = {name: rng.choice([0, (1 << bits) - 1, rng.getrandbits(bits)]) for name in "xy"}
+                accepted.append((text, inputs))
+        blamed += re.findall(r": ([^xy]*(?:0x[^xy]*)*) is outside the method: it gives something else", result.stderr)
+
+    c_type = f"uint{min(width for width in [8, 16, 32, 64] if width >= bits)}_t"
+    in_c = [f"({{ {c_type} x = {inputs['x']}u, y = {inputs['y']}u; {text}; }})" for text, inputs in accepted]
+    for (text, inputs), word in zip(accepted, words_in_c(in_c, bits), strict=True):
+        assert word == word_of(text, inputs, bits), f"at {bits} bits, gcc gives {word} for {text} if {inputs}"
+    for text, word in zip(blamed, words_in_c(blamed, bits), strict=True):
+        assert word != word_of(text, {}, bits), f"at {bits} bits, {text} is refused, and is right"
+    assert len(accepted) > count and (blamed or bits not in [32, 64]), (bits, len(accepted), len(blamed))
+
+
 def check_advice(bits, count):
     """Following the advice changes neither the value nor the type in gcc, unless it says that it can."""
     cases = []
     for _ in range(count):
-        result = run("simplify", bits, with_right_operand(operand(rng.randrange(5), bits, ["x"]), bits))
+        text = with_right_operand(operand(rng.randrange(5), bits, ["x"]), bits)
+        result = run("compare", bits, text, text)
         if result.returncode == 0 or "suffix ULL" in result.stderr or "too large for C" in result.stderr:
             continue
         part, advice = re.fullmatch(r"bittricks: (.*) is outside the method: [^.]*\. (.*)\n", result.stderr).groups()
@@ -97,7 +137,7 @@ def check_advice(bits, count):
             given = re.fullmatch(r"Write its value in gcc, which is (-?\d+)(?:, as (.*))?", advice)
             assert given, f"at {bits} bits, the advice for {part} is: {advice}"
             cases.append((part, given[1], given[2] or given[1]))
-            assert run("simplify", bits, cases[-1][2]).returncode == 0, result
+            assert run("compare", bits, cases[-1][2], cases[-1][2]).returncode == 0, result
 
     prints = [
         f'printf(({part}) < 0 ? "%lld %d\\n" : "%llu %d\\n", (long long)({part}), ({part}) == ({written})'
@@ -120,3 +160,4 @@ for word_size in [64, 48, 32, 16]:
     check_huge_numbers(word_size, rounds)
 for word_size in [8, 16, 24, 32, 48, 64]:
     check_advice(word_size, rounds)
+    check_overflows(word_size, 4 * rounds)
