@@ -2,6 +2,7 @@
 import ./c_types { Type, Value }
 import ./expression { Expression }
 import ./gcc
+import ./known_bits { Choices }
 import ./printer
 import ./word { WordSize }
 import ./words { Literal }
@@ -15,8 +16,9 @@ pub fn for_part(part: Expression, names: [Text], size: WordSize) -> Text? {
   }
 
   if size.bits > 64 { return none }
-  gcc.Constant { c_type, value } = gcc.constant(part) else panic("it has no variable")
-  written = with_type(value, c_type)
+  estimate = gcc.estimate(part, Choices.nothing(), size)
+  value = estimate.bits.sure
+  written = with_type(value, estimate.c_type)
   "Write its value in gcc, which is {value}"
     + if written == "{value}" { "" } else { ", as {written}" }
 }
