@@ -1,7 +1,10 @@
 # Notes
 
 ## Open questions about the spec
-None.
+1. Should a `>>`, `/` or `%` be refused where it's a `<<` of a *variable* that overflows? At 16 bits,
+   `(x << 15 << 1 | y) % 8` can be negative in gcc. Only constants were named, but rule 8 covers this
+   too, so it's refused, just where gcc's result can differ. For the same reason, so is
+   `-7 % 9223372036854775808` at 64 bits, though the number that's too large is on the right.
 
 ## Rules that must always hold
 1. A replacement gives the same result as my expression, for every input at my word size.
@@ -12,8 +15,8 @@ None.
 5. My expression is read as C would group it.
 6. A replacement is always shorter than what I typed.
 7. A cast is never read as a variable.
-8. Up to 64 bits, an expression that's accepted gives what C gives, wrapped to the word, if C defines
-   a value (32-bit `int`, 64-bit `long`, variables in the smallest unsigned type that holds the word).
+8. Up to 64 bits, an expression that's accepted gives what gcc gives, wrapped to the word, even where
+   a constant overflows (32-bit `int`, 64-bit `long`, variables in the smallest unsigned type that holds the word).
 9. Whatever `simplify` prints is accepted when I give it back at the same word size.
 10. Every pair that's accepted gets a verdict.
 11. A divisor that isn't a power of two is refused, and never rounded to one.
@@ -47,8 +50,10 @@ None.
 - Pairs of variable and net shift are counted as they're written, even if they cancel or are masked
   away. The refusal quotes the first part that has more than eight.
 - A refusal of bits above the word quotes the first such shift, innermost first, with its numbers as
-  I typed them. Refusals of a number that's too large and of a dividend do the same. Within an
-  expression these come last, in the order: number, bits, dividend.
+  I typed them. Refusals of a number that's too large, a dividend and an overflow do the same. Within
+  an expression these come last, in the order: number, bits, dividend, overflow.
+- An overflow is judged at the `>>`, `/` or `%` that it changes, so `((0xFF << 24) >> 24) & 0xFF` is
+  refused although the mask would hide the difference.
 - Rule 8 outranks "`p / 8` is `p >> 3`" and "`p % 8` is `p & 7`". Where C's `/` or `%` could give
   something else, as for `~x / 2` and `~x % 8` at 16 bits, the input is refused.
 - A constant dividend is judged by its value in C with a 64-bit `long`, even in a wider word, so

@@ -65,9 +65,8 @@ error that says what it assumes.
 
 Expressions have C's syntax and precedence, so `x & y + 1` means `x & (y + 1)`. Every variable and
 number is an unsigned word of the stated size, and every result wraps around. Where C would give
-something else, because it cuts a constant short, keeps bits above the word or divides a negative
-value, the input is refused (see below). An overflow in C isn't always refused: see "How far to trust
-it". Numbers may be decimal, hex, binary or octal.
+something else, because it cuts a constant short, keeps bits above the word, divides a negative
+value or overflows, the input is refused (see below). Numbers may be decimal, hex, binary or octal.
 
 | Accepted | Refused |
 |-|-|
@@ -132,9 +131,16 @@ This check is skipped where C wraps too. That's when the operand has a variable,
 either 64 bits or more, or exactly 32 with every number in the operand narrow (see below). Shift
 counts needn't be narrow, but divisors must be.
 
+### Overflow
+
+In gcc, `0xFF << 24` overflows an `int` and turns negative, and `>>` then fills it with ones. Up to 64
+bits, a `>>`, `/` or `%` is refused if there's an input for which an overflow makes gcc's result of that
+operation differ, wrapped to the word. At 32 bits, `(0xFF << 24) >> 8` is refused, and
+`(0xFFu << 24) >> 8` and `(p & (0xFF << 24)) >> 24` aren't.
+
 ### Mending a refused `>>`, `/` or `%`
 
-A refusal by the rules above on dividends and bits quotes the part at fault, and advises:
+A refusal by the rules above on dividends, bits and overflow quotes the part at fault, and advises:
 
 - If that part has a variable, a mask, as in `(~x & 0xFFFF) >> 1`. **The mask can change the result in
   C.** At 8 bits, `((c << 6) | c) >> 4` widens 63 to 255, and with the mask it gives 15.
@@ -220,8 +226,6 @@ proved that `simplify` prints one expression, which is either yours or one that 
 
 **Where C defines no value, there may be no warning.** That's when a signed value overflows, or a
 number is too large for C's types. "Same" is then true of wrapping words, but maybe not of your C:
-- Your compiler may give something else. At 32 bits, `(0xFF << 24) >> 8` is 0xFF0000 here, and
-  0xFFFF0000 in gcc.
 - A replacement may overflow an `int` where yours doesn't. At 16 bits, `20000u * x + 20000u * y`
   becomes `20000 * (x + y)`.
 

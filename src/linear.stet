@@ -10,6 +10,7 @@ import ./huge_numbers
 import ./method
 import ./narrow
 import ./net_shifts
+import ./overflows
 import ./word { WordSize, bit_of, two_to }
 import ./words { Literal }
 
@@ -50,6 +51,7 @@ pub table Reason           | message: Str {
   high_bits                | "shifts down bits that C may keep above the word"
   negative_dividend        | "divides a value that's negative in C"
   large_dividend           | "divides a constant that's too large for the word"
+  overflow                 | "gives something else in gcc, where a signed value overflows"
 }
 
 // `part` is the first operation that the method can't handle.
@@ -137,6 +139,7 @@ pub fn Linear.of(expression: Expression, size: WordSize) -> Linear fails Unsuppo
   huge_numbers.check(expression, size)
   high_bits.check(expression, size)
   dividends.check(expression, size)
+  overflows.check(expression, size)
   linear
 }
 

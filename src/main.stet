@@ -210,7 +210,7 @@ fn outside_the_method(unsupported: Unsupported, names: [Text], size: WordSize) -
       printer.print_as_typed(unsupported.part, names),
       "Write its first number with the suffix ULL",
     )
-    :high_bits | :negative_dividend | :large_dividend => (
+    :high_bits | :negative_dividend | :large_dividend | :overflow => (
       printer.print_as_typed(unsupported.part, names),
       advice.for_part(unsupported.part, names, size),
     )

@@ -166,6 +166,8 @@ def check(bits, count):
         result = run("compare", bits, text, "0 * x + 0 * y")
         if bits > 32 and "suffix ULL" in result.stderr:
             continue
+        if "signed value overflows" in result.stderr and not needs_mask(tree, bits):
+            continue  # overflows_against_c.py checks these.
         assert (result.returncode == 2) == has_advice(result) == needs_mask(tree, bits), (text, result)
         if result.returncode == 2:
             refused += 1
