@@ -33,6 +33,27 @@ test "simplify prints a shorter equivalent" with scenarios {
   })
 }
 
+fn simplified(text: Str, bits: Int) -> Text {
+  run_command("simplify --bits {bits} '{text}'").stdout.trim()
+}
+
+test "a replacement doesn't overflow if mine can't" with scenarios {
+  no_number_to_mend = "((x | 0u) << 15 ^ z) + ((y | 0u) << 15 ^ w)"
+  with_tool(() => {
+    expect simplified("20000u * x + 20000u * y", 16) == "20000u * (x + y)"
+    expect simplified(no_number_to_mend, 16) == no_number_to_mend
+  })
+}
+
+test "a replacement gets no suffix if it can't overflow, or if mine can too" with scenarios {
+  with_tool(() => {
+    expect simplified("(y << 8) + (y << 6)", 16) == "320 * y"
+    expect simplified("256u * y + 64u * y", 16) == "320 * y"
+    expect simplified("20000u * x + 20000u * y", 32) == "20000 * (x + y)"
+    expect simplified("20000 * x + 20000 * y", 16) == "20000 * (x + y)"
+  })
+}
+
 test "simplify cancels shifts" with scenarios {
   with_tool(() => {
     expect run_command("simplify --bits 16 '(((p >> 8) & 0xFF) << 8) | (p & 0xFF)'")
