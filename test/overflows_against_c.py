@@ -30,6 +30,10 @@ def output_of_c(statements):
     return subprocess.run(["./main"], check=True, capture_output=True, text=True).stdout.splitlines()
 
 
+def variable_type(bits):
+    return f"uint{min(width for width in [8, 16, 32, 64] if width >= bits)}_t"
+
+
 def words_in_c(texts, bits):
     lines = output_of_c([f'printf("%llu\\n", (unsigned long long)({text}));' for text in texts])
     return [int(line) % (1 << bits) for line in lines]
@@ -113,8 +117,7 @@ def check_overflows(bits, count):
                 accepted.append((text, inputs))
         blamed += re.findall(r": ([^xy]*(?:0x[^xy]*)*) is outside the method: it gives something else", result.stderr)
 
-    c_type = f"uint{min(width for width in [8, 16, 32, 64] if width >= bits)}_t"
-    in_c = [f"({{ {c_type} x = {inputs['x']}u, y = {inputs['y']}u; {text}; }})" for text, inputs in accepted]
+    in_c = [f"({{ {variable_type(bits)} x = {inputs['x']}u, y = {inputs['y']}u; {text}; }})" for text, inputs in accepted]
     for (text, inputs), word in zip(accepted, words_in_c(in_c, bits), strict=True):
         assert word == word_of(text, inputs, bits), f"at {bits} bits, gcc gives {word} for {text} if {inputs}"
     for text, word in zip(blamed, words_in_c(blamed, bits), strict=True):
@@ -149,6 +152,66 @@ def check_advice(bits, count):
     assert len(cases) > count / 30, (bits, len(cases))
 
 
+def overflows_in_c(texts, bits):
+    """Says of each text whether gcc traps it, for any of the inputs that are near the word's ends.
+
+    Each number is hidden, so that the compiler can't rearrange the arithmetic.
+    """
+    def hidden(text):
+        return re.sub(r"\b\d\w*", r"(*(volatile __typeof__(\g<0>) *)&(__typeof__(\g<0>)){\g<0>})", text)
+
+    top = (1 << bits) - 1
+    ends = ", ".join(f"{value & top}u" for value in [0, top, 0xFF, ~0xFF, 0xF0, ~0xF0, top >> 1, top // 2 + 1])
+    with open("traps.c", "w") as file:
+        file.write("#include <setjmp.h>\n#include <signal.h>\n#include <stdint.h>\n#include <stdio.h>\n")
+        file.write(f"typedef {variable_type(bits)} T;\n")
+        file.writelines(f"uint64_t f{at}(T x, T y) {{ return {hidden(text)}; }}\n" for at, text in enumerate(texts))
+        file.write(f"""
+            uint64_t (*functions[])(T, T) = {{{", ".join(f"f{at}" for at in range(len(texts)))}}};
+            T ends[] = {{{ends}}};
+            sigjmp_buf back;
+            void trapped(int signal) {{ siglongjmp(back, 1); }}
+            int main(void) {{
+                signal(SIGILL, trapped);
+                signal(SIGTRAP, trapped);
+                for (volatile int at = 0; at < {len(texts)}; at++) {{
+                    if (sigsetjmp(back, 1)) {{ puts("overflows"); continue; }}
+                    for (int pair = 0; pair < 64; pair++) functions[at](ends[pair / 8], ends[pair % 8]);
+                    puts("fits");
+                }}
+            }}""")
+    traps = ["-fsanitize=shift,signed-integer-overflow", "-fsanitize-undefined-trap-on-error"]
+    subprocess.run([compiler, "-w", *traps, "-o", "traps", "traps.c"], check=True)
+    lines = subprocess.run(["./traps"], check=True, capture_output=True, text=True).stdout.split()
+    return [line == "overflows" for line in lines]
+
+
+def check_replacements(bits, count):
+    """A replacement only overflows if the original can, and then it gets no suffix.
+
+    Each term is largest and least at inputs that overflows_in_c tries, and so is any sum of them.
+    """
+    pairs = []
+    for _ in range(count):
+        factors = [rng.choice([1, 320, 20000, 1 << bits - 1, rng.getrandbits(bits - 1)]) for _ in range(2)]
+        suffixes = rng.choice([[""], ["u"], ["L"], ["", "u"]])
+        text = rng.choice(["0", "7"]) + rng.choice(suffixes)
+        for _ in range(rng.randint(2, 3)):
+            term = rng.choice(["x", "y", "x", "y", "~x", "(x & y)", "(x | y)", "(x ^ y)", "(x & 0xFF)", "(y ^ 0xFF)"])
+            text += f" {rng.choice('++-')} {rng.choice(factors)}{rng.choice(suffixes)} * {term}"
+        result = run("simplify", bits, text)
+        assert result.returncode == 0, result
+        pairs.append((text, result.stdout.strip()))
+
+    pairs = [(text, replacement) for text, replacement in pairs if replacement != text]
+    verdicts = iter(overflows_in_c([each for pair in pairs for each in pair], bits))
+    for (text, replacement), mine, theirs in zip(pairs, verdicts, verdicts):
+        assert mine or not theirs, f"at {bits} bits, {replacement} overflows and {text} doesn't"
+        assert not mine or "u" not in replacement, f"at {bits} bits, {text} overflows, and became {replacement}"
+    suffixed = sum("u" in replacement for _, replacement in pairs)
+    assert suffixed > count / 10 if bits == 16 else bits == 15 or suffixed == 0, (bits, suffixed)
+
+
 compiler = shutil.which("gcc")
 if not compiler:
     with open(os.environ["SKIP_FILE"], "w") as file:
@@ -156,6 +219,8 @@ if not compiler:
     sys.exit(0)
 
 rounds = int(sys.argv[1]) if len(sys.argv) > 1 else 300
+for word_size in [16, 15, 8, 24, 32, 64]:
+    check_replacements(word_size, rounds // 2)
 for word_size in [64, 48, 32, 16]:
     check_huge_numbers(word_size, rounds)
 for word_size in [8, 16, 24, 32, 48, 64]:
