@@ -35,6 +35,8 @@ pub fn variable_type(size: WordSize) -> Type {
   if size.bits <= 16 { :int } else if size.bits <= 32 { :unsigned_int } else { :unsigned_long }
 }
 
+pub fn Type.is_signed(self) -> Bool { self is :int | :long }
+
 pub fn Type.common_with(self, other: Type) -> Type {
   claim result.in_c() == c_values.common_type(@in_c(), other.in_c())
 

@@ -1,0 +1,43 @@
+import ./parser { parse }
+
+fn overflow_of(text: Str, bits: Int) -> Overflow {
+  range_of(parse(text).expression, Choices.nothing(), WordSize { bits }).overflow
+}
+
+// The ends of each type.
+test overflow_of {
+  "32768 * x + 32767", 16             => :impossible
+  "32768 * x + 32768", 16             => :possible
+  "32768 * ~x", 16                    => :impossible
+  "32768 * ~x - 1", 16                => :possible
+  "-(32768 * ~x)", 16                 => :possible
+  "~(32768 * ~x)", 16                 => :impossible
+  "x << 15", 16                       => :impossible
+  "x << 15 << 1", 16                  => :possible
+  "(x >> 1) << 15 << 1", 16           => :impossible
+  "0x800000 * (x & 0xFF)", 16         => :impossible
+  "0x800000 * (x | 0x100)", 16        => :certain
+  "x & (1 << 31)", 32                 => :certain
+  "40000u * x + y", 16                => :impossible
+  "40000 * x + 1u", 16                => :possible
+  "40000 * x", 17                     => :impossible
+  "2147483648 * x", 32                => :impossible
+  "2147483649 * (x + y)", 32          => :possible
+  "0x7FFFFFFFFFFFFFFF * x", 33        => :impossible
+  "(-0x7FFFFFFFFFFFFFFF - 2) * x", 64 => :certain
+}
+
+fn is_found(text: Str) -> Bool {
+  parsed = parse(text)
+  find_overflow(parsed.expression, parsed.names.size, WordSize { bits: 16 }) is not none
+}
+
+// Ranges alone can't tell any of these.
+test is_found {
+  "20000 * x + 20000 * y"               => true
+  "20000 * x - 20000 * y"               => false
+  "32768 * (x ^ 0x1234) + 32768"        => true
+  "32768 * (x & y) + 32768 * (x ^ y)"   => false
+  "32768 * (x & y) + 32769 * (x ^ y)"   => true
+  "30000 * (x & ~y) + 30000 * (y & ~x)" => false
+}
