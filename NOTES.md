@@ -20,8 +20,15 @@
 9. Whatever `simplify` prints is accepted when I give it back at the same word size.
 10. Every pair that's accepted gets a verdict.
 11. A divisor that isn't a power of two is refused, and never rounded to one.
+12. Up to 64 bits, a replacement never overflows a signed type if my expression can't.
 
 ## Other rules
+- An overflow is a signed result that doesn't fit its type, for any input. That includes `1 << 31`, but
+  not `-1 << 1`. If my expression has one, the replacement gets no suffix.
+- The search for an overflow is limited. Where it gives up, the replacement is taken to have one and
+  my expression to have none, so I may get a `u` that isn't needed, or my own expression back.
+- A `u` goes on the first number of each innermost operation that may overflow, as in
+  `30000u * x + 29000 * y`.
 - Shorter means fewer operators, even if that takes more characters.
 - Constant masks, as in `x & 0xFF`, are inside the method.
 - Two versions have four variables between them.

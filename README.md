@@ -61,6 +61,11 @@ error that says what it assumes.
 - **Keep your own masks if a variable is signed,** or may hold bits above the word. At 32 bits,
   `(p >> 24) & 0xFF` becomes `p >> 24`, and in an `int` an alpha of 255 then becomes -1.
 
+Up to 64 bits, a replacement never overflows a signed type if your expression can't. Where it might,
+it gets a `u`, so at 16 bits `20000u * x + 20000u * y` becomes `20000u * (x + y)`. If no suffix makes it
+safe, `simplify` prints yours. If yours can overflow, as `20000 * x + 20000 * y` can, so may the
+replacement.
+
 ## What it reads
 
 Expressions have C's syntax and precedence, so `x & y + 1` means `x & (y + 1)`. Every variable and
@@ -226,8 +231,6 @@ proved that `simplify` prints one expression, which is either yours or one that 
 
 **Where C defines no value, there may be no warning.** That's when a signed value overflows, or a
 number is too large for C's types. "Same" is then true of wrapping words, but maybe not of your C:
-- A replacement may overflow an `int` where yours doesn't. At 16 bits, `20000u * x + 20000u * y`
-  becomes `20000 * (x + y)`.
 
 **Where the proofs stop.** They don't rule out a crash, such as when the search proposes something
 wrong, or running out of time or memory. They start at the functions `simplify` and `compare` in

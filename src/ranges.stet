@@ -16,6 +16,8 @@ pub type Overflow = impossible | possible | certain
 
 pub data Range { estimate: Estimate, low: Value, high: Value, overflow: Overflow }
 
+pub type Finding = always_fits | overflows(Inputs) | gave_up
+
 pub fn range_of(expression: Expression, choices: Choices, size: WordSize) -> Range {
   match expression {
     :number(_) | :variable(_) => of_bits(gcc.estimate(expression, choices, size), :impossible)
@@ -76,42 +78,51 @@ fn worse(one: Overflow, other: Overflow) -> Overflow {
   if Int(one) < Int(other) { other } else { one }
 }
 
-// Looks for inputs that make it overflow. Its effort is limited, so it may miss them.
-pub fn find_overflow(expression: Expression, variables: Size, size: WordSize) -> Inputs? {
+// Its effort is limited, so it may give up.
+pub fn find_overflow(expression: Expression, variables: Size, size: WordSize) -> Finding {
   var open = List<Bit>()
   for position in reverse 0..size.bits {
     for variable in 0..variables { open.push(bit_at(position, variable)) }
   }
 
-  // With no masks or shifts, a sum is least and greatest where each variable is all zeros or all
-  // ones.
+  // Most sums are least and greatest where each variable is all zeros or all ones.
   for case in 0..1 << variables {
     var corner = Choices.nothing()
     for bit in open {
       corner = corner.and_bit(bit, is_set_in(case, bit % max_variables))
     }
 
-    if range_of(expression, corner, size).overflow is :certain { return corner.least() }
+    if range_of(expression, corner, size).overflow is :certain { return :overflows(corner.least()) }
   }
 
   var steps = search_effort / (expression.operator_count() + 1)
   search(expression, Choices.nothing(), open, edit steps, size)
 }
 
-// It chooses the highest bits first, since they narrow the ranges most.
+// `open` has the bits that are still to be chosen, with the highest first, since they narrow the
+// ranges most.
 fn search(
   expression: Expression,
   choices: Choices,
   open: [Bit],
   edit steps: Int,
   size: WordSize,
-) -> Inputs? {
-  if steps == 0 { return none }
+) -> Finding {
+  if steps == 0 { return :gave_up }
   steps -= 1
   match range_of(expression, choices, size).overflow {
-    :impossible => none
-    :certain => choices.least()
-    :possible => search(expression, choices.and_bit(open[0], true), open[1..], edit steps, size)
-      else search(expression, choices.and_bit(open[0], false), open[1..], edit steps, size)
+    :impossible => :always_fits
+    :certain => :overflows(choices.least())
+    :possible => match search(
+      expression,
+      choices.and_bit(open[0], true),
+      open[1..],
+      edit steps,
+      size,
+    ) {
+      :always_fits =>
+        search(expression, choices.and_bit(open[0], false), open[1..], edit steps, size)
+      other => other
+    }
   }
 }

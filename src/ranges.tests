@@ -27,17 +27,20 @@ test overflow_of {
   "(-0x7FFFFFFFFFFFFFFF - 2) * x", 64 => :certain
 }
 
-fn is_found(text: Str) -> Bool {
+fn finding(text: Str) -> Text {
   parsed = parse(text)
-  find_overflow(parsed.expression, parsed.names.size, WordSize { bits: 16 }) is not none
+  match find_overflow(parsed.expression, parsed.names.size, WordSize { bits: 16 }) {
+    :always_fits => "fits"
+    :overflows(_) => "overflows"
+    :gave_up => "gave up"
+  }
 }
 
 // Ranges alone can't tell any of these.
-test is_found {
-  "20000 * x + 20000 * y"               => true
-  "20000 * x - 20000 * y"               => false
-  "32768 * (x ^ 0x1234) + 32768"        => true
-  "32768 * (x & y) + 32768 * (x ^ y)"   => false
-  "32768 * (x & y) + 32769 * (x ^ y)"   => true
-  "30000 * (x & ~y) + 30000 * (y & ~x)" => false
+test finding {
+  "20000 * x + 20000 * y"               => "overflows"
+  "32768 * (x ^ 0x1234) + 32768"        => "overflows"
+  "32768 * (x & y) + 32769 * (x ^ y)"   => "overflows"
+  "30000 * (x & ~y) + 30000 * (y & ~x)" => "fits"
+  "32768 * (x & y) + 32768 * (x ^ y)"   => "gave up"
 }

@@ -1,14 +1,18 @@
 // Offers a replacement only once its text has been read back and compared with the original.
 import ./casts { find_cast }
 import ./comparison { are_equivalent, find_difference }
+import ./expression { Expression }
 import ./linear { Linear, Unsupported }
 import ./method
 import ./parser { Parsed, parse, too_deep }
 import ./printer
 import ./proposal
+import ./ranges { find_overflow }
+import ./suffixes
 import ./word { WordSize }
 
-pub data Replacement { text: Text, operator_count: Int }
+// `expression` is what the text was read back as.
+pub data Replacement { text: Text, expression: Expression, operator_count: Int }
 
 // Returns none if it finds nothing shorter. With no clock or random numbers to go by, the search
 // always gives the same answer.
@@ -30,7 +34,19 @@ pub fn shorten(original: Parsed, size: WordSize) -> Replacement? uses nothing {
   }
 
   proposed = proposal.propose(Linear.of(original.expression, size), size)
-  checked(printer.print(proposed, original.names), original, size)
+  plain = try checked(printer.print(proposed, original.names), original, size)
+  if size.bits > 64 { return plain }
+
+  // A replacement may only overflow if mine can.
+  variables = original.names.size
+  if find_overflow(plain.expression, variables, size) is :always_fits
+      or find_overflow(original.expression, variables, size) is :overflows(_) {
+    return plain
+  }
+
+  suffixed = try suffixes.add(plain.expression, size)
+  mended = try checked(printer.print_as_typed(suffixed, original.names), original, size)
+  if find_overflow(mended.expression, variables, size) is :always_fits { mended } else { none }
 }
 
 fn checked(text: Str, original: Parsed, size: WordSize) -> Replacement? {
@@ -52,5 +68,5 @@ fn checked(text: Str, original: Parsed, size: WordSize) -> Replacement? {
   }
 
   if difference is not none { panic("a proposal gives the same results as the original") }
-  Replacement { text, operator_count }
+  Replacement { text, expression: reread.expression, operator_count }
 }

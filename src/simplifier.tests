@@ -116,6 +116,23 @@ test shortened {
   "0 - x - 0xFFFFFFFF", 64 => "-4294967295 - x"
 }
 
+// A suffix goes on the first number of each innermost operation that may overflow.
+test shortened {
+  "0u - 20000u * x - 20000u * y", 16                      => "-20000u * (x + y)"
+  "30000u * x + 29000u * y + 0", 16                       => "30000u * x + 29000 * y"
+  "20000L * x + 20000L * y + 30000L * z + 30000L * w", 16 => "20000u * (x + y) + 30000u * (z + w)"
+  "32768 * (x & y) + 32768 * (x ^ y)", 16                 => "32768 * (x | y)"
+  "20000 * x - 20000 * y + 20000u * z", 16                => "20000u * (x - y + z)"
+  "((x | 0u) << 15 ^ z) + (y & 0xFFFEu) + 0", 16          => "((x << 15) ^ z) + (y & ~1u)"
+}
+
+// Ranges alone can't tell whether these or their replacements overflow.
+test shortened {
+  "20000u * x - 20000u * y - 20000u * (x & y)", 16       => "20000 * (x - y - (x & y))"
+  "30000 * (x & ~y) + 30000 * (y & ~x) + 30000u * z", 16 => "30000u * (z + (x ^ y))"
+  "30000 * (x & ~y) + 30000 * (y & ~x) + 30000 * z", 16  => "30000 * (z + (x ^ y))"
+}
+
 test "a replacement is shorter, and gives what the processor would for the original" (
   seed: u64,
   bits: Bits,

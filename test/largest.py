@@ -75,3 +75,13 @@ expect("too long a divisor", 2, "power of two", "simplify", "--bits", "8", "x/(1
 channels = "+".join(f"{random_bitwise(1)}/{1 << rng.randrange(32)}%{1 << rng.randrange(32)}*{rng.randrange(1000)}" for _ in range(500))
 expect_shortened("500 channels", 64, channels)
 expect_shortened("divisions in 16,384 bits", 16384, f"x/{1 << 9000:#x}*{1 << 9000:#x}+x%{1 << 9000:#x}")
+
+# With 16 bits, each term needs a suffix. In the second sum, the search for an overflow gives up.
+unsigned = "+".join(f"{rng.randrange(1 << 16)}u*({'^'.join(f'{name}>>{rng.randrange(16)}' for name in 'abcda')})" for _ in range(1000))
+expect("1,000 terms that need a suffix", 0, "u * (", "simplify", "--bits", "16", unsigned + "+0")
+expect("4,000 terms that nearly overflow", 0, "20000u * (", "simplify", "--bits", "16", "32768*(a&b)+32768*(a^b)" + "+0*a" * 4000 + "+20000u*c+20000u*d")
+expect_shortened("the longest chain over an overflow", 32, "((p|0L)&0xFF<<24)" + ">>1<<1" * 2045)
+cancelled = "(p|0L)<<31&1<<31"
+expect_shortened("overflows that cancel in the longest chain", 32, f"({cancelled}^{cancelled}{'^q' * 4080})>>31")
+expect("a refusal of an overflow in the longest chain", 2, "gcc", "simplify", "--bits", "32", f"({cancelled}{'^q' * 4080})>>31")
+expect("the longest number that's too large", 2, "too large", "simplify", "--bits", "64", "0x" + "F" * 120000 + "/2")

@@ -82,7 +82,8 @@ def check_huge_numbers(bits, count):
         result = run("compare", bits, text, f"{word}ULL")
         assert result.returncode in [0, 2], f"at {bits} bits, {text} doesn't give gcc's {word}"
         if line <= count:
-            assert ("number that's too large for C" in result.stderr) == (line in huge_lines), (bits, text, result)
+            is_blamed = "divides a number that's too large" in result.stderr
+            assert is_blamed == (line in huge_lines), (bits, text, result)
 
 
 def operand(operators, bits, names):
