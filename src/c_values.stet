@@ -2,7 +2,7 @@
 // follows the C standard, and knows nothing of the rules by which the program refuses.
 import big { Nat }
 import ./expression { Division, Expression, Inputs, Logic, Operator }
-import ./method { Height, is_accepted, is_constant }
+import ./method { is_accepted }
 import ./word { WordSize, bit_of, two_to }
 import ./words { Literal }
 
@@ -18,7 +18,6 @@ pub proof fn accepted_expression_has_c_value(
   require size.bits <= 64, is_accepted(expression, size)
   claim expression.value(inputs, size) == size.wrapped(value_in_c(expression, inputs, size))
 
-  divisions_are_plain(expression, inputs, size)
   agrees_with_c(expression, inputs, size)
 }
 
@@ -67,7 +66,7 @@ pub spec fn type_of_literal(literal: Literal) -> CType {
 }
 
 // Where C defines no value, as when an int overflows, this wraps around, as gcc does.
-spec fn value_in_c(expression: Expression, inputs: Inputs, size: WordSize) -> Int {
+pub spec fn value_in_c(expression: Expression, inputs: Inputs, size: WordSize) -> Int {
   claim type_in_c(expression, size).holds(result)
 
   type_in_c(expression, size).converted(match expression {
@@ -101,34 +100,9 @@ pub spec fn is_signed_in_c(expression: Expression, size: WordSize) -> Bool {
 }
 
 // C rounds toward zero, so a remainder has its dividend's sign.
-spec fn divided_in_c(division: Division, dividend: Int, divisor: Int) -> Int {
+pub spec fn divided_in_c(division: Division, dividend: Int, divisor: Int) -> Int {
   if divisor == 0 { return 0 }
   if division is :quotient { dividend / divisor } else { dividend % divisor }
-}
-
-// Whether a signed << overflows inside the left operand of a >>, / or %, as in (1 << 31) >> 1.
-spec fn shifts_down_an_overflow(expression: Expression, inputs: Inputs, size: WordSize) -> Bool {
-  match expression {
-    :number(_) | :variable(_) => false
-    :negate(operand) | :complement(operand) | :shift_left(operand, _) =>
-      shifts_down_an_overflow(operand, inputs, size)
-    :shift_right(operand, _) | :division(_, operand, _) =>
-      has_overflowing_shift(operand, inputs, size)
-    :binary(_, left, right) =>
-      shifts_down_an_overflow(left, inputs, size) or shifts_down_an_overflow(right, inputs, size)
-  }
-}
-
-spec fn has_overflowing_shift(expression: Expression, inputs: Inputs, size: WordSize) -> Bool {
-  match expression {
-    :number(_) | :variable(_) => false
-    :negate(operand) | :complement(operand) | :shift_right(operand, _) | :division(_, operand, _) =>
-      has_overflowing_shift(operand, inputs, size)
-    :shift_left(operand, count) => has_overflowing_shift(operand, inputs, size)
-      or type_in_c(operand, size).overflows(two_to(count) * value_in_c(operand, inputs, size))
-    :binary(_, left, right) =>
-      has_overflowing_shift(left, inputs, size) or has_overflowing_shift(right, inputs, size)
-  }
 }
 
 spec fn CType.size(self) -> WordSize {

@@ -2,51 +2,145 @@
 import big { Nat }
 import ./bits { Bit }
 import ./c_types { Type, Value }
-import ./expression { Inputs, Logic, Variable, max_variables }
-import ./word { WordSize }
+import ./c_values
+import ./expression { Inputs, Logic, Operator, Variable, max_variables }
+import ./word { WordSize, two_to }
+
+part proofs/known_bits
 
 // The bits that are always set, and those that may be. A negative value has ones all the way up.
 pub data KnownBits { sure: Value, possible: Value }
 
-pub fn KnownBits.exactly(value: Value) -> KnownBits { KnownBits { sure: value, possible: value } }
+// A shift's count.
+pub type Count = Int where 0 <= it < 64
 
-pub fn KnownBits.is_exact(self) -> Bool { @sure == @possible }
+pub spec fn KnownBits.covers(self, value: Int) -> Bool {
+  opaque
 
-// A conversion only drops and copies bits, so it can be applied to each bound.
-pub fn KnownBits.of_type(c_type: Type, sure: i128, possible: i128) -> KnownBits {
-  KnownBits { sure: c_type.convert(sure), possible: c_type.convert(possible) }
+  claim if result { -(1 << 63) <= value < 1 << 64 }
+
+  -(1 << 63) <= value < 1 << 64 and @sure & value == @sure and value & @possible == value
+}
+
+pub fn KnownBits.exactly(value: Value) -> KnownBits {
+  claim result.covers(value)
+
+  KnownBits { sure: value, possible: value }
+}
+
+pub fn KnownBits.is_exact(self) -> Bool {
+  claim every value: Value {
+    if result and @covers(value) { value == @sure }
+  }
+
+  @sure == @possible
+}
+
+pub fn KnownBits.any_of(c_type: Type) -> KnownBits {
+  claim every value: Value {
+    if c_type.in_c().holds(value) { result.covers(value) }
+  }
+
+  KnownBits { sure: 0, possible: c_type.convert(-1) }
 }
 
 pub fn KnownBits.converted(self, c_type: Type) -> KnownBits {
-  KnownBits.of_type(c_type, @sure, @possible)
+  claim every value: Value {
+    if @covers(value) { result.covers(c_type.in_c().converted(value)) }
+  }
+
+  of_type(c_type, @sure, @possible)
 }
 
 pub fn KnownBits.complemented(self, c_type: Type) -> KnownBits {
-  KnownBits.of_type(c_type, ~@possible, ~@sure)
+  claim every value: Value {
+    if @covers(value) { result.covers(c_type.in_c().converted(-value - 1)) }
+  }
+
+  of_type(c_type, ~@possible, ~@sure)
 }
 
-pub fn KnownBits.shifted_left(self, count: Size, c_type: Type) -> KnownBits {
-  KnownBits.of_type(c_type, @sure * (1 << count), @possible * (1 << count))
+pub fn KnownBits.shifted_left(self, count: Count, c_type: Type) -> KnownBits {
+  claim every value: Value {
+    if @covers(value) {
+      result.covers(c_type.in_c().converted(two_to(count) * value))
+    }
+  } by {
+    left_shift_is_covered(self, value, count)
+    big.power_of_two_is_shift(count)
+  }
+
+  of_type(c_type, @sure * (1 << count), @possible * (1 << count))
 }
 
-pub fn KnownBits.shifted_right(self, count: Size) -> KnownBits {
+pub fn KnownBits.shifted_right(self, count: Count) -> KnownBits {
+  claim every value: Value {
+    if @covers(value) { result.covers(value.floor_div(two_to(count))) }
+  } by {
+    right_shift_is_covered(self, value, count)
+    big.power_of_two_is_shift(count)
+  }
+
   KnownBits { sure: @sure >> count, possible: @possible >> count }
 }
 
 pub fn KnownBits.below(self, count: Size) -> KnownBits {
-  KnownBits { sure: @sure & ((1 << count) - 1), possible: @possible & ((1 << count) - 1) }
+  require count <= 64
+  claim every value: Value {
+    if @covers(value) { result.covers(value.floor_mod(two_to(count))) }
+  } by {
+    low_bits_are_covered(self, value, count)
+    big.power_of_two_is_shift(count)
+  }
+
+  mask = (i128(1) << count) - 1
+  KnownBits { sure: @sure & mask, possible: @possible & mask }
 }
 
 pub fn KnownBits.combined(self, logic: Logic, other: KnownBits, c_type: Type) -> KnownBits {
-  match logic {
-    :bit_and => KnownBits.of_type(c_type, @sure & other.sure, @possible & other.possible)
-    :bit_or => KnownBits.of_type(c_type, @sure | other.sure, @possible | other.possible)
-    :bit_xor => KnownBits.of_type(
-      c_type,
+  claim every left: Value {
+    every right: Value {
+      if @covers(left) and other.covers(right) {
+        result.covers(c_type.in_c().converted(Operator.logic(logic).exact(left, right)))
+      }
+    }
+  }
+
+  (sure, possible): (i128, i128) = match logic {
+    :bit_and => (@sure & other.sure, @possible & other.possible)
+    :bit_or => (@sure | other.sure, @possible | other.possible)
+    :bit_xor => (
       (@sure & ~other.possible) | (other.sure & ~@possible),
       (@possible & ~other.sure) | (other.possible & ~@sure),
     )
   }
+
+  prove every left: Value {
+    every right: Value {
+      if @covers(left) and other.covers(right) {
+        is_between(sure, Operator.logic(logic).exact(left, right), possible)
+          and -(1 << 64) <= Operator.logic(logic).exact(left, right) < 1 << 64
+      }
+    }
+  } by {
+    c_values.logic_stays_in_range(logic, left, right)
+    if @covers(left) and other.covers(right) {
+      logic_is_covered(@sure, left, @possible, other.sure, right, other.possible)
+    }
+  }
+
+  of_type(c_type, sure, possible)
+}
+
+// A conversion only drops and copies bits, so it can be applied to each bound.
+fn of_type(c_type: Type, sure: i128, possible: i128) -> KnownBits {
+  claim every number: i128 {
+    if is_between(sure, number, possible) { result.covers(c_type.in_c().converted(number)) }
+  } by {
+    conversion_is_covered(c_type, sure, number, possible)
+  }
+
+  KnownBits { sure: c_type.convert(sure), possible: c_type.convert(possible) }
 }
 
 // Inputs of up to 64 bits, of which some bits have been chosen. At first, none has.
@@ -55,12 +149,30 @@ pub type Choices {
   zeros: [u64; max_variables] = [0; max_variables],
 }
 
-pub fn Choices.nothing() -> Choices { Choices {} }
+pub spec fn Choices.allows(self, inputs: Inputs) -> Bool {
+  every variable in 0..max_variables {
+    is_between(@ones[variable], lowest_64(inputs, variable), @ones[variable] | ~@zeros[variable])
+  }
+}
+
+pub fn Choices.nothing() -> Choices {
+  claim every inputs: Inputs { result.allows(inputs) }
+
+  Choices {}
+}
 
 pub fn Choices.bits_of(self, variable: Variable, size: WordSize) -> KnownBits {
-  KnownBits { sure: @ones[variable], possible: @ones[variable] | ~@zeros[variable] }.below(
-    size.bits
-  )
+  claim every inputs: Inputs {
+    if @allows(inputs) { result.covers(size.wrapped(inputs[variable].value())) }
+  } by {
+    c_values.wraps_further(inputs[variable].value(), WordSize { bits: 64 }, size)
+    prove two_to(64) == 1 << 64
+    prove size.wrapped(lowest_64(inputs, variable))
+      == lowest_64(inputs, variable).floor_mod(two_to(size.bits))
+  }
+
+  chosen = KnownBits { sure: @ones[variable], possible: @ones[variable] | ~@zeros[variable] }
+  chosen.below(size.bits)
 }
 
 pub fn Choices.has(self, bit: Bit) -> Bool {
@@ -69,6 +181,17 @@ pub fn Choices.has(self, bit: Bit) -> Bool {
 }
 
 pub fn Choices.and_bit(self, bit: Bit, is_set: Bool) -> Choices {
+  claim every inputs: Inputs {
+    if @allows(inputs) and has_one(inputs, bit) == is_set { result.allows(inputs) }
+  } by {
+    bit_can_be_chosen(
+      @ones[bit % max_variables],
+      @zeros[bit % max_variables],
+      u64(lowest_64(inputs, bit % max_variables)),
+      bit / max_variables,
+    )
+  }
+
   var more = copy self
   (variable, mask) = (bit % max_variables, u64(1) << (bit / max_variables))
   if is_set { more.ones[variable] |= mask } else { more.zeros[variable] |= mask }
@@ -77,5 +200,7 @@ pub fn Choices.and_bit(self, bit: Bit, is_set: Bool) -> Choices {
 
 // The inputs that have a zero wherever nothing has been chosen.
 pub fn Choices.least(self) -> Inputs {
+  claim @allows(result)
+
   [Nat.from_u64(@ones[0]), Nat.from_u64(@ones[1]), Nat.from_u64(@ones[2]), Nat.from_u64(@ones[3])]
 }

@@ -1,8 +1,8 @@
 // Which forms are inside the method. This is README.md's table, stated for the claims. It judges an
 // expression as it's written, and shares nothing with the code in linear.stet that decides.
 import big
-import ./c_values { constant_in_c, is_signed_in_c }
-import ./expression { Expression }
+import ./c_values { constant_in_c, is_signed_in_c, value_in_c }
+import ./expression { Expression, Inputs }
 import ./linear { Reason, Unsupported }
 import ./word { WordSize, bit_of, two_to }
 import ./words { Literal }
@@ -15,6 +15,7 @@ pub spec fn is_accepted(expression: Expression, size: WordSize) -> Bool {
     and lowers_no_huge_number(expression, size)
     and no_bits_come_back(expression, size)
     and all_dividends_fit(expression, size)
+    and no_overflow_shows(expression, size)
 }
 
 pub spec fn is_too_long(expression: Expression) -> Bool { longest_chain(expression) >= 4096 }
@@ -40,6 +41,7 @@ pub spec fn explains(refusal: Unsupported, expression: Expression, size: WordSiz
     :high_bits => brings_bits_back(refusal.part, size)
     :negative_dividend | :large_dividend | :huge_divisor =>
       dividend_fault(refusal.part, size) == refusal.reason
+    :overflow => differs_in_gcc(refusal.part, size)
     else => fault_of(refusal.part, size) == refusal.reason
   }
 }
@@ -355,4 +357,23 @@ pub spec fn is_negative(expression: Expression, size: WordSize) -> Bool {
 
 pub spec fn is_multiple(operand: Expression, divisor: Int, size: WordSize) -> Bool {
   divisor <= 1 or (is_constant(operand) and constant_in_c(operand, size) % divisor == 0)
+}
+
+pub spec fn no_overflow_shows(expression: Expression, size: WordSize) -> Bool {
+  not differs_in_gcc(expression, size) and match expression {
+    :number(_) | :variable(_) => true
+    :negate(operand)
+      | :complement(operand)
+      | :shift_left(operand, _)
+      | :shift_right(operand, _)
+      | :division(_, operand, _) => no_overflow_shows(operand, size)
+    :binary(_, left, right) => no_overflow_shows(left, size) and no_overflow_shows(right, size)
+  }
+}
+
+// Whether the outermost operation is a >>, / or % that gives something else in gcc for some input.
+pub spec fn differs_in_gcc(expression: Expression, size: WordSize) -> Bool {
+  size.bits <= 64 and expression is :shift_right(_, _) | :division(_, _, _) and any inputs: Inputs {
+    expression.value(inputs, size) != size.wrapped(value_in_c(expression, inputs, size))
+  }
 }

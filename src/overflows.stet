@@ -1,108 +1,160 @@
 // In gcc, a signed value that overflows can turn negative, and so have ones above the word. This
 // refuses a >>, / or % if there's an input for which that changes its result.
+import big
 import ./bits { Bit }
 import ./c_types { Type, Value }
-import ./expression { Division, Expression, Inputs, max_variables }
+import ./c_values { field, is_plain, operand_of, signed_bit, value_in_c }
+import ./expression { Expression, Inputs, max_variables }
 import ./gcc { Estimate }
 import ./known_bits { Choices, KnownBits }
 import ./linear { Unsupported }
-import ./word { WordSize }
+import ./method
+import ./word { WordSize, two_to }
 
-// The left operand of a >>, / or %, converted to that operation's type.
-data Operand { expression: Expression, c_type: Type, bits: KnownBits }
+part proofs/overflows
+
+// The left operand of a >>, / or %, converted to that operation's type. `bits` is for any input.
+data Operand { expression: Expression, c_type: Type, bits: KnownBits, size: WordSize }
 
 // That a value has the bit at this position, and if `is_negative`, that it's negative too.
 data Goal { position: Size, is_negative: Bool }
 
 pub fn check(expression: Expression, size: WordSize) fails Unsupported {
-  if size.bits <= 64 { _ = examine(expression, size) }
+  proved require method.is_inside(expression, size), not method.is_cut_short(expression, size)
+  claim succeeds == method.no_overflow_shows(expression, size)
+  claim if fails Unsupported(refusal) { method.explains(refusal, expression, size) }
+
+  if size.bits <= 64 {
+    _ = examine(expression, size)
+  } else {
+    proof wide_words_are_left_alone(expression, size)
+  }
 }
 
 // It checks each >>, / and % that it comes to.
 fn examine(expression: Expression, size: WordSize) -> Estimate fails Unsupported {
+  proved require size.bits <= 64,
+    method.is_inside(expression, size),
+    not method.is_cut_short(expression, size)
+  claim succeeds == method.no_overflow_shows(expression, size)
+  claim if fails Unsupported(refusal) {
+    refusal.reason is :overflow
+      and expression.parts().has(refusal.part)
+      and method.differs_in_gcc(refusal.part, size)
+  }
+
+  claim if succeeds { result.c_type.in_c() == c_values.type_in_c(expression, size) }
+  claim if succeeds {
+    every inputs: Inputs { result.describes(expression, inputs, size) }
+  } by {
+    c_values.agrees_with_c(expression, inputs, size)
+    c_values.value_is_converted(expression, inputs, size)
+  }
+
   match expression {
     :number(_) | :variable(_) => gcc.estimate(expression, Choices.nothing(), size)
     :negate(operand) | :complement(operand) | :shift_left(operand, _) =>
       examine(operand, size).under(expression)
     :shift_right(operand, _) | :division(_, operand, _) => {
       inner = examine(operand, size)
-      if find_difference(expression, inner, size) is not none {
+      outer = inner.under(expression)
+      c_type = outer.c_type
+      lowered = Operand { expression: operand, c_type, bits: inner.bits.converted(c_type), size }
+      proof operand_is_ready(lowered, expression)
+      if lowered.can_differ_in(expression) {
         fail Unsupported { reason: :overflow, part: expression }
       }
 
-      inner.under(expression)
+      outer
     }
     :binary(operator, left, right) => examine(left, size).combined(operator, examine(right, size))
   }
 }
 
-// Finds inputs for which gcc's result isn't the word's. Either a bit above the word comes down into
-// it, or a negative dividend isn't a multiple of the divisor, and so is rounded toward zero.
-fn find_difference(part: Expression, inner: Estimate, size: WordSize) -> Inputs? {
-  c_type = inner.under(part).c_type
-  :shift_right(expression, _) | :division(_, expression, _) =
-    part else panic("it lowers an operand")
-  operand = Operand { expression, c_type, bits: inner.bits.converted(c_type) }
+// Either a bit above the word comes down into it, or a negative dividend isn't a multiple of the
+// divisor, and so is rounded up.
+fn Operand.can_differ_in(self, part: Expression) -> Bool {
+  proved require @is_ready(), @belongs_to(part)
+  claim result == method.differs_in_gcc(part, @size)
+
+  proof @when_gcc_differs(part)
   match part {
-    :shift_right(_, count) => operand.find_any_bit(size.bits, count, false, size)
-    :division(:quotient, _, divisor) => operand.find_any_bit(
-      size.bits,
-      divisor.exponent(),
-      false,
-      size,
-    ) else operand.find_any_bit(0, divisor.exponent(), true, size)
-    :division(:remainder, _, divisor) => operand.find_any_bit(0, divisor.exponent(), true, size)
-    else => panic("it lowers an operand")
+    :shift_right(_, count) => @can_have_any_bit(@size.bits, count, is_negative: false)
+    :division(division, _, divisor) => @can_have_any_bit(0, divisor.exponent(), is_negative: true)
+      or (division is :quotient
+        and @can_have_any_bit(@size.bits, divisor.exponent(), is_negative: false))
+    else => panic("it's a >>, / or %")
   }
 }
 
-// Each bit is a search of its own, since it depends on just a few of the variables' bits.
-fn Operand.find_any_bit(
-  self,
-  start: Size,
-  count: Size,
-  is_negative: Bool,
-  size: WordSize,
-) -> Inputs? {
-  for position in start..start + count {
-    goal = Goal { position, is_negative }
-    if goal.is_met(@bits.possible) and @search(goal, Choices.nothing(), size) is some(inputs) {
-      return inputs
+// Each bit has a search of its own, since it depends on just a few of the variables' bits.
+fn Operand.can_have_any_bit(self, start: Size, count: Size, is_negative: Bool) -> Bool {
+  proved require @is_ready()
+  claim result == any inputs: Inputs { @has_any_bit(inputs, start, count, is_negative) }
+
+  for done in 0..count {
+    invariant every inputs: Inputs { not @has_any_bit(inputs, start, done, is_negative) }
+
+    goal = Goal { position: start + done, is_negative }
+    proof @one_more_goal(start, done, count, goal)
+    proof goal.bounds_decide(@bits)
+    if goal.is_met(@bits.possible) and @search(goal, Choices.nothing()) is not none { return true }
+  }
+
+  false
+}
+
+// Finds inputs that meet the goal. An estimate can't see that two uses of a variable cancel, so
+// this tries both values of each bit that matters.
+fn Operand.search(self, goal: Goal, choices: Choices) -> Inputs? {
+  proved require @is_ready()
+  claim if result is some(found) {
+    @meets(goal, found)
+  } else {
+    every inputs: Inputs {
+      if choices.allows(inputs) { not @meets(goal, inputs) }
     }
   }
 
-  none
-}
-
-// An estimate can't see that two uses of a variable cancel, so this tries both values of a bit.
-fn Operand.search(self, goal: Goal, choices: Choices, size: WordSize) -> Inputs? {
-  if @verdict(goal, choices, size) is some(is_met) {
+  if @verdict(goal, choices) is some(is_met) {
     return if is_met { choices.least() } else { none }
   }
 
-  bit = @deciding_bit(goal, choices, size)
-  @search(goal, choices.and_bit(bit, true), size)
-    else @search(goal, choices.and_bit(bit, false), size)
+  bit = @deciding_bit(goal, choices)
+  @search(goal, choices.and_bit(bit, true)) else @search(goal, choices.and_bit(bit, false))
 }
 
-// Returns none if it depends on bits that haven't been chosen.
-fn Operand.verdict(self, goal: Goal, choices: Choices, size: WordSize) -> Bool? {
-  bits = gcc.estimate(@expression, choices, size).bits.converted(@c_type)
+// Returns none if it may depend on bits that haven't been chosen.
+fn Operand.verdict(self, goal: Goal, choices: Choices) -> Bool? {
+  proved require @is_ready()
+  claim if result is some(is_met) {
+    every inputs: Inputs {
+      if choices.allows(inputs) { @meets(goal, inputs) == is_met }
+    }
+  }
+
+  bits = gcc.estimate(@expression, choices, @size).bits.converted(@c_type)
+  proof goal.bounds_decide(bits)
   if goal.is_met(bits.sure) { true } else if goal.is_met(bits.possible) { none } else { false }
 }
 
 // It clears the open bits one by one until there's a verdict, so the last is one that matters.
-fn Operand.deciding_bit(self, goal: Goal, choices: Choices, size: WordSize) -> Bit {
+fn Operand.deciding_bit(self, goal: Goal, choices: Choices) -> Bit {
+  proved require @is_ready()
+
   var trial = copy choices
-  for bit in 0..max_variables * size.bits {
+  for bit in 0..max_variables * @size.bits {
     if trial.has(bit) { continue }
     trial = trial.and_bit(bit, false)
-    if @verdict(goal, trial, size) is not none { return bit }
+    if @verdict(goal, trial) is not none { return bit }
   }
 
   panic("an estimate is exact once every bit is chosen")
 }
 
 fn Goal.is_met(self, value: Value) -> Bool {
-  (value >> @position) & 1 == 1 and (value < 0 or not @is_negative)
+  claim result == @holds_of(value) by { bit_of_value(value, @position) }
+
+  // From bit 64 up, a Value has only its sign.
+  (value >> min(@position, 64)) & 1 == 1 and (value < 0 or not @is_negative)
 }

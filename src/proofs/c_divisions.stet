@@ -1,161 +1,192 @@
-// Why C's / and % are a shift and a mask wherever they're accepted.
+// Just when C's >>, / and % give what they do in a word.
 part of c_values
 
-// Whether each / in it drops the low bits of a word, and each % keeps its dividend's low bits.
-spec fn divides_plainly(expression: Expression, inputs: Inputs, size: WordSize) -> Bool {
-  match expression {
+// Whether each count and divisor in it fits the word, and each / and % rounds down.
+pub spec fn is_plain(expression: Expression, inputs: Inputs, size: WordSize) -> Bool {
+  size.bits <= 64 and match expression {
     :number(_) | :variable(_) => true
-    :negate(operand) | :complement(operand) | :shift_left(operand, _) | :shift_right(operand, _) =>
-      divides_plainly(operand, inputs, size)
-    :division(division, operand, divisor) => {
-      dividend = value_in_c(operand, inputs, size)
-      divides_plainly(operand, inputs, size)
-        and divisor.exponent() < size.bits
-        and divisor.number.value() == two_to(divisor.exponent())
-        and (division is :remainder or 0 <= dividend < two_to(size.bits))
-        and unconverted(expression, inputs, size)
-          == division.value(dividend, two_to(divisor.exponent()))
-    }
-    :binary(_, left, right) =>
-      divides_plainly(left, inputs, size) and divides_plainly(right, inputs, size)
+    :negate(operand) | :complement(operand) => is_plain(operand, inputs, size)
+    :shift_left(operand, count) | :shift_right(operand, count) =>
+      count < size.bits and is_plain(operand, inputs, size)
+    :division(division, operand, divisor) => is_plain(operand, inputs, size)
+      and divisor.exponent() < size.bits
+      and divisor.number.value() == two_to(divisor.exponent())
+      and unconverted(expression, inputs, size)
+        == division.value(lowered(expression, inputs, size), two_to(divisor.exponent()))
+    :binary(_, left, right) => is_plain(left, inputs, size) and is_plain(right, inputs, size)
   }
 }
 
-proof fn divisions_are_plain(expression: Expression, inputs: Inputs, size: WordSize) {
-  require size.bits <= 64, method.is_inside(expression, size)
-  require method.no_bits_come_back(expression, size), method.all_dividends_fit(expression, size)
-  require not shifts_down_an_overflow(expression, inputs, size)
-  claim divides_plainly(expression, inputs, size)
+// The left operand of a >>, / or %, converted to that operation's type.
+pub spec fn lowered(part: Expression, inputs: Inputs, size: WordSize) -> Int {
+  :shift_right(operand, _) | :division(_, operand, _) = part else return 0
+  type_in_c(part, size).converted(value_in_c(operand, inputs, size))
+}
 
-  match expression {
-    :number(_) | :variable(_) => {}
-    :negate(operand)
-        | :complement(operand)
-        | :shift_left(operand, _)
-        | :shift_right(operand, _) => {
-      no_overflow_is_shifted_down(operand, inputs, size)
-      divisions_are_plain(operand, inputs, size)
+// The number that's made by `count` bits, from `start` up.
+pub spec fn field(number: Int, start: Int, count: Int) -> Int {
+  number.floor_div(two_to(start)).floor_mod(two_to(count))
+}
+
+pub spec fn is_rounded_up(dividend: Int, count: Int) -> Bool {
+  dividend < 0 and field(dividend, 0, count) != 0
+}
+
+pub proof fn when_gcc_agrees(part: Expression, inputs: Inputs, size: WordSize) {
+  require size.bits <= 64, method.is_inside(part, size), not method.is_cut_short(part, size)
+  require part is :shift_right(operand, _) | :division(_, operand, _)
+    and is_plain(operand, inputs, size)
+    and operand.value(inputs, size) == size.wrapped(value_in_c(operand, inputs, size))
+
+  spec left = lowered(part, inputs, size)
+  claim (part.value(inputs, size) == size.wrapped(value_in_c(part, inputs, size))) == match part {
+    :shift_right(_, count) => field(left, size.bits, count) == 0
+    :division(division, _, divisor) => not is_rounded_up(left, divisor.exponent())
+      and (division is :remainder or field(left, size.bits, divisor.exponent()) == 0)
+    else => true
+  }
+
+  c_type = type_in_c(part, size)
+  match part {
+    :shift_right(operand, count) => {
+      c_type.keeps_what_fits(value_in_c(operand, inputs, size))
+      c_type.keeps_what_fits(left.floor_div(two_to(count)))
+      when_shift_agrees(left, count, size)
     }
     :division(division, operand, divisor) => {
-      no_overflow_is_shifted_down(operand, inputs, size)
-      divisions_are_plain(operand, inputs, size)
+      (value, count) = (value_in_c(operand, inputs, size), divisor.exponent())
       method.divisor_has_its_exponent(divisor, size)
+      c_type.keeps_what_fits(divided_in_c(division, left, two_to(count)))
       if division is :quotient {
-        quotient_is_plain(operand, divisor, inputs, size)
+        dividend_keeps_the_word(operand, divisor, inputs, size)
+        when_quotient_agrees(left, count, size)
       } else {
-        remainder_is_plain(operand, divisor, inputs, size)
+        dividend_keeps_low_bits(operand, divisor, inputs, size)
+        when_remainder_agrees(left, value, count, size)
       }
     }
-    :binary(_, left, right) => {
-      divisions_are_plain(left, inputs, size)
-      divisions_are_plain(right, inputs, size)
-    }
+    else => {}
   }
 }
 
-proof fn quotient_is_plain(operand: Expression, divisor: Literal, inputs: Inputs, size: WordSize) {
-  require size.bits <= 64, divisor.number.value() >= 1, divides_plainly(operand, inputs, size)
-  require not has_overflowing_shift(operand, inputs, size)
-  require not method.brings_bits_back(:division(:quotient, operand, divisor), size)
-  require method.dividend_fault(:division(:quotient, operand, divisor), size) is none
+// Above 32 bits, a negative dividend that a conversion would cut short doesn't fit its type.
+proof fn dividend_keeps_the_word(
+  operand: Expression,
+  divisor: Literal,
+  inputs: Inputs,
+  size: WordSize,
+) {
+  spec part = Expression.division(:quotient, operand, divisor)
 
-  spec dividend = value_in_c(operand, inputs, size)
-  claim 0 <= dividend < two_to(size.bits)
-  claim unconverted(:division(:quotient, operand, divisor), inputs, size)
-    == dividend.floor_div(divisor.number.value())
+  require size.bits <= 64, is_plain(operand, inputs, size), divisor.number.value() >= 1
+  require not method.is_cut_short(:division(:quotient, operand, divisor), size)
 
-  if is_constant(operand) {
-    constant_ignores_inputs(operand, inputs, size)
+  claim size.wrapped(lowered(part, inputs, size)) == size.wrapped(value_in_c(operand, inputs, size))
+
+  (c_type, value) = (type_in_c(part, size), value_in_c(operand, inputs, size))
+  if size.bits <= c_type.size().bits {
+    c_type.keeps_the_word(value, size)
   } else {
-    operand_is_within_word(operand, inputs, size)
+    narrow_is_exact(operand, inputs, size)
+    c_type.keeps_what_fits(value)
   }
 }
 
-proof fn remainder_is_plain(operand: Expression, divisor: Literal, inputs: Inputs, size: WordSize) {
-  require size.bits <= 64, method.is_bitwise(operand), divides_plainly(operand, inputs, size)
-  require divisor.exponent() < size.bits, divisor.number.value() == two_to(divisor.exponent())
-  require not has_overflowing_shift(operand, inputs, size)
-  require method.dividend_fault(:division(:remainder, operand, divisor), size) is none
+proof fn dividend_keeps_low_bits(
+  operand: Expression,
+  divisor: Literal,
+  inputs: Inputs,
+  size: WordSize,
+) {
+  require divisor.exponent() < 64, divisor.number.value() == two_to(divisor.exponent())
 
-  spec dividend = value_in_c(operand, inputs, size)
-  claim unconverted(:division(:remainder, operand, divisor), inputs, size)
-    == dividend.floor_mod(divisor.number.value())
+  spec c_type = common_type(type_in_c(operand, size), type_of_literal(divisor))
+  spec (value, count) = (value_in_c(operand, inputs, size), divisor.exponent())
+  claim c_type.converted(value).floor_mod(two_to(count)) == value.floor_mod(two_to(count))
 
-  sign_is_known(operand, inputs, size)
-  constant_ignores_inputs(operand, inputs, size)
-  c_type = common_type(type_in_c(operand, size), type_of_literal(divisor))
-  if c_type is :int | :long {
-    c_type.keeps_what_fits(dividend)
-  } else {
-    c_type.keeps_low_bits(dividend, divisor.exponent())
-  }
+  if count >= 32 { big.power_of_two_is_monotonic(32, count) }
+  if count > 0 { c_type.keeps_the_word(value, WordSize { bits: count }) }
+  c_type.keeps_what_fits(value)
 }
 
-proof fn CType.keeps_low_bits(self, value: Int, count: Int) {
-  require 0 <= count <= @size().bits
-  claim @converted(value).floor_mod(two_to(count)) == value.floor_mod(two_to(count))
+proof fn rounding(division: Division, dividend: Int, count: Int) {
+  require count >= 0
 
-  if count > 0 { @keeps_the_word(value, WordSize { bits: count }) }
-}
-
-proof fn constant_ignores_inputs(expression: Expression, inputs: Inputs, size: WordSize) {
-  claim if is_constant(expression) {
-    value_in_c(expression, inputs, size) == constant_in_c(expression, size)
-  }
-
-  match expression {
-    :number(_) | :variable(_) => {}
-    :negate(operand)
-      | :complement(operand)
-      | :shift_left(operand, _)
-      | :shift_right(operand, _)
-      | :division(_, operand, _) => constant_ignores_inputs(operand, inputs, size)
-    :binary(_, left, right) => {
-      constant_ignores_inputs(left, inputs, size)
-      constant_ignores_inputs(right, inputs, size)
+  spec rounded_down = division.value(dividend, two_to(count))
+  claim divided_in_c(division, dividend, two_to(count))
+    == if not is_rounded_up(dividend, count) {
+      rounded_down
+    } else if division is :quotient {
+      rounded_down + 1
+    } else {
+      rounded_down - two_to(count)
     }
-  }
 }
 
-// No input changes the sign of a bitwise expression.
-proof fn sign_is_known(expression: Expression, inputs: Inputs, size: WordSize) {
-  require size.bits <= 64, method.is_bitwise(expression), divides_plainly(expression, inputs, size)
-  require not has_overflowing_shift(expression, inputs, size)
-  claim (value_in_c(expression, inputs, size) < 0) == method.is_negative(expression, size)
+// The bits just above the word come down into its top.
+proof fn shifted_word(number: Int, count: Int, size: WordSize) {
+  require 0 <= count < size.bits
 
-  constant_ignores_inputs(expression, inputs, size)
-  if not is_constant(expression) and is_signed_in_c(expression, size) {
-    value_is_converted(expression, inputs, size)
-    type_in_c(expression, size).keeps_what_fits(unconverted(expression, inputs, size))
-    match expression {
-      :complement(operand) | :shift_left(operand, _) | :shift_right(operand, _) =>
-        sign_is_known(operand, inputs, size)
-      :binary(:logic(logic), left, right) => {
-        sign_is_known(left, inputs, size)
-        sign_is_known(right, inputs, size)
-        logic_stays_in_range(logic, value_in_c(left, inputs, size), value_in_c(right, inputs, size))
-      }
-      else => {}
-    }
-  }
+  spec (low, step) = (size.wrapped(number) / two_to(count), two_to(size.bits - count))
+  claim 0 <= low < step
+  claim size.wrapped(number.floor_div(two_to(count)))
+    == low + field(number, size.bits, count) * step
+
+  big.exponents_add(2, count, size.bits - count)
+  high = number.floor_div(two_to(size.bits))
+  prove number == size.wrapped(number) + high * step * two_to(count)
+  prove number.floor_div(two_to(count)) == low + high * step
+  prove 0 <= low + field(number, size.bits, count) * step < two_to(size.bits)
+  size.turns_are_lost(low + field(number, size.bits, count) * step, high.floor_div(two_to(count)))
 }
 
-proof fn division_commutes(division: Division, dividend: Int, count: Int, size: WordSize) {
-  require 0 <= count < size.bits, division is :remainder or 0 <= dividend < two_to(size.bits)
-  claim division.value(size.wrapped(dividend), two_to(count))
-    == division.value(dividend, two_to(count))
+proof fn when_shift_agrees(number: Int, count: Int, size: WordSize) {
+  require 0 <= count < size.bits
+  claim (size.wrapped(size.wrapped(number) / two_to(count))
+      == size.wrapped(number.floor_div(two_to(count))))
+    == (field(number, size.bits, count) == 0)
 
-  if count > 0 { wraps_further(dividend, size, WordSize { bits: count }) }
+  shifted_word(number, count, size)
 }
 
-proof fn bit_of_remainder(number: Int, count: Size, position: Int) {
-  require position >= 0
-  claim signed_bit(number.floor_mod(two_to(count)), position)
-    == (position < count and signed_bit(number, position))
+proof fn when_quotient_agrees(number: Int, count: Int, size: WordSize) {
+  require 0 <= count < size.bits
+  claim (size.wrapped(size.wrapped(number) / two_to(count))
+      == size.wrapped(divided_in_c(:quotient, number, two_to(count))))
+    == (not is_rounded_up(number, count) and field(number, size.bits, count) == 0)
 
-  if position < count {
-    wrapping_keeps_bit(number, WordSize { bits: count }, position)
-  } else {
-    only_sign_above(number.floor_mod(two_to(count)), count, position)
-  }
+  rounding(:quotient, number, count)
+  shifted_word(number, count, size)
+  when_shift_agrees(number, count, size)
+  big.exponents_add(2, count, size.bits - count)
+  big.power_of_two_is_monotonic(1, size.bits - count)
+  size.wrap_in_sum(1, number.floor_div(two_to(count)))
+}
+
+proof fn when_remainder_agrees(dividend: Int, value: Int, count: Int, size: WordSize) {
+  require 0 <= count < size.bits
+  require dividend.floor_mod(two_to(count)) == value.floor_mod(two_to(count))
+  claim (size.wrapped(size.wrapped(value).floor_mod(two_to(count)))
+      == size.wrapped(divided_in_c(:remainder, dividend, two_to(count))))
+    == not is_rounded_up(dividend, count)
+
+  rounding(:remainder, dividend, count)
+  big.power_of_two_is_monotonic(count + 1, size.bits)
+  if count > 0 { wraps_further(value, size, WordSize { bits: count }) }
+  size.turns_are_lost(divided_in_c(:remainder, dividend, two_to(count)), 1)
+}
+
+pub proof fn field_grows(number: Int, start: Int, count: Int) {
+  require start >= 0, count >= 0
+  claim (field(number, start, count + 1) == 0)
+    == (field(number, start, count) == 0 and not signed_bit(number, start + count))
+
+  one_more_bit(number.floor_div(two_to(start)), count)
+  big.exponents_add(2, start, count)
+  floor_div_twice(number, two_to(start), two_to(count))
+}
+
+proof fn floor_div_twice(number: Int, first: Int, second: Int) {
+  require first >= 1, second >= 1
+  claim number.floor_div(first).floor_div(second) == number.floor_div(first * second)
 }

@@ -1,0 +1,123 @@
+// Why searching for one bit at a time finds just the operations that differ in gcc.
+part of overflows
+
+spec fn Operand.value(self, inputs: Inputs) -> Int {
+  @c_type.in_c().converted(value_in_c(@expression, inputs, @size))
+}
+
+// Whether all that's inside it has been checked.
+spec fn Operand.is_ready(self) -> Bool {
+  every inputs: Inputs {
+    is_plain(@expression, inputs, @size) and @bits.covers(@value(inputs))
+  }
+}
+
+spec fn Operand.belongs_to(self, part: Expression) -> Bool {
+  part is :shift_right(_, _) | :division(_, _, _)
+    and identical(@expression, operand_of(part))
+    and @c_type.in_c() == c_values.type_in_c(part, @size)
+    and @size.bits <= 64
+    and method.is_inside(part, @size)
+    and not method.is_cut_short(part, @size)
+    and method.no_overflow_shows(@expression, @size)
+}
+
+spec fn Goal.holds_of(self, value: Int) -> Bool {
+  signed_bit(value, @position) and (value < 0 or not @is_negative)
+}
+
+spec fn Operand.meets(self, goal: Goal, inputs: Inputs) -> Bool { goal.holds_of(@value(inputs)) }
+
+spec fn Operand.has_any_bit(
+  self,
+  inputs: Inputs,
+  start: Int,
+  count: Int,
+  is_negative: Bool,
+) -> Bool {
+  field(@value(inputs), start, count) != 0 and (@value(inputs) < 0 or not is_negative)
+}
+
+proof fn wide_words_are_left_alone(expression: Expression, size: WordSize) {
+  claim if size.bits > 64 { method.no_overflow_shows(expression, size) }
+}
+
+proof fn operand_is_ready(operand: Operand, part: Expression) {
+  require operand.belongs_to(part)
+  claim every inputs: Inputs { is_plain(operand.expression, inputs, operand.size) } by {
+    c_values.agrees_with_c(operand.expression, inputs, operand.size)
+  }
+}
+
+proof fn Operand.when_gcc_differs(self, part: Expression) {
+  require @belongs_to(part)
+  claim every inputs: Inputs {
+    (part.value(inputs, @size) != @size.wrapped(value_in_c(part, inputs, @size))) == match part {
+      :shift_right(_, count) => @has_any_bit(inputs, @size.bits, count, false)
+      :division(division, _, divisor) => @has_any_bit(inputs, 0, divisor.exponent(), true)
+        or (division is :quotient and @has_any_bit(inputs, @size.bits, divisor.exponent(), false))
+      else => false
+    }
+  } by {
+    c_values.agrees_with_c(@expression, inputs, @size)
+    c_values.when_gcc_agrees(part, inputs, @size)
+  }
+}
+
+proof fn Operand.one_more_goal(self, start: Size, done: Size, count: Size, goal: Goal) {
+  require done < count, goal.position == start + done
+  claim every inputs: Inputs {
+    @has_any_bit(inputs, start, done + 1, goal.is_negative)
+      == (@has_any_bit(inputs, start, done, goal.is_negative) or @meets(goal, inputs))
+  } by {
+    c_values.field_grows(@value(inputs), start, done)
+  }
+
+  claim every inputs: Inputs {
+    if @meets(goal, inputs) { @has_any_bit(inputs, start, count, goal.is_negative) }
+  } by {
+    bit_is_in_field(@value(inputs), start, done, count)
+  }
+}
+
+proof fn bit_is_in_field(number: Int, start: Size, offset: Size, count: Size) {
+  require offset < count
+  claim if signed_bit(number, start + offset) { field(number, start, count) != 0 }
+
+  c_values.field_grows(number, start, count - 1)
+  if offset < count - 1 { bit_is_in_field(number, start, offset, count - 1) }
+}
+
+proof fn Goal.bounds_decide(self, bits: KnownBits) {
+  claim every value: Value {
+    if bits.covers(value) {
+      (@holds_of(value) or not @holds_of(bits.sure))
+        and (@holds_of(bits.possible) or not @holds_of(value))
+    }
+  } by {
+    bit_of_value(bits.sure, @position)
+    bit_of_value(value, @position)
+    bit_of_value(bits.possible, @position)
+    has_no_other_bit(bits.sure, value, min(@position, 64))
+    has_no_other_bit(value, bits.possible, min(@position, 64))
+  }
+}
+
+proof fn has_no_other_bit(fewer: Value, more: Value, position: Int) {
+  require 0 <= position <= 64
+  claim if fewer & more == fewer {
+    ((more >> position) & 1 == 1 or (fewer >> position) & 1 == 0) and (more < 0 or fewer >= 0)
+  } by bits
+}
+
+proof fn bit_of_value(value: Int, position: Int) {
+  require -(1 << 63) <= value < 1 << 64, position >= 0
+  claim signed_bit(value, position) == ((value >> min(position, 64)) & 1 == 1)
+
+  if position < 64 {
+    c_values.bit_by_shift(value, position)
+  } else {
+    big.power_of_two_is_monotonic(64, position)
+    prove value.floor_div(two_to(position)) == if value < 0 { -1 } else { 0 }
+  }
+}
