@@ -37,7 +37,7 @@ fn with_mask(part: Expression, size: WordSize) -> Expression {
 // With another type, the operators around it could give something else. C has no negative numbers,
 // and a type's least value is too large for it without the sign.
 fn with_type(value: Value, c_type: Type) -> Text {
-  if value < 0 and c_type.convert(-value) != -value {
+  if -value > c_type.greatest {
     "({value + 1}{c_type.suffix} - 1)"
   } else {
     "{value}{c_type.suffix}"

@@ -8,11 +8,11 @@ import ./words { Literal }
 part proofs/c_types
 
 // Two operands are converted to the later of their types.
-pub table Type  | suffix: Str {
-  int           | ""
-  unsigned_int  | "u"
-  long          | "LL"
-  unsigned_long | "ULL"
+pub table Type  | suffix: Str | least: Value           | greatest: Value {
+  int           | ""          | -0x8000_0000           | 0x7FFF_FFFF
+  unsigned_int  | "u"         | 0                      | 0xFFFF_FFFF
+  long          | "LL"        | -0x8000_0000_0000_0000 | 0x7FFF_FFFF_FFFF_FFFF
+  unsigned_long | "ULL"       | 0                      | 0xFFFF_FFFF_FFFF_FFFF
 }
 
 // A value of any of them.

@@ -105,6 +105,44 @@ pub spec fn divided_in_c(division: Division, dividend: Int, divisor: Int) -> Int
   if division is :quotient { dividend / divisor } else { dividend % divisor }
 }
 
+pub spec fn can_overflow(expression: Expression, size: WordSize) -> Bool {
+  any inputs: Inputs { overflows(expression, inputs, size) }
+}
+
+// Whether any operator in it has a signed result that doesn't fit its type.
+pub spec fn overflows(expression: Expression, inputs: Inputs, size: WordSize) -> Bool {
+  own = type_in_c(expression, size).overflows(unconverted(expression, inputs, size))
+  match expression {
+    :number(_) | :variable(_) => false
+    :negate(operand)
+      | :complement(operand)
+      | :shift_left(operand, _)
+      | :shift_right(operand, _)
+      | :division(_, operand, _) => own or overflows(operand, inputs, size)
+    :binary(_, left, right) =>
+      own or overflows(left, inputs, size) or overflows(right, inputs, size)
+  }
+}
+
+// An operator's result, before it's converted to its type.
+pub spec fn unconverted(expression: Expression, inputs: Inputs, size: WordSize) -> Int {
+  match expression {
+    :number(literal) => literal.number.value()
+    :variable(variable) => size.wrapped(inputs[variable].value())
+    :negate(operand) => -value_in_c(operand, inputs, size)
+    :complement(operand) => -value_in_c(operand, inputs, size) - 1
+    :shift_left(operand, count) => two_to(count) * value_in_c(operand, inputs, size)
+    :shift_right(operand, count) => value_in_c(operand, inputs, size).floor_div(two_to(count))
+    :division(division, operand, divisor) => divided_in_c(
+      division,
+      type_in_c(expression, size).converted(value_in_c(operand, inputs, size)),
+      divisor.number.value(),
+    )
+    :binary(operator, left, right) =>
+      operator.exact(value_in_c(left, inputs, size), value_in_c(right, inputs, size))
+  }
+}
+
 spec fn CType.size(self) -> WordSize {
   WordSize { bits: if self is :long | :unsigned_long { 64 } else { 32 } }
 }
@@ -118,7 +156,7 @@ pub spec fn CType.holds(self, value: Int) -> Bool {
   }
 }
 
-spec fn CType.overflows(self, value: Int) -> Bool { self is :int | :long and not @holds(value) }
+pub spec fn CType.overflows(self, value: Int) -> Bool { self is :int | :long and not @holds(value) }
 
 pub spec fn CType.converted(self, value: Int) -> Int {
   opaque

@@ -5,6 +5,7 @@ import io
 import scan
 import system
 import ./advice
+import ./c_values { can_overflow }
 import ./casts { find_cast }
 import ./comparison { Difference, are_equivalent }
 import ./linear { Unsupported }
@@ -88,6 +89,15 @@ fn simplify(text: Str, size: WordSize) -> u8 {
         and is_accepted(printed.expression, size)
         and are_equivalent(typed.expression, printed.expression, size)
         and printed.expression.operator_count() < typed.expression.operator_count())
+  }
+
+  // Up to 64 bits, it can't overflow a signed type unless mine can.
+  claim before Console.print(line) {
+    line == text.trim()
+      or size.bits > 64
+      or (parse(text) returns typed
+        and parse(line, typed.names) returns printed
+        and (not can_overflow(printed.expression, size) or can_overflow(typed.expression, size)))
   }
 
   // A replacement always comes with what it assumes.

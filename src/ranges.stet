@@ -1,12 +1,17 @@
 // The least and greatest values that gcc may give, and so whether a signed type can overflow. Like
 // an estimate, it's for an expression that's accepted, at up to 64 bits.
+import big
 import ./bits { Bit, bit_at }
-import ./c_types { Value, apply }
+import ./c_types { Value }
+import ./c_values { can_overflow, is_plain, operand_of, overflows, type_in_c, value_in_c }
 import ./expression { Expression, Inputs, Operator, max_variables }
 import ./gcc { Estimate }
-import ./known_bits { Choices, KnownBits }
+import ./known_bits { Choices, Count, KnownBits }
 import ./linear { is_set_in }
-import ./word { WordSize }
+import ./method
+import ./word { WordSize, two_to }
+
+part proofs/ranges
 
 // How many operators the search for an overflow may work out, which takes under a second.
 const search_effort = 10_000_000
@@ -19,6 +24,15 @@ pub data Range { estimate: Estimate, low: Value, high: Value, overflow: Overflow
 pub type Finding = always_fits | overflows(Inputs) | gave_up
 
 pub fn range_of(expression: Expression, choices: Choices, size: WordSize) -> Range {
+  claim result.estimate.c_type.in_c() == type_in_c(expression, size)
+  claim every inputs: Inputs {
+    if choices.allows(inputs) and is_plain(expression, inputs, size) {
+      result.describes(expression, inputs, size)
+    }
+  } by {
+    c_values.value_is_converted(expression, inputs, size)
+  }
+
   match expression {
     :number(_) | :variable(_) => of_bits(gcc.estimate(expression, choices, size), :impossible)
     :negate(operand)
@@ -33,6 +47,29 @@ pub fn range_of(expression: Expression, choices: Choices, size: WordSize) -> Ran
 
 // Takes the range of an operation's only operand, and gives that of the operation.
 pub fn Range.under(self, operation: Expression) -> Range {
+  claim result.estimate == @estimate.under(operation)
+  claim every size: WordSize {
+    every inputs: Inputs {
+      if is_plain(operation, inputs, size) and @describes(operand_of(operation), inputs, size) {
+        result.describes(operation, inputs, size)
+      }
+    }
+  } by {
+    c_values.value_is_converted(operation, inputs, size)
+    lowering_never_overflows(operation, inputs, size)
+    if operation is :shift_left(operand, count) and count < 64 {
+      big.power_of_two_is_shift(count)
+      product_is_bounded(
+        @low,
+        value_in_c(operand, inputs, size),
+        @high,
+        1 << count,
+        1 << count,
+        1 << count,
+      )
+    }
+  }
+
   estimate = @estimate.under(operation)
   match operation {
     :negate(_) => between(-@high, -@low, estimate, @overflow)
@@ -43,35 +80,67 @@ pub fn Range.under(self, operation: Expression) -> Range {
 }
 
 pub fn Range.combined(self, operator: Operator, other: Range) -> Range {
-  (estimate, earlier) =
-    (@estimate.combined(operator, other.estimate), worse(@overflow, other.overflow))
-  if operator is :logic(_) or not estimate.c_type.is_signed() { return of_bits(estimate, earlier) }
+  claim result.estimate.c_type == @estimate.c_type.common_with(other.estimate.c_type)
+  claim every left: Value {
+    every right: Value {
+      if @covers(left) and other.covers(right) {
+        result.follows(operator.exact(left, right), worse(@overflow, other.overflow))
+      }
+    }
+  } by {
+    product_is_bounded(@low, left, @high, other.low, right, other.high)
+    if operator is :logic(logic) { c_values.logic_stays_in_range(logic, left, right) }
+  }
 
-  // A sum, a difference or a product is least and greatest at the ends of its operands' ranges.
-  (a, b) = (apply(operator, @low, other.low), apply(operator, @low, other.high))
-  (c, d) = (apply(operator, @high, other.low), apply(operator, @high, other.high))
-  between(min(min(a, b), min(c, d)), max(max(a, b), max(c, d)), estimate, earlier)
+  estimate = @estimate.combined(operator, other.estimate)
+  earlier = worse(@overflow, other.overflow)
+  match operator {
+    :add => between(@low + other.low, @high + other.high, estimate, earlier)
+    :subtract => between(@low - other.high, @high - other.low, estimate, earlier)
+    :multiply if estimate.c_type.is_signed() => {
+      (a, b, c, d) = (@low * other.low, @low * other.high, @high * other.low, @high * other.high)
+      between(min(min(a, b), min(c, d)), max(max(a, b), max(c, d)), estimate, earlier)
+    }
+    :multiply | :logic(_) => of_bits(estimate, earlier)
+  }
 }
 
 // `low` and `high` are the operation's bounds with nothing wrapped.
 fn between(low: i128, high: i128, estimate: Estimate, earlier: Overflow) -> Range {
-  if not estimate.c_type.is_signed() { return of_bits(estimate, earlier) }
-  limit: i128 = if estimate.c_type is :int { 1 << 31 } else { 1 << 63 }
-  if -limit <= low <= high < limit { return Range { estimate, low, high, overflow: earlier } }
-  of_bits(
-    estimate,
-    worse(earlier, if high < -limit or low >= limit { :certain } else { :possible }),
-  )
+  claim result.estimate == estimate
+  claim every number: i128 {
+    if low <= number <= high and estimate.bits.covers(estimate.c_type.in_c().converted(number)) {
+      result.follows(number, earlier)
+    }
+  } by {
+    estimate.c_type.in_c().keeps_what_fits(number)
+  }
+
+  c_type = estimate.c_type
+  if c_type.least <= low <= high <= c_type.greatest {
+    return Range { estimate, low, high, overflow: earlier }
+  }
+
+  if not c_type.is_signed() { return of_bits(estimate, earlier) }
+  is_outside = high < c_type.least or low > c_type.greatest
+  of_bits(estimate, worse(earlier, if is_outside { :certain } else { :possible }))
 }
 
 // Setting a bit makes a value greater, unless that's its sign.
 fn of_bits(estimate: Estimate, overflow: Overflow) -> Range {
+  claim result.estimate == estimate and result.overflow == overflow
+  claim every value: Value {
+    if estimate.bits.covers(value) and estimate.c_type.in_c().holds(value) { result.covers(value) }
+  } by {
+    estimate.bits.bounds_are_in_order(value)
+  }
+
   KnownBits { sure, possible } = estimate.bits
   if (sure < 0) == (possible < 0) {
     return Range { estimate, low: sure, high: possible, overflow }
   }
 
-  Range { estimate, low: Int.min_value(), high: Int.max_value(), overflow }
+  Range { estimate, low: estimate.c_type.least, high: estimate.c_type.greatest, overflow }
 }
 
 fn worse(one: Overflow, other: Overflow) -> Overflow {
@@ -80,6 +149,11 @@ fn worse(one: Overflow, other: Overflow) -> Overflow {
 
 // Its effort is limited, so it may give up.
 pub fn find_overflow(expression: Expression, variables: Size, size: WordSize) -> Finding {
+  proved require size.bits <= 64, method.is_accepted(expression, size)
+  claim if result is :always_fits { not can_overflow(expression, size) }
+  claim if result is :overflows(inputs) { overflows(expression, inputs, size) }
+
+  proof is_always_plain(expression, size)
   var open = List<Bit>()
   for position in reverse 0..size.bits {
     for variable in 0..variables { open.push(bit_at(position, variable)) }
@@ -108,21 +182,21 @@ fn search(
   edit steps: Int,
   size: WordSize,
 ) -> Finding {
-  if steps == 0 { return :gave_up }
-  steps -= 1
-  match range_of(expression, choices, size).overflow {
-    :impossible => :always_fits
-    :certain => :overflows(choices.least())
-    :possible => match search(
-      expression,
-      choices.and_bit(open[0], true),
-      open[1..],
-      edit steps,
-      size,
-    ) {
-      :always_fits =>
-        search(expression, choices.and_bit(open[0], false), open[1..], edit steps, size)
-      other => other
+  proved require every inputs: Inputs { is_plain(expression, inputs, size) }
+  claim if result is :always_fits {
+    every inputs: Inputs {
+      if choices.allows(inputs) { not overflows(expression, inputs, size) }
     }
   }
+
+  claim if result is :overflows(inputs) { overflows(expression, inputs, size) }
+
+  if steps == 0 { return :gave_up }
+  steps -= 1
+  overflow = range_of(expression, choices, size).overflow
+  if overflow is :impossible { return :always_fits }
+  if overflow is :certain { return :overflows(choices.least()) }
+  with_one = search(expression, choices.and_bit(open[0], true), open[1..], edit steps, size)
+  if with_one is not :always_fits { return with_one }
+  search(expression, choices.and_bit(open[0], false), open[1..], edit steps, size)
 }

@@ -1,4 +1,5 @@
 // Offers a replacement only once its text has been read back and compared with the original.
+import ./c_values { can_overflow }
 import ./casts { find_cast }
 import ./comparison { are_equivalent, find_difference }
 import ./expression { Expression }
@@ -31,6 +32,12 @@ pub fn shorten(original: Parsed, size: WordSize) -> Replacement? uses nothing {
       and are_equivalent(original.expression, reread.expression, size)
       and replacement.operator_count == reread.expression.operator_count()
       and replacement.operator_count < original.expression.operator_count()
+  }
+
+  // It can only overflow a signed type if the original can. That's checked on every call too.
+  claim if succeeds and size.bits <= 64 and result is some(replacement) {
+    parse(replacement.text, original.names) returns reread
+      and (not can_overflow(reread.expression, size) or can_overflow(original.expression, size))
   }
 
   proposed = proposal.propose(Linear.of(original.expression, size), size)

@@ -2,25 +2,6 @@
 // never wraps, and a >>, / or % that would differ is refused.
 part of c_values
 
-// An operator's result, before it's converted to its type.
-pub spec fn unconverted(expression: Expression, inputs: Inputs, size: WordSize) -> Int {
-  match expression {
-    :number(literal) => literal.number.value()
-    :variable(variable) => size.wrapped(inputs[variable].value())
-    :negate(operand) => -value_in_c(operand, inputs, size)
-    :complement(operand) => -value_in_c(operand, inputs, size) - 1
-    :shift_left(operand, count) => two_to(count) * value_in_c(operand, inputs, size)
-    :shift_right(operand, count) => value_in_c(operand, inputs, size).floor_div(two_to(count))
-    :division(division, operand, divisor) => divided_in_c(
-      division,
-      type_in_c(expression, size).converted(value_in_c(operand, inputs, size)),
-      divisor.number.value(),
-    )
-    :binary(operator, left, right) =>
-      operator.exact(value_in_c(left, inputs, size), value_in_c(right, inputs, size))
-  }
-}
-
 pub proof fn value_is_converted(expression: Expression, inputs: Inputs, size: WordSize) {
   spec c_type = type_in_c(expression, size)
   claim value_in_c(expression, inputs, size)
