@@ -66,18 +66,13 @@ pub fn Estimate.under(self, operation: Expression) -> Estimate {
         result.describes(operation, inputs, size)
       }
     }
-  } by {
-    c_values.value_is_converted(operation, inputs, size)
   }
 
   match operation {
     :negate(_) => exactly(:int, 0).combined(:subtract, self)
     :complement(_) => Estimate { ..self, bits: @bits.complemented(@c_type) }
     :shift_left(_, count) => Estimate { ..self, bits: @bits.shifted_left(count, @c_type) }
-    :shift_right(_, count) => Estimate {
-      ..self,
-      bits: @bits.shifted_right(count).converted(@c_type),
-    }
+    :shift_right(_, count) => Estimate { ..self, bits: @bits.shifted_right(count) }
     :division(division, _, divisor) => @divided(division, divisor)
     :number(_) | :variable(_) | :binary(_, _, _) => panic("it has one operand")
   }
@@ -107,7 +102,7 @@ fn Estimate.divided(self, division: Division, divisor: Literal) -> Estimate {
   }
 
   bits = if division is :quotient { dividend.shifted_right(count) } else { dividend.below(count) }
-  Estimate { c_type, bits: bits.converted(c_type) }
+  Estimate { c_type, bits }
 }
 
 pub fn Estimate.combined(self, operator: Operator, other: Estimate) -> Estimate {
@@ -120,7 +115,6 @@ pub fn Estimate.combined(self, operator: Operator, other: Estimate) -> Estimate 
     }
   } by {
     c_types.lowest_bits_decide(result.c_type.in_c(), operator.exact(left, right))
-    c_types.lowest_bits_decide(result.c_type.in_c(), apply(operator, left, right))
   }
 
   c_type = @c_type.common_with(other.c_type)

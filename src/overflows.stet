@@ -93,6 +93,7 @@ fn Operand.can_have_any_bit(self, start: Size, count: Size, is_negative: Bool) -
   claim result == any inputs: Inputs { @has_any_bit(inputs, start, count, is_negative) }
 
   for done in 0..count {
+    // No input has any of the bits so far.
     invariant every inputs: Inputs { not @has_any_bit(inputs, start, done, is_negative) }
 
     goal = Goal { position: start + done, is_negative }

@@ -55,8 +55,6 @@ pub fn Range.under(self, operation: Expression) -> Range {
       }
     }
   } by {
-    c_values.value_is_converted(operation, inputs, size)
-    lowering_never_overflows(operation, inputs, size)
     if operation is :shift_left(operand, count) and count < 64 {
       big.power_of_two_is_shift(count)
       product_is_bounded(
@@ -112,8 +110,6 @@ fn between(low: i128, high: i128, estimate: Estimate, earlier: Overflow) -> Rang
     if low <= number <= high and estimate.bits.covers(estimate.c_type.in_c().converted(number)) {
       result.follows(number, earlier)
     }
-  } by {
-    estimate.c_type.in_c().keeps_what_fits(number)
   }
 
   c_type = estimate.c_type
@@ -131,8 +127,6 @@ fn of_bits(estimate: Estimate, overflow: Overflow) -> Range {
   claim result.estimate == estimate and result.overflow == overflow
   claim every value: Value {
     if estimate.bits.covers(value) and estimate.c_type.in_c().holds(value) { result.covers(value) }
-  } by {
-    estimate.bits.bounds_are_in_order(value)
   }
 
   KnownBits { sure, possible } = estimate.bits

@@ -49,7 +49,6 @@ pub proof fn when_gcc_agrees(part: Expression, inputs: Inputs, size: WordSize) {
   c_type = type_in_c(part, size)
   match part {
     :shift_right(operand, count) => {
-      c_type.keeps_what_fits(value_in_c(operand, inputs, size))
       c_type.keeps_what_fits(left.floor_div(two_to(count)))
       when_shift_agrees(left, count, size)
     }
@@ -88,7 +87,6 @@ proof fn dividend_keeps_the_word(
     c_type.keeps_the_word(value, size)
   } else {
     narrow_is_exact(operand, inputs, size)
-    c_type.keeps_what_fits(value)
   }
 }
 
@@ -104,9 +102,7 @@ proof fn dividend_keeps_low_bits(
   spec (value, count) = (value_in_c(operand, inputs, size), divisor.exponent())
   claim c_type.converted(value).floor_mod(two_to(count)) == value.floor_mod(two_to(count))
 
-  if count >= 32 { big.power_of_two_is_monotonic(32, count) }
   if count > 0 { c_type.keeps_the_word(value, WordSize { bits: count }) }
-  c_type.keeps_what_fits(value)
 }
 
 proof fn rounding(division: Division, dividend: Int, count: Int) {
@@ -157,10 +153,6 @@ proof fn when_quotient_agrees(number: Int, count: Int, size: WordSize) {
 
   rounding(:quotient, number, count)
   shifted_word(number, count, size)
-  when_shift_agrees(number, count, size)
-  big.exponents_add(2, count, size.bits - count)
-  big.power_of_two_is_monotonic(1, size.bits - count)
-  size.wrap_in_sum(1, number.floor_div(two_to(count)))
 }
 
 proof fn when_remainder_agrees(dividend: Int, value: Int, count: Int, size: WordSize) {
@@ -173,7 +165,6 @@ proof fn when_remainder_agrees(dividend: Int, value: Int, count: Int, size: Word
   rounding(:remainder, dividend, count)
   big.power_of_two_is_monotonic(count + 1, size.bits)
   if count > 0 { wraps_further(value, size, WordSize { bits: count }) }
-  size.turns_are_lost(divided_in_c(:remainder, dividend, two_to(count)), 1)
 }
 
 pub proof fn field_grows(number: Int, start: Int, count: Int) {
@@ -181,7 +172,6 @@ pub proof fn field_grows(number: Int, start: Int, count: Int) {
   claim (field(number, start, count + 1) == 0)
     == (field(number, start, count) == 0 and not signed_bit(number, start + count))
 
-  one_more_bit(number.floor_div(two_to(start)), count)
   big.exponents_add(2, start, count)
   floor_div_twice(number, two_to(start), two_to(count))
 }

@@ -174,7 +174,7 @@ proof fn wrapping_keeps_bit(number: Int, size: WordSize, position: Int) {
   prove number.floor_div(two_to(position)) == word / two_to(position) + 2 * pairs
 }
 
-pub proof fn one_more_bit(number: Int, position: Int) {
+proof fn one_more_bit(number: Int, position: Int) {
   require position >= 0
   claim number.floor_mod(two_to(position + 1))
     == number.floor_mod(two_to(position))
@@ -217,8 +217,4 @@ pub proof fn variable_fits(expression: Expression, inputs: Inputs, size: WordSiz
   claim if size.bits <= 64 {
     value_in_c(expression, inputs, size) == unconverted(expression, inputs, size)
   }
-
-  width = if size.bits <= 16 { 16 } else if size.bits <= 32 { 32 } else { 64 }
-  if size.bits <= 64 { big.power_of_two_is_monotonic(size.bits, width) }
-  type_in_c(expression, size).keeps_what_fits(unconverted(expression, inputs, size))
 }

@@ -88,11 +88,3 @@ proof fn bit_can_be_chosen(ones: u64, zeros: u64, word: u64, position: Count) {
     }
   } by bits
 }
-
-pub proof fn KnownBits.bounds_are_in_order(self, value: Value) {
-  claim if @covers(value) and (@sure < 0) == (@possible < 0) { @sure <= value <= @possible }
-
-  prove if is_between(@sure, value, @possible) and (@sure < 0) == (@possible < 0) {
-    @sure <= value <= @possible
-  } by bits
-}

@@ -96,8 +96,6 @@ proof fn Goal.bounds_decide(self, bits: KnownBits) {
     }
   } by {
     bit_of_value(bits.sure, @position)
-    bit_of_value(value, @position)
-    bit_of_value(bits.possible, @position)
     has_no_other_bit(bits.sure, value, min(@position, 64))
     has_no_other_bit(value, bits.possible, min(@position, 64))
   }
@@ -118,6 +116,5 @@ proof fn bit_of_value(value: Int, position: Int) {
     c_values.bit_by_shift(value, position)
   } else {
     big.power_of_two_is_monotonic(64, position)
-    prove value.floor_div(two_to(position)) == if value < 0 { -1 } else { 0 }
   }
 }

@@ -28,12 +28,6 @@ proof fn is_always_plain(expression: Expression, size: WordSize) {
   }
 }
 
-proof fn lowering_never_overflows(operation: Expression, inputs: Inputs, size: WordSize) {
-  claim if operation is :shift_right(_, _) | :division(_, _, _) {
-    type_in_c(operation, size).holds(c_values.unconverted(operation, inputs, size))
-  }
-}
-
 proof fn product_is_bounded(
   low: Int,
   left: Int,
