@@ -5,6 +5,11 @@
    `(x << 15 << 1 | y) % 8` can be negative in gcc. Only constants were named, but rule 8 covers this
    too, so it's refused, just where gcc's result can differ. For the same reason, so is
    `-7 % 9223372036854775808` at 64 bits, though the number that's too large is on the right.
+2. Should a number of 2^64 or more be refused everywhere? It's only refused under `>>`, `/` and `%`, as
+   was asked. Elsewhere gcc warns and takes its type from its low 64 bits, so at 64 bits
+   `~0x10000000080000000` is accepted, and isn't what gcc gives.
+3. Should a replacement get a suffix if my expression can overflow too, but for other inputs? It gets
+   none, since those answers were to stay as they are.
 
 ## Rules that must always hold
 1. A replacement gives the same result as my expression, for every input at my word size.
@@ -16,7 +21,8 @@
 6. A replacement is always shorter than what I typed.
 7. A cast is never read as a variable.
 8. Up to 64 bits, an expression that's accepted gives what gcc gives, wrapped to the word, even where
-   a constant overflows (32-bit `int`, 64-bit `long`, variables in the smallest unsigned type that holds the word).
+   a constant overflows (32-bit `int`, 64-bit `long`, variables in the smallest unsigned type that
+   holds the word).
 9. Whatever `simplify` prints is accepted when I give it back at the same word size.
 10. Every pair that's accepted gets a verdict.
 11. A divisor that isn't a power of two is refused, and never rounded to one.
@@ -37,8 +43,8 @@
 - The search only puts a mask around a whole term, so it may miss a form such as `(x & 0xFF) ^ y`.
 - A replacement may join separate fields with `+` where I wrote `|`, and multiply where I wrote `<<`.
 - `--bits` has no default. Once it's given, `-h` is an expression, and only `--help` asks for help.
-- Any run of `u` and `l` may follow a number, even one that C wouldn't take. It only decides whether
-  the number is narrow, and unsigned.
+- Any run of `u` and `l` may follow a number, even one that C wouldn't take. It only decides the
+  number's type.
 - A refusal of a narrow constant quotes the first part that doesn't fit, innermost first, with its
   numbers as I typed them.
 - A number that's too large for the word wraps around, so at 8 bits `256 * x` is 0.
@@ -63,6 +69,5 @@
   refused although the mask would hide the difference.
 - Rule 8 outranks "`p / 8` is `p >> 3`" and "`p % 8` is `p & 7`". Where C's `/` or `%` could give
   something else, as for `~x / 2` and `~x % 8` at 16 bits, the input is refused.
-- A constant dividend is judged by its value in C with a 64-bit `long`, even in a wider word, so
-  `-7 % 4` is refused at every size.
+- A refusal of a `>>`, `/` or `%` for its form, as of `7 / 3` or `(a + b) >> 1`, has no advice.
 - A divisor doesn't wrap around, so at 8 bits `x / 260` is refused, and isn't `x / 4`.

@@ -186,8 +186,8 @@ C works out `~15u` in 32 bits, so in a wider word it isn't the mask that `~15` i
 So `~15u`, `-0x80000000`, `1 << 31` and `1 << 40` are refused, and `~15`, `~15ULL`, `1u << 31` and
 `x - 1u` aren't. The suffix ULL mends a refused one.
 
-`long` is taken to be as wide as the word. Where it has 32 bits, as on Windows, C cuts `~15UL` short
-and bittricks doesn't warn you.
+For this rule, `long` is taken to be as wide as the word. Where it has 32 bits, as on Windows, C cuts
+`~15UL` short and bittricks doesn't warn you.
 
 ## How it works
 
@@ -205,7 +205,8 @@ is itself the separating input.
 An ordinary expression takes under a second. Time grows with the word size, to as much as twenty
 seconds at 131,072 bits, and with the length, to about ten for 4,000 terms, or a minute if they're
 full of shifts. The word size isn't capped, so one in the millions takes minutes or more, and one in
-the billions can run out of memory.
+the billions can run out of memory. An operand that's built so that dozens of different overflowed
+bits cancel takes twice as long to judge with each one.
 
 ## How far to trust it
 
@@ -217,27 +218,39 @@ the billions can run out of memory.
   tested.
 - When a refusal blames a part of your expression, that part is in it and has the fault that's named.
 - A divisor is only accepted if it's exactly a power of two that fits the word.
-- Up to 64 bits, an expression that's accepted gives what C gives, wrapped to the word, if C defines a
-  value. That's with a 32-bit `int`, a 64-bit `long`, and variables in the smallest unsigned type that
-  holds the word.
+- Up to 64 bits, an expression that's accepted gives what gcc gives, wrapped to the word, even where a
+  constant overflows. That's with a 32-bit `int`, a 64-bit `long`, variables in the smallest unsigned
+  type that holds the word, and the two exceptions below.
+- A refusal only blames an overflow if there's an input for which gcc gives something else.
+- Each replacement and each "same" comes with the line on what it assumes.
 - `compare` answers "same" just when the two give the same result for every input.
 - Otherwise it finds the least inputs that separate them. They fit the word, and its two results are
   what the expressions give for them. Writing them out is only tested.
 - The count of operators agrees with a second way of counting them.
 
 **Checked on every call:** a replacement's text is parsed again, and is only printed if it has fewer
-operators, none of the refusals applies to it, and that proved comparison finds no difference. It's
+operators, none of the refusals applies to it, and that proved comparison finds no difference. Up to 64
+bits, a proved search also has to show that it can't overflow a signed type, or that yours can. It's
 proved that `simplify` prints one expression, which is either yours or one that has passed this check.
 
-**Where C defines no value, there may be no warning.** That's when a signed value overflows, or a
-number is too large for C's types. "Same" is then true of wrapping words, but maybe not of your C:
+**Where C defines no value, there may be no warning.** "Same" is then true of wrapping words, but maybe
+not of your C:
+- Signed arithmetic on variables that overflows, as `40000 * x` can at 16 bits, is taken to wrap. gcc
+  only promises that with `-fwrapv`.
+- A number of 2^64 or more is wrapped to the word, unless it's under a `>>`, `/` or `%`. gcc warns of
+  it, and may cut it to 32 bits.
+
+**Above 64 bits, answers are about wrapping words, and promise nothing about C,** not even about gcc's
+`unsigned __int128`. There, `~15ULL` has only 64 bits, and a longer number in a replacement is cut
+short. A dividend is still judged with a 64-bit `long`, so at 128 bits `((1LL << 100) - 1) / 2` is
+refused as negative.
 
 **Where the proofs stop.** They don't rule out a crash, such as when the search proposes something
 wrong, or running out of time or memory. They start at the functions `simplify` and `compare` in
 src/main.stet, and take five definitions on trust:
 - C's grammar, in src/grammar.stet
 - the table and the rules above, in src/method.stet
-- C's value for an expression, in src/c_values.stet
+- gcc's value for an expression, and when it overflows, in src/c_values.stet
 - what an expression gives in wrapping words, in `Expression.value` in src/expression.stet
 - which inputs are less, in `is_less` in src/comparison.stet
 
@@ -246,6 +259,7 @@ src/main.stet, and take five definitions on trust:
 - reading the command line, and a number's digits, radix and suffix
 - which names are refused as C's types
 - how short a replacement is, and that it has no `/` or `%`
+- that a suffix is found where one would do, and is left out where none is needed
 - that a C compiler reads a replacement as bittricks does, at up to 64 bits
 - the messages and summaries, including the mask or the value that's suggested
 
