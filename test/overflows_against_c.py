@@ -156,17 +156,27 @@ def check_advice(bits, count):
 def overflows_in_c(texts, bits):
     """Says of each text whether gcc traps it, for any of the inputs that are near the word's ends.
 
-    Each number is hidden, so that the compiler can't rearrange the arithmetic.
+    Each result is stored before it's used, or gcc could do a signed sum in the unsigned type around it.
     """
-    def hidden(text):
-        return re.sub(r"\b\d\w*", r"(*(volatile __typeof__(\g<0>) *)&(__typeof__(\g<0>)){\g<0>})", text)
+    def stored(node):
+        match node:
+            case ast.Name(name):
+                return name.removeprefix("_")
+            case ast.UnaryOp(operator, inner):
+                text = ast.unparse(ast.UnaryOp(operator, ast.Name(stored(inner))))
+            case ast.BinOp(left, operator, right):
+                text = ast.unparse(ast.BinOp(ast.Name(stored(left)), operator, ast.Name(stored(right))))
+        return f"({{ volatile __auto_type result{id(node)} = {text}; result{id(node)}; }})"
+
+    def step_by_step(text):
+        return stored(ast.parse(re.sub(r"\b\d", r"_\g<0>", text), mode="eval").body)
 
     top = (1 << bits) - 1
     ends = ", ".join(f"{value & top}u" for value in [0, top, 0xFF, ~0xFF, 0xF0, ~0xF0, top >> 1, top // 2 + 1])
     with open("traps.c", "w") as file:
         file.write("#include <setjmp.h>\n#include <signal.h>\n#include <stdint.h>\n#include <stdio.h>\n")
         file.write(f"typedef {variable_type(bits)} T;\n")
-        file.writelines(f"uint64_t f{at}(T x, T y) {{ return {hidden(text)}; }}\n" for at, text in enumerate(texts))
+        file.writelines(f"uint64_t f{at}(T x, T y) {{ return {step_by_step(text)}; }}\n" for at, text in enumerate(texts))
         file.write(f"""
             uint64_t (*functions[])(T, T) = {{{", ".join(f"f{at}" for at in range(len(texts)))}}};
             T ends[] = {{{ends}}};
@@ -218,6 +228,8 @@ if not compiler:
     with open(os.environ["SKIP_FILE"], "w") as file:
         file.write("there's no gcc")
     sys.exit(0)
+
+assert overflows_in_c(["7 + 1 * y + 32768 * y + 32768u * (x | y)", "320 * y"], 16) == [True, False]
 
 rounds = int(sys.argv[1]) if len(sys.argv) > 1 else 300
 for word_size in [16, 15, 8, 24, 32, 64]:
