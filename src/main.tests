@@ -130,6 +130,15 @@ test "simplify cancels shifts" with scenarios {
   })
 }
 
+test "simplify multiplies where a field is repeated" with scenarios {
+  with_tool(() => {
+    expect run_command("simplify --bits 16 '(c & 0xFF) | ((c & 0xFF) << 8)'") == CommandResult {
+      stdout: "257 * (c & 0xFF)\n",
+      stderr: "4 operators down to 2, same for every 16-bit input\n" + assumes(16),
+    }
+  })
+}
+
 test "simplify takes / and %, and only prints them if it finds nothing shorter" with scenarios {
   with_tool(() => {
     expect run_command("simplify --bits 16 'x / 8 * 8 + x % 8'").stdout == "x\n"
@@ -169,7 +178,10 @@ test "a replacement gets no suffix if it can't overflow, or if mine can too" wit
     expect simplified("(y << 8) + (y << 6)", 16) == "320 * y"
     expect simplified("256u * y + 64u * y", 16) == "320 * y"
     expect simplified("20000u * x + 20000u * y", 32) == "20000 * (x + y)"
-    expect simplified("20000 * x + 20000 * y", 16) == "20000 * (x + y)"
+    expect run_command("simplify --bits 16 '20000 * x + 20000 * y'") == CommandResult {
+      stdout: "20000 * (x + y)\n",
+      stderr: "3 operators down to 2, same for every 16-bit input\n" + assumes(16),
+    }
   })
 }
 
@@ -213,6 +225,20 @@ test "separating inputs can have bits at several positions" with scenarios {
   second = "(r << 11) + ((g & 0x3F) << 5) + (b & 0x3F)"
   with_tool(() => {
     expect run_command("compare --bits 16 '{first}' '{second}'")
+      == CommandResult { exit_code: 1, stdout }
+  })
+}
+
+test "separating inputs can be wider than 64 bits" with scenarios {
+  stdout = """
+    different in 128-bit words
+      x = 1267650600228229401496703205376 (0x10000000000000000000000000)
+      the first gives 0
+      the second gives 1267650600228229401496703205376 (0x10000000000000000000000000)
+
+    """
+  with_tool(() => {
+    expect run_command("compare --bits 128 'x & ~(1ULL << 100)' x")
       == CommandResult { exit_code: 1, stdout }
   })
 }
@@ -370,6 +396,8 @@ test "above 32 bits, a constant that C cuts short is refused" with scenarios {
       == refused_as_cut_short("1 << 31")
     expect run_command("simplify --bits 128 '-0x80000000 * x'")
       == refused_as_cut_short("-0x80000000")
+    expect run_command("compare --bits 64 'x * -2147483648' 'x * -0x80000000'")
+      == refused_as_cut_short("-0x80000000")
   })
 }
 
@@ -393,6 +421,12 @@ test "a number that C has no type for isn't wrapped and then divided" with scena
   )
   with_tool(() => {
     expect run_command("simplify --bits {bits} '{text}'") == refused_as_huge(text)
+  })
+}
+
+test "outside >>, / and %, a number that C has no type for is wrapped" with scenarios {
+  with_tool(() => {
+    expect run_command("compare --bits 64 'x + 0x10000000000000000' x") == same_at(64)
   })
 }
 
@@ -423,6 +457,16 @@ test "a constant that overflows isn't shifted down as if it were unsigned" with 
     expect advice_for("(0xFFLL << 56) >> 8", 64)
       == "Write its value in gcc, which is -281474976710656, as -281474976710656LL"
     expect advice_for("((p & 0xFFL) | (0xFF << 24)) >> 8", 32).starts_with("Add a mask")
+  })
+}
+
+test "a variable's overflow is refused too, if it changes gcc's result" with scenarios {
+  with_tool(() => {
+    expect run_command("compare --bits 16 '(x << 15 << 1 | y) % 8' 'y & 7'") == refused(
+      "(((x << 15) << 1) | y) % 8 is outside the method: it gives something else in gcc, where a "
+        + "signed value overflows. Add a mask, as in ((((x << 15) << 1) | y) & 0xFFFF) % 8. "
+        + "That can change the result in C"
+    )
   })
 }
 
@@ -478,5 +522,43 @@ test "the mask or the value that's suggested mends the refusal" with scenarios {
 
     expect run_command("simplify --bits {bits} '{mended else panic("it has advice")}'").exit_code
       == 0
+  })
+}
+
+// Which of several faults is shown.
+
+test "a number that's too large is shown before bits above the word" with scenarios {
+  with_tool(() => {
+    expect run_command("simplify --bits 16 '(~x >> 1) + 0x10000000000000000 / 2'")
+      == refused_as_huge("0x10000000000000000 / 2")
+  })
+}
+
+test "of two faults, the one that's earlier in NOTES.md's order is shown" with scenarios {
+  faults: List<Text> = [
+    "x * y",
+    "x ^ (x >> 1) ^ (x >> 2) ^ (x >> 3) ^ (x >> 4) ^ (x >> 5) ^ (x >> 6) ^ (x >> 7) ^ y",
+    "~15u",
+    "0x10000000000000000 / 2",
+    "~0ULL >> 1",
+    "-7 % 4",
+    "(0xFFLL << 56) >> 8",
+  ]
+  with_tool(() => {
+    for index, shown in faults {
+      alone = run_command("simplify --bits 64 '{shown}'")
+      expect alone.stderr.starts_with("bittricks: {shown} is outside the method")
+      for hidden in faults[index + 1..] {
+        expect run_command("simplify --bits 64 '({shown}) + ({hidden})'") == alone
+        expect run_command("simplify --bits 64 '({hidden}) + ({shown})'") == alone
+      }
+    }
+  })
+}
+
+test "a possible cast is shown first, and then any fault of the first version" with scenarios {
+  with_tool(() => {
+    expect run_command("compare --bits 64 'x * y' '(T)-x'") == refused_as_cast("T")
+    expect run_command("compare --bits 64 '~15u' 'x * y'") == refused_as_cut_short("~15u")
   })
 }
