@@ -4,8 +4,9 @@
 import big { Nat }
 import ./bits { Bit, Listing, falls_short, has_just, is_set, ones_below, ones_of }
 import ./expression { Expression, Inputs, Variable, max_variables }
-import ./linear { Linear, Unsupported }
+import ./linear { Linear }
 import ./method { explains, is_accepted, is_too_long }
+import ./refusals { Unsupported }
 import ./summands { Effect, Summand, add_summands, effect_of, total, with_multiple }
 import ./polynomial { Polynomial }
 import ./word { WordSize, bit_of, two_to }

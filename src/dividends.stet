@@ -5,8 +5,8 @@ import ./c_types { Type, Value, apply, lowest_bits, type_of, variable_type }
 import ./c_values { constant_in_c, type_in_c }
 import ./expression { Division, Expression, Operator }
 import ./huge_numbers { is_huge }
-import ./linear { Unsupported }
 import ./method
+import ./refusals { Unsupported }
 import ./word { WordSize, two_to }
 import ./words { Literal }
 

@@ -5,6 +5,9 @@ import ./words { Literal }
 
 pub const max_variables = 4
 
+// This keeps every recursion over an expression within its stack.
+pub const max_chain = 4096
+
 // A variable's position in the list of names.
 pub type Variable = Int where 0 <= it < max_variables
 

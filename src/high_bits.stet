@@ -2,9 +2,9 @@
 // them back.
 import big { Nat }
 import ./expression { Expression }
-import ./linear { Unsupported }
 import ./method { Height }
 import ./narrow { is_narrow }
+import ./refusals { Unsupported }
 import ./word { WordSize, bit_of }
 
 part proofs/high_bits

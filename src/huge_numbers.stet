@@ -1,8 +1,8 @@
 // A number that C has no type for would be wrapped to the word, and >>, / or % would then work on
 // what's left of it. This refuses one in their left operand.
 import ./expression { Expression }
-import ./linear { Unsupported }
 import ./method
+import ./refusals { Unsupported }
 import ./word { WordSize, two_to }
 import ./words { Literal }
 

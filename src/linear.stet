@@ -4,20 +4,18 @@
 import big { Nat }
 import ./bits { Bit, bit_at, is_among, ones_of }
 import ./dividends
-import ./expression { Division, Expression, Inputs, Logic, Variable, max_variables }
+import ./expression { Division, Expression, Inputs, Logic, Variable, max_chain, max_variables }
 import ./high_bits
 import ./huge_numbers
 import ./method
 import ./narrow
 import ./net_shifts
 import ./overflows
+import ./refusals { Unsupported }
 import ./word { WordSize, bit_of, two_to }
 import ./words { Literal }
 
 part proofs/linear
-
-// This keeps every recursion over an expression within its stack.
-pub const max_chain = 4096
 
 pub const case_count = 1 << max_variables
 
@@ -36,26 +34,6 @@ pub data Shift { distance: Int, size: WordSize }
 
 // A constant is a mask.
 pub type Linear = bitwise(Bitwise) | sum(Linear, Linear) | multiple(Nat, Linear)
-
-pub table Reason           | message: Str {
-  product                  | "multiplies one variable by another"
-  arithmetic_in_bitwise    | "applies a bitwise operator to the result of arithmetic"
-  arithmetic_shifted_right | "shifts the result of arithmetic to the right"
-  arithmetic_divided       | "divides the result of arithmetic"
-  bad_divisor              | "divides by a number that isn't a power of two that fits the word"
-  long_shift               | "shifts by the word size or more"
-  too_many_shifts          | "has more than eight different pairs of variable and net shift"
-  cut_short                | "doesn't fit its type, since C works it out in 32 bits"
-  huge_number              | "shifts down or divides a number that's too large for C"
-  huge_divisor             | "divides a negative value by a number that's too large for C"
-  high_bits                | "shifts down bits that C may keep above the word"
-  negative_dividend        | "divides a value that's negative in C"
-  large_dividend           | "divides a constant that's too large for the word"
-  overflow                 | "gives something else in gcc, where a signed value overflows"
-}
-
-// `part` is the first operation that the method can't handle.
-pub data Unsupported { reason: Reason, part: Expression }
 
 pub fn is_set_in(case: Case, variable: Variable) -> Bool { (case >> variable) & 1 == 1 }
 

@@ -2,16 +2,13 @@
 import big { Nat }
 import cli
 import io
-import scan
 import system
-import ./advice
 import ./c_values { can_overflow }
 import ./casts { find_cast }
 import ./comparison { Difference, are_equivalent }
-import ./linear { Unsupported }
 import ./method { is_accepted }
 import ./parser { Parsed, parse }
-import ./printer
+import ./refusals { with_message }
 import ./simplifier { shorten }
 import ./word { BitCount, WordSize }
 
@@ -29,8 +26,6 @@ type Command =
   | compare(first: cli.AnyText, second: cli.AnyText)  // prove two the same, or separate them
 
 Options is cli.Cli { bits as "--bits N", command as "COMMAND" }
-
-type Refusal { message: Text }
 
 fn main() -> u8 {
   options = read_options() catch e { return cli.report(e) }
@@ -107,12 +102,7 @@ fn simplify(text: Str, size: WordSize) -> u8 {
 
   original = read(text, [], "the expression")
   refuse_casts([text])
-  found = shorten(original, size) catch e {
-    fail match e {
-      Unsupported(unsupported) => outside_the_method(unsupported, original.names, size)
-      TooDeep(_) => too_long()
-    }
-  }
+  found = with_message(original.names, size, () => shorten(original, size))
 
   before = original.expression.operator_count().with_noun("operator", "operators")
   if found is some(replacement) {
@@ -158,12 +148,9 @@ fn compare(first_text: Str, second_text: Str, size: WordSize) -> u8 {
   first = read(first_text, [], "the first expression")
   second = read(second_text, first.names, "the second expression")
   refuse_casts([first_text, second_text])
-  found = comparison.find_difference(first.expression, second.expression, size) catch e {
-    fail match e {
-      Unsupported(unsupported) => outside_the_method(unsupported, second.names, size)
-      TooDeep(_) => too_long()
-    }
-  }
+  found = with_message(second.names, size, () => {
+    comparison.find_difference(first.expression, second.expression, size)
+  })
 
   if found is some(difference) {
     print_difference(difference, second.names, size)
@@ -198,40 +185,9 @@ fn word_text(value: Nat) -> Text {
 }
 
 fn read(text: Str, known_names: [Text], title: Str) -> Parsed {
-  parse(text, known_names) catch e { fail unreadable(e, title) }
-}
-
-fn unreadable(error: scan.ParseError, title: Str) -> Refusal {
-  line = if error.line > 1 { "line {error.line}, " } else { "" }
-  Refusal { message: "in {title}, at {line}column {error.column}: {error.message}" }
+  parse(text, known_names) catch e { fail refusals.unreadable(e, title) }
 }
 
 fn refuse_casts(texts: [Str]) {
-  name = find_cast(texts) else return
-  fail Refusal {
-    message: "({name}) may be a cast, which is outside the method. "
-      + "If {name} is a variable, drop the parentheses around it",
-  }
-}
-
-fn outside_the_method(unsupported: Unsupported, names: [Text], size: WordSize) -> Refusal {
-  (part, remedy): (Text, Text?) = match unsupported.reason {
-    :cut_short => (
-      printer.print_as_typed(unsupported.part, names),
-      "Write its first number with the suffix ULL",
-    )
-    :high_bits | :negative_dividend | :large_dividend | :overflow => (
-      printer.print_as_typed(unsupported.part, names),
-      advice.for_part(unsupported.part, names, size),
-    )
-    :huge_number | :huge_divisor => (printer.print_as_typed(unsupported.part, names), none)
-    else => (printer.print(unsupported.part, names), none)
-  }
-
-  fault = "{part} is outside the method: it {unsupported.reason.message}"
-  Refusal { message: if remedy is some(text) { "{fault}. {text}" } else { fault } }
-}
-
-fn too_long() -> Refusal {
-  Refusal { message: "a chain of {linear.max_chain} operators or more is too long" }
+  if find_cast(texts) is some(name) { fail refusals.possible_cast(name) }
 }

@@ -3,7 +3,7 @@
 import big
 import ./c_values { constant_in_c, is_signed_in_c, value_in_c }
 import ./expression { Expression, Inputs }
-import ./linear { Reason, Unsupported }
+import ./refusals { Reason, Unsupported }
 import ./word { WordSize, bit_of, two_to }
 import ./words { Literal }
 

@@ -2,8 +2,8 @@
 // refuses a constant whose value that would change.
 import big
 import ./expression { Expression, Operator }
-import ./linear { Unsupported }
 import ./method
+import ./refusals { Unsupported }
 import ./word { WordSize, two_to }
 import ./words { Literal }
 

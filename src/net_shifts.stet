@@ -1,7 +1,7 @@
 // Limits the shifted variables in one bitwise expression, since each doubles the cases to try.
 import ./expression { Expression }
-import ./linear { Unsupported }
 import ./method
+import ./refusals { Unsupported }
 import ./word { WordSize }
 
 const max_pairs = 8

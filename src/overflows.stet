@@ -7,8 +7,8 @@ import ./c_values { field, is_plain, operand_of, signed_bit, value_in_c }
 import ./expression { Expression, Inputs, max_variables }
 import ./gcc { Estimate }
 import ./known_bits { Choices, KnownBits }
-import ./linear { Unsupported }
 import ./method
+import ./refusals { Unsupported }
 import ./word { WordSize, two_to }
 
 part proofs/overflows

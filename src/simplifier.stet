@@ -3,12 +3,13 @@ import ./c_values { can_overflow }
 import ./casts { find_cast }
 import ./comparison { are_equivalent, find_difference }
 import ./expression { Expression }
-import ./linear { Linear, Unsupported }
+import ./linear { Linear }
 import ./method
 import ./parser { Parsed, parse, too_deep }
 import ./printer
 import ./proposal
 import ./ranges { find_overflow }
+import ./refusals { Unsupported }
 import ./suffixes
 import ./word { WordSize }
 
