@@ -2,6 +2,7 @@
 // bits one at a time, from the lowest, and checks that setting each adds as much to one as to the
 // other.
 import big { Nat }
+import ./acceptance { accept }
 import ./bits { Bit, Listing, falls_short, has_just, is_set, ones_below, ones_of }
 import ./expression { Expression, Inputs, Variable, max_variables }
 import ./linear { Linear }
@@ -76,7 +77,7 @@ pub fn find_difference(first: Expression, second: Expression, size: WordSize) ->
     }
   }
 
-  (left, right) = (Linear.of(first, size), Linear.of(second, size))
+  (left, right) = (accept(first, size), accept(second, size))
   ones = try separating_bits(left, right, size)
   inputs = inputs_with(ones, size)
   proof listed_bits_decide(left, inputs, ones, size)

@@ -3,14 +3,8 @@
 // bits.
 import big { Nat }
 import ./bits { Bit, bit_at, is_among, ones_of }
-import ./dividends
 import ./expression { Division, Expression, Inputs, Logic, Variable, max_chain, max_variables }
-import ./high_bits
-import ./huge_numbers
 import ./method
-import ./narrow
-import ./net_shifts
-import ./overflows
 import ./refusals { Unsupported }
 import ./word { WordSize, bit_of, two_to }
 import ./words { Literal }
@@ -98,27 +92,19 @@ pub fn Linear.evaluate(self, ones: [Bit], size: WordSize) -> Nat {
   total
 }
 
+// This only judges the form. What a user types goes through acceptance.stet, which checks the rest.
 pub fn Linear.of(expression: Expression, size: WordSize) -> Linear fails Unsupported | TooDeep {
   // The linear form gives what the expression does, for every input.
   claim if succeeds {
     every inputs: Inputs { result.value(inputs, size) == expression.value(inputs, size) }
   }
 
-  // It accepts just the forms that README.md says, and the reason for a refusal is true.
-  claim succeeds == method.is_accepted(expression, size)
+  // It takes just the forms in README.md's table, and the reason for a refusal is true.
+  claim succeeds == (method.is_inside(expression, size) and not method.is_too_long(expression))
   claim if fails Unsupported(refusal) { method.explains(refusal, expression, size) }
   claim if fails TooDeep(_) { method.is_too_long(expression) }
 
-  linear = convert(expression, size, max_chain)
-
-  // These come second, when the chain is known to fit the stack.
-  net_shifts.check(expression, size)
-  narrow.check(expression, size)
-  huge_numbers.check(expression, size)
-  high_bits.check(expression, size)
-  dividends.check(expression, size)
-  overflows.check(expression, size)
-  linear
+  convert(expression, size, max_chain)
 }
 
 // This counts its own levels, since under `max_depth` a proof has to allow for any call to fail.

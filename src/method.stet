@@ -1,5 +1,5 @@
 // Which forms are inside the method. This is README.md's table, stated for the claims. It judges an
-// expression as it's written, and shares nothing with the code in linear.stet that decides.
+// expression as it's written, and shares nothing with the code that acceptance.stet runs.
 import big
 import ./c_values { constant_in_c, is_signed_in_c, value_in_c }
 import ./expression { Expression, Inputs }

@@ -1,5 +1,5 @@
 // Why an input can be refused, and what each refusal says. Only the details of a text that can't be
-// read are worded elsewhere, in parser.stet.
+// read are worded elsewhere, in parser.stet. acceptance.stet decides which refusal is shown.
 import scan
 import ./c_types { Type, Value }
 import ./expression { Expression, max_chain }

@@ -1,9 +1,9 @@
 // Offers a replacement only once its text has been read back and compared with the original.
+import ./acceptance { accept }
 import ./c_values { can_overflow }
 import ./casts { find_cast }
 import ./comparison { are_equivalent, find_difference }
 import ./expression { Expression }
-import ./linear { Linear }
 import ./method
 import ./parser { Parsed, parse, too_deep }
 import ./printer
@@ -41,7 +41,7 @@ pub fn shorten(original: Parsed, size: WordSize) -> Replacement? uses nothing {
       and (not can_overflow(reread.expression, size) or can_overflow(original.expression, size))
   }
 
-  proposed = proposal.propose(Linear.of(original.expression, size), size)
+  proposed = proposal.propose(accept(original.expression, size), size)
   plain = try checked(printer.print(proposed, original.names), original, size)
   if size.bits > 64 { return plain }
 
