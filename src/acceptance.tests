@@ -1,15 +1,8 @@
 import ./expression { max_chain }
 import ./parser { parse }
-import ./printer { print }
+import ./refusal_helpers { refusal_by }
 
-fn refusal(text: Str) -> Text {
-  parsed = parse(text)
-  _ = accept(parsed.expression, WordSize { bits: 8 }) catch Unsupported(e) {
-    return "{e.reason.name}: {print(e.part, parsed.names)}"
-  }
-
-  "none"
-}
+fn refusal(text: Str) -> Text { refusal_by(accept, text, 8) }
 
 test refusal {
   "x * y"                     => "product: x * y"

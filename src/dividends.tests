@@ -1,14 +1,6 @@
-import ./parser { parse }
-import ./printer { print_as_typed }
+import ./refusal_helpers { refusal_by }
 
-fn refusal(text: Str, bits: Int) -> Text {
-  parsed = parse(text)
-  check(parsed.expression, WordSize { bits }) catch e {
-    return "{e.reason.name}: {print_as_typed(e.part, parsed.names)}"
-  }
-
-  "none"
-}
+fn refusal(text: Str, bits: Int) -> Text { refusal_by(check, text, bits) }
 
 fn is_refused(text: Str, bits: Int) -> Bool { refusal(text, bits) != "none" }
 

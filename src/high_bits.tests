@@ -1,16 +1,8 @@
-import ./parser { parse }
-import ./printer { print_as_typed }
+import ./refusal_helpers { refusal_by }
 
-fn refused_part(text: Str, bits: Int) -> Text {
-  parsed = parse(text)
-  check(parsed.expression, WordSize { bits }) catch e {
-    return print_as_typed(e.part, parsed.names)
-  }
+fn refusal(text: Str, bits: Int) -> Text { refusal_by(check, text, bits) }
 
-  "none"
-}
-
-fn is_refused(text: Str, bits: Int) -> Bool { refused_part(text, bits) != "none" }
+fn is_refused(text: Str, bits: Int) -> Bool { refusal(text, bits) != "none" }
 
 // The bits that each operator may give.
 test is_refused {
@@ -74,7 +66,7 @@ test is_refused {
   "~(x % 2147483648) / 2", 32 => true
 }
 
-test refused_part {
-  "1 + -(y & ~x >> 1) << 2", 16 => "~x >> 1"
-  "~(x << 1 >> 2) >> 3", 16     => "(x << 1) >> 2"
+test refusal {
+  "1 + -(y & ~x >> 1) << 2", 16 => "high_bits: ~x >> 1"
+  "~(x << 1 >> 2) >> 3", 16     => "high_bits: (x << 1) >> 2"
 }

@@ -1,16 +1,8 @@
-import ./parser { parse }
-import ./printer { print_as_typed }
+import ./refusal_helpers { refusal_by }
 
-fn refused_part(text: Str, bits: Int) -> Text {
-  parsed = parse(text)
-  check(parsed.expression, WordSize { bits }) catch e {
-    return print_as_typed(e.part, parsed.names)
-  }
+fn refusal(text: Str, bits: Int) -> Text { refusal_by(check, text, bits) }
 
-  "none"
-}
-
-fn is_refused(text: Str, bits: Int) -> Bool { refused_part(text, bits) != "none" }
+fn is_refused(text: Str, bits: Int) -> Bool { refusal(text, bits) != "none" }
 
 // Which numbers are too large.
 test is_refused {
@@ -27,9 +19,9 @@ test is_refused {
 }
 
 // Only the left operand counts, with all that's in it.
-test refused_part {
+test refusal {
   "(x >> 1) + 0x10000000000000000", 64           => "none"
   "x / 9223372036854775808", 64                  => "none"
-  "1 + (x / 9223372036854775808 >> 1)", 64       => "(x / 9223372036854775808) >> 1"
-  "(x & ~(0 * 0x10000000000000000)) / 2 % 4", 16 => "(x & ~(0 * 0x10000000000000000)) / 2"
+  "1 + (x / 9223372036854775808 >> 1)", 64       => "huge_number: (x / 9223372036854775808) >> 1"
+  "(x & ~(0 * 0x10000000000000000)) / 2 % 4", 16 => "huge_number: (x & ~(0 * 0x10000000000000000)) / 2"
 }

@@ -1,16 +1,8 @@
-import ./parser { parse }
-import ./printer { print_as_typed }
+import ./refusal_helpers { refusal_by }
 
-fn refused_part(text: Str, bits: Int) -> Text {
-  parsed = parse(text)
-  check(parsed.expression, WordSize { bits }) catch e {
-    return print_as_typed(e.part, parsed.names)
-  }
+fn refusal(text: Str, bits: Int) -> Text { refusal_by(check, text, bits) }
 
-  "none"
-}
-
-fn is_refused(text: Str) -> Bool { refused_part(text, 64) != "none" }
+fn is_refused(text: Str) -> Bool { refusal(text, 64) != "none" }
 
 // Which numbers are narrow, and which of those are unsigned.
 test is_refused {
@@ -89,11 +81,11 @@ test is_refused {
   "(1 << 31) / 2L"      => true
 }
 
-test refused_part {
+test refusal {
   "x & ~15u", 32                 => "none"
-  "x & ~15u", 33                 => "~15u"
-  "x & ~15u", 200                => "~15u"
-  "x & (1 << 31) - 1", 64        => "1 << 31"
-  "-(x + (~0u & 0xFF)) << 2", 64 => "~0u"
-  "1ULL + 0x10000*0x10000", 64   => "0x10000 * 0x10000"
+  "x & ~15u", 33                 => "cut_short: ~15u"
+  "x & ~15u", 200                => "cut_short: ~15u"
+  "x & (1 << 31) - 1", 64        => "cut_short: 1 << 31"
+  "-(x + (~0u & 0xFF)) << 2", 64 => "cut_short: ~0u"
+  "1ULL + 0x10000*0x10000", 64   => "cut_short: 0x10000 * 0x10000"
 }

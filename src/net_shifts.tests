@@ -1,9 +1,6 @@
-import ./parser { parse }
+import ./refusal_helpers { refusal_by }
 
-fn is_refused(text: Str) -> Bool {
-  check(parse(text).expression, WordSize { bits: 32 }) catch _ { return true }
-  false
-}
+fn is_refused(text: Str) -> Bool { refusal_by(check, text, 32) != "none" }
 
 const eight = "(a ^ b ^ c ^ d ^ (a ^ b ^ c ^ d) << 1)"
 

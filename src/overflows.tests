@@ -1,16 +1,8 @@
-import ./parser { parse }
-import ./printer { print_as_typed }
+import ./refusal_helpers { refusal_by }
 
-fn refused_part(text: Str, bits: Int) -> Text {
-  parsed = parse(text)
-  check(parsed.expression, WordSize { bits }) catch e {
-    return print_as_typed(e.part, parsed.names)
-  }
+fn refusal(text: Str, bits: Int) -> Text { refusal_by(check, text, bits) }
 
-  "none"
-}
-
-fn is_refused(text: Str, bits: Int) -> Bool { refused_part(text, bits) != "none" }
+fn is_refused(text: Str, bits: Int) -> Bool { refusal(text, bits) != "none" }
 
 // A constant that overflows.
 test is_refused {
@@ -55,6 +47,6 @@ test is_refused {
   "(x << 15 << 1 | (x >> 14 ^ 1)) % 2", 16                          => true
 }
 
-test refused_part {
-  "1 + -(y & 0xFF << 24 >> 8 >> 8) << 2", 32 => "(0xFF << 24) >> 8"
+test refusal {
+  "1 + -(y & 0xFF << 24 >> 8 >> 8) << 2", 32 => "overflow: (0xFF << 24) >> 8"
 }
