@@ -1,13 +1,6 @@
 import ./catalog { base_of }
+import ./term_helpers { size, term, x, y }
 import ./terms { vector_of }
-
-const size = WordSize { bits: 8 }
-const x: Table = 0xAAAA
-const y: Table = 0xCCCC
-
-fn term(coefficient: Int, table: Table) -> Term {
-  Term { coefficient: Nat.from_u64(u64(coefficient.floor_mod(256))), table }
-}
 
 fn equations_for(sum: [Term], tables: [Table]) -> Equations {
   var equations = Equations.new(vector_of(sum, size), size)

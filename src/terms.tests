@@ -1,12 +1,5 @@
 import ./printer { print }
-
-const size = WordSize { bits: 8 }
-const x: Table = 0xAAAA
-const y: Table = 0xCCCC
-
-fn term(coefficient: Int, table: Table) -> Term {
-  Term { coefficient: Nat.from_u64(u64(coefficient.floor_mod(256))), table }
-}
+import ./term_helpers { size, term, x, y }
 
 fn written(terms: [Term], constant: u64) -> Text {
   print(write(terms, Nat.from_u64(constant), Catalog.new([0, 1]), size), ["x", "y"])
