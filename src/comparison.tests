@@ -36,27 +36,7 @@ test is_same {
 
 type TinyBits = Int where 1 <= it <= 3
 
-fn is_separated(first: Expression, second: Expression, bits: Bits) -> Bool {
-  for packed in u64(0)..u64(1) << (4 * bits) {
-    values = [packed, packed >> bits, packed >> (2 * bits), packed >> (3 * bits)]
-    if model.run(first, values, bits) != model.run(second, values, bits) { return true }
-  }
-
-  false
-}
-
-// The second version adds a little to the first, which at these sizes often changes nothing.
-test "agrees with trying every input" (seed: u64, bits: TinyBits) {
-  var generator = Generator { rng: random.new(seed), bits, variables: 4, has_masks: true }
-  first = generator.linear(6)
-  second =
-    Expression.binary(:add, first, :binary(:multiply, generator.number(), generator.linear(4)))
-
-  expect (find_difference(first, second, WordSize { bits }) is not none)
-    == is_separated(first, second, bits)
-}
-
-// Counts through every input in the ticket's order: by position, and then by variable.
+// Counts through every input from the least up. Their bits rank by position, and then by variable.
 fn least_separating(first: Expression, second: Expression, bits: Bits) -> [u64; 4]? {
   for packed in u64(0)..u64(1) << (4 * bits) {
     var values = [u64(0); 4]
@@ -65,6 +45,24 @@ fn least_separating(first: Expression, second: Expression, bits: Bits) -> [u64; 
   }
 
   none
+}
+
+fn as_values(inputs: Inputs) -> [u64; 4] {
+  var values = [u64(0); 4]
+  for variable, input in inputs { values[variable] = input.to_u64() else panic("a word fits") }
+  values
+}
+
+// The second version adds a little to the first, which at these sizes often changes nothing.
+test "agrees with trying every input" (seed: u64, bits: TinyBits) {
+  var generator = Generator { rng: random.new(seed), bits, variables: 4, has_masks: true }
+  first = generator.linear(6)
+  second =
+    Expression.binary(:add, first, :binary(:multiply, generator.number(), generator.linear(4)))
+  found = find_difference(first, second, WordSize { bits })
+
+  expect found.map(difference => as_values(difference.inputs))
+    == least_separating(first, second, bits)
 }
 
 // The slip is a product of bits, so that it often takes several of them to show.
@@ -87,12 +85,6 @@ test "with shifts, it finds the least inputs that trying them all does" (
 
   expect found.map(difference => as_values(difference.inputs))
     == least_separating(first, second, bits)
-}
-
-fn as_values(inputs: Inputs) -> [u64; 4] {
-  var values = [u64(0); 4]
-  for variable, input in inputs { values[variable] = input.to_u64() else panic("a word fits") }
-  values
 }
 
 // The mask moves the lowest bit at which the two differ.

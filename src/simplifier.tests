@@ -75,7 +75,7 @@ fn operators_left(text: Str) -> Int {
   shorten(parsed, WordSize { bits: 16 })?.operator_count else parsed.expression.operator_count()
 }
 
-test "the ticket's forms are shortened as well with any counts and widths" {
+test "fields that cancel, repeat or merge, and identities on shifts, shorten at any count and width" {
   count = each(1..16)
   for width in 1..=16 - count {
     (mask, rest) = ((1 << width) - 1, 16 - count - width)
