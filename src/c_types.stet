@@ -8,11 +8,11 @@ import ./words { Literal }
 part proofs/c_types
 
 // Two operands are converted to the later of their types.
-pub table Type  | suffix: Str | least: Value           | greatest: Value {
-  int           | ""          | -0x8000_0000           | 0x7FFF_FFFF
-  unsigned_int  | "u"         | 0                      | 0xFFFF_FFFF
-  long          | "LL"        | -0x8000_0000_0000_0000 | 0x7FFF_FFFF_FFFF_FFFF
-  unsigned_long | "ULL"       | 0                      | 0xFFFF_FFFF_FFFF_FFFF
+pub table Type  | bits: Int | suffix: Str | least: Value           | greatest: Value {
+  int           | 32        | ""          | -0x8000_0000           | 0x7FFF_FFFF
+  unsigned_int  | 32        | "u"         | 0                      | 0xFFFF_FFFF
+  long          | 64        | "LL"        | -0x8000_0000_0000_0000 | 0x7FFF_FFFF_FFFF_FFFF
+  unsigned_long | 64        | "ULL"       | 0                      | 0xFFFF_FFFF_FFFF_FFFF
 }
 
 // A value of any of them.
@@ -36,6 +36,9 @@ pub fn variable_type(size: WordSize) -> Type {
 }
 
 pub fn Type.is_signed(self) -> Bool { self is :int | :long }
+
+// Whether it's one of the two that have 32 bits, however wide the word is.
+pub fn Type.is_narrow(self) -> Bool { @bits == 32 }
 
 pub fn Type.common_with(self, other: Type) -> Type {
   claim result.in_c() == c_values.common_type(@in_c(), other.in_c())
@@ -62,9 +65,11 @@ pub fn lowest_bits(literal: Literal) -> u64 {
   literal.number.low_bits(64).to_u64() else panic("64 bits fit")
 }
 
+// A product of 64-bit values may keep only its lowest bits. Every other result is exact.
 pub fn apply(operator: Operator, left: Value, right: Value) -> i128 {
   claim result.floor_mod(1 << 64) == operator.exact(left, right).floor_mod(1 << 64)
   claim operator is :multiply or result == operator.exact(left, right)
+  claim if left.abs() < 1 << 32 and right.abs() < 1 << 32 { result == operator.exact(left, right) }
 
   match operator {
     :add => left + right

@@ -1,9 +1,9 @@
 // C can keep bits above the word, as in ~x at 16 bits. This refuses a >> or a / that could bring
 // them back.
 import big { Nat }
+import ./c_types { type_of }
 import ./expression { Expression }
 import ./method { Height }
-import ./narrow { is_narrow }
 import ./refusals { Unsupported }
 import ./word { WordSize, bit_of }
 
@@ -53,7 +53,7 @@ fn examine(expression: Expression, size: WordSize) -> Operand fails Unsupported 
       listed = List.filled_by(literal.number.bit_length(), at => literal.number.has_bit(at))
       bits = Possible { listed, beyond: false }
       prove bits.describes(expression, size) by { no_higher_bits(literal.number) }
-      Operand { bits, has_variable: false, is_all_narrow: is_narrow(literal) }
+      Operand { bits, has_variable: false, is_all_narrow: type_of(literal).is_narrow() }
     }
     :variable(_) => {
       bits = Possible { listed: List.filled(size.bits, true), beyond: false }
@@ -87,7 +87,7 @@ fn examine(expression: Expression, size: WordSize) -> Operand fails Unsupported 
           :remainder => inner.bits.below(count)
         },
         has_variable: inner.has_variable,
-        is_all_narrow: inner.is_all_narrow and is_narrow(divisor),
+        is_all_narrow: inner.is_all_narrow and type_of(divisor).is_narrow(),
       }
     }
     :binary(operator, left, right) => {
