@@ -106,8 +106,9 @@ fn simplify(text: Str, size: WordSize) -> u8 {
 
   before = original.expression.operator_count().with_noun("operator", "operators")
   if found is some(replacement) {
+    after = replacement.expression.operator_count()
     Console.print(replacement.text)
-    io.print_error("{before} down to {replacement.operator_count}, {same_for_all(size)}")
+    io.print_error("{before} down to {after}, {same_for_all(size)}")
     io.print_error(assumptions(size))
   } else {
     Console.print(text.trim())

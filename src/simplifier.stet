@@ -14,7 +14,7 @@ import ./suffixes
 import ./word { WordSize }
 
 // `expression` is what the text was read back as.
-pub data Replacement { text: Text, expression: Expression, operator_count: Int }
+pub data Replacement { text: Text, expression: Expression }
 
 // Returns none if it finds nothing shorter. With no clock or random numbers to go by, the search
 // always gives the same answer.
@@ -31,8 +31,8 @@ pub fn shorten(original: Parsed, size: WordSize) -> Replacement? uses nothing {
       and find_cast([replacement.text]) is none
       and method.is_accepted(reread.expression, size)
       and are_equivalent(original.expression, reread.expression, size)
-      and replacement.operator_count == reread.expression.operator_count()
-      and replacement.operator_count < original.expression.operator_count()
+      and identical(replacement.expression, reread.expression)
+      and replacement.expression.operator_count() < original.expression.operator_count()
   }
 
   // It can only overflow a signed type if the original can. That's checked on every call too.
@@ -42,21 +42,38 @@ pub fn shorten(original: Parsed, size: WordSize) -> Replacement? uses nothing {
   }
 
   proposed = proposal.propose(accept(original.expression, size), size)
-  plain = try checked(printer.print(proposed, original.names), original, size)
-  if size.bits > 64 { return plain }
-
-  // A replacement may only overflow if mine can.
-  variables = original.names.size
-  if find_overflow(plain.expression, variables, size) is :always_fits
-      or find_overflow(original.expression, variables, size) is :overflows(_) {
-    return plain
+  replacement = try checked(printer.print(proposed, original.names), original, size)
+  if may_add_overflow(replacement, original, size) {
+    with_suffixes(replacement, original, size)
+  } else {
+    replacement
   }
-
-  suffixed = try suffixes.add(plain.expression, size)
-  mended = try checked(printer.print_as_typed(suffixed, original.names), original, size)
-  if find_overflow(mended.expression, variables, size) is :always_fits { mended } else { none }
 }
 
+// Whether the replacement may overflow a signed type where the original can't. A search that gives
+// up counts against the replacement. Above 64 bits, C has no types to overflow.
+fn may_add_overflow(replacement: Replacement, original: Parsed, size: WordSize) -> Bool {
+  proved require method.is_accepted(replacement.expression, size),
+    method.is_accepted(original.expression, size)
+
+  variables = original.names.size
+  size.bits <= 64
+    and find_overflow(replacement.expression, variables, size) is not :always_fits
+    and find_overflow(original.expression, variables, size) is not :overflows(_)
+}
+
+// The same replacement, with the suffixes that keep it from overflowing. Returns none if it can't
+// show that they do.
+fn with_suffixes(replacement: Replacement, original: Parsed, size: WordSize) -> Replacement? {
+  proved require size.bits <= 64
+
+  suffixed = try suffixes.add(replacement.expression, size)
+  mended = try checked(printer.print_as_typed(suffixed, original.names), original, size)
+  finding = find_overflow(mended.expression, original.names.size, size)
+  if finding is :always_fits { mended } else { none }
+}
+
+// Reads the text back. Returns none unless it's shorter than the original, and within the limits.
 fn checked(text: Str, original: Parsed, size: WordSize) -> Replacement? {
   reread = parse(text, original.names) catch e {
     // The printer's parentheses can nest deeper than those that were typed.
@@ -65,8 +82,7 @@ fn checked(text: Str, original: Parsed, size: WordSize) -> Replacement? {
   }
 
   if find_cast([text]) is not none { panic("no name is printed alone in parentheses") }
-  operator_count = reread.expression.operator_count()
-  if operator_count >= original.expression.operator_count() { return none }
+  if reread.expression.operator_count() >= original.expression.operator_count() { return none }
   difference = find_difference(original.expression, reread.expression, size) catch e {
     match e {
       // A proposal is one flat sum, so with many masks it can be a longer chain than the original.
@@ -76,5 +92,5 @@ fn checked(text: Str, original: Parsed, size: WordSize) -> Replacement? {
   }
 
   if difference is not none { panic("a proposal gives the same results as the original") }
-  Replacement { text, expression: reread.expression, operator_count }
+  Replacement { text, expression: reread.expression }
 }

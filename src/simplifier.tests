@@ -72,7 +72,7 @@ test shortened {
 
 fn operators_left(text: Str) -> Int {
   parsed = parse(text)
-  shorten(parsed, WordSize { bits: 16 })?.operator_count else parsed.expression.operator_count()
+  (shorten(parsed, WordSize { bits: 16 })?.expression else parsed.expression).operator_count()
 }
 
 test "fields that cancel, repeat or merge, and identities on shifts, shorten at any count and width" {
@@ -153,9 +153,10 @@ test "a replacement is shorter, and gives what the processor would for the origi
   expression = generator.linear(10)
   replacement = shorten(Parsed { expression, names }, WordSize { bits }) else return
   shorter = parse(replacement.text, names).expression
+  count = replacement.expression.operator_count()
 
-  expect replacement.operator_count == model.operators_in(replacement.text)
-  expect replacement.operator_count < model.operators_in(printer.print(expression, names))
+  expect count == model.operators_in(replacement.text)
+  expect count < model.operators_in(printer.print(expression, names))
   expect not replacement.text.has('/') and not replacement.text.has('%')
   for _ in 0..50 {
     values = generator.inputs()
@@ -214,6 +215,6 @@ test "a proposal that's too long to check is dropped, and the original isn't ref
   original = parse("{half} + {half}")
   size = WordSize { bits: 1 }
 
-  expect checked("0" + " + 0".repeat(4095), original, size)?.operator_count == 4095
+  expect checked("0" + " + 0".repeat(4095), original, size)?.expression.operator_count() == 4095
   expect checked("0" + " + 0".repeat(4096), original, size) is none
 }
