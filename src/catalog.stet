@@ -1,7 +1,6 @@
 // The shortest bitwise expression for each truth table.
 import ./expression { Expression, Logic, Variable }
 import ./linear { Case, case_count, is_set_in }
-import ./sources { Source, substitute }
 
 // Bit `n` of a truth table is its result in case `n`.
 pub type Table = u16
@@ -33,8 +32,6 @@ pub type Catalog {
   entries: List<Entry?>,
   // Every base table but zero, in order of cost.
   pub readonly base_tables: List<Table> = [],
-  // What the variables stand for in its expressions. If there are none, it's themselves.
-  pub sources: List<Source> = [],
 }
 
 // Lists every table that depends on no other variables than these.
@@ -92,15 +89,11 @@ pub fn Catalog.cost(self, table: Table) -> Int {
 }
 
 pub fn Catalog.expression(self, table: Table) -> Expression {
-  substitute(@unshifted(table), @sources)
-}
-
-fn Catalog.unshifted(self, table: Table) -> Expression {
   match @entry(table).recipe {
     :variable(variable) => :variable(variable)
-    :complement(operand) => :complement(@unshifted(operand))
+    :complement(operand) => :complement(@expression(operand))
     :logic(logic, left, right) => {
-      var first = @unshifted(left), second = @unshifted(right)
+      var first = @expression(left), second = @expression(right)
       if @first_variable(right) < @first_variable(left) { swap(edit first, edit second) }
       :binary(:logic(logic), first, second)
     }

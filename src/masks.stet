@@ -4,7 +4,7 @@ import ./catalog { Catalog, Table, is_true_in }
 import ./expression { Expression, Logic }
 import ./layers { Layer }
 import ./linear { Linear, case_count }
-import ./sources { Source, blanks_at }
+import ./sources { Source, blanks_at, substitute }
 import ./terms { Term }
 import ./word { WordSize }
 import ./words { Literal }
@@ -13,15 +13,21 @@ import ./writer { Spelled, Spelling }
 // `coefficient * ((table & added) - (table & subtracted))`, where the two masks share no bit.
 data MaskedTerm { coefficient: Nat, table: Table, added: Nat, subtracted: Nat }
 
-// `sums` has the terms of each layer.
-pub fn spell(all_layers: [Layer], sums: [List<Term>], catalog: Catalog, size: WordSize) -> Spelled {
+// `sums` has the terms of each layer. Their variables stand for `sources`, if there are any.
+pub fn spell(
+  all_layers: [Layer],
+  sums: [List<Term>],
+  catalog: Catalog,
+  sources: [Source],
+  size: WordSize,
+) -> Spelled {
   var merged = List<MaskedTerm>()
   for index, layer in all_layers {
     for term in sums[index] { merge(edit merged, term, layer, size) }
   }
 
   merged.sort_by(term => (catalog.cost(term.table), term.table))
-  merged.map(term => term.spellings(catalog, size))
+  merged.map(term => term.spellings(catalog, sources, size))
 }
 
 // A term joins one from a lower layer if their coefficients only differ in sign, or in bits that
@@ -57,11 +63,16 @@ fn merge(edit merged: List<MaskedTerm>, term: Term, layer: Layer, size: WordSize
 
 // Flipping a bit negates its share, apart from a constant. So does complementing the table, and the
 // positions outside the masks can be either cleared or set.
-fn MaskedTerm.spellings(self, catalog: Catalog, size: WordSize) -> List<Spelling> {
+fn MaskedTerm.spellings(
+  self,
+  catalog: Catalog,
+  sources: [Source],
+  size: WordSize,
+) -> List<Spelling> {
   negated = size.negate(@coefficient)
   inside = @added.add(@subtracted)
   outside = size.subtract(size.all_ones(), inside)
-  needs_mask = not outside.is_zero() and @may_be_set(outside, catalog.sources, size)
+  needs_mask = not outside.is_zero() and @may_be_set(outside, sources, size)
   var found = List<Spelling>()
   for (coefficient, table, flipped) in [
     (@coefficient, @table, @subtracted),
@@ -69,7 +80,7 @@ fn MaskedTerm.spellings(self, catalog: Catalog, size: WordSize) -> List<Spelling
     (negated, ~@table, @subtracted),
     (@coefficient, ~@table, @added),
   ] {
-    var bits = catalog.expression(table)
+    var bits = substitute(catalog.expression(table), sources)
     if not flipped.is_zero() { bits = with_mask(bits, :bit_xor, flipped, size) }
     if not needs_mask {
       found.push(spelling(coefficient, bits, size))

@@ -4,6 +4,7 @@
 import big { Nat }
 import ./catalog { Catalog }
 import ./equations { Equations }
+import ./sources { Source }
 import ./terms { Term, Vector }
 import ./word { WordSize, is_one }
 
@@ -12,6 +13,7 @@ const steps_per_group = 400
 
 type Search {
   catalog: read Catalog,
+  sources: [Source],
   constant: Nat,
   size: WordSize,
   steps_left: Int,
@@ -20,15 +22,16 @@ type Search {
 }
 
 // Returns a sum with the same vector as `start`, and no longer. `constant` is what it will be added
-// to, which affects how briefly it can be written.
+// to, and `sources` is what its variables stand for. Both affect how briefly it can be written.
 pub fn sparse_sum(
   start: [Term],
   constant: Nat,
   catalog: Catalog,
+  sources: [Source],
   size: WordSize,
   steps: Int,
 ) -> List<Term> {
-  var search = Search { catalog, constant, size, steps_left: steps }
+  var search = Search { catalog, sources, constant, size, steps_left: steps }
   search.offer(terms.conjunctions(terms.vector_of(start, size), size))
   search.offer(start)
   search.replace(start, [], steps / 2)
@@ -126,7 +129,7 @@ fn Search.offer(edit self, sum: [Term]) {
 
   // Writing a sum is slow, and slower the more terms it has.
   @steps_left -= collected.size * collected.size
-  operators = terms.write(collected, @constant, @catalog, @size).operator_count()
+  operators = terms.write(collected, @constant, @catalog, @sources, @size).operator_count()
   if operators < @best_operators { (@best, @best_operators) = (collected, operators) }
 }
 

@@ -3,7 +3,7 @@ import ./catalog { Table }
 import ./model { Bits }
 
 fn length(sum: [Term], catalog: Catalog, size: WordSize) -> Int {
-  terms.write(sum, Nat.zero(), catalog, size).operator_count()
+  terms.write(sum, Nat.zero(), catalog, [], size).operator_count()
 }
 
 fn disguised(sum: [Term], size: WordSize) -> List<Term> {
@@ -34,7 +34,7 @@ test "finds every sum of two terms in two variables, or one as short" {
           ],
           size,
         )
-        found = sparse_sum(disguised(hidden, size), Nat.zero(), catalog, size, 2000)
+        found = sparse_sum(disguised(hidden, size), Nat.zero(), catalog, [], size, 2000)
 
         expect terms.vector_of(found, size) == terms.vector_of(hidden, size)
         expect length(found, catalog, size) <= length(hidden, catalog, size)
@@ -54,7 +54,7 @@ test "finds a hidden sum of three terms, or one as short" (seed: u64, bits: Bits
   }
 
   hidden = terms.collect(drawn, size)
-  found = sparse_sum(disguised(hidden, size), Nat.zero(), catalog, size, 40_000)
+  found = sparse_sum(disguised(hidden, size), Nat.zero(), catalog, [], size, 40_000)
 
   expect terms.vector_of(found, size) == terms.vector_of(hidden, size)
   expect length(found, catalog, size) <= length(hidden, catalog, size)
@@ -68,7 +68,7 @@ test "with no steps to spend, it keeps the better of its start and the conjuncti
   exclusive_or = [Term { coefficient: one, table: x ^ y }]
   both_halves = [Term { coefficient: one, table: x & y }, Term { coefficient: one, table: x & ~y }]
 
-  expect sparse_sum(exclusive_or, Nat.zero(), catalog, size, 0) == exclusive_or
-  expect sparse_sum(both_halves, Nat.zero(), catalog, size, 0)
+  expect sparse_sum(exclusive_or, Nat.zero(), catalog, [], size, 0) == exclusive_or
+  expect sparse_sum(both_halves, Nat.zero(), catalog, [], size, 0)
     == [Term { coefficient: one, table: x }]
 }

@@ -22,11 +22,11 @@ pub data Solver { constant: Nat, size: WordSize, catalogs: Map<List<Variable>, C
 pub fn Solver.solve(edit self, form: Linear, sources: [Source], steps: Int) -> List<Spelled> {
   all_layers = layers.split(form, @size, sources)
   variables = variables_that_matter(all_layers)
-  edit catalog = @catalogs.get_or_insert_by(variables, () => Catalog.new(variables))
-  catalog.sources = sources
+  catalog = @catalogs.get_or_insert_by(variables, () => Catalog.new(variables))
   starts = all_layers.map(layer => terms_as_written(form, layer, variables))
   if starts is [start] {
-    return [terms.spell(search.sparse_sum(start, @constant, catalog, @size, steps), catalog, @size)]
+    sum = search.sparse_sum(start, @constant, catalog, sources, @size, steps)
+    return [terms.spell(sum, catalog, sources, @size)]
   }
 
   sums = List.filled_by(starts.size, index => {
@@ -34,13 +34,17 @@ pub fn Solver.solve(edit self, form: Linear, sources: [Source], steps: Int) -> L
       starts[index],
       Nat.zero(),
       catalog,
+      sources,
       all_layers[index].size,
       steps / starts.size,
     )
   })
 
   // The layers' shortest sums may have fewer terms in common than those that were written.
-  [masks.spell(all_layers, sums, catalog, @size), masks.spell(all_layers, starts, catalog, @size)]
+  [
+    masks.spell(all_layers, sums, catalog, sources, @size),
+    masks.spell(all_layers, starts, catalog, sources, @size),
+  ]
 }
 
 fn variables_that_matter(all_layers: [Layer]) -> List<Variable> {

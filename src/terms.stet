@@ -3,6 +3,7 @@ import big { Nat }
 import ./catalog { Catalog, Table, is_true_in, table_where }
 import ./expression { Expression, Variable, max_variables }
 import ./linear { case_count }
+import ./sources { Source, substitute }
 import ./word { WordSize }
 import ./writer { Spelled, Spelling }
 
@@ -70,26 +71,33 @@ pub fn conjunctions(vector: Vector, size: WordSize) -> List<Term> {
   terms
 }
 
-pub fn write(terms: [Term], constant: Nat, catalog: Catalog, size: WordSize) -> Expression {
-  writer.write_sum(spell(terms, catalog, size), constant, size)
+// Here and below, the variables stand for `sources`, if there are any.
+pub fn write(
+  terms: [Term],
+  constant: Nat,
+  catalog: Catalog,
+  sources: [Source],
+  size: WordSize,
+) -> Expression {
+  writer.write_sum(spell(terms, catalog, sources, size), constant, size)
 }
 
-pub fn spell(terms: [Term], catalog: Catalog, size: WordSize) -> Spelled {
+pub fn spell(terms: [Term], catalog: Catalog, sources: [Source], size: WordSize) -> Spelled {
   in_order = terms.sorted_by(term => (catalog.cost(term.table), term.table))
-  in_order.map(term => term.spellings(catalog, size))
+  in_order.map(term => term.spellings(catalog, sources, size))
 }
 
 // c * a is also -c * ~a - c.
-fn Term.spellings(self, catalog: Catalog, size: WordSize) -> List<Spelling> {
+fn Term.spellings(self, catalog: Catalog, sources: [Source], size: WordSize) -> List<Spelling> {
   [
     Spelling {
       coefficient: @coefficient,
-      expression: catalog.expression(@table),
+      expression: substitute(catalog.expression(@table), sources),
       offset: Nat.zero(),
     },
     Spelling {
       coefficient: size.negate(@coefficient),
-      expression: catalog.expression(~@table),
+      expression: substitute(catalog.expression(~@table), sources),
       offset: @coefficient,
     },
   ]

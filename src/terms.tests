@@ -2,7 +2,7 @@ import ./printer { print }
 import ./term_helpers { size, term, x, y }
 
 fn written(terms: [Term], constant: u64) -> Text {
-  print(write(terms, Nat.from_u64(constant), Catalog.new([0, 1]), size), ["x", "y"])
+  print(write(terms, Nat.from_u64(constant), Catalog.new([0, 1]), [], size), ["x", "y"])
 }
 
 test written {
