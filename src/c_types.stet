@@ -2,8 +2,8 @@
 import big
 import ./c_values { CType }
 import ./expression { Operator }
+import ./tokens { Literal }
 import ./word { WordSize, two_to }
-import ./words { Literal }
 
 part proofs/c_types
 

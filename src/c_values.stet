@@ -3,8 +3,8 @@
 import big { Nat }
 import ./expression { Division, Expression, Inputs, Logic, Operator }
 import ./method { is_accepted }
+import ./tokens { Literal }
 import ./word { WordSize, bit_of, two_to }
-import ./words { Literal }
 
 part proofs/c_values, proofs/c_divisions
 

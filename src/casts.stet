@@ -1,7 +1,7 @@
 // Finds a name that may be a type. The text can't always tell (DWORD)-x from a macro's (a) - (b),
 // but a name that's used in any other way has to be a variable.
 import scan
-import ./words { word_bytes }
+import ./tokens { token_bytes }
 
 // The first name whose every use, in all of these texts, is a possible cast.
 pub fn find_cast(texts: [Str]) -> Text? {
@@ -9,11 +9,11 @@ pub fn find_cast(texts: [Str]) -> Text? {
   for text in texts {
     var input = scan.new(text)
     while not input.is_at_end() {
-      _ = input.eat_until_one_of(word_bytes)
+      _ = input.eat_until_one_of(token_bytes)
       before = text[..input.offset()]
-      word = input.eat_while(word_bytes)
-      if not starts_with_name(word) { continue }
-      edit so_far = may_be_type.get_or_insert(word, true)
+      token = input.eat_while(token_bytes)
+      if not starts_with_name(token) { continue }
+      edit so_far = may_be_type.get_or_insert(token, true)
       so_far = so_far and is_possible_cast(before, input.rest)
     }
   }
@@ -34,5 +34,5 @@ fn is_possible_cast(before: Str, after: Str) -> Bool {
 }
 
 fn starts_with_name(text: Str) -> Bool {
-  text.get(0) is some(first) and word_bytes.has(first) and not first.is_digit()
+  text.get(0) is some(first) and token_bytes.has(first) and not first.is_digit()
 }

@@ -7,8 +7,8 @@ import ./expression { Division, Expression, Operator }
 import ./huge_numbers { is_huge }
 import ./method
 import ./refusals { Unsupported }
+import ./tokens { Literal }
 import ./word { WordSize, two_to }
-import ./words { Literal }
 
 part proofs/dividends
 

@@ -1,7 +1,7 @@
 // An expression as it was written, and what it means.
 import big { Nat }
+import ./tokens { Literal }
 import ./word { WordSize, bit_of, two_to }
-import ./words { Literal }
 
 pub const max_variables = 4
 

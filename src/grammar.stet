@@ -1,7 +1,7 @@
 // C's grammar for these operators, stated for the claims. As in the C standard, each level of
-// precedence is made of the next one up. With parser.stet it shares only what a word means.
+// precedence is made of the next one up. With parser.stet it shares only what tokens.stet defines.
 import ./expression { Expression, max_variables }
-import ./words { is_reserved, parse_number }
+import ./tokens { is_reserved, parse_number }
 
 // The text that's left, which never starts with a space, and the variables that came before it.
 pub spec data Place { rest: [u8], names: [[u8]] }
@@ -143,26 +143,26 @@ pub spec fn operand(start: Place, nesting: Int) -> Reading? {
 pub spec fn number_or_variable(start: Place) -> Reading? {
   claim if result is some(reading) { reading.end.rest.size <= start.rest.size }
 
-  size = word_size(start.rest)
-  (word, end) = (start.rest[..size], start.after(size))
+  size = token_size(start.rest)
+  (token, end) = (start.rest[..size], start.after(size))
   if size == 0 or size > 1 << 48 { return none }
-  if word[0] is '0'..='9' {
+  if token[0] is '0'..='9' {
     // With `try`, the proofs would have to show that the library's code returns.
-    if parse_number(word) returns some(literal) {
+    if parse_number(token) returns some(literal) {
       return Reading { expression: :number(literal), end }
     }
 
     return none
   }
 
-  if is_reserved(word) { return none }
-  index = start.names.find_where(name => name == word) else start.names.size
+  if is_reserved(token) { return none }
+  index = start.names.find_where(name => name == token) else start.names.size
   if index >= max_variables { return none }
-  names = if index < start.names.size { start.names } else { start.names + [word] }
+  names = if index < start.names.size { start.names } else { start.names + [token] }
   Reading { expression: :variable(index), end: Place { ..end, names } }
 }
 
-pub spec fn word_size(rest: [u8]) -> Int {
+pub spec fn token_size(rest: [u8]) -> Int {
   rest.find_where(byte => byte is not ('a'..='z' | 'A'..='Z' | '0'..='9' | '_')) else rest.size
 }
 

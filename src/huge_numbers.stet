@@ -3,8 +3,8 @@
 import ./expression { Expression }
 import ./method
 import ./refusals { Unsupported }
+import ./tokens { Literal }
 import ./word { WordSize, two_to }
-import ./words { Literal }
 
 pub fn check(expression: Expression, size: WordSize) fails Unsupported {
   claim succeeds == method.lowers_no_huge_number(expression, size)

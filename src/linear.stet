@@ -6,8 +6,8 @@ import ./bits { Bit, bit_at, is_among, ones_of }
 import ./expression { Division, Expression, Inputs, Logic, Variable, max_chain, max_variables }
 import ./method
 import ./refusals { Unsupported }
+import ./tokens { Literal }
 import ./word { WordSize, bit_of, two_to }
-import ./words { Literal }
 
 part proofs/linear
 

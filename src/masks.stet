@@ -6,8 +6,8 @@ import ./layers { Layer }
 import ./linear { Linear, case_count }
 import ./sources { Source, blanks_at, substitute }
 import ./terms { Term }
+import ./tokens { Literal }
 import ./word { WordSize }
-import ./words { Literal }
 import ./writer { Spelled, Spelling }
 
 // `coefficient * ((table & added) - (table & subtracted))`, where the two masks share no bit.

@@ -4,8 +4,8 @@ import big
 import ./c_values { constant_in_c, is_signed_in_c, value_in_c }
 import ./expression { Expression, Inputs }
 import ./refusals { Reason, Unsupported }
+import ./tokens { Literal }
 import ./word { WordSize, bit_of, two_to }
-import ./words { Literal }
 
 pub spec fn is_accepted(expression: Expression, size: WordSize) -> Bool {
   is_inside(expression, size)

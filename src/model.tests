@@ -4,7 +4,7 @@ import big { Nat }
 import random { Rng }
 import ./bits { Bit }
 import ./expression { Division, Expression, Logic }
-import ./words { Literal }
+import ./tokens { Literal }
 
 pub type Bits = Int where 1 <= it <= 64
 pub type VariableCount = Int where 1 <= it <= 4

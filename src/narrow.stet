@@ -5,8 +5,8 @@ import ./c_types { Type, Value, apply, lowest_bits, type_of }
 import ./expression { Expression }
 import ./method
 import ./refusals { Unsupported }
+import ./tokens { Literal }
 import ./word { WordSize }
-import ./words { Literal }
 
 // A constant that C gives 32 bits.
 data Narrow { c_type: Type, value: Value }

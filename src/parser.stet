@@ -2,7 +2,7 @@
 import scan { Scanner }
 import ./expression { Division, Expression, Operator, Variable, max_variables }
 import ./grammar
-import ./words { Literal, is_reserved, parse_number, word_bytes }
+import ./tokens { Literal, is_reserved, parse_number, token_bytes }
 
 part proofs/parser
 
@@ -153,29 +153,29 @@ fn Parser.read_operand(edit self, nesting: Size) -> Expression {
     return inner
   }
 
-  @read_word()
+  @read_number_or_variable()
 }
 
-fn Parser.read_word(edit self) -> Expression {
+fn Parser.read_number_or_variable(edit self) -> Expression {
   proved require @input.rest.bytes == @place().rest
   spec expected = grammar.number_or_variable((old self).place())
   claim identical(expected, if succeeds { some(@reading(result)) } else { none })
 
   start = @input.offset()
-  word = @input.eat_while(word_bytes)
-  first = word.get(0) else fail @input.error("expected a variable, a number or a parenthesis")
+  token = @input.eat_while(token_bytes)
+  first = token.get(0) else fail @input.error("expected a variable, a number or a parenthesis")
   if first.is_digit() {
-    return :number(parse_number(word) else fail @input.error_at(start, "{word} isn't a number"))
+    return :number(parse_number(token) else fail @input.error_at(start, "{token} isn't a number"))
   }
 
-  if is_reserved(word) {
+  if is_reserved(token) {
     fail @input.error_at(
       start,
-      "{word} isn't a variable, and casts and sizeof are outside the method",
+      "{token} isn't a variable, and casts and sizeof are outside the method",
     )
   }
 
-  :variable(@variable_named(word, start))
+  :variable(@variable_named(token, start))
 }
 
 fn Parser.variable_named(edit self, name: Str, start: Size) -> Variable {

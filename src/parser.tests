@@ -1,5 +1,5 @@
 import big { Nat }
-import ./words { Literal }
+import ./tokens { Literal }
 
 fn groups_as(text: Str, grouped: Str) -> Bool { parse(text) == parse(grouped) }
 

@@ -2,7 +2,7 @@
 // apart from *, / and % in a sum, since few people remember how C ranks the bitwise ones.
 import big { Nat }
 import ./expression { Expression, Operator }
-import ./words { Literal }
+import ./tokens { Literal }
 
 // A larger number is written in hex, as a mask always is.
 const max_decimal_bits = 16

@@ -1,5 +1,5 @@
 import ./parser { parse }
-import ./words { Literal }
+import ./tokens { Literal }
 
 fn reprinted(text: Str) -> Text {
   parsed = parse(text)

@@ -6,8 +6,8 @@ import ./expression { Expression, max_chain }
 import ./gcc
 import ./known_bits { Choices }
 import ./printer
+import ./tokens { Literal }
 import ./word { WordSize }
-import ./words { Literal }
 
 // The whole message, as it's shown.
 pub data Refusal { message: Text }

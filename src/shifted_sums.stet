@@ -8,8 +8,8 @@ import ./linear { Bitwise, Linear }
 import ./solver { Solver, search_steps }
 import ./sources { Source, shifted }
 import ./summands { Summand, add_summands }
+import ./tokens { Literal }
 import ./word { WordSize }
-import ./words { Literal }
 import ./writer { Spelled, Spelling }
 
 // A term, and its fields if they're within the solver's reach.

@@ -3,8 +3,8 @@
 import ./expression { Expression }
 import ./known_bits { Choices }
 import ./ranges { Range, range_of }
+import ./tokens { Literal }
 import ./word { WordSize }
-import ./words { Literal }
 
 // Each innermost operation that may overflow gets a u on its first number, which makes that
 // operation unsigned, and those around it too. Returns none if one of them has no number.

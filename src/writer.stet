@@ -1,8 +1,8 @@
 // Writes a sum of terms and a constant with as few operators as it can.
 import big { Nat }
 import ./expression { Expression }
+import ./tokens { Literal }
 import ./word { WordSize, is_one }
-import ./words { Literal }
 
 // Changing spellings saves two operators at most, which isn't worth the time in a longer sum.
 const max_terms_to_vary = 16

@@ -1,8 +1,8 @@
-// What a run of letters and digits means in C.
+// Names and numbers in the text: what a run of letters and digits means in C.
 import big { Nat }
 import ./word { two_to }
 
-pub const word_bytes = ascii_set_where(c => c is 'a'..='z' | 'A'..='Z' | '0'..='9' | '_')
+pub const token_bytes = ascii_set_where(c => c is 'a'..='z' | 'A'..='Z' | '0'..='9' | '_')
 const suffix_bytes = ascii_set("uUlL")
 
 // If these were taken for variables, (uint8_t)-x would be read as a subtraction.
@@ -17,10 +17,10 @@ const reserved_words: List<Text> = [
   "char8_t", "char16_t", "char32_t", "wchar_t", "wint_t", "const", "volatile",
 ]
 
-pub fn is_reserved(word: [u8]) -> Bool { reserved_words.any(reserved => reserved.bytes == word) }
+pub fn is_reserved(token: [u8]) -> Bool { reserved_words.any(reserved => reserved.bytes == token) }
 
 // A number, and the text that it was read from. One that the program made up has no text, and
-// counts as a long, since it stands for a whole word.
+// counts as a long, since it stands for a whole token.
 pub data Literal { number: Nat, text: Text? = none }
 
 pub fn Literal.is_long(self) -> Bool { @text is none or @has_suffix('l') or @has_suffix('L') }
@@ -38,8 +38,8 @@ pub fn Literal.exponent(self) -> Size {
 
 fn Literal.has_suffix(self, letter: u8) -> Bool { @text is some(text) and text.bytes.has(letter) }
 
-pub fn parse_number(word: [u8]) -> Literal? {
-  text = try word.utf8()
+pub fn parse_number(token: [u8]) -> Literal? {
+  text = try token.utf8()
   Literal { number: try parse_digits(text.trim_chars(suffix_bytes).lower_ascii()), text }
 }
 
