@@ -14,7 +14,7 @@ part proofs/dividends
 
 // What C makes of a dividend, or a part of one. No input changes the sign of a bitwise expression,
 // so if it has a variable, `value` is -1 for a negative one and otherwise 0.
-data Operand { c_type: Type, value: Value, has_variable: Bool }
+data Dividend { c_type: Type, value: Value, has_variable: Bool }
 
 pub fn check(expression: Expression, size: WordSize) fails Unsupported {
   proved require method.is_inside(expression, size)
@@ -34,7 +34,7 @@ pub fn check(expression: Expression, size: WordSize) fails Unsupported {
 }
 
 // It checks each division that it comes to.
-fn work_out(expression: Expression, size: WordSize) -> Operand fails Unsupported {
+fn work_out(expression: Expression, size: WordSize) -> Dividend fails Unsupported {
   proved require method.is_inside(expression, size), method.is_bitwise(expression)
   claim succeeds == method.all_dividends_fit(expression, size)
   claim if fails Unsupported(refusal) {
@@ -49,7 +49,7 @@ fn work_out(expression: Expression, size: WordSize) -> Operand fails Unsupported
       proof c_types.lowest_bits_decide(type_of(literal).in_c(), literal.number.value())
       converted(type_of(literal), lowest_bits(literal), false)
     }
-    :variable(_) => Operand { c_type: variable_type(size), value: 0, has_variable: true }
+    :variable(_) => Dividend { c_type: variable_type(size), value: 0, has_variable: true }
     :negate(operand) => {
       inner = work_out(operand, size)
       converted(inner.c_type, -inner.value, inner.has_variable)
@@ -67,7 +67,7 @@ fn work_out(expression: Expression, size: WordSize) -> Operand fails Unsupported
     :shift_right(operand, count) => {
       inner = work_out(operand, size)
       proof c_types.right_shift_in_c(inner.c_type.in_c(), inner.value, count)
-      Operand { ..inner, value: inner.value >> min(count, 64) }
+      Dividend { ..inner, value: inner.value >> min(count, 64) }
     }
     :division(division, operand, divisor) =>
       divided(division, work_out(operand, size), divisor, expression, size)
@@ -85,11 +85,11 @@ fn work_out(expression: Expression, size: WordSize) -> Operand fails Unsupported
 
 fn divided(
   division: Division,
-  dividend: Operand,
+  dividend: Dividend,
   divisor: Literal,
   part: Expression,
   size: WordSize,
-) -> Operand {
+) -> Dividend {
   proved require part is :division(kind, operand, written)
     and kind == division
     and identical(written, divisor)
@@ -122,21 +122,21 @@ fn divided(
       fail Unsupported { reason: :large_dividend, part }
     }
 
-    return Operand { ..dividend, c_type, value: dividend.value / by }
+    return Dividend { ..dividend, c_type, value: dividend.value / by }
   }
 
   remainder = converted(c_type, dividend.value, dividend.has_variable).value % by
   if remainder < 0 { fail Unsupported { reason: :negative_dividend, part } }
   proof c_type.in_c().keeps_what_fits(remainder)
-  Operand { ..dividend, c_type, value: remainder }
+  Dividend { ..dividend, c_type, value: remainder }
 }
 
-fn converted(c_type: Type, number: i128, has_variable: Bool) -> Operand {
+fn converted(c_type: Type, number: i128, has_variable: Bool) -> Dividend {
   spec in_c = c_type.in_c().converted(number)
   claim result.c_type == c_type and result.has_variable == has_variable
   claim result.value == if has_variable { sign_of(in_c < 0) } else { in_c }
 
   value = c_type.convert(number)
-  if not has_variable { return Operand { c_type, value, has_variable } }
-  Operand { c_type, value: if value < 0 { -1 } else { 0 }, has_variable }
+  if not has_variable { return Dividend { c_type, value, has_variable } }
+  Dividend { c_type, value: if value < 0 { -1 } else { 0 }, has_variable }
 }

@@ -12,7 +12,8 @@ part proofs/high_bits
 // The bits that a value may have, with nothing wrapped. `beyond` stands for all that aren't listed.
 data Possible { listed: List<Bool>, beyond: Bool }
 
-data Operand { bits: Possible, has_variable: Bool, is_all_narrow: Bool }
+// What the check needs to know of a part, with nothing wrapped to the word.
+data Unwrapped { bits: Possible, has_variable: Bool, is_all_narrow: Bool }
 
 pub fn check(expression: Expression, size: WordSize) fails Unsupported {
   claim succeeds == method.no_bits_come_back(expression, size)
@@ -33,7 +34,7 @@ pub fn check(expression: Expression, size: WordSize) fails Unsupported {
 }
 
 // It checks each >> and / that it comes to.
-fn examine(expression: Expression, size: WordSize) -> Operand fails Unsupported {
+fn examine(expression: Expression, size: WordSize) -> Unwrapped fails Unsupported {
   claim succeeds == method.no_bits_come_back(expression, size)
   claim if fails Unsupported(refusal) {
     refusal.reason is :high_bits
@@ -53,24 +54,24 @@ fn examine(expression: Expression, size: WordSize) -> Operand fails Unsupported 
       listed = List.filled_by(literal.number.bit_length(), at => literal.number.has_bit(at))
       bits = Possible { listed, beyond: false }
       prove bits.describes(expression, size) by { no_higher_bits(literal.number) }
-      Operand { bits, has_variable: false, is_all_narrow: type_of(literal).is_narrow() }
+      Unwrapped { bits, has_variable: false, is_all_narrow: type_of(literal).is_narrow() }
     }
     :variable(_) => {
       bits = Possible { listed: List.filled(size.bits, true), beyond: false }
-      Operand { bits, has_variable: true, is_all_narrow: true }
+      Unwrapped { bits, has_variable: true, is_all_narrow: true }
     }
-    :negate(operand) | :complement(operand) => Operand {
+    :negate(operand) | :complement(operand) => Unwrapped {
       ..examine(operand, size),
       bits: every_bit(),
     }
     :shift_left(operand, count) => {
       inner = examine(operand, size)
-      Operand { ..inner, bits: inner.bits.moved(count) }
+      Unwrapped { ..inner, bits: inner.bits.moved(count) }
     }
     :shift_right(operand, count) => {
       inner = examine(operand, size)
       if inner.may_exceed_word(size) { fail Unsupported { reason: :high_bits, part: expression } }
-      Operand { ..inner, bits: inner.bits.moved(-count) }
+      Unwrapped { ..inner, bits: inner.bits.moved(-count) }
     }
     :division(division, operand, divisor) => {
       inner = examine(operand, size)
@@ -81,7 +82,7 @@ fn examine(expression: Expression, size: WordSize) -> Operand fails Unsupported 
       }
 
       count = divisor.exponent()
-      Operand {
+      Unwrapped {
         bits: match division {
           :quotient => inner.bits.below(size.bits).moved(-count)
           :remainder => inner.bits.below(count)
@@ -92,7 +93,7 @@ fn examine(expression: Expression, size: WordSize) -> Operand fails Unsupported 
     }
     :binary(operator, left, right) => {
       (first, second) = (examine(left, size), examine(right, size))
-      Operand {
+      Unwrapped {
         bits: if operator is :logic(logic) {
           first.bits.combined(second.bits, needs_both: logic is :bit_and)
         } else {
@@ -105,11 +106,11 @@ fn examine(expression: Expression, size: WordSize) -> Operand fails Unsupported 
   }
 }
 
-fn Operand.may_exceed_word(self, size: WordSize) -> Bool {
+fn Unwrapped.may_exceed_word(self, size: WordSize) -> Bool {
   not @is_wrapped_by_c(size) and @bits.has_any_from(size.bits)
 }
 
-fn Operand.is_wrapped_by_c(self, size: WordSize) -> Bool {
+fn Unwrapped.is_wrapped_by_c(self, size: WordSize) -> Bool {
   @has_variable and (size.bits >= 64 or (size.bits == 32 and @is_all_narrow))
 }
 

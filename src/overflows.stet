@@ -14,10 +14,10 @@ import ./word { WordSize, two_to }
 part proofs/overflows
 
 // The left operand of a >>, / or %, converted to that operation's type. `bits` is for any input.
-data Operand { expression: Expression, c_type: Type, bits: KnownBits, size: WordSize }
+data LeftOperand { expression: Expression, c_type: Type, bits: KnownBits, size: WordSize }
 
 // That a value has the bit at this position, and if `is_negative`, that it's negative too.
-data Goal { position: Size, is_negative: Bool }
+data WantedBit { position: Size, is_negative: Bool }
 
 pub fn check(expression: Expression, size: WordSize) fails Unsupported {
   proved require method.is_inside(expression, size), not method.is_cut_short(expression, size)
@@ -59,7 +59,13 @@ fn examine(expression: Expression, size: WordSize) -> Estimate fails Unsupported
       inner = examine(operand, size)
       outer = inner.under(expression)
       c_type = outer.c_type
-      lowered = Operand { expression: operand, c_type, bits: inner.bits.converted(c_type), size }
+      lowered = LeftOperand {
+        expression: operand,
+        c_type,
+        bits: inner.bits.converted(c_type),
+        size,
+      }
+
       proof operand_is_ready(lowered, expression)
       if lowered.can_differ_in(expression) {
         fail Unsupported { reason: :overflow, part: expression }
@@ -73,7 +79,7 @@ fn examine(expression: Expression, size: WordSize) -> Estimate fails Unsupported
 
 // Either a bit above the word comes down into it, or a negative dividend isn't a multiple of the
 // divisor, and so is rounded up.
-fn Operand.can_differ_in(self, part: Expression) -> Bool {
+fn LeftOperand.can_differ_in(self, part: Expression) -> Bool {
   proved require @is_ready(), @belongs_to(part)
   claim result == method.differs_in_gcc(part, @size)
 
@@ -88,7 +94,7 @@ fn Operand.can_differ_in(self, part: Expression) -> Bool {
 }
 
 // Each bit has a search of its own, since it depends on just a few of the variables' bits.
-fn Operand.can_have_any_bit(self, start: Size, count: Size, is_negative: Bool) -> Bool {
+fn LeftOperand.can_have_any_bit(self, start: Size, count: Size, is_negative: Bool) -> Bool {
   proved require @is_ready()
   claim result == any inputs: Inputs { @has_any_bit(inputs, start, count, is_negative) }
 
@@ -96,64 +102,66 @@ fn Operand.can_have_any_bit(self, start: Size, count: Size, is_negative: Bool) -
     // No input has any of the bits so far.
     invariant every inputs: Inputs { not @has_any_bit(inputs, start, done, is_negative) }
 
-    goal = Goal { position: start + done, is_negative }
-    proof @one_more_goal(start, done, count, goal)
-    proof goal.bounds_decide(@bits)
-    if goal.is_met(@bits.possible) and @search(goal, Choices.nothing()) is not none { return true }
+    wanted = WantedBit { position: start + done, is_negative }
+    proof @one_more_bit(start, done, count, wanted)
+    proof wanted.bounds_decide(@bits)
+    if wanted.is_met(@bits.possible) and @search(wanted, Choices.nothing()) is not none {
+      return true
+    }
   }
 
   false
 }
 
-// Finds inputs that meet the goal. An estimate can't see that two uses of a variable cancel, so
-// this tries both values of each bit that matters.
-fn Operand.search(self, goal: Goal, choices: Choices) -> Inputs? {
+// Finds inputs that give it the wanted bit. An estimate can't see that two uses of a variable
+// cancel, so this tries both values of each bit that matters.
+fn LeftOperand.search(self, wanted: WantedBit, choices: Choices) -> Inputs? {
   proved require @is_ready()
   claim if result is some(found) {
-    @meets(goal, found)
+    @meets(wanted, found)
   } else {
     every inputs: Inputs {
-      if choices.allows(inputs) { not @meets(goal, inputs) }
+      if choices.allows(inputs) { not @meets(wanted, inputs) }
     }
   }
 
-  if @verdict(goal, choices) is some(is_met) {
+  if @verdict(wanted, choices) is some(is_met) {
     return if is_met { choices.least() } else { none }
   }
 
-  bit = @deciding_bit(goal, choices)
-  @search(goal, choices.and_bit(bit, true)) else @search(goal, choices.and_bit(bit, false))
+  bit = @deciding_bit(wanted, choices)
+  @search(wanted, choices.and_bit(bit, true)) else @search(wanted, choices.and_bit(bit, false))
 }
 
 // Returns none if it may depend on bits that haven't been chosen.
-fn Operand.verdict(self, goal: Goal, choices: Choices) -> Bool? {
+fn LeftOperand.verdict(self, wanted: WantedBit, choices: Choices) -> Bool? {
   proved require @is_ready()
   claim if result is some(is_met) {
     every inputs: Inputs {
-      if choices.allows(inputs) { @meets(goal, inputs) == is_met }
+      if choices.allows(inputs) { @meets(wanted, inputs) == is_met }
     }
   }
 
   bits = gcc.estimate(@expression, choices, @size).bits.converted(@c_type)
-  proof goal.bounds_decide(bits)
-  if goal.is_met(bits.sure) { true } else if goal.is_met(bits.possible) { none } else { false }
+  proof wanted.bounds_decide(bits)
+  if wanted.is_met(bits.sure) { true } else if wanted.is_met(bits.possible) { none } else { false }
 }
 
 // It clears the open bits one by one until there's a verdict, so the last is one that matters.
-fn Operand.deciding_bit(self, goal: Goal, choices: Choices) -> Bit {
+fn LeftOperand.deciding_bit(self, wanted: WantedBit, choices: Choices) -> Bit {
   proved require @is_ready()
 
   var trial = copy choices
   for bit in 0..max_variables * @size.bits {
     if trial.has(bit) { continue }
     trial = trial.and_bit(bit, false)
-    if @verdict(goal, trial) is not none { return bit }
+    if @verdict(wanted, trial) is not none { return bit }
   }
 
   panic("an estimate is exact once every bit is chosen")
 }
 
-fn Goal.is_met(self, value: Value) -> Bool {
+fn WantedBit.is_met(self, value: Value) -> Bool {
   claim result == @holds_of(value) by { bit_of_value(value, @position) }
 
   // From bit 64 up, a Value has only its sign.

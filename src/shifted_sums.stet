@@ -13,7 +13,7 @@ import ./word { WordSize }
 import ./writer { Spelled, Spelling }
 
 // A term, and its fields if they're within the solver's reach.
-data Term { as_written: Spelling, frames: List<Frame>? }
+data ShiftedTerm { as_written: Spelling, frames: List<Frame>? }
 
 // Returns one or two sums, which give the form apart from its constant.
 pub fn solve(form: Linear, edit solver: Solver) -> List<Spelled> {
@@ -31,7 +31,7 @@ pub fn solve(form: Linear, edit solver: Solver) -> List<Spelled> {
 }
 
 // Terms that are written alike are added up.
-fn terms_of(form: Linear, size: WordSize) -> List<Term> {
+fn terms_of(form: Linear, size: WordSize) -> List<ShiftedTerm> {
   var summands = List<Summand>(), totals = Map<(Bitwise, List<Int>), Nat>()
   add_summands(edit summands, Nat.from_u64(1), form, size)
   for summand in summands {
@@ -48,7 +48,7 @@ fn terms_of(form: Linear, size: WordSize) -> List<Term> {
   totals.map(((bitwise, offsets), coefficient) => {
     sources = offsets.map(offset => Source.of(offset)).sorted_by(source => source.rank())
     offset = size.multiply(coefficient, Linear.bitwise(bitwise).evaluate([], size))
-    Term {
+    ShiftedTerm {
       as_written: Spelling { coefficient, expression: expression_of(bitwise), offset },
       frames: fields.split(coefficient, bitwise, sources, size)
         .map(found => gather(found.map(field => Frame.of(field)))),
@@ -66,7 +66,7 @@ fn expression_of(bitwise: Bitwise) -> Expression {
   }
 }
 
-fn Term.is_longer_when_split(self, edit solver: Solver) -> Bool {
+fn ShiftedTerm.is_longer_when_split(self, edit solver: Solver) -> Bool {
   frames = @frames else return false
   var sum = Spelled()
   for frame in frames { sum.append(frame.solve(edit solver, steps: 0)) }
@@ -74,7 +74,7 @@ fn Term.is_longer_when_split(self, edit solver: Solver) -> Bool {
     > writer.estimate([[@as_written]], @as_written.offset, solver.size)
 }
 
-fn solve_terms(terms: [Term], edit solver: Solver) -> Spelled {
+fn solve_terms(terms: [ShiftedTerm], edit solver: Solver) -> Spelled {
   var split = List<Frame>(), kept = Spelled()
   for term in terms {
     if term.frames is some(own) { split.extend(own) } else { kept.push([term.as_written]) }

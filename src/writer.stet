@@ -57,65 +57,64 @@ fn shortest(spellings: [Spelling]) -> Spelling {
 }
 
 // Something to add or subtract.
-data Summand { is_negative: Bool, expression: Expression }
+data SignedPart { is_negative: Bool, expression: Expression }
 
 fn assemble(spellings: [Spelling], constant: Nat, size: WordSize) -> Expression {
-  var by_magnitude = Map<Nat, List<Summand>>(), left_over = copy constant
+  var by_magnitude = Map<Nat, List<SignedPart>>(), left_over = copy constant
   for spelling in spellings {
-    summand = Summand {
+    part = SignedPart {
       is_negative: size.is_negative(spelling.coefficient),
       expression: spelling.expression,
     }
 
-    by_magnitude.get_or_insert(size.magnitude(spelling.coefficient), []).push(summand)
+    by_magnitude.get_or_insert(size.magnitude(spelling.coefficient), []).push(part)
     left_over = size.subtract(left_over, spelling.offset)
   }
 
-  var summands = List<Summand>()
+  var parts = List<SignedPart>()
   for magnitude, group in by_magnitude {
-    if is_one(magnitude) { summands.extend(group) } else { summands.push(scaled(magnitude, group)) }
+    if is_one(magnitude) { parts.extend(group) } else { parts.push(scaled(magnitude, group)) }
   }
 
-  if summands.is_empty() or not left_over.is_zero() {
+  if parts.is_empty() or not left_over.is_zero() {
     magnitude = size.magnitude(left_over)
-    summands.push(Summand {
+    parts.push(SignedPart {
       is_negative: size.is_negative(left_over),
       expression: :number(Literal { number: magnitude }),
     })
   }
 
-  join(summands)
+  join(parts)
 }
 
 // Terms with the same magnitude share one multiplication, as in 3 * (x - y).
-fn scaled(magnitude: Nat, group: [Summand]) -> Summand {
-  is_negative = group.all(summand => summand.is_negative)
-  inner =
-    group.map(summand => Summand { ..summand, is_negative: summand.is_negative != is_negative })
+fn scaled(magnitude: Nat, group: [SignedPart]) -> SignedPart {
+  is_negative = group.all(part => part.is_negative)
+  inner = group.map(part => SignedPart { ..part, is_negative: part.is_negative != is_negative })
   factor = Expression.number(Literal { number: magnitude })
-  Summand { is_negative, expression: :binary(:multiply, factor, join(inner)) }
+  SignedPart { is_negative, expression: :binary(:multiply, factor, join(inner)) }
 }
 
-// It starts with a summand that needs no operator for its sign, if there is one.
-fn join(summands: [Summand]) -> Expression {
-  first = summands.find_min_by(summand => (sign_cost(summand), summand.is_negative))
-    else panic("there's a summand")
-  var sum = signed(summands[first])
-  for index, summand in summands {
+// It starts with a part that needs no operator for its sign, if there is one.
+fn join(parts: [SignedPart]) -> Expression {
+  first =
+    parts.find_min_by(part => (sign_cost(part), part.is_negative)) else panic("there's a part")
+  var sum = signed(parts[first])
+  for index, part in parts {
     if index == first { continue }
-    sum = :binary(if summand.is_negative { :subtract } else { :add }, sum, summand.expression)
+    sum = :binary(if part.is_negative { :subtract } else { :add }, sum, part.expression)
   }
 
   sum
 }
 
-fn sign_cost(summand: Summand) -> Int {
-  signed(summand).operator_count() - summand.expression.operator_count()
+fn sign_cost(part: SignedPart) -> Int {
+  signed(part).operator_count() - part.expression.operator_count()
 }
 
-fn signed(summand: Summand) -> Expression {
-  if not summand.is_negative { return summand.expression }
-  match summand.expression {
+fn signed(part: SignedPart) -> Expression {
+  if not part.is_negative { return part.expression }
+  match part.expression {
     :binary(:multiply, factor, operand) => :binary(:multiply, :negate(factor), operand)
     other => :negate(other)
   }

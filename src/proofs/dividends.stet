@@ -5,7 +5,7 @@ spec fn sign_of(is_negative: Bool) -> Int {
   if is_negative { -1 } else { 0 }
 }
 
-spec fn Operand.describes(self, expression: Expression, size: WordSize) -> Bool {
+spec fn Dividend.describes(self, expression: Expression, size: WordSize) -> Bool {
   @c_type.in_c() == type_in_c(expression, size)
     and @has_variable != method.is_constant(expression)
     and @c_type.in_c().holds(@value)
@@ -35,8 +35,8 @@ proof fn binary_in_c(
   operator: Operator,
   left: Expression,
   right: Expression,
-  first: Operand,
-  second: Operand,
+  first: Dividend,
+  second: Dividend,
   size: WordSize,
 ) {
   require first.describes(left, size), second.describes(right, size)

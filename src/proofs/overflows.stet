@@ -1,18 +1,18 @@
 // Why searching for one bit at a time finds just the operations that differ in gcc.
 part of overflows
 
-spec fn Operand.value(self, inputs: Inputs) -> Int {
+spec fn LeftOperand.value(self, inputs: Inputs) -> Int {
   @c_type.in_c().converted(value_in_c(@expression, inputs, @size))
 }
 
 // Whether all that's inside it has been checked.
-spec fn Operand.is_ready(self) -> Bool {
+spec fn LeftOperand.is_ready(self) -> Bool {
   every inputs: Inputs {
     is_plain(@expression, inputs, @size) and @bits.covers(@value(inputs))
   }
 }
 
-spec fn Operand.belongs_to(self, part: Expression) -> Bool {
+spec fn LeftOperand.belongs_to(self, part: Expression) -> Bool {
   part is :shift_right(_, _) | :division(_, _, _)
     and identical(@expression, operand_of(part))
     and @c_type.in_c() == c_values.type_in_c(part, @size)
@@ -22,13 +22,15 @@ spec fn Operand.belongs_to(self, part: Expression) -> Bool {
     and method.no_overflow_shows(@expression, @size)
 }
 
-spec fn Goal.holds_of(self, value: Int) -> Bool {
+spec fn WantedBit.holds_of(self, value: Int) -> Bool {
   signed_bit(value, @position) and (value < 0 or not @is_negative)
 }
 
-spec fn Operand.meets(self, goal: Goal, inputs: Inputs) -> Bool { goal.holds_of(@value(inputs)) }
+spec fn LeftOperand.meets(self, wanted: WantedBit, inputs: Inputs) -> Bool {
+  wanted.holds_of(@value(inputs))
+}
 
-spec fn Operand.has_any_bit(
+spec fn LeftOperand.has_any_bit(
   self,
   inputs: Inputs,
   start: Int,
@@ -42,14 +44,14 @@ proof fn wide_words_are_left_alone(expression: Expression, size: WordSize) {
   claim if size.bits > 64 { method.no_overflow_shows(expression, size) }
 }
 
-proof fn operand_is_ready(operand: Operand, part: Expression) {
+proof fn operand_is_ready(operand: LeftOperand, part: Expression) {
   require operand.belongs_to(part)
   claim every inputs: Inputs { is_plain(operand.expression, inputs, operand.size) } by {
     c_values.agrees_with_c(operand.expression, inputs, operand.size)
   }
 }
 
-proof fn Operand.when_gcc_differs(self, part: Expression) {
+proof fn LeftOperand.when_gcc_differs(self, part: Expression) {
   require @belongs_to(part)
   claim every inputs: Inputs {
     (part.value(inputs, @size) != @size.wrapped(value_in_c(part, inputs, @size))) == match part {
@@ -64,17 +66,17 @@ proof fn Operand.when_gcc_differs(self, part: Expression) {
   }
 }
 
-proof fn Operand.one_more_goal(self, start: Size, done: Size, count: Size, goal: Goal) {
-  require done < count, goal.position == start + done
+proof fn LeftOperand.one_more_bit(self, start: Size, done: Size, count: Size, wanted: WantedBit) {
+  require done < count, wanted.position == start + done
   claim every inputs: Inputs {
-    @has_any_bit(inputs, start, done + 1, goal.is_negative)
-      == (@has_any_bit(inputs, start, done, goal.is_negative) or @meets(goal, inputs))
+    @has_any_bit(inputs, start, done + 1, wanted.is_negative)
+      == (@has_any_bit(inputs, start, done, wanted.is_negative) or @meets(wanted, inputs))
   } by {
     c_values.field_grows(@value(inputs), start, done)
   }
 
   claim every inputs: Inputs {
-    if @meets(goal, inputs) { @has_any_bit(inputs, start, count, goal.is_negative) }
+    if @meets(wanted, inputs) { @has_any_bit(inputs, start, count, wanted.is_negative) }
   } by {
     bit_is_in_field(@value(inputs), start, done, count)
   }
@@ -88,7 +90,7 @@ proof fn bit_is_in_field(number: Int, start: Size, offset: Size, count: Size) {
   if offset < count - 1 { bit_is_in_field(number, start, offset, count - 1) }
 }
 
-proof fn Goal.bounds_decide(self, bits: KnownBits) {
+proof fn WantedBit.bounds_decide(self, bits: KnownBits) {
   claim every value: Value {
     if bits.covers(value) {
       (@holds_of(value) or not @holds_of(bits.sure))
