@@ -7,7 +7,7 @@ import ./linear { Linear }
 import ./method
 import ./narrow
 import ./net_shifts
-import ./overflows
+import ./overflowed_operands
 import ./refusals { Unsupported }
 import ./word { WordSize }
 
@@ -35,6 +35,6 @@ pub fn accept(expression: Expression, size: WordSize) -> Linear fails Unsupporte
   huge_numbers.check(expression, size)
   high_bits.check(expression, size)
   dividends.check(expression, size)
-  overflows.check(expression, size)
+  overflowed_operands.check(expression, size)
   form
 }

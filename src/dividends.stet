@@ -12,8 +12,10 @@ import ./word { WordSize, two_to }
 
 part proofs/dividends
 
-// What C makes of a dividend, or a part of one. No input changes the sign of a bitwise expression,
-// so if it has a variable, `value` is -1 for a negative one and otherwise 0.
+// What C makes of a dividend, or a part of one. If it has a variable, `value` is only its sign: -1
+// for negative and otherwise 0. That sign is the same for every input, unless a << of a variable
+// overflows, as x << 15 << 1 can at 16 bits. This check ignores that, and overflowed_operands.stet
+// refuses it where it changes the result.
 data Dividend { c_type: Type, value: Value, has_variable: Bool }
 
 pub fn check(expression: Expression, size: WordSize) fails Unsupported {

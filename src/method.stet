@@ -343,7 +343,8 @@ pub spec fn dividend_fault(expression: Expression, size: WordSize) -> Reason? {
   }
 }
 
-// Whether C makes a bitwise expression or a constant negative.
+// Whether C makes a bitwise expression or a constant negative. A << of a variable is taken to keep
+// its sign, and `differs_in_gcc` covers one that overflows.
 pub spec fn is_negative(expression: Expression, size: WordSize) -> Bool {
   if is_constant(expression) { return constant_in_c(expression, size) < 0 }
   is_signed_in_c(expression, size) and match expression {

@@ -11,7 +11,7 @@ import ./method
 import ./refusals { Unsupported }
 import ./word { WordSize, two_to }
 
-part proofs/overflows
+part proofs/overflowed_operands
 
 // The left operand of a >>, / or %, converted to that operation's type. `bits` is for any input.
 data LeftOperand { expression: Expression, c_type: Type, bits: KnownBits, size: WordSize }

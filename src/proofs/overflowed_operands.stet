@@ -1,5 +1,5 @@
 // Why searching for one bit at a time finds just the operations that differ in gcc.
-part of overflows
+part of overflowed_operands
 
 spec fn LeftOperand.value(self, inputs: Inputs) -> Int {
   @c_type.in_c().converted(value_in_c(@expression, inputs, @size))
