@@ -3,8 +3,9 @@
 import big
 import ./c_types { Type, Value, apply, lowest_bits, type_of, variable_type }
 import ./c_values { divided_in_c, is_plain, operand_of, type_in_c, value_in_c }
+import ./choices { Choices }
 import ./expression { Division, Expression, Inputs, Operator }
-import ./known_bits { Choices, Count, KnownBits }
+import ./known_bits { Count, KnownBits }
 import ./tokens { Literal }
 import ./word { WordSize, two_to }
 

@@ -4,9 +4,10 @@ import big
 import ./bits { Bit }
 import ./c_types { Type, Value }
 import ./c_values { field, is_plain, operand_of, signed_bit, value_in_c }
+import ./choices { Choices }
 import ./expression { Expression, Inputs, max_variables }
 import ./gcc { Estimate }
-import ./known_bits { Choices, KnownBits }
+import ./known_bits { KnownBits }
 import ./method
 import ./refusals { Unsupported }
 import ./word { WordSize, two_to }

@@ -1,27 +1,20 @@
 // The least and greatest values that gcc may give, and so whether a signed type can overflow. Like
 // an estimate, it's for an expression that's accepted, at up to 64 bits.
 import big
-import ./bits { Bit, bit_at }
 import ./c_types { Value }
-import ./c_values { can_overflow, is_plain, operand_of, overflows, type_in_c, value_in_c }
-import ./expression { Expression, Inputs, Operator, max_variables }
+import ./c_values { is_plain, operand_of, overflows, type_in_c, value_in_c }
+import ./choices { Choices }
+import ./expression { Expression, Inputs, Operator }
 import ./gcc { Estimate }
-import ./known_bits { Choices, Count, KnownBits }
-import ./linear { is_set_in }
-import ./method
+import ./known_bits { Count, KnownBits }
 import ./word { WordSize, two_to }
 
 part proofs/ranges
-
-// How many operators the search for an overflow may work out, which takes under a second.
-const search_effort = 10_000_000
 
 // Whether any part overflows. It's `possible` if the ranges can't tell.
 pub type Overflow = impossible | possible | certain
 
 pub data Range { estimate: Estimate, low: Value, high: Value, overflow: Overflow }
-
-pub type Finding = always_fits | overflows(Inputs) | gave_up
 
 pub fn range_of(expression: Expression, choices: Choices, size: WordSize) -> Range {
   claim result.estimate.c_type.in_c() == type_in_c(expression, size)
@@ -139,58 +132,4 @@ fn of_bits(estimate: Estimate, overflow: Overflow) -> Range {
 
 fn worse(one: Overflow, other: Overflow) -> Overflow {
   if Int(one) < Int(other) { other } else { one }
-}
-
-// Its effort is limited, so it may give up.
-pub fn find_overflow(expression: Expression, variables: Size, size: WordSize) -> Finding {
-  proved require size.bits <= 64, method.is_accepted(expression, size)
-  claim if result is :always_fits { not can_overflow(expression, size) }
-  claim if result is :overflows(inputs) { overflows(expression, inputs, size) }
-
-  proof is_always_plain(expression, size)
-  var open = List<Bit>()
-  for position in reverse 0..size.bits {
-    for variable in 0..variables { open.push(bit_at(position, variable)) }
-  }
-
-  // Most sums are least and greatest where each variable is all zeros or all ones.
-  for case in 0..1 << variables {
-    var corner = Choices.nothing()
-    for bit in open {
-      corner = corner.and_bit(bit, is_set_in(case, bit % max_variables))
-    }
-
-    if range_of(expression, corner, size).overflow is :certain { return :overflows(corner.least()) }
-  }
-
-  var steps = search_effort / (expression.operator_count() + 1)
-  search(expression, Choices.nothing(), open, edit steps, size)
-}
-
-// `open` has the bits that are still to be chosen, with the highest first, since they narrow the
-// ranges most.
-fn search(
-  expression: Expression,
-  choices: Choices,
-  open: [Bit],
-  edit steps: Int,
-  size: WordSize,
-) -> Finding {
-  proved require every inputs: Inputs { is_plain(expression, inputs, size) }
-  claim if result is :always_fits {
-    every inputs: Inputs {
-      if choices.allows(inputs) { not overflows(expression, inputs, size) }
-    }
-  }
-
-  claim if result is :overflows(inputs) { overflows(expression, inputs, size) }
-
-  if steps == 0 { return :gave_up }
-  steps -= 1
-  overflow = range_of(expression, choices, size).overflow
-  if overflow is :impossible { return :always_fits }
-  if overflow is :certain { return :overflows(choices.least()) }
-  with_one = search(expression, choices.and_bit(open[0], true), open[1..], edit steps, size)
-  if with_one is not :always_fits { return with_one }
-  search(expression, choices.and_bit(open[0], false), open[1..], edit steps, size)
 }

@@ -2,9 +2,9 @@
 // read are worded elsewhere, in parser.stet. acceptance.stet decides which refusal is shown.
 import scan
 import ./c_types { Type, Value }
+import ./choices { Choices }
 import ./expression { Expression, max_chain }
 import ./gcc
-import ./known_bits { Choices }
 import ./printer
 import ./tokens { Literal }
 import ./word { WordSize }

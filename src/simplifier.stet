@@ -5,10 +5,10 @@ import ./casts { find_cast }
 import ./comparison { are_equivalent, find_difference }
 import ./expression { Expression }
 import ./method
+import ./overflows { find_overflow }
 import ./parser { Parsed, parse, too_deep }
 import ./printer
 import ./proposal
-import ./ranges { find_overflow }
 import ./refusals { Unsupported }
 import ./suffixes
 import ./word { WordSize }

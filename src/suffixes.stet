@@ -1,7 +1,7 @@
 // Keeps an expression from overflowing, by making some of its numbers unsigned. Nothing here is
 // proved, so simplifier.stet checks the result.
+import ./choices { Choices }
 import ./expression { Expression }
-import ./known_bits { Choices }
 import ./ranges { Range, range_of }
 import ./tokens { Literal }
 import ./word { WordSize }

@@ -2,7 +2,7 @@
 part of known_bits
 
 // Whether a number has all the bits of `sure`, and only those of `possible`.
-spec fn is_between(sure: Int, number: Int, possible: Int) -> Bool {
+pub spec fn is_between(sure: Int, number: Int, possible: Int) -> Bool {
   sure & number == sure and number & possible == number
 }
 
@@ -68,23 +68,4 @@ proof fn low_bits_are_covered(bits: KnownBits, value: Value, count: Size) {
   } by bits
 
   claim value & mask == value.floor_mod(1 << count)
-}
-
-spec fn lowest_64(inputs: Inputs, variable: Variable) -> Int {
-  inputs[variable].value() % (1 << 64)
-}
-
-spec fn has_one(inputs: Inputs, bit: Bit) -> Bool {
-  (lowest_64(inputs, bit % max_variables) >> (bit / max_variables)) & 1 == 1
-}
-
-proof fn bit_can_be_chosen(ones: u64, zeros: u64, word: u64, position: Count) {
-  spec mask = u64(1) << position
-  claim if is_between(ones, word, ones | ~zeros) {
-    if (word >> position) & 1 == 1 {
-      is_between(ones | mask, word, (ones | mask) | ~zeros)
-    } else {
-      is_between(ones, word, ones | ~(zeros | mask))
-    }
-  } by bits
 }

@@ -21,13 +21,6 @@ spec fn Range.follows(self, number: Int, earlier: Overflow) -> Bool {
   }
 }
 
-proof fn is_always_plain(expression: Expression, size: WordSize) {
-  require size.bits <= 64, method.is_accepted(expression, size)
-  claim every inputs: Inputs { is_plain(expression, inputs, size) } by {
-    c_values.agrees_with_c(expression, inputs, size)
-  }
-}
-
 proof fn product_is_bounded(
   low: Int,
   left: Int,
