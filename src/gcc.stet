@@ -2,7 +2,7 @@
 // value overflows, it wraps around. An estimate is exact if all the variables' bits are chosen.
 import big
 import ./c_types { Type, Value, apply, lowest_bits, type_of, variable_type }
-import ./c_values { divided_in_c, is_plain, operand_of, type_in_c, value_in_c }
+import ./c_values { divided_in_c, divides_as_shifts_do, operand_of, type_in_c, value_in_c }
 import ./choices { Choices }
 import ./expression { Division, Expression, Inputs, Operator }
 import ./known_bits { Count, KnownBits }
@@ -24,7 +24,7 @@ pub spec fn Estimate.describes(
 pub fn estimate(expression: Expression, choices: Choices, size: WordSize) -> Estimate {
   claim result.c_type.in_c() == type_in_c(expression, size)
   claim every inputs: Inputs {
-    if choices.allows(inputs) and is_plain(expression, inputs, size) {
+    if choices.allows(inputs) and divides_as_shifts_do(expression, inputs, size) {
       result.describes(expression, inputs, size)
     }
   } by {
@@ -63,7 +63,8 @@ pub fn Estimate.under(self, operation: Expression) -> Estimate {
 
   claim every size: WordSize {
     every inputs: Inputs {
-      if is_plain(operation, inputs, size) and @describes(operand_of(operation), inputs, size) {
+      if divides_as_shifts_do(operation, inputs, size)
+          and @describes(operand_of(operation), inputs, size) {
         result.describes(operation, inputs, size)
       }
     }

@@ -7,7 +7,7 @@ import ./tokens { Literal }
 import ./word { WordSize, two_to }
 
 pub fn check(expression: Expression, size: WordSize) fails Unsupported {
-  claim succeeds == method.lowers_no_huge_number(expression, size)
+  claim succeeds == method.no_huge_left_operands(expression, size)
   claim if fails Unsupported(refusal) { method.explains(refusal, expression, size) }
 
   _ = has_huge_number(expression, size)
@@ -15,12 +15,12 @@ pub fn check(expression: Expression, size: WordSize) fails Unsupported {
 
 // It checks each >>, / and % that it comes to.
 fn has_huge_number(expression: Expression, size: WordSize) -> Bool fails Unsupported {
-  claim succeeds == method.lowers_no_huge_number(expression, size)
+  claim succeeds == method.no_huge_left_operands(expression, size)
   claim if succeeds { result == method.has_huge_number(expression, size) }
   claim if fails Unsupported(refusal) {
     refusal.reason is :huge_number
       and expression.parts().has(refusal.part)
-      and method.lowers_huge_number(refusal.part, size)
+      and method.has_huge_left_operand(refusal.part, size)
   }
 
   match expression {

@@ -12,7 +12,7 @@ pub spec fn is_accepted(expression: Expression, size: WordSize) -> Bool {
     and not is_too_long(expression)
     and has_few_shifts(expression)
     and not is_cut_short(expression, size)
-    and lowers_no_huge_number(expression, size)
+    and no_huge_left_operands(expression, size)
     and no_bits_come_back(expression, size)
     and all_dividends_fit(expression, size)
     and no_overflow_shows(expression, size)
@@ -37,7 +37,7 @@ pub spec fn explains(refusal: Unsupported, expression: Expression, size: WordSiz
   expression.parts().has(refusal.part) and match refusal.reason {
     :too_many_shifts => pairs_in(refusal.part).size > 8
     :cut_short => size.bits > 32 and not fits(refusal.part)
-    :huge_number => lowers_huge_number(refusal.part, size)
+    :huge_number => has_huge_left_operand(refusal.part, size)
     :high_bits => brings_bits_back(refusal.part, size)
     :negative_dividend | :large_dividend | :huge_divisor =>
       dividend_fault(refusal.part, size) == refusal.reason
@@ -208,21 +208,21 @@ spec fn exact_number(literal: Literal) -> Exact? {
   }
 }
 
-pub spec fn lowers_no_huge_number(expression: Expression, size: WordSize) -> Bool {
-  not lowers_huge_number(expression, size) and match expression {
+pub spec fn no_huge_left_operands(expression: Expression, size: WordSize) -> Bool {
+  not has_huge_left_operand(expression, size) and match expression {
     :number(_) | :variable(_) => true
     :negate(operand)
       | :complement(operand)
       | :shift_left(operand, _)
       | :shift_right(operand, _)
-      | :division(_, operand, _) => lowers_no_huge_number(operand, size)
+      | :division(_, operand, _) => no_huge_left_operands(operand, size)
     :binary(_, left, right) =>
-      lowers_no_huge_number(left, size) and lowers_no_huge_number(right, size)
+      no_huge_left_operands(left, size) and no_huge_left_operands(right, size)
   }
 }
 
 // Whether the outermost operation is a >>, / or % with a huge number in its left operand.
-pub spec fn lowers_huge_number(expression: Expression, size: WordSize) -> Bool {
+pub spec fn has_huge_left_operand(expression: Expression, size: WordSize) -> Bool {
   expression is :shift_right(operand, _) | :division(_, operand, _)
     and has_huge_number(operand, size)
 }

@@ -3,7 +3,7 @@
 import big
 import ./bits { Bit }
 import ./c_types { Type, Value }
-import ./c_values { field, is_plain, operand_of, signed_bit, value_in_c }
+import ./c_values { divides_as_shifts_do, field, operand_of, signed_bit, value_in_c }
 import ./choices { Choices }
 import ./expression { Expression, Inputs, max_variables }
 import ./gcc { Estimate }
@@ -60,17 +60,9 @@ fn examine(expression: Expression, size: WordSize) -> Estimate fails Unsupported
       inner = examine(operand, size)
       outer = inner.under(expression)
       c_type = outer.c_type
-      lowered = LeftOperand {
-        expression: operand,
-        c_type,
-        bits: inner.bits.converted(c_type),
-        size,
-      }
-
-      proof operand_is_ready(lowered, expression)
-      if lowered.can_differ_in(expression) {
-        fail Unsupported { reason: :overflow, part: expression }
-      }
+      left = LeftOperand { expression: operand, c_type, bits: inner.bits.converted(c_type), size }
+      proof operand_is_ready(left, expression)
+      if left.can_differ_in(expression) { fail Unsupported { reason: :overflow, part: expression } }
 
       outer
     }

@@ -1,7 +1,7 @@
 // Searches for inputs that make an expression overflow a signed type. It's for an expression that's
 // accepted, at up to 64 bits.
 import ./bits { Bit, bit_at }
-import ./c_values { can_overflow, is_plain, overflows }
+import ./c_values { can_overflow, divides_as_shifts_do, overflows }
 import ./choices { Choices }
 import ./expression { Expression, Inputs, max_variables }
 import ./linear { is_set_in }
@@ -20,7 +20,7 @@ pub fn find_overflow(expression: Expression, variables: Size, size: WordSize) ->
   claim if result is :always_fits { not can_overflow(expression, size) }
   claim if result is :overflows(inputs) { overflows(expression, inputs, size) }
 
-  proof is_always_plain(expression, size)
+  proof accepted_divides_as_shifts_do(expression, size)
   var open = List<Bit>()
   for position in reverse 0..size.bits {
     for variable in 0..variables { open.push(bit_at(position, variable)) }
@@ -49,7 +49,7 @@ fn search(
   edit steps: Int,
   size: WordSize,
 ) -> Finding {
-  proved require every inputs: Inputs { is_plain(expression, inputs, size) }
+  proved require every inputs: Inputs { divides_as_shifts_do(expression, inputs, size) }
   claim if result is :always_fits {
     every inputs: Inputs {
       if choices.allows(inputs) { not overflows(expression, inputs, size) }
@@ -68,9 +68,9 @@ fn search(
   search(expression, choices.and_bit(open[0], false), open[1..], edit steps, size)
 }
 
-proof fn is_always_plain(expression: Expression, size: WordSize) {
+proof fn accepted_divides_as_shifts_do(expression: Expression, size: WordSize) {
   require size.bits <= 64, method.is_accepted(expression, size)
-  claim every inputs: Inputs { is_plain(expression, inputs, size) } by {
+  claim every inputs: Inputs { divides_as_shifts_do(expression, inputs, size) } by {
     c_values.agrees_with_c(expression, inputs, size)
   }
 }

@@ -2,7 +2,7 @@
 // an estimate, it's for an expression that's accepted, at up to 64 bits.
 import big
 import ./c_types { Value }
-import ./c_values { is_plain, operand_of, overflows, type_in_c, value_in_c }
+import ./c_values { divides_as_shifts_do, operand_of, overflows, type_in_c, value_in_c }
 import ./choices { Choices }
 import ./expression { Expression, Inputs, Operator }
 import ./gcc { Estimate }
@@ -19,7 +19,7 @@ pub data Range { estimate: Estimate, low: Value, high: Value, overflow: Overflow
 pub fn range_of(expression: Expression, choices: Choices, size: WordSize) -> Range {
   claim result.estimate.c_type.in_c() == type_in_c(expression, size)
   claim every inputs: Inputs {
-    if choices.allows(inputs) and is_plain(expression, inputs, size) {
+    if choices.allows(inputs) and divides_as_shifts_do(expression, inputs, size) {
       result.describes(expression, inputs, size)
     }
   } by {
@@ -43,7 +43,8 @@ pub fn Range.under(self, operation: Expression) -> Range {
   claim result.estimate == @estimate.under(operation)
   claim every size: WordSize {
     every inputs: Inputs {
-      if is_plain(operation, inputs, size) and @describes(operand_of(operation), inputs, size) {
+      if divides_as_shifts_do(operation, inputs, size)
+          and @describes(operand_of(operation), inputs, size) {
         result.describes(operation, inputs, size)
       }
     }

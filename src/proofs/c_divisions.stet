@@ -1,24 +1,26 @@
 // Just when C's >>, / and % give what they do in a word.
 part of c_values
 
-// Whether each count and divisor in it fits the word, and each / and % rounds down.
-pub spec fn is_plain(expression: Expression, inputs: Inputs, size: WordSize) -> Bool {
+// Whether in C, each / and % in it rounds down, as a shift and a mask do. That also takes a word of
+// up to 64 bits, which each count and divisor fits.
+pub spec fn divides_as_shifts_do(expression: Expression, inputs: Inputs, size: WordSize) -> Bool {
   size.bits <= 64 and match expression {
     :number(_) | :variable(_) => true
-    :negate(operand) | :complement(operand) => is_plain(operand, inputs, size)
+    :negate(operand) | :complement(operand) => divides_as_shifts_do(operand, inputs, size)
     :shift_left(operand, count) | :shift_right(operand, count) =>
-      count < size.bits and is_plain(operand, inputs, size)
-    :division(division, operand, divisor) => is_plain(operand, inputs, size)
+      count < size.bits and divides_as_shifts_do(operand, inputs, size)
+    :division(division, operand, divisor) => divides_as_shifts_do(operand, inputs, size)
       and divisor.exponent() < size.bits
       and divisor.number.value() == two_to(divisor.exponent())
       and unconverted(expression, inputs, size)
-        == division.value(lowered(expression, inputs, size), two_to(divisor.exponent()))
-    :binary(_, left, right) => is_plain(left, inputs, size) and is_plain(right, inputs, size)
+        == division.value(left_operand_in_c(expression, inputs, size), two_to(divisor.exponent()))
+    :binary(_, left, right) =>
+      divides_as_shifts_do(left, inputs, size) and divides_as_shifts_do(right, inputs, size)
   }
 }
 
 // The left operand of a >>, / or %, converted to that operation's type.
-pub spec fn lowered(part: Expression, inputs: Inputs, size: WordSize) -> Int {
+pub spec fn left_operand_in_c(part: Expression, inputs: Inputs, size: WordSize) -> Int {
   :shift_right(operand, _) | :division(_, operand, _) = part else return 0
   type_in_c(part, size).converted(value_in_c(operand, inputs, size))
 }
@@ -35,10 +37,10 @@ pub spec fn is_rounded_up(dividend: Int, count: Int) -> Bool {
 pub proof fn when_gcc_agrees(part: Expression, inputs: Inputs, size: WordSize) {
   require size.bits <= 64, method.is_inside(part, size), not method.is_cut_short(part, size)
   require part is :shift_right(operand, _) | :division(_, operand, _)
-    and is_plain(operand, inputs, size)
+    and divides_as_shifts_do(operand, inputs, size)
     and operand.value(inputs, size) == size.wrapped(value_in_c(operand, inputs, size))
 
-  spec left = lowered(part, inputs, size)
+  spec left = left_operand_in_c(part, inputs, size)
   claim (part.value(inputs, size) == size.wrapped(value_in_c(part, inputs, size))) == match part {
     :shift_right(_, count) => field(left, size.bits, count) == 0
     :division(division, _, divisor) => not is_rounded_up(left, divisor.exponent())
@@ -77,10 +79,11 @@ proof fn dividend_keeps_the_word(
 ) {
   spec part = Expression.division(:quotient, operand, divisor)
 
-  require size.bits <= 64, is_plain(operand, inputs, size), divisor.number.value() >= 1
+  require size.bits <= 64, divides_as_shifts_do(operand, inputs, size), divisor.number.value() >= 1
   require not method.is_cut_short(:division(:quotient, operand, divisor), size)
 
-  claim size.wrapped(lowered(part, inputs, size)) == size.wrapped(value_in_c(operand, inputs, size))
+  claim size.wrapped(left_operand_in_c(part, inputs, size))
+    == size.wrapped(value_in_c(operand, inputs, size))
 
   (c_type, value) = (type_in_c(part, size), value_in_c(operand, inputs, size))
   if size.bits <= c_type.size().bits {

@@ -45,7 +45,7 @@ pub proof fn wraps_further(number: Int, wider: WordSize, size: WordSize) {
 // A narrow constant has its exact value in C.
 proof fn narrow_is_exact(expression: Expression, inputs: Inputs, size: WordSize) {
   require size.bits > 32, method.all_parts_fit(expression)
-  require is_plain(expression, inputs, size)
+  require divides_as_shifts_do(expression, inputs, size)
   claim if method.exact(expression) is some(exact) {
     type_in_c(expression, size) == (if exact.is_unsigned { :unsigned_int } else { :int })
       and value_in_c(expression, inputs, size) == exact.value
@@ -73,7 +73,7 @@ proof fn narrow_is_exact(expression: Expression, inputs: Inputs, size: WordSize)
 
 proof fn conversion_keeps_the_word(expression: Expression, inputs: Inputs, size: WordSize) {
   require size.bits <= 64, not method.is_cut_short(expression, size)
-  require is_plain(expression, inputs, size)
+  require divides_as_shifts_do(expression, inputs, size)
   claim size.wrapped(value_in_c(expression, inputs, size))
     == size.wrapped(unconverted(expression, inputs, size))
 
@@ -87,7 +87,7 @@ proof fn conversion_keeps_the_word(expression: Expression, inputs: Inputs, size:
 pub proof fn agrees_with_c(expression: Expression, inputs: Inputs, size: WordSize) {
   require size.bits <= 64, method.is_inside(expression, size)
   require not method.is_cut_short(expression, size), method.no_overflow_shows(expression, size)
-  claim is_plain(expression, inputs, size)
+  claim divides_as_shifts_do(expression, inputs, size)
   claim expression.value(inputs, size) == size.wrapped(value_in_c(expression, inputs, size))
 
   match expression {
@@ -101,7 +101,7 @@ pub proof fn agrees_with_c(expression: Expression, inputs: Inputs, size: WordSiz
       agrees_with_c(operand, inputs, size)
       method.divisor_has_its_exponent(divisor, size)
       when_gcc_agrees(expression, inputs, size)
-      rounding(division, lowered(expression, inputs, size), divisor.exponent())
+      rounding(division, left_operand_in_c(expression, inputs, size), divisor.exponent())
     }
     :shift_left(operand, count) => {
       agrees_with_c(operand, inputs, size)

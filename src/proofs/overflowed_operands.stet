@@ -8,7 +8,7 @@ spec fn LeftOperand.value(self, inputs: Inputs) -> Int {
 // Whether all that's inside it has been checked.
 spec fn LeftOperand.is_ready(self) -> Bool {
   every inputs: Inputs {
-    is_plain(@expression, inputs, @size) and @bits.covers(@value(inputs))
+    divides_as_shifts_do(@expression, inputs, @size) and @bits.covers(@value(inputs))
   }
 }
 
@@ -46,7 +46,9 @@ proof fn wide_words_are_left_alone(expression: Expression, size: WordSize) {
 
 proof fn operand_is_ready(operand: LeftOperand, part: Expression) {
   require operand.belongs_to(part)
-  claim every inputs: Inputs { is_plain(operand.expression, inputs, operand.size) } by {
+  claim every inputs: Inputs {
+    divides_as_shifts_do(operand.expression, inputs, operand.size)
+  } by {
     c_values.agrees_with_c(operand.expression, inputs, operand.size)
   }
 }
