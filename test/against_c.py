@@ -1,12 +1,10 @@
 #!/usr/bin/env python3
 """Checks that a C compiler agrees with the built program, on what it reads and what it prints."""
 import itertools
-import os
 import random
 import re
-import shutil
-import subprocess
-import sys
+
+from harness import compile_c, lines_with_message, require_compiler, run, variable_type, words_in_c
 
 OPERATORS = ["|", "^", "&", "<<", "+", "-", "*"]
 rng = random.Random(1)
@@ -35,19 +33,6 @@ def shifts_by_arithmetic(operators):
     return any(a == "<<" and b in "+-*/%" for a, b in zip(operators, operators[1:]))
 
 
-def values_in_c(texts):
-    prints = "".join(f'printf("%llu\\n", {text});\n' for text in texts)
-    with open("values.c", "w") as file:
-        file.write(f"#include <stdint.h>\n#include <stdio.h>\nint main(void) {{\n{prints}}}\n")
-    subprocess.run([compiler, "-w", "-o", "values", "values.c"], check=True)
-    return subprocess.run(["./values"], check=True, capture_output=True, text=True).stdout.split()
-
-
-def run(command, bits, *texts):
-    arguments = [os.environ["PROGRAM"], command, "--bits", str(bits), "--", *texts]
-    return subprocess.run(arguments, capture_output=True, text=True)
-
-
 def is_refused(result):
     return result.returncode == 2 and result.stdout == ""
 
@@ -60,8 +45,8 @@ def check_grammar():
     """
     runs = [each for size in range(4) for each in itertools.product(OPERATORS, repeat=size)]
     texts = [text_with(each) for each in runs * 3 if not shifts_by_arithmetic(each)]
-    for text, value in zip(texts, values_in_c(texts), strict=True):
-        result = run("compare", 64, text, value)
+    for text, value in zip(texts, words_in_c(texts, 64), strict=True):
+        result = run("compare", 64, text, str(value))
         assert result.returncode == 0, result
 
     for operators in filter(shifts_by_arithmetic, runs):
@@ -79,9 +64,9 @@ def check_right_shifts():
         rights = [rng.randint(1, 5) if operator in ["<<", ">>"] else rng.getrandbits(24) for operator in operators]
         texts.append(literal(rng.getrandbits(24)) + "".join(f" {a} {literal(b)}" for a, b in zip(operators, rights)))
 
-    for operators, text, value in zip(runs, texts, values_in_c(texts), strict=True):
+    for operators, text, value in zip(runs, texts, words_in_c(texts, 64), strict=True):
         shape = "".join("s" if each in ["<<", ">>"] else "a" if each in "+-*" else "b" for each in operators)
-        result = run("compare", 64, text, value)
+        result = run("compare", 64, text, str(value))
         if "sa" in shape:
             assert is_refused(result) and "a shift has to be by a plain number" in result.stderr, result
         elif re.search(r"[-+*](<<)*>>", "".join(operators)):
@@ -98,8 +83,8 @@ def check_divisions():
         rights = [1 << rng.randint(1, 4) if operator in ["<<", "/", "%"] else rng.getrandbits(24) for operator in operators]
         texts.append(literal(rng.getrandbits(24)) + "".join(f" {a} {literal(b)}" for a, b in zip(operators, rights)))
 
-    for operators, text, value in zip(runs, texts, values_in_c(texts), strict=True):
-        result = run("compare", 64, text, value)
+    for operators, text, value in zip(runs, texts, words_in_c(texts, 64), strict=True):
+        result = run("compare", 64, text, str(value))
         if shifts_by_arithmetic(operators):
             assert is_refused(result) and "a shift has to be by a plain number" in result.stderr, result
         else:
@@ -125,7 +110,7 @@ def random_constant(operators, bits):
 def check_constants(bits):
     """A constant is either refused or has the value that C gives it, however its numbers are written."""
     texts = [random_constant(rng.randrange(5), bits) for _ in range(1000)]
-    values = values_in_c(f"(uint64_t)({text})" for text in texts)
+    values = words_in_c(texts, 64)
     results = {text: run("compare", bits, text, f"{value}ULL") for text, value in zip(texts, values, strict=True)}
     refused = [text for text, result in results.items() if is_refused(result) and "ULL" in result.stderr]
     wrong = [text for text, result in results.items() if result.returncode != 0 and text not in refused]
@@ -140,7 +125,6 @@ def check_replacements(bits):
     number can be printed.
     """
     forms = ["{n}", "-{n}", "{n} * x", "-{n} * x", "x - {n}", "-{n} - x", "x & {n}", "x & ~{n}", "x | ~{n}"]
-    c_type = f"uint{min(width for width in [8, 16, 32, 64] if width >= bits)}_t"
     cases, texts = [], []
     for length, form in itertools.product(range(1, bits + 1), forms):
         original = "(" + form.format(n=(1 << length - 1) | rng.getrandbits(length)) + ") + x - x"
@@ -149,12 +133,11 @@ def check_replacements(bits):
         replacement = result.stdout.strip()
         for x in [1, (1 << bits) - 1, rng.getrandbits(bits)]:
             cases.append((original, replacement, x))
-            with_value = re.sub(r"\bx\b", f"({c_type}){x}ULL", replacement)
-            texts.append(f"({with_value}) & {(1 << bits) - 1}ULL")
+            texts.append(re.sub(r"\bx\b", f"({variable_type(bits)}){x}ULL", replacement))
 
-    for (original, replacement, x), value in zip(cases, values_in_c(texts), strict=True):
+    for (original, replacement, x), value in zip(cases, words_in_c(texts, bits), strict=True):
         expected = eval(original, {"x": x}) % (1 << bits)
-        assert int(value) == expected, f"at {bits} bits, C gives {value} for {replacement} if x is {x}, not {expected}"
+        assert value == expected, f"at {bits} bits, C gives {value} for {replacement} if x is {x}, not {expected}"
 
 
 def check_casts():
@@ -162,15 +145,14 @@ def check_casts():
 
     The names are all those in C's headers of integer types, apart from the compiler's private ones.
     """
-    def compile_c(text, flag):
+    def with_headers(text, flag):
         headers = "".join(f"#include <{name}.h>\n" for name in ["stddef", "stdint", "uchar", "wchar"])
-        command = [compiler, "-std=c11", "-w", flag, "-P", "-xc", "-"]
-        return subprocess.run(command, input=headers + text, capture_output=True, text=True)
+        return compile_c(headers + text, "-std=c11", "-w", flag, "-P")
 
     def is_number_type(name):
-        return compile_c(f"typedef {name} T; T f(int x) {{ return ({name})-x * 2; }}", "-fsyntax-only").returncode == 0
+        return with_headers(f"typedef {name} T; T f(int x) {{ return ({name})-x * 2; }}", "-fsyntax-only").returncode == 0
 
-    words = set(re.findall(r"\b[a-z]\w*", compile_c("", "-E").stdout))
+    words = set(re.findall(r"\b[a-z]\w*", with_headers("", "-E").stdout))
     types = sorted(filter(is_number_type, words))
     assert "unsigned" in types and "uint8_t" in types, types
     missed = [name for name in types if run("simplify", 32, f"({name})-x").returncode != 2]
@@ -191,9 +173,7 @@ def check_own_casts():
         texts.append(place.format("".join(token + rng.choice(["", "", " ", "\t "]) for token in tokens)))
 
     functions = "".join(f"T f{at}(int x, int y, int *_p) {{ return {text}; }}\n" for at, text in enumerate(texts))
-    source = "typedef unsigned char T;\n#line 1\n" + functions
-    errors = subprocess.run([compiler, "-w", "-fsyntax-only", "-xc", "-"], input=source, capture_output=True, text=True)
-    bad_lines = set(map(int, re.findall(r"^<stdin>:(\d+):\d+: error", errors.stderr, re.MULTILINE)))
+    bad_lines = lines_with_message("typedef unsigned char T;\n#line 1\n" + functions, "error")
     casts = [text for line, text in enumerate(texts, 1) if line not in bad_lines]
     assert len(texts) / 4 < len(casts) < len(texts), len(casts)
 
@@ -202,11 +182,7 @@ def check_own_casts():
     assert not missed, f"{len(missed)} of {len(commands)} casts weren't refused, such as {missed[0]}"
 
 
-compiler = shutil.which("gcc") or shutil.which("cc")
-if not compiler:
-    with open(os.environ["SKIP_FILE"], "w") as file:
-        file.write("there's no C compiler")
-    sys.exit(0)
+require_compiler("gcc", "cc")
 
 check_grammar()
 check_right_shifts()

@@ -5,38 +5,21 @@ That's where a number has no type, or a signed value overflows. It also follows 
 refusals. An argument sets the number of expressions for each word size.
 """
 import ast
-import os
 import random
 import re
-import shutil
-import subprocess
 import sys
 
+from harness import (
+    lines_with_message,
+    output_of_statements,
+    require_compiler,
+    run,
+    variable_type,
+    words_in_c,
+    words_unless_trapped,
+)
+
 rng = random.Random(1)
-
-
-def run(command, bits, *texts):
-    arguments = [os.environ["PROGRAM"], command, "--bits", str(bits), "--", *texts]
-    return subprocess.run(arguments, capture_output=True, text=True)
-
-
-def output_of_c(statements):
-    """Runs each in a function of its own, and returns the lines that they print."""
-    with open("main.c", "w") as file:
-        file.write("#include <stdint.h>\n#include <stdio.h>\n")
-        file.writelines(f"void f{at}(void) {{ {statement} }}\n" for at, statement in enumerate(statements))
-        file.write("int main(void) {\n" + "".join(f"f{at}();\n" for at in range(len(statements))) + "}\n")
-    subprocess.run([compiler, "-w", "-o", "main", "main.c"], check=True)
-    return subprocess.run(["./main"], check=True, capture_output=True, text=True).stdout.splitlines()
-
-
-def variable_type(bits):
-    return f"uint{min(width for width in [8, 16, 32, 64] if width >= bits)}_t"
-
-
-def words_in_c(texts, bits):
-    lines = output_of_c([f'printf("%llu\\n", (unsigned long long)({text}));' for text in texts])
-    return [int(line) % (1 << bits) for line in lines]
 
 
 def word_of(text, inputs, bits):
@@ -72,9 +55,8 @@ def check_huge_numbers(bits, count):
         lefts.append(rng.choice(["{}", "-{}", "({} & 1)", "(1 + {})"]).format(number))
 
     source = "".join(f"long n{at} = {left};\n" for at, left in enumerate(lefts))
-    warnings = subprocess.run([compiler, "-fsyntax-only", "-xc", "-"], input=source, capture_output=True, text=True)
-    huge_lines = set(map(int, re.findall(r"^<stdin>:(\d+):\d+: warning: integer constant is", warnings.stderr, re.MULTILINE)))
-    assert count / 4 < len(huge_lines) < count * 3 / 4, warnings
+    huge_lines = lines_with_message(source, "warning: integer constant is")
+    assert count / 4 < len(huge_lines) < count * 3 / 4, (bits, len(huge_lines))
 
     # The last one has a divisor with no type, which gcc takes to be signed.
     texts = [with_right_operand(left, bits) for left in lefts] + ["-7 % 9223372036854775808"] * (bits == 64)
@@ -148,7 +130,7 @@ def check_advice(bits, count):
         f" && sizeof({part}) == sizeof({written}) && (({part}) * 0 - 1 < 0) == (({written}) * 0 - 1 < 0));"
         for part, _, written in cases
     ]
-    for case, line in zip(cases, output_of_c(prints), strict=True):
+    for case, line in zip(cases, output_of_statements(prints), strict=True):
         assert line == f"{case[1]} 1", (bits, case, line)
     assert len(cases) > count / 30, (bits, len(cases))
 
@@ -172,29 +154,10 @@ def overflows_in_c(texts, bits):
         return stored(ast.parse(re.sub(r"\b\d", r"_\g<0>", text), mode="eval").body)
 
     top = (1 << bits) - 1
-    ends = ", ".join(f"{value & top}u" for value in [0, top, 0xFF, ~0xFF, 0xF0, ~0xF0, top >> 1, top // 2 + 1])
-    with open("traps.c", "w") as file:
-        file.write("#include <setjmp.h>\n#include <signal.h>\n#include <stdint.h>\n#include <stdio.h>\n")
-        file.write(f"typedef {variable_type(bits)} T;\n")
-        file.writelines(f"uint64_t f{at}(T x, T y) {{ return {step_by_step(text)}; }}\n" for at, text in enumerate(texts))
-        file.write(f"""
-            uint64_t (*functions[])(T, T) = {{{", ".join(f"f{at}" for at in range(len(texts)))}}};
-            T ends[] = {{{ends}}};
-            sigjmp_buf back;
-            void trapped(int signal) {{ siglongjmp(back, 1); }}
-            int main(void) {{
-                signal(SIGILL, trapped);
-                signal(SIGTRAP, trapped);
-                for (volatile int at = 0; at < {len(texts)}; at++) {{
-                    if (sigsetjmp(back, 1)) {{ puts("overflows"); continue; }}
-                    for (int pair = 0; pair < 64; pair++) functions[at](ends[pair / 8], ends[pair % 8]);
-                    puts("fits");
-                }}
-            }}""")
-    traps = ["-fsanitize=shift,signed-integer-overflow", "-fsanitize-undefined-trap-on-error"]
-    subprocess.run([compiler, "-w", *traps, "-o", "traps", "traps.c"], check=True)
-    lines = subprocess.run(["./traps"], check=True, capture_output=True, text=True).stdout.split()
-    return [line == "overflows" for line in lines]
+    ends = [value & top for value in [0, top, 0xFF, ~0xFF, 0xF0, ~0xF0, top >> 1, top // 2 + 1]]
+    samples = [{"x": x, "y": y} for x in ends for y in ends]
+    words = words_unless_trapped([(text, inputs) for text in map(step_by_step, texts) for inputs in samples], bits)
+    return [None in words[start : start + len(samples)] for start in range(0, len(words), len(samples))]
 
 
 def check_replacements(bits, count):
@@ -223,11 +186,7 @@ def check_replacements(bits, count):
     assert suffixed > count / 10 if bits == 16 else bits == 15 or suffixed == 0, (bits, suffixed)
 
 
-compiler = shutil.which("gcc")
-if not compiler:
-    with open(os.environ["SKIP_FILE"], "w") as file:
-        file.write("there's no gcc")
-    sys.exit(0)
+require_compiler("gcc")
 
 assert overflows_in_c(["7 + 1 * y + 32768 * y + 32768u * (x | y)", "320 * y"], 16) == [True, False]
 

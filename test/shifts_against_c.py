@@ -5,21 +5,15 @@ An expression is a name, a Number, or a tuple of an operator and its operands. A
 number of expressions for each word size.
 """
 import collections
-import os
 import random
 import re
-import shutil
-import subprocess
 import sys
+
+from harness import require_compiler, run, words_unless_trapped
 
 Number = collections.namedtuple("Number", "value text")
 NAMES = ["x", "y"]
 rng = random.Random(1)
-
-
-def run(command, bits, *texts):
-    arguments = [os.environ["PROGRAM"], command, "--bits", str(bits), "--", *texts]
-    return subprocess.run(arguments, capture_output=True, text=True)
 
 
 def has_advice(result):
@@ -122,37 +116,13 @@ def needs_mask(tree, bits):
     return any(possible_bits(operand, bits) >> bits and not is_skipped(operand) for operand in operands)
 
 
-def values_in_c(cases, bits):
-    """Takes texts with their inputs, and gives None where C defines no value."""
-    c_type = f"uint{min(width for width in [8, 16, 32, 64] if width >= bits)}_t"
-    with open("values.c", "w") as file:
-        file.write("#include <setjmp.h>\n#include <signal.h>\n#include <stdint.h>\n#include <stdio.h>\n")
-        file.write("#define HIDDEN(n) (*(volatile __typeof__(n) *)&(__typeof__(n)){n})\n")
-        names = {text: f"f{at}" for at, text in enumerate(dict(cases))}
-        for text, name in names.items():
-            hidden = re.sub(r"\b\d\w*", r"HIDDEN(\g<0>)", text)
-            file.write(f"uint64_t {name}({c_type} x, {c_type} y) {{ return {hidden}; }}\n")
-        rows = "".join(f"{{{names[text]}, {inputs['x']}ULL, {inputs['y']}ULL}},\n" for text, inputs in cases)
-        file.write(f"""
-            struct {{ uint64_t (*f)({c_type}, {c_type}); uint64_t x, y; }} cases[] = {{{rows}}};
-            sigjmp_buf back;
-            void trapped(int signal) {{ siglongjmp(back, 1); }}
-            int main(void) {{
-                signal(SIGILL, trapped);
-                signal(SIGTRAP, trapped);
-                for (volatile int at = 0; at < {len(cases)}; at++) {{
-                    if (sigsetjmp(back, 1)) puts("undefined");
-                    else printf("%llu\\n", (unsigned long long)cases[at].f(cases[at].x, cases[at].y));
-                }}
-            }}""")
-    traps = ["-fsanitize=shift,signed-integer-overflow", "-fsanitize-undefined-trap-on-error"]
-    subprocess.run([compiler, "-w", *traps, "-o", "values", "values.c"], check=True)
-    lines = subprocess.run(["./values"], check=True, capture_output=True, text=True).stdout.split()
-    return [None if line == "undefined" else int(line) % (1 << bits) for line in lines]
+def with_hidden_numbers(text):
+    """Reads each number from memory, or the compiler would work out a constant with no trap."""
+    return re.sub(r"\b\d\w*", r"(*(volatile __typeof__(\g<0>) *)&(__typeof__(\g<0>)){\g<0>})", text)
 
 
 def expect_in_c(cases, expected, bits):
-    values = values_in_c(cases, bits)
+    values = words_unless_trapped([(with_hidden_numbers(text), inputs) for text, inputs in cases], bits)
     for case, value, wanted in zip(cases, values, expected, strict=True):
         assert value in [None, wanted], f"at {bits} bits, C gives {value} for {case}, not {wanted}"
     assert values.count(None) < len(values) / 2
@@ -239,11 +209,7 @@ def check_replacements(bits, count, divisions=()):
     expect_in_c(cases, expected, bits)
 
 
-compiler = shutil.which("gcc") or shutil.which("cc")
-if not compiler:
-    with open(os.environ["SKIP_FILE"], "w") as file:
-        file.write("there's no C compiler")
-    sys.exit(0)
+require_compiler("gcc", "cc")
 
 rounds = int(sys.argv[1]) if len(sys.argv) > 1 else 300
 word_sizes = [1, 5, 8, 16, 24, 31, 32, 33, 48, 63, 64]
