@@ -56,7 +56,7 @@ def check_grammar():
     print(f"{len(texts)} texts gave what they do in C")
 
 
-def check_right_shifts():
+def check_right_shift_grouping():
     """Puts >> beside each other operator. Its numbers are small, so few of them need a mask."""
     runs = [each for size in range(1, 4) for each in itertools.product([*OPERATORS, ">>"], repeat=size) if ">>" in each]
     texts = []
@@ -75,7 +75,7 @@ def check_right_shifts():
             assert result.returncode == 0, result
 
 
-def check_divisions():
+def check_division_grouping():
     """Puts / and % beside each other operator but >>, which would need a mask."""
     runs = [each for size in range(1, 4) for each in itertools.product([*OPERATORS, "/", "%"], repeat=size) if {"/", "%"} & {*each}]
     texts = []
@@ -118,7 +118,7 @@ def check_constants(bits):
     assert len(refused) < len(results) / 3, f"at {bits} bits, {len(refused)} constants were refused"
 
 
-def check_replacements(bits):
+def check_printed_numbers(bits):
     """A replacement that's pasted into C gives what the original stands for.
 
     C takes a number's type from its length, so this tries every length, in each place that a
@@ -185,11 +185,11 @@ def check_own_casts():
 require_compiler("gcc", "cc")
 
 check_grammar()
-check_right_shifts()
-check_divisions()
+check_right_shift_grouping()
+check_division_grouping()
 check_casts()
 check_own_casts()
 for word_size in [33, 48, 64]:
     check_constants(word_size)
 for word_size in [8, 16, 32, 64, 48, 33]:
-    check_replacements(word_size)
+    check_printed_numbers(word_size)

@@ -160,7 +160,7 @@ def overflows_in_c(texts, bits):
     return [None in words[start : start + len(samples)] for start in range(0, len(words), len(samples))]
 
 
-def check_replacements(bits, count):
+def check_replacement_overflows(bits, count):
     """A replacement only overflows if the original can, and then it gets no suffix.
 
     Each term is largest and least at inputs that overflows_in_c tries, and so is any sum of them.
@@ -192,7 +192,7 @@ assert overflows_in_c(["7 + 1 * y + 32768 * y + 32768u * (x | y)", "320 * y"], 1
 
 rounds = int(sys.argv[1]) if len(sys.argv) > 1 else 300
 for word_size in [16, 15, 8, 24, 32, 64]:
-    check_replacements(word_size, rounds // 2)
+    check_replacement_overflows(word_size, rounds // 2)
 for word_size in [64, 48, 32, 16]:
     check_huge_numbers(word_size, rounds)
 for word_size in [8, 16, 24, 32, 48, 64]:

@@ -12,12 +12,17 @@ import sys
 from harness import require_compiler, run, words_unless_trapped
 
 Number = collections.namedtuple("Number", "value text")
+Case = collections.namedtuple("Case", "text inputs expected")
 NAMES = ["x", "y"]
 rng = random.Random(1)
 
 
 def has_advice(result):
     return "Add a mask" in result.stderr or "Write its value in gcc" in result.stderr
+
+
+def random_inputs(bits):
+    return {name: rng.getrandbits(bits) for name in NAMES}
 
 
 def number(bits):
@@ -121,77 +126,76 @@ def with_hidden_numbers(text):
     return re.sub(r"\b\d\w*", r"(*(volatile __typeof__(\g<0>) *)&(__typeof__(\g<0>)){\g<0>})", text)
 
 
-def expect_in_c(cases, expected, bits):
-    values = words_unless_trapped([(with_hidden_numbers(text), inputs) for text, inputs in cases], bits)
-    for case, value, wanted in zip(cases, values, expected, strict=True):
-        assert value in [None, wanted], f"at {bits} bits, C gives {value} for {case}, not {wanted}"
+def expect_in_c(cases, bits):
+    values = words_unless_trapped([(with_hidden_numbers(text), inputs) for text, inputs, _ in cases], bits)
+    for case, value in zip(cases, values, strict=True):
+        assert value in [None, case.expected], f"at {bits} bits, C gives {value} for {case}"
     assert values.count(None) < len(values) / 2
 
 
-def check(bits, count):
-    cases, expected, refused = [], [], 0
+def compared_with_zero(tree, bits):
+    """The zero has every name in it, so a difference comes with an input for each."""
+    return run("compare", bits, text_of(tree), "0 * x + 0 * y")
+
+
+def accepted_cases(tree, result, drawn, bits):
+    """Checks any difference that's shown, and returns cases for its inputs, all ones and those drawn."""
+    samples = [dict.fromkeys(NAMES, (1 << bits) - 1), *drawn]
+    if result.returncode == 1:
+        shown = {name: int(digits) for name, digits in re.findall(r"(\w+) = (\d+)", result.stdout)}
+        assert f"first gives {value_of(tree, shown, bits)}" in result.stdout, result
+        samples.append(shown)
+    return [Case(text_of(tree), inputs, value_of(tree, inputs, bits)) for inputs in samples]
+
+
+def check_shifts(bits, count):
+    """What's accepted gives what C does, and a shift is refused just when README's rule says."""
+    cases, refused = [], 0
     for _ in range(count):
         tree = rng.choice([(">>", bitwise(rng.randrange(5), bits), rng.randrange(bits)), bitwise(6, bits)])
-        text = text_of(tree)
-        result = run("compare", bits, text, "0 * x + 0 * y")
+        result = compared_with_zero(tree, bits)
         if bits > 32 and "suffix ULL" in result.stderr:
             continue
         if "signed value overflows" in result.stderr and not needs_mask(tree, bits):
             continue  # overflows_against_c.py checks these.
-        assert (result.returncode == 2) == has_advice(result) == needs_mask(tree, bits), (text, result)
+        assert (result.returncode == 2) == has_advice(result) == needs_mask(tree, bits), result
         if result.returncode == 2:
             refused += 1
             continue
 
-        samples = [dict.fromkeys(NAMES, (1 << bits) - 1)]
-        samples += [{name: rng.getrandbits(rng.choice([1, bits])) for name in NAMES} for _ in range(5)]
-        if result.returncode == 1:
-            shown = {name: int(digits) for name, digits in re.findall(r"(\w+) = (\d+)", result.stdout)}
-            assert f"first gives {value_of(tree, shown, bits)}" in result.stdout, (text, result)
-            samples.append(shown)
-        for inputs in samples:
-            cases.append((text, inputs))
-            expected.append(value_of(tree, inputs, bits))
+        drawn = [{name: rng.getrandbits(rng.choice([1, bits])) for name in NAMES} for _ in range(5)]
+        cases += accepted_cases(tree, result, drawn, bits)
 
-    expect_in_c(cases, expected, bits)
+    expect_in_c(cases, bits)
     assert count / 50 < refused < count * 3 / 4, (bits, refused)
 
 
 def check_divisions(bits, count):
     """What's accepted gives what C does, and a dividend is only refused if C's answer could differ."""
-    cases, expected, blamed = [], [], []
+    cases, blamed = [], []
     for _ in range(count):
         operand = bitwise(rng.randrange(5), bits, divisions="/%")
         tree = rng.choice([(rng.choice("/%"), operand, divisor(bits)), bitwise(6, bits, divisions="/%")])
-        text = text_of(tree)
-        result = run("compare", bits, text, "0 * x + 0 * y")
+        result = compared_with_zero(tree, bits)
         if result.returncode == 2:
-            assert has_advice(result) or (bits > 32 and "suffix ULL" in result.stderr), (text, result)
+            assert has_advice(result) or (bits > 32 and "suffix ULL" in result.stderr), result
             blamed += re.findall(r": (.*) ([/%]) (\w+) is outside the method: it divides", result.stderr)
             continue
 
-        shown = {name: int(digits) for name, digits in re.findall(r"(\w+) = (\d+)", result.stdout)}
-        samples = [dict.fromkeys(NAMES, (1 << bits) - 1), {name: rng.getrandbits(bits) for name in NAMES}]
-        if shown:
-            assert f"first gives {value_of(tree, shown, bits)}" in result.stdout, (text, result)
-            samples.append(shown)
-        for inputs in samples:
-            cases.append((text, inputs))
-            expected.append(value_of(tree, inputs, bits))
+        cases += accepted_cases(tree, result, [random_inputs(bits)], bits)
 
     for operand, operator, by in blamed:
         is_too_large = f"({operand}) > {(1 << bits) - 1}ULL"
         fault = f"({operand}) < 0 || {is_too_large}" if operator == "/" else f"({operand}) + 0 * {by} < 0"
-        cases.append((fault, {name: rng.getrandbits(bits) for name in NAMES}))
-        expected.append(1)
+        cases.append(Case(fault, random_inputs(bits), expected=1))
 
-    expect_in_c(cases, expected, bits)
+    expect_in_c(cases, bits)
     assert blamed and len(cases) > count, (bits, len(blamed), len(cases))
 
 
-def check_replacements(bits, count, divisions=()):
+def check_pasted_replacements(bits, count, divisions=()):
     """A replacement is accepted when it's given back, and means the same when it's pasted into C."""
-    cases, expected = [], []
+    cases = []
     while len(cases) < 4 * count:
         first, second = [bitwise(rng.randrange(4), bits, divisions=divisions) for _ in range(2)]
         tree = (rng.choice("+-"), ("|", first, second), (rng.choice("&^"), second, first))
@@ -202,11 +206,10 @@ def check_replacements(bits, count, divisions=()):
             assert "/" not in replacement and "%" not in replacement, result
             assert run("compare", bits, replacement, text_of(tree)).returncode == 0, result
             for _ in range(4):
-                inputs = {name: rng.getrandbits(bits) for name in NAMES}
-                cases.append((replacement, inputs))
-                expected.append(value_of(tree, inputs, bits))
+                inputs = random_inputs(bits)
+                cases.append(Case(replacement, inputs, value_of(tree, inputs, bits)))
 
-    expect_in_c(cases, expected, bits)
+    expect_in_c(cases, bits)
 
 
 require_compiler("gcc", "cc")
@@ -214,8 +217,8 @@ require_compiler("gcc", "cc")
 rounds = int(sys.argv[1]) if len(sys.argv) > 1 else 300
 word_sizes = [1, 5, 8, 16, 24, 31, 32, 33, 48, 63, 64]
 for word_size in word_sizes:
-    check(word_size, rounds)
-    check_replacements(word_size, rounds // 10)
+    check_shifts(word_size, rounds)
+    check_pasted_replacements(word_size, rounds // 10)
 for word_size in word_sizes:
     check_divisions(word_size, rounds)
-    check_replacements(word_size, rounds // 10, "/%")
+    check_pasted_replacements(word_size, rounds // 10, "/%")
