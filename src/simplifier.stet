@@ -51,7 +51,7 @@ pub fn shorten(original: Parsed, size: WordSize) -> Replacement? uses nothing {
 }
 
 // Whether the replacement may overflow a signed type where the original can't. A search that gives
-// up counts against the replacement. Above 64 bits, C has no types to overflow.
+// up counts against the replacement. Above 64 bits, nothing is promised about C.
 fn may_add_overflow(replacement: Replacement, original: Parsed, size: WordSize) -> Bool {
   proved require method.is_accepted(replacement.expression, size),
     method.is_accepted(original.expression, size)
