@@ -51,6 +51,8 @@ pub fn Range.under(self, operation: Expression) -> Range {
   } by {
     if operation is :shift_left(operand, count) and count < 64 {
       big.power_of_two_is_shift(count)
+
+      // A left shift is a product, so it keeps the bounds in order.
       product_is_bounded(
         @low,
         value_in_c(operand, inputs, size),

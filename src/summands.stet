@@ -150,6 +150,7 @@ fn Summand.add_effect(
   var position = @next_reader(top, scale, size)
   proof @nothing_gained(top, 0, position)
   while position < size.bits {
+    // Each round leaves `ones` empty, and adds only bits below `top`.
     invariant ones.size == 0 and sum.is_below(top) and scale <= position <= size.bits
 
     // The sum has what every lower position gains.

@@ -50,10 +50,7 @@ pub proof fn when_gcc_agrees(part: Expression, inputs: Inputs, size: WordSize) {
 
   c_type = type_in_c(part, size)
   match part {
-    :shift_right(operand, count) => {
-      c_type.keeps_what_fits(left.floor_div(two_to(count)))
-      when_shift_agrees(left, count, size)
-    }
+    :shift_right(operand, count) => when_shift_agrees(left, count, size)
     :division(division, operand, divisor) => {
       (value, count) = (value_in_c(operand, inputs, size), divisor.exponent())
       method.divisor_has_its_exponent(divisor, size)
